@@ -1,0 +1,147 @@
+// A pile is a lift of paper that stays together from the stockroom to finishing.
+import ./refusal { Refusal }
+
+pub type Sheets = Int where 0 <= it <= 1_000_000, "Enter a whole number from 0 to 1,000,000."
+pub type Rub = untried | smeared | passed
+
+// Every sheet is in one of five places, and those in the first three count as good.
+pub type Pile {
+  pub readonly issued: Sheets,
+  // These are waiting in the feeder.
+  pub readonly unprinted: Sheets = 0,
+  // These have been printed since the last pull, so the next one decides what becomes of them.
+  pub readonly unchecked: Sheets = 0,
+  // These are white paper, or a good pull or a sort has vouched for them.
+  pub readonly cleared: Sheets,
+  pub readonly held: Sheets = 0,
+  pub readonly spoiled: Sheets = 0,
+  // The press counter starts from zero each time that a pile is loaded.
+  pub readonly counter: Sheets = 0,
+  pub readonly passes_done: Size = 0,
+  pub readonly dry_at: Moment? = none,
+  pub readonly timer_started_at: Moment? = none,
+  pub readonly rub: Rub = :untried,
+}
+  claim @unprinted + @unchecked + @cleared + @held + @spoiled == @issued
+  // Only white paper has no timer.
+  claim (@dry_at is none) == (@passes_done == 0)
+
+pub fn Pile.new(sheets: Sheets) -> Pile { Pile { issued: sheets, cleared: sheets } }
+
+pub fn Pile.good(self) -> Int { @unprinted + @unchecked + @cleared }
+
+pub fn Pile.has_sheets(self) -> Bool { @spoiled < @issued }
+
+pub fn Pile.is_white(self) -> Bool { @passes_done == 0 }
+
+pub fn Pile.is_drying(self, now: Moment) -> Bool { @dry_at is some(end) and now < end }
+
+pub fn Pile.is_rub_due(self, now: Moment) -> Bool {
+  not @is_white() and not @is_drying(now) and @rub != :passed
+}
+
+// The first thing that keeps the pile from going through the press.
+pub fn Pile.obstacle(self, now: Moment) -> Refusal? {
+  if @is_drying(now) { return :still_drying }
+  if @is_rub_due(now) { return :not_rubbed }
+  if @held > 0 { return :not_sorted }
+  none
+}
+
+pub fn Pile.is_ready(self, now: Moment) -> Bool {
+  claim if @dry_at is some(end) { result == (now >= end and @rub == :passed and @held == 0) }
+
+  @obstacle(now) is none
+}
+
+pub fn Pile.load(edit self, now: Moment) {
+  claim succeeds == (old self).is_ready(now)
+  claim if fails { identical(self, old self) } else { @good() == old @good() }
+
+  if @obstacle(now) is some(refusal) { fail refusal }
+  self = Pile { ..self, unprinted: @unprinted + @cleared, cleared: 0, counter: 0 }
+}
+
+// Takes the pile back out of the feeder before any of it has been printed.
+pub fn Pile.unload(edit self) {
+  self = Pile { ..self, cleared: @cleared + @unprinted, unprinted: 0 }
+}
+
+// Spoils sheets on their way through the press, as make-ready and jams do.
+pub fn Pile.waste(edit self, sheets: Sheets) {
+  if sheets > @unprinted { fail Refusal.too_few_sheets }
+  @unprinted -= sheets
+  @spoiled += sheets
+}
+
+pub fn Pile.print_up_to(edit self, counter: Sheets) {
+  if counter < @counter { fail Refusal.counter_went_back }
+  printed = counter - @counter
+  if printed > @unprinted { fail Refusal.too_few_sheets }
+  @unprinted -= printed
+  @unchecked += printed
+  @counter = counter
+}
+
+// Prints the rest of the pile, and starts its timer.
+pub fn Pile.run_out(edit self, now: Moment, drying: Duration) {
+  // An earlier pass's timer and rub check never vouch for fresh ink.
+  claim @dry_at == now + drying and @rub == :untried
+
+  @unchecked += @unprinted
+  @unprinted = 0
+  @passes_done += 1
+  @timer_started_at = now
+  @dry_at = now + drying
+  @rub = :untried
+}
+
+// A good pull clears the unchecked sheets, and a failed one holds them.
+pub fn Pile.after_pull(self, is_good: Bool) -> Pile {
+  if is_good {
+    Pile { ..self, unchecked: 0, cleared: @cleared + @unchecked }
+  } else {
+    Pile { ..self, unchecked: 0, held: @held + @unchecked }
+  }
+}
+
+// A pile that smears goes back on its timer for `more_drying`.
+pub fn Pile.check_rub(edit self, is_clean: Bool, now: Moment, more_drying: Duration) {
+  if @is_drying(now) { fail Refusal.still_drying }
+  if not @is_rub_due(now) { fail Refusal.no_rub_due }
+  if is_clean {
+    @rub = :passed
+  } else {
+    self = Pile { ..self, rub: :smeared, timer_started_at: now, dry_at: now + more_drying }
+  }
+}
+
+// The held sheets may be sorted a few at a time.
+pub fn Pile.sort(edit self, saved: Sheets, spoiled: Sheets) {
+  claim succeeds == (0 < saved + spoiled <= old @held)
+  claim if succeeds {
+    @good() == old @good() + saved and @spoiled == old @spoiled + spoiled
+  }
+
+  if saved + spoiled == 0 { fail Refusal.no_sheets }
+  if saved + spoiled > @held { fail Refusal.too_few_held }
+  @held -= saved + spoiled
+  @cleared += saved
+  @spoiled += spoiled
+}
+
+// Spoils good sheets of a pile that's off the press. Nobody knows which they were, so cleared ones
+// go first, and a pull that fails later can't hold too few.
+pub fn Pile.write_off(edit self, sheets: Sheets) {
+  if sheets > @cleared + @unchecked { fail Refusal.too_few_sheets }
+  from_cleared = min(sheets, @cleared)
+  @cleared -= from_cleared
+  @unchecked -= sheets - from_cleared
+  @spoiled += sheets
+}
+
+// Piles are lettered as a spreadsheet's columns are.
+pub fn pile_name(index: Size) -> Text {
+  letter = "{Char(u8(65 + index % 26))}"
+  if index < 26 { letter } else { pile_name(index / 26 - 1) + letter }
+}
