@@ -32,6 +32,8 @@ pub fn Pile.good(self) -> Int { @unprinted + @unchecked + @cleared }
 
 pub fn Pile.has_sheets(self) -> Bool { @spoiled < @issued }
 
+pub fn Pile.awaits(self, pass: Size) -> Bool { @has_sheets() and @passes_done == pass }
+
 pub fn Pile.is_white(self) -> Bool { @passes_done == 0 }
 
 pub fn Pile.is_drying(self, now: Moment) -> Bool { @dry_at is some(end) and now < end }

@@ -1,11 +1,25 @@
 // Why something can't go on the record, in words for the operator.
-pub table Refusal   | message: Str {
-  still_drying      | "The pile's drying timer hasn't ended."
-  not_rubbed        | "The pile hasn't passed its rub check."
-  not_sorted        | "The pile has held sheets to sort."
-  no_rub_due        | "The pile has no rub check due."
-  no_sheets         | "Enter at least one sheet."
-  too_few_sheets    | "The pile doesn't have that many sheets left."
-  too_few_held      | "The pile doesn't have that many held sheets."
-  counter_went_back | "The counter is lower than it was at the last pull."
+pub table Refusal    | message: Str {
+  still_drying       | "The pile's drying timer hasn't ended."
+  not_rubbed         | "The pile hasn't passed its rub check."
+  not_sorted         | "The pile has held sheets to sort."
+  no_rub_due         | "The pile has no rub check due."
+  no_sheets          | "Enter at least one sheet."
+  too_few_sheets     | "The pile doesn't have that many sheets left."
+  too_few_held       | "The pile doesn't have that many held sheets."
+  counter_went_back  | "The counter is lower than it was at the last pull."
+  no_such_pile       | "That pile hasn't been issued."
+  pile_out_of_turn   | "Piles have to be issued in the order of their letters."
+  wrong_pass         | "The pile isn't waiting for this pass."
+  no_pile_ready      | "No pile is ready for this pass."
+  feeder_empty       | "There's no pile in the feeder."
+  feeder_busy        | "The pile in the feeder has to be run out first."
+  out_of_step        | "The docket isn't at that step."
+  wrong_inks         | "The readings aren't for this pass's inks."
+  nothing_printed    | "Nothing has been printed since the last pull."
+  needs_closing_pull | "The last sheets printed still need a pull."
+  press_busy         | "The press hasn't been washed up from the pass before."
+  passes_remain      | "Some sheets still have a pass to go."
+  too_few_to_finish  | "There aren't enough good sheets for the order and its finishing."
+  job_closed         | "The job is closed."
 }

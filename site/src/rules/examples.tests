@@ -1,0 +1,37 @@
+// A small job, and the steps that the rules' tests share.
+import ./job { Job }
+import ./pile { Sheets }
+import ./readings { Sample, on_target }
+import ./ticket { Pass, Ticket }
+
+pub fn leaflet() -> Ticket {
+  passes: List<Pass> = [Pass { side: :front, ink: :black }, Pass { side: :back, ink: :black }]
+  Ticket { title: "Leaflet", order: 1000, finishing: 50, passes }
+}
+
+pub fn good_sample() -> Sample { Sample { register: 0.05, inks: on_target([:black]) } }
+pub fn bad_sample() -> Sample { Sample { ..good_sample(), defect: :hickeys } }
+
+pub fn with_piles(sizes: [Sheets]) -> Job {
+  var job = Job(leaflet())
+  for pile, sheets in sizes { job.apply(:issue(pile, sheets), Clock.now()) }
+  job
+}
+
+// Spoils 30 sheets of the pile.
+pub fn set_up(edit job: Job, pass: Size, pile: Size, now: Moment) {
+  job.apply(:begin(pass), now)
+  job.apply(:hang_plates, now)
+  job.apply(:load(pile), now)
+  job.apply(:check_register(0.05, 10), now)
+  job.apply(:read_inks(on_target([:black]), 20), now)
+}
+
+// Prints a pass on the first pile, which is dry and rubbed two hours later.
+pub fn print_pass(edit job: Job, pass: Size, now: Moment) {
+  set_up(edit job, pass, 0, now)
+  job.apply(:run_out(0, 0), now)
+  job.apply(:pull(none, good_sample()), now)
+  job.apply(:wash_up(false, false), now)
+  job.apply(:rub(0, true), now + 2h)
+}

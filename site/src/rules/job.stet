@@ -1,0 +1,230 @@
+// Where a job stands, and what each operation does to it.
+import ./operation { Operation }
+import ./pile { Pile, Sheets }
+import ./readings { InkReading, Sample, Tolerances }
+import ./refusal { Refusal }
+import ./run { Run, Stage }
+import ./ticket { Quantity, Ticket }
+
+pub type Status = open | finished | canceled
+
+pub type Job {
+  pub readonly ticket: Ticket,
+  // This starts as the ticket's, and the customer may agree to another.
+  pub readonly order: Quantity,
+  pub readonly tolerances: Tolerances = Tolerances {},
+  pub readonly issued: Int = 0,
+  pub readonly piles: List<Pile> = [],
+  pub readonly run: Run? = none,
+  pub readonly status: Status = :open,
+}
+  claim @piles.sum(good_in) + @piles.sum(held_in) + @piles.sum(spoiled_in) == @issued
+
+fn good_in(pile: Pile) -> Int { pile.good() }
+fn held_in(pile: Pile) -> Int { pile.held }
+fn spoiled_in(pile: Pile) -> Int { pile.spoiled }
+
+pub fn Job.new(ticket: Ticket) -> Job { Job { ticket, order: ticket.order } }
+
+pub fn Job.good(self) -> Int { @piles.sum(good_in) }
+pub fn Job.held(self) -> Int { @piles.sum(held_in) }
+pub fn Job.spoiled(self) -> Int { @piles.sum(spoiled_in) }
+pub fn Job.unchecked(self) -> Int { @piles.sum(pile => Int(pile.unchecked)) }
+
+pub fn Job.is_open(self) -> Bool { @status == :open }
+
+pub fn Job.feeder(self) -> Size? { (try @run).feeder }
+
+// The good sheets that have to come off the last pass.
+pub fn Job.needed_at_finishing(self) -> Int { @order + @ticket.finishing }
+
+pub fn Job.apply(edit self, operation: Operation, now: Moment) {
+  spec added = if operation is :issue(_, sheets) { Int(sheets) } else { 0 }
+  claim if succeeds { @issued == old @issued + added }
+
+  // No operation of any kind gets sheets into the feeder from a pile that isn't ready.
+  claim every index, before in old @piles {
+    if @piles[index].unprinted > before.unprinted { before.is_ready(now) }
+  }
+
+  if not @is_open() and operation is not :note(_) { fail Refusal.job_closed }
+  match operation {
+    :issue(pile, sheets) => @issue(pile, sheets)
+    :begin(pass) => @begin(pass, now)
+    :hang_plates => @run = Run { ..@run_at(:plates), stage: :register }
+    :load(pile) => @load(pile, now)
+    :check_register(register, used) => {
+      @make_ready(:register, used, @tolerances.accepts_register(register), now)
+    }
+    :read_inks(readings, used) => {
+      @check_inks(readings)
+      @make_ready(:color, used, @tolerances.accepts_inks(readings), now)
+    }
+    :pull(counter, sample) => @pull(counter, sample, now)
+    :run_out(pile, jammed) => @run_out(pile, jammed, now)
+    :wash_up(_, _) => @wash_up()
+    :rub(pile, is_clean) => {
+      @check_pile(pile)
+      @piles[pile].check_rub(is_clean, now, 1m * @tolerances.drying_after_smear)
+    }
+    :sort(pile, saved, spoiled) => {
+      @check_pile(pile)
+      @piles[pile].sort(saved, spoiled)
+    }
+    :write_off(pile, sheets, _) => @write_off(pile, sheets)
+    :adjust(tolerances) => @tolerances = tolerances
+    :change_order(order, _) => @order = order
+    :note(_) => {}
+    :finish => {
+      if @obstacle_to_finishing(now) is some(refusal) { fail refusal }
+      @status = :finished
+    }
+    :cancel => {
+      if @run is not none { fail Refusal.press_busy }
+      @status = :canceled
+    }
+  }
+}
+
+fn Job.check_pile(self, pile: Size) {
+  if pile >= @piles.size { fail Refusal.no_such_pile }
+}
+
+fn Job.check_inks(self, readings: [InkReading]) {
+  run = @run else fail Refusal.out_of_step
+  inks = @ticket.passes[run.pass].inks()
+  if readings.map(reading => reading.ink) != inks { fail Refusal.wrong_inks }
+}
+
+fn Job.run_at(self, stage: Stage) -> Run {
+  if @run is some(run) and run.stage == stage { run } else { fail Refusal.out_of_step }
+}
+
+// An issue names its pile, so that striking one out can't give a later pile another's letter.
+fn Job.issue(edit self, pile: Size, sheets: Sheets) {
+  if pile != @piles.size { fail Refusal.pile_out_of_turn }
+  if sheets == 0 { fail Refusal.no_sheets }
+  @piles.push(Pile(sheets))
+  @issued += sheets
+}
+
+pub fn Job.has_pile_ready_for(self, pass: Size, now: Moment) -> Bool {
+  pass < @ticket.passes.size and @piles.any(pile => pile.awaits(pass) and pile.is_ready(now))
+}
+
+fn Job.begin(edit self, pass: Size, now: Moment) {
+  if @run is not none { fail Refusal.press_busy }
+  if not @has_pile_ready_for(pass, now) { fail Refusal.no_pile_ready }
+  @run = Run { pass, checked_at: now }
+}
+
+// A pile that hasn't started through may still be swapped for another.
+pub fn Job.is_feeder_busy(self) -> Bool { @feeder() is some(pile) and @piles[pile].counter > 0 }
+
+// Why the press can't take this pile, whatever state the pile is in.
+pub fn Job.obstacle_at_press(self, pile: Size) -> Refusal? {
+  run = @run else return :out_of_step
+  if run.stage == :plates { return :out_of_step }
+  if pile >= @piles.size { return :no_such_pile }
+  if @is_feeder_busy() or run.feeder == pile { return :feeder_busy }
+  if not @piles[pile].awaits(run.pass) { return :wrong_pass }
+  none
+}
+
+fn Job.load(edit self, pile: Size, now: Moment) {
+  claim succeeds == (old @obstacle_at_press(pile) is none and old @piles[pile].is_ready(now))
+
+  if @obstacle_at_press(pile) is some(refusal) { fail refusal }
+  @piles[pile].load(now)
+  if @feeder() is some(previous) { @piles[previous].unload() }
+  if edit @run is some(run) { run.feeder = pile }
+}
+
+fn Job.make_ready(edit self, stage: Stage, used: Sheets, is_good: Bool, now: Moment) {
+  var run = @run_at(stage)
+  pile = run.feeder else fail Refusal.feeder_empty
+  @piles[pile].waste(used)
+  run.make_ready_used += used
+  run.checked_at = now
+  if is_good {
+    run.stage = if stage == :register { :color } else { :printing }
+  }
+
+  @run = run
+}
+
+fn Job.pull(edit self, counter: Sheets?, sample: Sample, now: Moment) {
+  // A failed pull holds all that's been printed since the last pull, in every pile. A good one
+  // holds nothing, and releases nothing that's already held.
+  claim if succeeds {
+    every index, before in old @piles {
+      just_printed = if old @feeder() == index { (counter else 0) - before.counter } else { 0 }
+      to_hold = if @tolerances.accepts(sample) { 0 } else { before.unchecked + just_printed }
+      @piles[index].held == before.held + to_hold and @piles[index].unchecked == 0
+    }
+  }
+
+  run = @run_at(:printing)
+  @check_inks(sample.inks)
+  match (run.feeder, counter) {
+    (some(pile), some(count)) => @piles[pile].print_up_to(count)
+    (none, none) => {}
+    else => fail Refusal.out_of_step
+  }
+
+  if @unchecked() == 0 { fail Refusal.nothing_printed }
+  is_good = @tolerances.accepts(sample)
+  for edit pile in @piles { pile = pile.after_pull(is_good) }
+  @run = Run { ..run, checked_at: now, has_fault: not is_good }
+}
+
+fn Job.run_out(edit self, pile: Size, jammed: Sheets, now: Moment) {
+  run = @run_at(:printing)
+  if run.feeder != pile { fail Refusal.out_of_step }
+  @piles[pile].waste(jammed)
+  @piles[pile].run_out(now, 1m * @tolerances.drying)
+  @run = Run { ..run, feeder: none }
+}
+
+// A pass may be broken off between piles, but never with sheets that no pull has judged.
+pub fn Job.obstacle_to_wash_up(self) -> Refusal? {
+  if @run is none { return :out_of_step }
+  if @is_feeder_busy() { return :feeder_busy }
+  if @unchecked() > 0 { return :needs_closing_pull }
+  none
+}
+
+fn Job.wash_up(edit self) {
+  if @obstacle_to_wash_up() is some(refusal) { fail refusal }
+  if @feeder() is some(pile) { @piles[pile].unload() }
+  @run = none
+}
+
+fn Job.write_off(edit self, pile: Size, sheets: Sheets) {
+  @check_pile(pile)
+  if sheets == 0 { fail Refusal.no_sheets }
+  if @feeder() == pile { @piles[pile].waste(sheets) } else { @piles[pile].write_off(sheets) }
+}
+
+pub fn Job.obstacle_to_finishing(self, now: Moment) -> Refusal? {
+  // The bindery never gets too few sheets, or any that are half printed, wet or unsorted.
+  claim if result is none {
+    @good() >= @order + @ticket.finishing and every pile in @piles {
+      if pile.good() + pile.held > 0 {
+        pile.passes_done >= @ticket.passes.size and pile.is_ready(now)
+      }
+    }
+  }
+
+  if @run is not none { return :press_busy }
+  if @piles.any(pile => pile.has_sheets() and pile.passes_done < @ticket.passes.size) {
+    return :passes_remain
+  }
+
+  if @piles.first_where(pile => pile.has_sheets() and not pile.is_ready(now)) is some(waiting) {
+    return waiting.obstacle(now)
+  }
+
+  if @good() < @needed_at_finishing() { return :too_few_to_finish }
+  none
+}

@@ -1,0 +1,81 @@
+import ./examples { bad_sample, good_sample, print_pass, set_up, with_piles }
+import ./readings { on_target }
+
+test "a failed pull holds what's been printed since the last good one, across piles" {
+  now = Clock.now()
+  var job = with_piles([700, 600])
+  set_up(edit job, 0, 0, now)
+  job.apply(:pull(400, good_sample()), now)
+  job.apply(:run_out(0, 5), now)
+  job.apply(:load(1), now)
+  job.apply(:pull(120, bad_sample()), now)
+  expect job.piles.map(pile => pile.held) == [265, 120]
+
+  job.apply(:pull(150, bad_sample()), now)
+  job.apply(:pull(200, good_sample()), now)
+  expect job.piles.map(pile => pile.held) == [265, 150]
+  expect (job.good(), job.held(), job.spoiled(), job.issued) == (850, 415, 35, 1300)
+}
+
+test "the docket moves on only when a reading is within tolerance" {
+  now = Clock.now()
+  var job = with_piles([700])
+  job.apply(:begin(0), now)
+  expect job.apply(:load(0), now) fails Refusal.out_of_step
+  job.apply(:hang_plates, now)
+  expect job.apply(:check_register(0.05, 10), now) fails Refusal.feeder_empty
+  job.apply(:load(0), now)
+  job.apply(:check_register(0.11, 10), now)
+  expect job.apply(:read_inks(on_target([:black]), 5), now) fails Refusal.out_of_step
+  job.apply(:check_register(0.10, 10), now)
+  job.apply(:read_inks([InkReading { ink: :black, density: 1.50 }], 5), now)
+  expect job.apply(:run_out(0, 0), now) fails Refusal.out_of_step
+  expect job.apply(:read_inks(on_target([:cyan]), 5), now) fails Refusal.wrong_inks
+  job.apply(:read_inks(on_target([:black]), 5), now)
+  expect job.run?.stage == Stage.printing and job.spoiled() == 30
+}
+
+test "a pass can't end in the middle of a pile, or without a closing pull" {
+  now = Clock.now()
+  var job = with_piles([700, 600])
+  set_up(edit job, 0, 0, now)
+  job.apply(:pull(100, good_sample()), now)
+  expect job.apply(:pull(100, good_sample()), now) fails Refusal.nothing_printed
+  expect job.apply(:load(1), now) fails Refusal.feeder_busy
+  expect job.apply(:wash_up(true, true), now) fails Refusal.feeder_busy
+  job.apply(:run_out(0, 0), now)
+  expect job.apply(:wash_up(true, true), now) fails Refusal.needs_closing_pull
+  job.apply(:pull(none, good_sample()), now)
+  job.apply(:load(1), now)
+  job.apply(:wash_up(true, true), now)
+  expect job.piles[1].cleared == 600 and job.piles[1].awaits(0)
+}
+
+test "each pile has its own timer, and can't skip or repeat a pass" {
+  now = Clock.now()
+  var job = with_piles([700, 600, 100])
+  set_up(edit job, 0, 0, now)
+  job.apply(:run_out(0, 0), now)
+  job.apply(:load(1), now)
+  job.apply(:run_out(1, 0), now + 20m)
+  job.apply(:pull(none, good_sample()), now + 20m)
+  job.apply(:rub(0, true), now + 90m)
+  expect job.apply(:load(0), now + 90m) fails Refusal.wrong_pass
+  job.apply(:wash_up(false, false), now + 90m)
+  set_up(edit job, 1, 0, now + 90m)
+  expect job.apply(:load(1), now + 109m) fails Refusal.still_drying
+  expect job.apply(:load(1), now + 110m) fails Refusal.not_rubbed
+  expect job.apply(:load(2), now + 110m) fails Refusal.wrong_pass
+}
+
+test "a job goes to finishing only with enough sheets that have had every pass" {
+  now = Clock.now()
+  var job = with_piles([1109])
+  print_pass(edit job, 0, now)
+  expect job.apply(:finish, now + 2h) fails Refusal.passes_remain
+  print_pass(edit job, 1, now + 2h)
+  expect job.apply(:finish, now + 4h) fails Refusal.too_few_to_finish
+  job.apply(:change_order(999, "Ann"), now + 4h)
+  job.apply(:finish, now + 4h)
+  expect job.apply(:issue(1, 10), now + 4h) fails Refusal.job_closed
+}

@@ -1,0 +1,27 @@
+import json { Json }
+import ./pile { Sheets }
+import ./readings { InkReading, Millimeters, Sample, Tolerances }
+import ./ticket { Quantity }
+
+// Everything that the operator can put on a job's record. Piles and passes count from 0.
+pub type Operation =
+  | issue(pile: Size, sheets: Sheets)
+  | begin(pass: Size)
+  | hang_plates
+  | load(pile: Size)
+  | check_register(register: Millimeters, used: Sheets)
+  | read_inks(readings: List<InkReading>, used: Sheets)
+  // There's no counter to read once the pile has run out.
+  | pull(counter: Sheets?, sample: Sample)
+  | run_out(pile: Size, jammed: Sheets)
+  | wash_up(first_unit: Bool, second_unit: Bool)
+  | rub(pile: Size, is_clean: Bool)
+  | sort(pile: Size, saved: Sheets, spoiled: Sheets)
+  | write_off(pile: Size, sheets: Sheets, cause: Text)
+  | adjust(tolerances: Tolerances)
+  | change_order(order: Quantity, agreed_with: Text)
+  | note(text: Text)
+  | finish
+  | cancel
+
+pub Operation is Json
