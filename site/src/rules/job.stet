@@ -4,7 +4,7 @@ import ./pile { Pile, Sheets }
 import ./readings { InkReading, Sample, Tolerances }
 import ./refusal { Refusal }
 import ./run { Run, Stage }
-import ./ticket { Quantity, Ticket }
+import ./ticket { Pass, Quantity, Ticket }
 
 pub type Status = open | finished | canceled
 
@@ -32,6 +32,8 @@ pub fn Job.spoiled(self) -> Int { @piles.sum(spoiled_in) }
 pub fn Job.unchecked(self) -> Int { @piles.sum(pile => Int(pile.unchecked)) }
 
 pub fn Job.is_open(self) -> Bool { @status == :open }
+
+pub fn Job.pass_on_press(self) -> Pass? { @ticket.passes[(try @run).pass] }
 
 pub fn Job.feeder(self) -> Size? { (try @run).feeder }
 
@@ -91,9 +93,8 @@ fn Job.check_pile(self, pile: Size) {
 }
 
 fn Job.check_inks(self, readings: [InkReading]) {
-  run = @run else fail Refusal.out_of_step
-  inks = @ticket.passes[run.pass].inks()
-  if readings.map(reading => reading.ink) != inks { fail Refusal.wrong_inks }
+  pass = @pass_on_press() else fail Refusal.out_of_step
+  if readings.map(reading => reading.ink) != pass.inks() { fail Refusal.wrong_inks }
 }
 
 fn Job.run_at(self, stage: Stage) -> Run {

@@ -25,3 +25,6 @@ pub type Operation =
   | cancel
 
 pub Operation is Json
+
+// Readings were judged by the tolerances of their time, so those can only be changed from now on.
+pub fn Operation.can_be_corrected(self) -> Bool { self is not :adjust(_) }

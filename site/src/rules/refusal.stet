@@ -22,4 +22,9 @@ pub table Refusal    | message: Str {
   passes_remain      | "Some sheets still have a pass to go."
   too_few_to_finish  | "There aren't enough good sheets for the order and its finishing."
   job_closed         | "The job is closed."
+  no_such_job        | "That job is no longer in the shop."
+  ticket_in_use      | "The ticket can't be changed, since the job has entries on its record."
+  not_correctable    | "That entry can't be corrected."
+  no_reason          | "Give a reason for the correction."
+  nothing_changed    | "That's what the entry already says."
 }

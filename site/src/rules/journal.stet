@@ -1,0 +1,108 @@
+// The journal is all that's saved. It only ever grows, and the shop's state is worked out by
+// replaying it, so a correction reaches every count and timer that followed from its entry.
+import json { Json }
+import ./operation { Operation }
+import ./refusal { Refusal }
+import ./shop { Shop }
+import ./ticket { Ticket }
+
+// A correction with no operation strikes its entry out.
+pub data Correction { at: Moment, reason: Text, operation: Operation? }
+
+pub data Entry { job: Size, at: Moment, original: Operation, corrections: List<Correction> = [] }
+
+// The entry at this position couldn't have happened.
+pub data Conflict { entry: Size, refusal: Refusal }
+
+pub type Journal { pub readonly tickets: List<Ticket> = [], pub readonly entries: List<Entry> = [] }
+
+pub Correction is Json
+pub Entry is Json
+pub Journal is Json
+
+// What the entry says now, which is none if it's been struck out.
+pub fn Entry.standing(self) -> Operation? {
+  if @corrections.last() is some(latest) { latest.operation } else { @original }
+}
+
+pub fn Journal.new() -> Journal { Journal {} }
+
+pub fn Journal.shop(self) -> Shop { replay(@tickets, @entries) }
+
+fn replay(tickets: [Ticket], entries: [Entry]) -> Shop {
+  var shop = Shop(tickets)
+  for position, entry in entries {
+    operation = entry.standing() else continue
+    shop.apply(entry.job, operation, entry.at) catch refusal {
+      fail Conflict { entry: position, refusal }
+    }
+  }
+
+  shop
+}
+
+// Returns the new job's index.
+pub fn Journal.add_job(edit self, ticket: Ticket) -> Size {
+  claim @entries == old @entries
+
+  @tickets.push(ticket)
+  @tickets.size - 1
+}
+
+pub fn Journal.has_entries(self, job: Size) -> Bool { @entries.any(entry => entry.job == job) }
+
+// Once a job has entries, another ticket would change what they mean.
+pub fn Journal.rewrite_ticket(edit self, job: Size, ticket: Ticket) {
+  claim @entries == old @entries
+
+  if job >= @tickets.size { fail Refusal.no_such_job }
+  if @has_entries(job) { fail Refusal.ticket_in_use }
+  @tickets[job] = ticket
+}
+
+// Records all of the operations, or none of them.
+pub fn Journal.record(edit self, job: Size, operations: [Operation], now: Moment) {
+  claim if fails { identical(self, old self) }
+  claim every position, before in old @entries { @entries[position] == before }
+
+  entries = @entries + operations.map(original => Entry { job, at: now, original })
+  _ = replay(@tickets, entries)
+  @entries = entries
+}
+
+// A correction is refused if the entry, or any later one, would then break a rule.
+pub fn Journal.correct(edit self, entry: Size, correction: Correction) {
+  claim if fails { identical(self, old self) }
+
+  // The correction is added to its entry, and nothing that was written is changed or lost.
+  claim if succeeds {
+    @entries.size == old @entries.size and every position, before in old @entries {
+      after = @entries[position]
+      (after.job, after.at, after.original) == (before.job, before.at, before.original)
+        and if position == entry {
+          after.corrections == before.corrections + [correction]
+        } else {
+          after.corrections == before.corrections
+        }
+    }
+  }
+
+  if entry >= @entries.size or not @entries[entry].original.can_be_corrected() {
+    fail Conflict { entry, refusal: :not_correctable }
+  }
+
+  if correction.reason.is_blank() { fail Conflict { entry, refusal: :no_reason } }
+  if correction.operation == @entries[entry].standing() {
+    fail Conflict { entry, refusal: :nothing_changed }
+  }
+
+  var entries = @entries
+  entries[entry].corrections.push(correction)
+  _ = replay(@tickets, entries)
+  @entries = entries
+}
+
+// Each job's entries are numbered from 1.
+pub fn Journal.number_of(self, entry: Size) -> Int {
+  @entries[..entry + 1].count(other => other.job == @entries[entry].job)
+}

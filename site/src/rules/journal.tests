@@ -1,0 +1,76 @@
+import ./examples { bad_sample, good_sample, leaflet }
+import ./ink { Units }
+import ./readings { Tolerances, on_target }
+
+const pull = 6
+const wash_up = 9
+
+// The first of two leaflets has had its first pass.
+fn after_one_pass() -> Journal {
+  var journal = Journal()
+  for _ in 0..2 { _ = journal.add_job(leaflet()) }
+  operations: List<Operation> = [
+    :issue(0, 1300), :begin(0), :hang_plates, :load(0), :check_register(0.05, 10),
+    :read_inks(on_target([:black]), 20), :pull(400, good_sample()), :run_out(0, 0),
+    :pull(none, good_sample()), :wash_up(false, false),
+  ]
+  journal.record(0, operations, Clock.now())
+  journal
+}
+
+fn to(operation: Operation?) -> Correction {
+  Correction { at: Clock.now(), reason: "Misread", operation }
+}
+
+test "a correction changes the counts, and keeps the original" {
+  var journal = after_one_pass()
+  journal.correct(pull, to(:pull(400, bad_sample())))
+  expect journal.shop().jobs[0].held() == 400
+  journal.correct(pull, to(:pull(350, bad_sample())))
+  expect journal.shop().jobs[0].held() == 350
+  journal.correct(pull, to(none))
+  expect journal.shop().jobs[0].held() == 0
+  expect journal.entries[pull].original == :pull(400, good_sample())
+  expect journal.entries[pull].corrections.size == 3
+}
+
+test "a correction can't leave a pile having gone through with held sheets" {
+  var journal = after_one_pass()
+  journal.record(0, [:rub(0, true), :begin(1), :hang_plates, :load(0)], Clock.now() + 2h)
+  expect journal.correct(pull, to(:pull(400, bad_sample()))) fails Conflict { entry: 11, .. }
+  expect journal.correct(10, to(:rub(0, false))) fails Conflict { entry: 11, .. }
+}
+
+test "a correction needs a reason and a change, and can't rejudge old readings" {
+  var journal = after_one_pass()
+  expect journal.correct(pull, Correction { ..to(none), reason: " " }) fails Conflict {
+    refusal: :no_reason,
+    ..,
+  }
+
+  expect journal.correct(0, to(:issue(0, 1300))) fails Conflict { refusal: :nothing_changed, .. }
+  journal.record(0, [:adjust(Tolerances { register: 0.01 })], Clock.now())
+  expect journal.correct(10, to(none)) fails Conflict { refusal: :not_correctable, .. }
+  expect journal.shop().jobs[0].held() == 0
+}
+
+test "two jobs are never on the press at once, even by a correction" {
+  var journal = after_one_pass()
+  expect journal.shop().units == Units { first: :black }
+  journal.record(1, [:issue(0, 500), :begin(0)], Clock.now())
+  expect journal.number_of(11) == 2
+  expect journal.correct(wash_up, to(none)) fails Conflict { entry: 11, refusal: :press_busy }
+  expect journal.record(0, [:rub(0, true), :begin(1)], Clock.now() + 2h) fails Conflict {
+    refusal: :press_busy,
+    ..,
+  }
+
+  expect journal.entries.size == 12
+}
+
+test "a ticket can be rewritten only until its job has an entry" {
+  var journal = after_one_pass()
+  journal.rewrite_ticket(1, Ticket { ..leaflet(), order: 5 })
+  expect journal.shop().jobs[1].order == 5
+  expect journal.rewrite_ticket(0, leaflet()) fails Refusal.ticket_in_use
+}

@@ -1,0 +1,23 @@
+// The shop has several jobs and one press.
+import ./ink { Units }
+import ./job { Job }
+import ./operation { Operation }
+import ./refusal { Refusal }
+import ./ticket { Ticket }
+
+pub type Shop { pub readonly jobs: List<Job>, pub readonly units: Units = Units {} }
+
+pub fn Shop.new(tickets: [Ticket]) -> Shop { Shop { jobs: tickets.map(ticket => Job(ticket)) } }
+
+pub fn Shop.job_on_press(self) -> Size? { @jobs.find_where(job => job.run is not none) }
+
+pub fn Shop.apply(edit self, job: Size, operation: Operation, now: Moment) {
+  if job >= @jobs.size { fail Refusal.no_such_job }
+  if operation is :begin(_) and @job_on_press() is not none { fail Refusal.press_busy }
+  @jobs[job].apply(operation, now)
+
+  if operation is :wash_up(first, second) { @units = @units.washed(first, second) }
+  if operation is :hang_plates and @jobs[job].pass_on_press() is some(pass) {
+    @units = @units.inked_for(pass.ink, pass.second_ink)
+  }
+}
