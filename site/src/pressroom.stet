@@ -1,0 +1,50 @@
+// The page's state: the journal, which is saved in the browser, and the shop clock.
+import json { Json }
+import storage
+import ./rules/journal { Journal }
+import ./rules/operation { Operation }
+import ./rules/samples { sample_shift }
+
+data Saved { journal: Journal, seconds_ahead: Int = 0 }
+Saved is Json
+
+var device_time = Clock.now()
+var first_visit = Saved { journal: sample_shift(Clock.now()) }
+
+live store = storage.slot("pressroom", @first_visit, from_text: read_saved)
+
+pub live journal = @store.value.journal
+pub live shop = @journal.shop() catch _ { panic("only a journal that replays is ever kept") }
+pub live is_unreadable = @store.is_unreadable
+pub live time_ahead = 1s * @store.value.seconds_ahead
+pub live now = @device_time + @time_ahead
+
+// A journal that was edited by hand may break the rules, and then it counts as unreadable.
+fn read_saved(text: Str) -> Saved? {
+  saved = try json.try_decode<Saved>(text)
+  _ = saved.journal.shop() catch _ { return none }
+  saved
+}
+
+// Without this, each reload would set the sample shift's timers back.
+task keep_first_visit {
+  if @store.found is none and not @store.is_unreadable { @store.set(@first_visit) }
+}
+
+task tick {
+  loop {
+    await sleep(1s)
+    @device_time = Clock.now()
+  }
+}
+
+// `now` may be a tick behind, or more in a tab that's been asleep.
+fn read_clock() -> Moment {
+  @device_time = Clock.now()
+  @now
+}
+
+pub fn record(job: Size, operations: [Operation]) {
+  at = read_clock()
+  @store.change(saved => saved.journal.record(job, operations, at))
+}
