@@ -15,7 +15,7 @@
   --held-stripes: repeating-linear-gradient(135deg, #eeb54c 0 3px, #c98a1c 3px 5px);
 }
 
-body { background: var(--bench); }
+html, body { background: var(--bench); }
 html { scroll-padding-top: calc(var(--bar-height) + 1rem); }
 
 .room { display: grid; grid-template-columns: 15.5rem minmax(0, 1fr); align-items: start; }
@@ -41,6 +41,14 @@ html { scroll-padding-top: calc(var(--bar-height) + 1rem); }
   color: var(--muted-foreground); font-size: 0.72rem; font-weight: 700;
   letter-spacing: 0.08em; text-transform: uppercase;
 }
+
+form { max-width: none; }
+form > footer { justify-content: start; }
+.fields { display: grid; grid-template-columns: repeat(auto-fill, minmax(8.25rem, 1fr)); gap: 0.7rem 0.9rem; align-items: start; }
+.fields:empty { display: none; }
+.fields .whole-row { grid-column: 1 / -1; }
+.fields :is(input:not([type=checkbox]), select) { width: 100%; min-width: 0; }
+input[inputmode] { font-family: var(--font-figures); }
 
 @media (max-width: 68rem) {
   .room { grid-template-columns: minmax(0, 1fr); }

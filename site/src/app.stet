@@ -1,6 +1,8 @@
 import calls { CallError }
 import icons { Icon }
+import widgets/toasts
 import ./pressroom
+import ./views/clock { ShopClock }
 import ./views/job_screen { JobScreen }
 import ./views/sidebar { Sidebar }
 import ./wording { job_index }
@@ -14,6 +16,7 @@ view Pressroom(job: Int? = none) at "/" {
   <div class="room">
     <header class="top-bar">
       <span class="name"><Icon name={icons.crosshair}/>"Press Pass and Drying Record"</span>
+      <ShopClock/>
     </header>
     <Sidebar chosen={@chosen}/>
     <main>
@@ -28,6 +31,7 @@ view Pressroom(job: Int? = none) at "/" {
         <div class="empty"><h1>"There's no such job"</h1><p>"Choose one from the list."</p></div>
       }
     </main>
+    <toasts.ToastList/>
   </div>
 }
 

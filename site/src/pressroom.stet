@@ -48,3 +48,13 @@ pub fn record(job: Size, operations: [Operation]) {
   at = read_clock()
   @store.change(saved => saved.journal.record(job, operations, at))
 }
+
+pub fn advance_clock(time: Duration) {
+  seconds = time.round_up(1s).seconds()
+  @store.change(saved => saved.seconds_ahead += seconds)
+}
+
+pub fn skip_to_next_timer() {
+  from = read_clock()
+  if @shop.next_timer(from) is some(end) { advance_clock(end - from) }
+}

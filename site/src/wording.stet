@@ -9,3 +9,12 @@ pub fn job_index(number: Int) -> Size? { Size.of(try number.checked_sub(first_jo
 pub fn sheets(count: Int) -> Text {
   if count == 1 { "1 sheet" } else { "{count.with_commas()} sheets" }
 }
+
+// This rounds up, so a timer doesn't show 0:00 until it has ended.
+pub fn countdown(left: Duration) -> Text {
+  total = left.round_up(1s).seconds()
+  (hours, minutes, seconds) = (total / 3600, total / 60 % 60, (total % 60).zero_pad(2))
+  if hours > 0 { "{hours}:{minutes.zero_pad(2)}:{seconds}" } else { "{minutes}:{seconds}" }
+}
+
+expect [1ms, 59.5s, 1h + 5s].map(countdown) == ["0:01", "1:00", "1:00:05"]

@@ -37,6 +37,13 @@ pub fn Job.pass_on_press(self) -> Pass? { @ticket.passes[(try @run).pass] }
 
 pub fn Job.feeder(self) -> Size? { (try @run).feeder }
 
+// After a failed pull, the next is due as soon as the fault has been put right.
+pub fn Job.pull_due_at(self) -> Moment? {
+  run = try @run
+  if run.stage != :printing or run.feeder is none { return none }
+  if run.has_fault { run.checked_at } else { run.checked_at + 1m * @tolerances.pull_every }
+}
+
 // The good sheets that have to come off the last pass.
 pub fn Job.needed_at_finishing(self) -> Int { @order + @ticket.finishing }
 

@@ -12,8 +12,3 @@ pub data Run {
   checked_at: Moment,
   has_fault: Bool = false,
 }
-
-// After a failed pull, the next is due as soon as the fault has been put right.
-pub fn Run.pull_due_at(self, interval: Duration) -> Moment {
-  if @has_fault { @checked_at } else { @checked_at + interval }
-}

@@ -127,7 +127,11 @@ fn whole_pass(pass: Size) -> List<Timed> {
   var work = set_up(pass)
   for pile in 0..3 {
     if pile > 0 { work.push((:load(pile), 8)) }
-    work.extend([(:pull(550, sample), 9), (:run_out(pile, 7 + pile), 1), (:pull(none, sample), 2)])
+    work.extend([
+      (:pull(550, copy sample), 9),
+      (:run_out(pile, 7 + pile), 1),
+      (:pull(none, copy sample), 2),
+    ])
   }
 
   work.push((:wash_up(true, true), 90))

@@ -21,3 +21,15 @@ pub fn Shop.apply(edit self, job: Size, operation: Operation, now: Moment) {
     @units = @units.inked_for(pass.ink, pass.second_ink)
   }
 }
+
+// The next time that a pile's timer ends or a pull falls due.
+pub fn Shop.next_timer(self, now: Moment) -> Moment? {
+  var ends = List<Moment>()
+  for job in @jobs {
+    if not job.is_open() { continue }
+    ends.append(job.piles.filter(pile => pile.has_sheets()).filter_map(pile => pile.dry_at))
+    if job.pull_due_at() is some(due) { ends.push(due) }
+  }
+
+  ends.filter(end => end > now).min()
+}

@@ -1,6 +1,7 @@
 import ../rules/job { Job }
 import ../wording { job_number }
 import ./count { SheetCount }
+import ./piles { Piles }
 
 pub view JobScreen(id: Size, job: Job) {
   live details = ["No. {job_number(id)}", job.ticket.customer, job.ticket.stock]
@@ -13,4 +14,5 @@ pub view JobScreen(id: Size, job: Job) {
     </hgroup>
   </header>
   <SheetCount job={job}/>
+  <Piles id={id} job={job}/>
 }

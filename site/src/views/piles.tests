@@ -1,0 +1,83 @@
+import test_tabs { BrowserTab, css, open_tab, wait }
+import ../steps { in_hand, sort, winter_menu }
+
+with test_tabs
+
+fn first_pile(tab: BrowserTab) -> List<Text> {
+  tab.texts(css(`[aria-label="Pile A"] .badge, [aria-label="Pile A"] .gate`))
+}
+
+test "a pile is ready only once its timer, its rub check and its sort are all done" {
+  tab = open_tab("/")
+  expect tab.texts(css(".counts")) == [
+    "960 good · 52 held · 188 spoiled",
+    "1,044 good · 140 held · 16 spoiled",
+    "1,132 good · 0 held · 18 spoiled",
+  ]
+  expect first_pile(tab) == [
+    "Drying after pass 3",
+    "Timer 1:13:00 left",
+    "Rub check when the timer ends",
+    "Held 52 to sort",
+  ]
+  tab.click("+1 hour")
+  tab.click("+10 min")
+  wait(179s)
+  expect first_pile(tab)[1] == "Timer 0:01 left" and not tab.is_visible("Clean rub on pile A")
+  wait(1s)
+  tab.click("Clean rub on pile A")
+  sort(tab, "A", 40, 11)
+  expect first_pile(tab)[0] == "Waiting after pass 3"
+  sort(tab, "A", 1, 0)
+  expect first_pile(tab)[0] == "Ready for pass 4"
+  expect in_hand(tab) == "3,177 good + 140 held + 233 spoiled = 3,550 issued"
+}
+
+test "a smear restarts the timer, which outlasts a reload" {
+  tab = open_tab(winter_menu)
+  tab.click("Smeared rub on pile A")
+  tab.click("+10 min")
+  tab.reload()
+  expect first_pile(tab)[1..3] == ["Timer 20:00 left", "Rub check smeared, so try again later"]
+}
+
+test "Next timer goes to the pull that's due, and then to the end of the drying" {
+  tab = open_tab("/")
+  tab.click("Next timer")
+  expect tab.is_visible("6m ahead")
+  tab.click("Next timer")
+  expect tab.is_visible("Clean rub on pile A") and tab.is_disabled("Next timer")
+}
+
+test "sorting more sheets than are held is refused" {
+  tab = open_tab("/")
+  before = in_hand(tab)
+  sort(tab, "A", 50, 3)
+  expect tab.is_visible("The pile doesn't have that many held sheets.")
+  tab.click("Cancel")
+  expect in_hand(tab) == before
+}
+
+test "two tabs can't both sort the same sheets" {
+  (tab, other) = (open_tab("/"), open_tab("/"))
+  tab.click("Sort held sheets in pile A")
+  tab.type("Sheets saved", "52")
+  tab.type("Sheets spoiled", "0")
+  sort(other, "A", 0, 52)
+  tab.click("Record the sort")
+  expect tab.is_visible("The pile doesn't have that many held sheets.")
+  expect in_hand(other) == "3,136 good + 140 held + 274 spoiled = 3,550 issued"
+}
+
+test "a write-off needs a cause, and lowers the pile's drawing" {
+  tab = open_tab(winter_menu)
+  tab.click("Write off sheets from pile A")
+  tab.type("Sheets spoiled", "338")
+  tab.type("Cause", "  ")
+  tab.click("Write them off")
+  expect tab.is_visible("Fill in every field.")
+  tab.type("Cause", "Skid tipped")
+  tab.click("Write them off")
+  expect in_hand(tab) == "490 good + 0 held + 490 spoiled = 980 issued"
+  expect tab.attribute(css("rect.good"), "height") == "17"
+}
