@@ -12,6 +12,8 @@
   --good: light-dark(#26714f, #5fbf92);
   --held: light-dark(#955d00, #eab04d);
   --spoiled: light-dark(#b0362b, #f0847a);
+  --gripper: light-dark(#0b6fb0, #5bb8f0);
+  --guide: light-dark(#b8480c, #ff9a5c);
   --held-stripes: repeating-linear-gradient(135deg, #eeb54c 0 3px, #c98a1c 3px 5px);
 }
 
@@ -42,6 +44,7 @@ html { scroll-padding-top: calc(var(--bar-height) + 1rem); }
   letter-spacing: 0.08em; text-transform: uppercase;
 }
 
+dialog.roomy { width: min(48rem, 100vw - 2rem); max-width: none; }
 form { max-width: none; }
 form > footer { justify-content: start; }
 .fields { display: grid; grid-template-columns: repeat(auto-fill, minmax(8.25rem, 1fr)); gap: 0.7rem 0.9rem; align-items: start; }

@@ -139,8 +139,12 @@ pub fn Job.obstacle_at_press(self, pile: Size) -> Refusal? {
   none
 }
 
+pub fn Job.can_load(self, pile: Size, now: Moment) -> Bool {
+  @obstacle_at_press(pile) is none and @piles[pile].is_ready(now)
+}
+
 fn Job.load(edit self, pile: Size, now: Moment) {
-  claim succeeds == (old @obstacle_at_press(pile) is none and old @piles[pile].is_ready(now))
+  claim succeeds == old @can_load(pile, now)
 
   if @obstacle_at_press(pile) is some(refusal) { fail refusal }
   @piles[pile].load(now)

@@ -6,8 +6,9 @@ import ../rules/job { Job }
 import ../rules/pile { Pile, pile_name }
 import ../wording { countdown, sheets }
 import ./entry_form { EntryDialog, record_at_once }
+import ./turning { TurningDialog }
 
-type Asking = sort | write_off
+type Asking = sort | write_off | turn
 
 pub view Piles(id: Size, job: Job) {
   <section class="piles" aria-label="Piles">
@@ -56,6 +57,15 @@ view PileCard(id: Size, job: Job, index: Size, pile: Pile) {
         >
           "Write off sheets"
         </button>
+        if not @is_in_feeder and pile.passes_done < job.ticket.passes.size {
+          <button
+            class="small ghost"
+            aria-label="Gripper and guide edges of pile {@name}"
+            on.click={@asking = :turn}
+          >
+            <Icon name={icons.flip_horizontal_2}/>"Gripper and guide"
+          </button>
+        }
       </footer>
     }
   </article>
@@ -82,6 +92,7 @@ view PileCard(id: Size, job: Job, index: Size, pile: Pile) {
         "These come out of the good sheets in pile {@name}."
       }
     </EntryDialog>
+    some(:turn) => <TurningDialog id={id} job={job} pile={index} on.close={@asking = none}/>
     none => {}
   }
 }

@@ -1,0 +1,31 @@
+import test_tabs { BrowserTab, css, open_tab }
+
+with test_tabs
+
+// Where the gripper edge is from the top of the sheet, and the guide edge from its left.
+fn edges(tab: BrowserTab, figure: Str) -> (Text?, Text?) {
+  plan = "figure:{figure}-of-type"
+  (tab.attribute(css("{plan} .gripper-edge"), "y1"), tab.attribute(css("{plan} .guide-edge"), "x1"))
+}
+
+test "a turn from side to side keeps the gripper edge, and moves the guide" {
+  tab = open_tab("/")
+  tab.click("Gripper and guide edges of pile C")
+  expect tab.texts(css("figcaption"))
+    == ["As it was last fed, front up", "As it goes in now, back up"]
+  expect edges(tab, "first") == ("0", "0") and edges(tab, "last") == ("0", "100")
+  expect tab.is_visible("Move the side guide to the gear side, where the guide edge now is.")
+
+  // The front has its four inks, and the back is still white.
+  expect tab.count(css("figure:first-of-type path")) == 4
+  expect tab.count(css("figure:last-of-type path")) == 0
+}
+
+test "a second pass on the back needs no turn, and a wet pile is left alone" {
+  tab = open_tab("/")
+  tab.click("Gripper and guide edges of pile A")
+  expect edges(tab, "first") == ("0", "100") and edges(tab, "last") == ("0", "100")
+  expect tab.is_visible("Don't turn the pile. Keep its back face up.")
+  expect tab.is_visible("Leave it where it is for now. The pile's drying timer hasn't ended.")
+  expect tab.texts(css("dialog button")) == ["Close"]
+}
