@@ -58,3 +58,12 @@ input[inputmode] { font-family: var(--font-figures); }
   .room > main { padding-inline: 1rem; }
   .top-bar { position: static; padding-inline: 1rem; }
 }
+
+@media print {
+  @page { margin: 14mm; }
+  html { font-size: 12px; }
+  html, body { background: none; print-color-adjust: exact; }
+  .top-bar { display: none; }
+  .room { display: block; }
+  .room > main { padding: 0; }
+}

@@ -11,6 +11,7 @@ pub fn Draft.fill_in(self, template: Operation) -> Operation? {
   match template {
     :sort(pile, _, _) => :sort(pile, try @sheets, try @spoiled)
     :write_off(pile, _, _) => :write_off(pile, try @spoiled, try @trimmed_words())
+    :note(_) => :note(try @trimmed_words())
     else => template
   }
 }

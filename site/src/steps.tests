@@ -13,3 +13,11 @@ pub fn sort(tab: BrowserTab, pile: Str, saved: Int, spoiled: Int) {
   tab.type("Sheets spoiled", "{spoiled}")
   tab.click("Record the sort")
 }
+
+// The last rows of the record, each with its cells after the number and the time.
+pub fn last_rows(tab: BrowserTab, count: Size) -> List<Text> {
+  tab.click(css("[role=tab]", text: "Job record"))
+  cells =
+    tab.texts(css("tbody tr:nth-last-child(-n + {count}) > :nth-child(n + 3):nth-child(-n + 7)"))
+  List.filled_by(count, row => cells[row * 5..row * 5 + 5].join(" | "))
+}

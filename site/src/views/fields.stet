@@ -14,6 +14,7 @@ pub view Fields(template: Operation, edit draft: Draft) {
         <SheetsField label="Sheets spoiled" count={edit @draft.spoiled}/>
         <WordsField label="Cause" words={edit @draft.words}/>
       }
+      :note(_) => <WordsField label="Note" words={edit @draft.words}/>
       else => {}
     }
   </div>

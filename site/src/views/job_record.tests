@@ -1,0 +1,37 @@
+import test_tabs { css, open_tab }
+import ../steps { last_rows, seed_packets }
+
+with test_tabs
+
+test "the record has every entry, with the counts after it" {
+  tab = open_tab("/")
+  expect last_rows(tab, 5) == [
+    "Pile A ran out, 6 sheets jammed |  |  |  | ",
+    "Pile A ran out, 9 sheets jammed Correction: Found three more under the feedboard | 3,328 | 0 | 222 | 121",
+    "Loaded pile B | 3,328 | 0 | 222 | 121",
+    "Pull at 140 failed: hickeys, 0.05 mm, Black 1.72, Cyan 1.42. 192 sheets held | 3,136 | 192 | 222 | -67",
+    "Pull at 160 passed: 0.05 mm, Black 1.72, Cyan 1.42 | 3,136 | 192 | 222 | -67",
+  ]
+
+  // There are 3 issues, 21 entries for each whole pass, 12 for the third, and a correction.
+  expect tab.count(css("tbody tr")) == 58
+}
+
+test "a printout has the original of a corrected entry, and no controls" {
+  tab = open_tab("/")
+  _ = last_rows(tab, 1)
+  tab.set_printing(true)
+  expect tab.texts(css("del")) == ["Pile A ran out, 6 sheets jammed"]
+  expect tab.is_visible("Issued 1,200 sheets as pile A") and tab.is_visible("Checked by")
+  expect tab.texts(css("button")) == []
+}
+
+test "a note is the first entry on an empty record" {
+  tab = open_tab(seed_packets)
+  _ = last_rows(tab, 0)
+  expect tab.is_visible("Nothing has been recorded yet.")
+  tab.click("Add a note")
+  tab.type("Note", "Kraft is due at noon")
+  tab.click("Add the note")
+  expect last_rows(tab, 1) == ["Note: Kraft is due at noon | 0 | 0 | 0 | -2,520"]
+}
