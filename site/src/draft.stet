@@ -1,14 +1,24 @@
 // What's been typed into a form so far. A form is for one kind of operation, and uses only the
 // fields that it needs.
+import ./rules/ink { Density }
+import ./rules/readings { InkReading, Millimeters }
 import ./rules/operation { Operation }
 import ./rules/pile { Sheets }
 
-pub data Draft { sheets: Sheets? = none, spoiled: Sheets? = none, words: Text = "" }
+pub data Draft {
+  sheets: Sheets? = none,
+  spoiled: Sheets? = none,
+  register: Millimeters? = none,
+  densities: List<Density?> = [none, none],
+  words: Text = "",
+}
 
 // Puts the draft's figures in place of those in `template`, which says what kind of operation it
 // is, and for which pile or inks. Returns none while something is missing.
 pub fn Draft.fill_in(self, template: Operation) -> Operation? {
   match template {
+    :check_register(_, _) => :check_register(try @register, try @spoiled)
+    :read_inks(inks, _) => :read_inks(try @readings_of(inks), try @spoiled)
     :sort(pile, _, _) => :sort(pile, try @sheets, try @spoiled)
     :write_off(pile, _, _) => :write_off(pile, try @spoiled, try @trimmed_words())
     :note(_) => :note(try @trimmed_words())
@@ -18,4 +28,13 @@ pub fn Draft.fill_in(self, template: Operation) -> Operation? {
 
 fn Draft.trimmed_words(self) -> Text? {
   if @words.is_blank() { none } else { @words.trim() }
+}
+
+fn Draft.readings_of(self, inks: [InkReading]) -> List<InkReading>? {
+  var readings = List<InkReading>()
+  for unit, reading in inks {
+    readings.push(InkReading { ..reading, density: try @densities[unit] })
+  }
+
+  readings
 }

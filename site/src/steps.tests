@@ -1,5 +1,9 @@
 // Steps that the page tests share.
-import test_tabs { BrowserTab, css }
+import json
+import test_tabs { BrowserTab, css, open_tab }
+import ./rules/journal { Journal }
+import ./rules/operation { Operation }
+import ./rules/ticket { Ticket }
 
 pub const tide_tables = "/?job=4102"
 pub const winter_menu = "/?job=4103"
@@ -20,4 +24,14 @@ pub fn last_rows(tab: BrowserTab, count: Size) -> List<Text> {
   cells =
     tab.texts(css("tbody tr:nth-last-child(-n + {count}) > :nth-child(n + 3):nth-child(-n + 7)"))
   List.filled_by(count, row => cells[row * 5..row * 5 + 5].join(" | "))
+}
+
+// Opens a shop that has just this job.
+pub fn open_job(ticket: Ticket, operations: [Operation]) -> BrowserTab {
+  var journal = Journal()
+  id = journal.add_job(ticket)
+  journal.record(id, operations, Clock.now())
+  tab = open_tab("/")
+  tab.store(:local, "pressroom", "\{\"journal\":{json.encode(journal)}}")
+  tab
 }

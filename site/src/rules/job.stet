@@ -116,6 +116,16 @@ fn Job.issue(edit self, pile: Size, sheets: Sheets) {
   @issued += sheets
 }
 
+// The passes that some pile has as its next, in order.
+pub fn Job.passes_awaited(self) -> List<Size> {
+  var passes = List<Size>()
+  for pass in 0..@ticket.passes.size {
+    if @piles.any(pile => pile.awaits(pass)) { passes.push(pass) }
+  }
+
+  passes
+}
+
 pub fn Job.has_pile_ready_for(self, pass: Size, now: Moment) -> Bool {
   pass < @ticket.passes.size and @piles.any(pile => pile.awaits(pass) and pile.is_ready(now))
 }

@@ -41,7 +41,11 @@ pub view EntryForm(
   }
 
   <form on.submit={submit()} on.input={@problem = none}>
-    <Fields template={template} draft={edit @draft}/>
+    <Fields
+      template={template}
+      tolerances={pressroom.shop.jobs[id].tolerances}
+      draft={edit @draft}
+    />
     <Problem message={@problem}/>
     <footer><button class="primary">{button}</button>children()</footer>
   </form>

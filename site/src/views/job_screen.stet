@@ -4,6 +4,7 @@ import ../record { record_of }
 import ../rules/job { Job }
 import ../wording { job_number }
 import ./count { SheetCount }
+import ./docket { Docket }
 import ./job_record { JobRecord }
 import ./piles { Piles }
 
@@ -39,6 +40,7 @@ pub view JobScreen(id: Size, job: Job) {
   <tabs.Panel id="section">
     match @section {
       :docket => <div class="bench">
+        <Docket id={id} job={job} lines={@lines}/>
         <Piles id={id} job={job}/>
       </div>
       :record => <JobRecord id={id} job={job} lines={@lines}/>

@@ -1,0 +1,82 @@
+// The numbered docket for one pass.
+import icons { Icon }
+import locale
+import ../docket_steps { Step, current_step, lines_of_step }
+import ../pressroom
+import ../record { Line }
+import ../rules/job { Job }
+import ../rules/run { Run }
+import ./between_passes { BetweenPasses }
+import ./inks { InkChip }
+import ./setup { ColorStep, PileChoice, PlatesStep, RegisterStep }
+
+const most_lines_shown = 3
+
+pub view Docket(id: Size, job: Job, lines: List<Line>) {
+  live current = current_step(job)
+
+  <section class="docket panel" aria-label="Docket" tabindex="-1">
+    if job.run is some(run) and job.pass_on_press() is some(pass) {
+      <header>
+        <h2>"Pass {run.pass + 1} of {job.ticket.passes.size}, {pass.side.name}"</h2>
+        for unit, ink in pass.inks() key unit { <InkChip ink={ink}/> }
+      </header>
+    } else {
+      <div class="off-press stack"><BetweenPasses id={id} job={job}/></div>
+    }
+    if job.run is not none or (job.is_open() and not job.passes_awaited().is_empty()) {
+      <ol>
+        for step in Step.all {
+          <DocketStep
+            step={step}
+            current={@current}
+            lines={lines_of_step(pressroom.journal, lines, step)}
+          >
+            if job.run is some(run) { <Work id={id} job={job} run={run} step={step}/> }
+          </DocketStep>
+        }
+      </ol>
+    }
+  </section>
+}
+
+view DocketStep(step: Step, current: Step?, lines: List<Line>, children: view()) {
+  live is_done = current is some(reached) and Int(step) < Int(reached)
+
+  <li class="step" class.done={@is_done} aria-current={if current == step { "step" }}>
+    <span class="numeral">"{Int(step) + 1}"</span>
+    <h3>{step.title}</h3>
+    if current == step {
+      <div class="work stack">
+        children()
+        <div class="log" role="log">
+          for line in lines[max(0, lines.size - most_lines_shown)..] { <Logged line={line}/> }
+        </div>
+      </div>
+    } else if @is_done and lines.last() is some(line) {
+      <Logged line={line}/>
+    } else {
+      <p class="muted">{step.purpose}</p>
+    }
+  </li>
+}
+
+view Logged(line: Line) {
+  <p class="logged" class.fault={line.is_fault}>
+    <Icon name={if line.is_fault { icons.x } else { icons.check }}/>
+    <span>{line.text}</span>
+    <time>{locale.moment_time(line.at)}</time>
+  </p>
+}
+
+view Work(id: Size, job: Job, run: Run, step: Step) {
+  pass = job.ticket.passes[run.pass]
+
+  match step {
+    :plates => <PlatesStep id={id} pass={pass}/>
+    :paper => <PileChoice id={id} job={job} pass={run.pass}/>
+    :register => <RegisterStep id={id}/>
+    :color => <ColorStep id={id} pass={pass}/>
+    else => {}
+  }
+}

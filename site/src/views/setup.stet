@@ -1,0 +1,67 @@
+// The docket's steps before printing starts.
+import ../pressroom
+import ../rules/ink { Units }
+import ../rules/job { Job }
+import ../rules/lay { handling_for }
+import ../rules/pile { pile_name }
+import ../rules/readings { on_target }
+import ../rules/ticket { Pass }
+import ./entry_form { EntryForm }
+import ./turning { TurningDialog }
+
+pub view PlatesStep(id: Size, pass: Pass) {
+  <ul class="plates">
+    for line in plate_instructions(pressroom.shop.units, pass) { <li>{line}</li> }
+    <li>"Check the plates against the signed proof of the {pass.side.name}."</li>
+  </ul>
+  <EntryForm id={id} template={:hang_plates} button="The plates are hung"/>
+}
+
+fn plate_instructions(units: Units, pass: Pass) -> List<Text> {
+  var lines = List<Text>()
+  for unit, wanted in units.inked_for(pass.ink, pass.second_ink).both() {
+    work = match (units.both()[unit], wanted) {
+      (_, none) => "not used."
+      (_, some(ink)) if not pass.inks().has(ink) => "not used. Keep it off impression."
+      (none, some(ink)) => "ink up with {ink.label}, and hang its plate."
+      (some(loaded), some(ink)) if loaded == ink => "{ink.label} is already in. Hang its plate."
+      (some(loaded), some(ink)) =>
+        "wash out {loaded.label}, ink up with {ink.label}, and hang its plate."
+    }
+
+    lines.push("Unit {unit + 1}: {work}")
+  }
+
+  lines
+}
+
+// The piles that are waiting for this pass, each with a button or the reason that it has none.
+pub view PileChoice(id: Size, job: Job, pass: Size) {
+  var chosen: Size? = none
+  live verb = if handling_for(job.ticket, pass).turn is none { "Load" } else { "Turn and load" }
+
+  <div class="row pile-choice">
+    for index, pile in job.piles if pile.awaits(pass) key index {
+      if pile.obstacle(pressroom.now) is some(obstacle) {
+        <p class="muted">"Pile {pile_name(index)} has to wait. {obstacle.message}"</p>
+      } else {
+        <button class="primary" on.click={@chosen = index}>
+          "{@verb} pile {pile_name(index)}"
+        </button>
+      }
+    }
+  </div>
+  if @chosen is some(pile) and pile < job.piles.size {
+    <TurningDialog id={id} job={job} pile={pile} on.close={@chosen = none}/>
+  }
+}
+
+pub view RegisterStep(id: Size) {
+  <p>"Run a few sheets, and measure the mark that's furthest out. The sheets used are spoiled."</p>
+  <EntryForm id={id} template={:check_register(0, 0)} button="Record the register"/>
+}
+
+pub view ColorStep(id: Size, pass: Pass) {
+  <p>"Read each solid on the color bar. Printing starts once they're all within tolerance."</p>
+  <EntryForm id={id} template={:read_inks(on_target(pass.inks()), 0)} button="Record the readings"/>
+}
