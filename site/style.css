@@ -39,18 +39,21 @@ html { scroll-padding-top: calc(var(--bar-height) + 1rem); }
 .top-bar .name { display: flex; gap: 0.5rem; align-items: center; font-size: 1.05rem; font-weight: 700; }
 
 .panel { border: 1px solid var(--border); border-radius: var(--radius); background: var(--card); }
+.panel :is(h2, h3, p):not(dialog *) { margin-block: 0; }
 .caption {
   color: var(--muted-foreground); font-size: 0.72rem; font-weight: 700;
   letter-spacing: 0.08em; text-transform: uppercase;
 }
 
 dialog.roomy { width: min(48rem, 100vw - 2rem); max-width: none; }
-form { max-width: none; }
-form > footer { justify-content: start; }
-.fields { display: grid; grid-template-columns: repeat(auto-fill, minmax(8.25rem, 1fr)); gap: 0.7rem 0.9rem; align-items: start; }
+form { max-width: none; gap: 0.8rem; }
+form > footer { justify-content: start; margin: 0; padding: 0; border: 0; }
+.fields { display: grid; grid-template-columns: repeat(auto-fill, minmax(7.5rem, 1fr)); gap: 0.7rem 0.9rem; align-items: start; }
 .fields:empty { display: none; }
 .fields .whole-row { grid-column: 1 / -1; }
 .fields :is(input:not([type=checkbox]), select) { width: 100%; min-width: 0; }
+.fields .in-line { display: grid; grid-template-columns: auto 9rem; justify-content: start; align-items: center; gap: 0.75rem; }
+.fields .in-line select { grid-area: 1 / 2; margin: 0; }
 input[inputmode] { font-family: var(--font-figures); }
 
 @media (max-width: 68rem) {

@@ -20,7 +20,8 @@ pub fn current_step(job: Job) -> Step? {
   match run.stage {
     :plates => :plates
     :printing => if has_work { :printing } else { :wash_up }
-    _ if run.feeder is none => :paper
+    // A long make-ready can use up a small pile.
+    _ if not (run.feeder is some(pile) and job.piles[pile].has_sheets()) => :paper
     :register => :register
     :color => :color
   }

@@ -1,7 +1,7 @@
 // What's been typed into a form so far. A form is for one kind of operation, and uses only the
 // fields that it needs.
 import ./rules/ink { Density }
-import ./rules/readings { InkReading, Millimeters }
+import ./rules/readings { Defect, InkReading, Millimeters, Sample }
 import ./rules/operation { Operation }
 import ./rules/pile { Sheets }
 
@@ -10,6 +10,8 @@ pub data Draft {
   spoiled: Sheets? = none,
   register: Millimeters? = none,
   densities: List<Density?> = [none, none],
+  defect: Defect? = none,
+  washes: List<Bool> = [false, false],
   words: Text = "",
 }
 
@@ -19,6 +21,10 @@ pub fn Draft.fill_in(self, template: Operation) -> Operation? {
   match template {
     :check_register(_, _) => :check_register(try @register, try @spoiled)
     :read_inks(inks, _) => :read_inks(try @readings_of(inks), try @spoiled)
+    :pull(some(_), sample) => :pull(try @sheets, try @sample_of(sample.inks))
+    :pull(none, sample) => :pull(none, try @sample_of(sample.inks))
+    :run_out(pile, _) => :run_out(pile, try @spoiled)
+    :wash_up(_, _) => :wash_up(@washes[0], @washes[1])
     :sort(pile, _, _) => :sort(pile, try @sheets, try @spoiled)
     :write_off(pile, _, _) => :write_off(pile, try @spoiled, try @trimmed_words())
     :note(_) => :note(try @trimmed_words())
@@ -37,4 +43,8 @@ fn Draft.readings_of(self, inks: [InkReading]) -> List<InkReading>? {
   }
 
   readings
+}
+
+fn Draft.sample_of(self, inks: [InkReading]) -> Sample? {
+  Sample { register: try @register, inks: try @readings_of(inks), defect: @defect }
 }

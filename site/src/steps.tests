@@ -35,3 +35,25 @@ pub fn open_job(ticket: Ticket, operations: [Operation]) -> BrowserTab {
   tab.store(:local, "pressroom", "\{\"journal\":{json.encode(journal)}}")
   tab
 }
+
+// `counter` is empty for a pull at the end of a pile.
+pub fn pull(tab: BrowserTab, counter: Str, densities: [(Str, Str)]) {
+  if not counter.is_empty() { tab.type("Counter", counter) }
+  tab.type("Register, mm out", "0.05")
+  for (ink, density) in densities { tab.type("{ink} density", density) }
+  tab.click("Record the pull")
+}
+
+pub fn run_out(tab: BrowserTab, pile: Str) {
+  tab.click("Pile {pile} has run out")
+  tab.click("Start its timer")
+}
+
+// Takes the sample shift's pass 3 as far as its wash-up.
+pub fn print_rest_of_pass(tab: BrowserTab) {
+  run_out(tab, "B")
+  tab.click("Turn and load pile C")
+  tab.click("It's turned and loaded")
+  run_out(tab, "C")
+  pull(tab, "", [("Black", "1.70"), ("Cyan", "1.40")])
+}

@@ -5,8 +5,13 @@ import ../wording { job_number }
 import ./entry_form { record_at_once }
 
 pub view BetweenPasses(id: Size, job: Job) {
-  if job.passes_awaited().first() is some(next) {
+  if not job.is_open() {
+    <h2>"The docket is closed"</h2>
+    <p>"The job record has every entry, and is ready to print."</p>
+  } else if job.passes_awaited().first() is some(next) {
     <NextPass id={id} job={job} next={next}/>
+  } else if job.piles.any(pile => pile.has_sheets()) {
+    <Finishing id={id} job={job}/>
   } else {
     <h2>"Waiting for paper"</h2>
     <p>"The docket opens once the job has good sheets to print."</p>
@@ -39,5 +44,18 @@ view NextPass(id: Size, job: Job, next: Size) {
         "Run pass {next + 1} first if you can. Piles that are left behind will need a make-ready of their own."
       </p>
     }
+  }
+}
+
+view Finishing(id: Size, job: Job) {
+  <h2>"Every pass is printed"</h2>
+  match job.obstacle_to_finishing(pressroom.now) {
+    none => <div>
+      <button class="primary" on.click={record_at_once(id, :finish)}>"Send to finishing"</button>
+    </div>
+    some(:too_few_to_finish) => <p>
+      "The job is short. Make it up, or agree a smaller order, before it goes to finishing."
+    </p>
+    some(_) => <p>"It can go to finishing once each pile is dry, rubbed and sorted."</p>
   }
 }

@@ -8,6 +8,7 @@ import ../rules/job { Job }
 import ../rules/run { Run }
 import ./between_passes { BetweenPasses }
 import ./inks { InkChip }
+import ./printing { BreakOff, PrintingStep, WashUpStep }
 import ./setup { ColorStep, PileChoice, PlatesStep, RegisterStep }
 
 const most_lines_shown = 3
@@ -20,6 +21,7 @@ pub view Docket(id: Size, job: Job, lines: List<Line>) {
       <header>
         <h2>"Pass {run.pass + 1} of {job.ticket.passes.size}, {pass.side.name}"</h2>
         for unit, ink in pass.inks() key unit { <InkChip ink={ink}/> }
+        if @current != :wash_up and job.obstacle_to_wash_up() is none { <BreakOff id={id}/> }
       </header>
     } else {
       <div class="off-press stack"><BetweenPasses id={id} job={job}/></div>
@@ -65,7 +67,7 @@ view Logged(line: Line) {
   <p class="logged" class.fault={line.is_fault}>
     <Icon name={if line.is_fault { icons.x } else { icons.check }}/>
     <span>{line.text}</span>
-    <time>{locale.moment_time(line.at)}</time>
+    <time>{locale.moment_time(pressroom.journal.entries[line.entry].at)}</time>
   </p>
 }
 
@@ -77,6 +79,7 @@ view Work(id: Size, job: Job, run: Run, step: Step) {
     :paper => <PileChoice id={id} job={job} pass={run.pass}/>
     :register => <RegisterStep id={id}/>
     :color => <ColorStep id={id} pass={pass}/>
-    else => {}
+    :printing => <PrintingStep id={id} job={job} run={run}/>
+    :wash_up => <WashUpStep id={id}/>
   }
 }

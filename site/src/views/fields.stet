@@ -3,7 +3,7 @@ import ../draft { Draft }
 import ../rules/operation { Operation }
 import ../rules/pile { Sheets }
 import ../rules/ink { Density }
-import ../rules/readings { InkReading, Tolerances }
+import ../rules/readings { Defect, InkReading, Tolerances }
 import ./reading_fields { DensityField, RegisterField }
 
 pub view Fields(template: Operation, tolerances: Tolerances, edit draft: Draft) {
@@ -16,6 +16,24 @@ pub view Fields(template: Operation, tolerances: Tolerances, edit draft: Draft) 
       :read_inks(inks, _) => {
         <DensityFields inks={inks} tolerances={tolerances} densities={edit @draft.densities}/>
         <SheetsField label="Sheets used" count={edit @draft.spoiled}/>
+      }
+      :pull(counter, sample) => {
+        if counter is not none {
+          <SheetsField label="Counter" hint="From 0 on each pile" count={edit @draft.sheets}/>
+        }
+        <RegisterField tolerances={tolerances} register={edit @draft.register}/>
+        <DensityFields
+          inks={sample.inks}
+          tolerances={tolerances}
+          densities={edit @draft.densities}
+        />
+        <DefectField defect={edit @draft.defect}/>
+      }
+      :run_out(_, _) => <SheetsField label="Sheets jammed" count={edit @draft.spoiled}/>
+      :wash_up(_, _) => for unit in 0..2 {
+        <label>
+          <input type="checkbox" checked={edit @draft.washes[unit]}/>"Wash unit {unit + 1}"
+        </label>
       }
       :sort(_, _, _) => {
         <SheetsField label="Sheets saved" count={edit @draft.sheets}/>
@@ -37,8 +55,22 @@ view DensityFields(inks: List<InkReading>, tolerances: Tolerances, edit densitie
   }
 }
 
-pub view SheetsField(label: Str, edit count: Sheets?) {
-  <label>{label}<input required inputmode="numeric" autocomplete="off" value={edit @count}/></label>
+view DefectField(edit defect: Defect?) {
+  <label class="whole-row in-line">
+    "Visible defect"
+    <select value={edit @defect}>
+      <option value="">"None"</option>
+      for choice in Defect.all { <option value={choice.name}>{choice.label}</option> }
+    </select>
+  </label>
+}
+
+pub view SheetsField(label: Str, edit count: Sheets?, hint: Str = "") {
+  <label>
+    {label}
+    <input required inputmode="numeric" autocomplete="off" aria-label={label} value={edit @count}/>
+    if not hint.is_empty() { <small>{hint}</small> }
+  </label>
 }
 
 pub view WordsField(label: Str, edit words: Text) {

@@ -50,6 +50,9 @@ pub view PileChoice(id: Size, job: Job, pass: Size) {
         </button>
       }
     }
+    if not job.passes_awaited().has(pass) and job.unchecked() == 0 {
+      <p>"No sheets are left for this pass. Issue more paper, or wash up."</p>
+    }
   </div>
   if @chosen is some(pile) and pile < job.piles.size {
     <TurningDialog id={id} job={job} pile={pile} on.close={@chosen = none}/>

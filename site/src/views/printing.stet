@@ -1,0 +1,105 @@
+// The docket's last two steps.
+import icons { Icon }
+import ../draft { Draft }
+import ../pressroom
+import ../rules/job { Job }
+import ../rules/pile { pile_name }
+import ../rules/readings { Sample, on_target }
+import ../rules/run { Run }
+import ../wording { countdown, sheets }
+import ./entry_form { EntryDialog, EntryForm }
+import ./setup { PileChoice }
+
+pub view PrintingStep(id: Size, job: Job, run: Run) {
+  live sample = Sample { register: 0, inks: on_target(job.ticket.passes[run.pass].inks()) }
+
+  if run.feeder is some(pile) {
+    <Feeder key={pile} id={id} job={job} run={run} index={pile} sample={@sample}/>
+  } else {
+    <PileChoice id={id} job={job} pass={run.pass}/>
+    if job.unchecked() > 0 {
+      <p class="alert warning">
+        "No pull has judged the last {sheets(job.unchecked())}. The pass can't end without one, so take a sheet from the top of the delivery."
+      </p>
+      <EntryForm id={id} template={:pull(none, @sample)} button="Record the pull"/>
+    }
+  }
+}
+
+view Feeder(id: Size, job: Job, run: Run, index: Size, sample: Sample) {
+  var has_run_out = false
+  live pile = job.piles[index]
+  live name = pile_name(index)
+  live total = @pile.counter + @pile.unprinted
+
+  <div class="feeder">
+    <p>
+      <b>"Pile {@name}"</b>
+      " · counter last read {@pile.counter.with_commas()} of {@total.with_commas()}"
+    </p>
+    if job.pull_due_at() is some(due) {
+      <PullTimer left={due - pressroom.now} has_fault={run.has_fault}/>
+    }
+    <progress aria-label="Printed" max={max(@total, 1)} value={@pile.counter}></progress>
+  </div>
+  <EntryForm id={id} template={:pull(0, sample)} button="Record the pull">
+    <button type="button" on.click={@has_run_out = true}>"Pile {@name} has run out"</button>
+  </EntryForm>
+  if @has_run_out {
+    <EntryDialog
+      id={id}
+      template={:run_out(index, 0)}
+      title="Pile {@name} is printed"
+      button="Start its timer"
+      start={Draft { spoiled: 0 }}
+      on.close={@has_run_out = false}
+    >
+      "The last {sheets(@pile.unprinted)} will count as printed, apart from any that jammed. "
+      "The pile then dries for {job.tolerances.drying} min."
+    </EntryDialog>
+  }
+}
+
+view PullTimer(left: Duration, has_fault: Bool) {
+  <p class="pull-timer" class.due={left <= 0s}>
+    <Icon name={icons.timer}/>
+    if has_fault {
+      "Fix the fault, and pull again now"
+    } else if left > 0s {
+      "Next pull in {countdown(left)}"
+    } else if left > -1m {
+      "A pull is due now"
+    } else {
+      "A pull is {(-left / 1m).with_commas()} min overdue"
+    }
+  </p>
+}
+
+const both_units = Draft { washes: [true, true] }
+
+pub view WashUpStep(id: Size) {
+  <p>
+    "Tick the units that you're washing. An ink that's left in saves a wash if the next pass uses it."
+  </p>
+  <EntryForm id={id} template={:wash_up(true, true)} start={both_units} button="End the pass"/>
+}
+
+// This lets the operator free the press while some piles still wait for the pass.
+pub view BreakOff(id: Size) {
+  var is_asking = false
+
+  <button class="small" on.click={@is_asking = true}>"Wash up early"</button>
+  if @is_asking {
+    <EntryDialog
+      id={id}
+      template={:wash_up(true, true)}
+      title="End this pass early?"
+      button="End the pass"
+      start={both_units}
+      on.close={@is_asking = false}
+    >
+      "Piles that haven't been printed will need another make-ready. "
+      "Any pile in the feeder goes back as unprinted, so run it out first if you've started it."
+    </EntryDialog>
+  }
+}

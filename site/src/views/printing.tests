@@ -1,0 +1,101 @@
+import test_tabs { BrowserTab, css, open_tab, wait }
+import ../rules/examples { leaflet }
+import ../rules/ticket { Ticket }
+import ../steps { in_hand, open_job, print_rest_of_pass, pull, run_out, sort }
+
+with test_tabs
+
+fn make_ready(tab: BrowserTab) {
+  tab.type("Register, mm out", "0")
+  tab.type("Sheets used", "10")
+  tab.click("Record the register")
+  tab.type("Black density", "1.7")
+  tab.type("Sheets used", "20")
+  tab.click("Record the readings")
+}
+
+test "a job goes from white paper, through a tumble, to finishing" {
+  tab = open_job(Ticket { ..leaflet(), turn: :tumble }, [
+    :issue(0, 1300), :begin(0), :hang_plates, :load(0),
+  ])
+  make_ready(tab)
+  pull(tab, "1200", [("Black", "1.77")])
+  run_out(tab, "A")
+  pull(tab, "", [("Black", "1.78")])
+  tab.click("End the pass")
+  expect in_hand(tab) == "1,200 good + 70 held + 30 spoiled = 1,300 issued"
+
+  tab.click("Next timer")
+  tab.click("Clean rub on pile A")
+  expect not tab.is_visible("Begin pass 2")
+  sort(tab, "A", 50, 20)
+  tab.click("Begin pass 2")
+  tab.click("The plates are hung")
+  tab.click("Turn and load pile A")
+  expect tab.attribute(css("figure:last-of-type .gripper-edge"), "y1") == "70"
+  expect tab.is_visible("Leave the side guide on the operator side.")
+  tab.click("It's turned and loaded")
+  make_ready(tab)
+  run_out(tab, "A")
+  pull(tab, "", [("Black", "1.70")])
+  tab.click("End the pass")
+
+  expect not tab.is_visible("Send to finishing")
+  tab.click("Next timer")
+  tab.click("Clean rub on pile A")
+  tab.click("Send to finishing")
+  expect tab.is_visible("It went with 170 sheets to spare.")
+}
+
+test "the pull timer counts down, runs over, and starts again at each pull" {
+  tab = open_tab("/")
+  wait(5s)
+  expect tab.is_visible("Next pull in 5:55")
+  tab.click("+10 min")
+  expect tab.is_visible("A pull is 4 min overdue")
+  pull(tab, "700", [("Black", "1.70"), ("Cyan", "1.32")])
+  expect tab.is_visible("Fix the fault, and pull again now")
+  expect in_hand(tab) == "2,596 good + 732 held + 222 spoiled = 3,550 issued"
+  pull(tab, "710", [("Black", "1.70"), ("Cyan", "1.40")])
+  expect tab.texts(css(".feeder p"))
+    == ["Pile B · counter last read 710 of 1,184", "Next pull in 10:00"]
+}
+
+test "a defect fails a pull, and isn't carried over to the next" {
+  tab = open_tab("/")
+  tab.type("Visible defect", "Slur")
+  pull(tab, "200", [("Black", "1.70"), ("Cyan", "1.40")])
+  pull(tab, "300", [("Black", "1.70"), ("Cyan", "1.40")])
+  expect in_hand(tab) == "3,096 good + 232 held + 222 spoiled = 3,550 issued"
+}
+
+test "a counter that can't be right is refused, and the readings stay in the form" {
+  tab = open_tab("/")
+  (counter, message) = each(
+    ("159", "The counter is lower than it was at the last pull."),
+    ("160", "Nothing has been printed since the last pull."),
+    ("1185", "The pile doesn't have that many sheets left."),
+  )
+  pull(tab, counter, [("Black", "1.70"), ("Cyan", "1.41")])
+  expect tab.is_visible(message) and tab.value("Cyan density") == "1.41"
+}
+
+test "a wash-up leaves in the ink that isn't ticked" {
+  tab = open_tab("/")
+  expect not tab.is_visible("Wash up early")
+  print_rest_of_pass(tab)
+  tab.click("Wash unit 1")
+  tab.click("End the pass")
+  expect tab.texts(css(".units li")) == ["Unit 1 Black", "Unit 2 Clean"]
+}
+
+test "make-ready may use up a pile, and the pass may be given up" {
+  tab = open_job(leaflet(), [
+    :issue(0, 20), :issue(1, 900), :begin(0), :hang_plates, :load(0), :check_register(1, 20),
+  ])
+  tab.click("Load pile B")
+  tab.click("It's loaded")
+  tab.click("Wash up early")
+  tab.click("End the pass")
+  expect tab.texts(css(".pile .badge")) == ["Used up", "Ready for pass 1"]
+}
