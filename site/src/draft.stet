@@ -2,6 +2,7 @@
 // fields that it needs.
 import ./rules/ink { Density }
 import ./rules/readings { Defect, InkReading, Millimeters, Sample }
+import ./rules/ticket { Quantity }
 import ./rules/operation { Operation }
 import ./rules/pile { Sheets }
 
@@ -12,6 +13,7 @@ pub data Draft {
   densities: List<Density?> = [none, none],
   defect: Defect? = none,
   washes: List<Bool> = [false, false],
+  order: Quantity? = none,
   words: Text = "",
 }
 
@@ -27,6 +29,7 @@ pub fn Draft.fill_in(self, template: Operation) -> Operation? {
     :wash_up(_, _) => :wash_up(@washes[0], @washes[1])
     :sort(pile, _, _) => :sort(pile, try @sheets, try @spoiled)
     :write_off(pile, _, _) => :write_off(pile, try @spoiled, try @trimmed_words())
+    :change_order(_, _) => :change_order(try @order, try @trimmed_words())
     :note(_) => :note(try @trimmed_words())
     else => template
   }

@@ -18,7 +18,7 @@ pub table Refusal    | message: Str {
   wrong_inks         | "The readings aren't for this pass's inks."
   nothing_printed    | "Nothing has been printed since the last pull."
   needs_closing_pull | "The last sheets printed still need a pull."
-  press_busy         | "The press hasn't been washed up from the pass before."
+  press_busy         | "A pass is still on the press, until its wash-up."
   passes_remain      | "Some sheets still have a pass to go."
   too_few_to_finish  | "There aren't enough good sheets for the order and its finishing."
   job_closed         | "The job is closed."

@@ -30,3 +30,4 @@ i { display: inline-block; width: 0.7em; height: 0.7em; margin: 0 0.35em 0 0.1em
 [data-shade=pass] { background: light-dark(#b9bfc7, #565d67); }
 
 @media screen and (max-width: 46rem) { .count { grid-template-columns: minmax(0, 1fr); } }
+@media print { .remedies { display: none; } }

@@ -6,7 +6,8 @@ import ../wording { sheets }
 type Shade = good | held | spoiled | order | finishing | pass
 data Part { key label: Text, count: Int, shade: Shade }
 
-pub view SheetCount(job: Job) {
+// `children` are the ways to put a shortfall right, and only show when there is one.
+pub view SheetCount(job: Job, children: view()) {
   live forecast = Forecast(job)
   live scale = max(job.issued, @forecast.needed)
   live tone = if job.is_open() and job.issued > 0 { some(@forecast.outlook()) } else { none }
@@ -14,6 +15,9 @@ pub view SheetCount(job: Job) {
   <section class="count panel" aria-label="Sheet count" data-outlook={@tone}>
     <div class="verdict">
       <div role="status"><Verdict job={job} forecast={@forecast}/></div>
+      if job.is_open() and @forecast.outlook() == :short {
+        <div class="row remedies">children()</div>
+      }
     </div>
     <div class="balance">
       <Sum class="in-hand" parts={parts_in_hand(job)} total={job.issued} name="issued"/>

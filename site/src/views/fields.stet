@@ -43,6 +43,10 @@ pub view Fields(template: Operation, tolerances: Tolerances, edit draft: Draft) 
         <SheetsField label="Sheets spoiled" count={edit @draft.spoiled}/>
         <WordsField label="Cause" words={edit @draft.words}/>
       }
+      :change_order(_, _) => {
+        <label>"New order" <input required inputmode="numeric" value={edit @draft.order}/></label>
+        <WordsField label="Agreed with" words={edit @draft.words}/>
+      }
       :note(_) => <WordsField label="Note" words={edit @draft.words}/>
       else => {}
     }

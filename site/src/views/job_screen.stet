@@ -1,3 +1,5 @@
+import icons { Icon }
+import widgets/menus
 import widgets/tabs
 import ../pressroom
 import ../record { record_of }
@@ -5,6 +7,7 @@ import ../rules/job { Job }
 import ../wording { job_number }
 import ./count { SheetCount }
 import ./docket { Docket }
+import ./job_dialogs { JobDialog, Topic }
 import ./job_record { JobRecord }
 import ./piles { Piles }
 
@@ -15,6 +18,7 @@ table Section | label: Str {
 
 pub view JobScreen(id: Size, job: Job) {
   var section = Section.docket
+  var topic: Topic? = none
   live details = ["No. {job_number(id)}", job.ticket.customer, job.ticket.stock]
   live lines = record_of(pressroom.journal, id)
 
@@ -25,7 +29,14 @@ pub view JobScreen(id: Size, job: Job) {
       <p>{@details.filter(detail => not detail.is_empty()).join(" · ")}</p>
     </hgroup>
   </header>
-  <SheetCount job={job}/>
+  <SheetCount job={job}>
+    if job.issued == 0 {
+      <button class="small primary" on.click={@topic = :paper}>"Issue the paper"</button>
+    } else {
+      <button class="small primary" on.click={@topic = :paper}>"Make it up"</button>
+      <button class="small" on.click={@topic = :order}>"Deliver short"</button>
+    }
+  </SheetCount>
   <div class="toolbar">
     <tabs.Tabs
       id="section"
@@ -36,6 +47,7 @@ pub view JobScreen(id: Size, job: Job) {
     >
       view label(item) { {item.label} }
     </tabs.Tabs>
+    if job.is_open() { <JobButtons on.choose={@topic = value}/> }
   </div>
   <tabs.Panel id="section">
     match @section {
@@ -46,4 +58,21 @@ pub view JobScreen(id: Size, job: Job) {
       :record => <JobRecord id={id} job={job} lines={@lines}/>
     }
   </tabs.Panel>
+  if @topic is some(topic) {
+    <JobDialog id={id} job={job} topic={topic} on.close={@topic = none}/>
+  }
+}
+
+view JobButtons(on.choose: Topic) {
+  <button class="small ghost" on.click={on.choose(:paper)}>
+    <Icon name={icons.layers}/>"Issue paper"
+  </button>
+  <button class="small ghost" on.click={on.choose(:tolerances)}>
+    <Icon name={icons.sliders_horizontal}/>"Tolerances"
+  </button>
+  <menus.Menu class="small ghost icon" aria-label="More for this job">
+    view label() { <Icon name={icons.ellipsis}/> }
+    <menus.MenuItem on.click={on.choose(:order)}>"Change the order"</menus.MenuItem>
+    <menus.MenuItem on.click={on.choose(:cancel)}>"Call off the job"</menus.MenuItem>
+  </menus.Menu>
 }
