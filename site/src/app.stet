@@ -1,6 +1,7 @@
 import calls { CallError }
 import icons { Icon }
 import widgets/toasts
+import widgets/tooltips
 import ./pressroom
 import ./views/clock { ShopClock }
 import ./views/job_screen { JobScreen }
@@ -32,6 +33,7 @@ view Pressroom(job: Int? = none) at "/" {
       }
     </main>
     <toasts.ToastList/>
+    <tooltips.Tooltips/>
   </div>
 }
 

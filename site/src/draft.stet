@@ -13,25 +13,55 @@ pub data Draft {
   densities: List<Density?> = [none, none],
   defect: Defect? = none,
   washes: List<Bool> = [false, false],
+  is_clean: Bool = false,
   order: Quantity? = none,
   words: Text = "",
+}
+
+// The form as it would have been filled in for this operation, or none if that has no fields.
+pub fn Draft.of(operation: Operation) -> Draft? {
+  match operation {
+    :issue(_, sheets) => Draft { sheets }
+    :check_register(register, used) => Draft { register, spoiled: used }
+    :read_inks(readings, used) => Draft { densities: densities_of(readings), spoiled: used }
+    :pull(counter, sample) => Draft {
+      sheets: counter,
+      register: sample.register,
+      densities: densities_of(sample.inks),
+      defect: sample.defect,
+    }
+    :run_out(_, jammed) => Draft { spoiled: jammed }
+    :wash_up(first, second) => Draft { washes: [first, second] }
+    :rub(_, is_clean) => Draft { is_clean }
+    :sort(_, saved, spoiled) => Draft { sheets: saved, spoiled }
+    :write_off(_, spoiled, words) => Draft { spoiled, words }
+    :change_order(order, words) => Draft { order, words }
+    :note(words) => Draft { words }
+    :begin(_) | :hang_plates | :load(_) | :adjust(_) | :finish | :cancel => none
+  }
+}
+
+fn densities_of(readings: [InkReading]) -> List<Density?> {
+  readings.map(reading => some(reading.density))
 }
 
 // Puts the draft's figures in place of those in `template`, which says what kind of operation it
 // is, and for which pile or inks. Returns none while something is missing.
 pub fn Draft.fill_in(self, template: Operation) -> Operation? {
   match template {
+    :issue(pile, _) => :issue(pile, try @sheets)
     :check_register(_, _) => :check_register(try @register, try @spoiled)
     :read_inks(inks, _) => :read_inks(try @readings_of(inks), try @spoiled)
     :pull(some(_), sample) => :pull(try @sheets, try @sample_of(sample.inks))
     :pull(none, sample) => :pull(none, try @sample_of(sample.inks))
     :run_out(pile, _) => :run_out(pile, try @spoiled)
     :wash_up(_, _) => :wash_up(@washes[0], @washes[1])
+    :rub(pile, _) => :rub(pile, @is_clean)
     :sort(pile, _, _) => :sort(pile, try @sheets, try @spoiled)
     :write_off(pile, _, _) => :write_off(pile, try @spoiled, try @trimmed_words())
     :change_order(_, _) => :change_order(try @order, try @trimmed_words())
     :note(_) => :note(try @trimmed_words())
-    else => template
+    :begin(_) | :hang_plates | :load(_) | :adjust(_) | :finish | :cancel => template
   }
 }
 
@@ -50,4 +80,13 @@ fn Draft.readings_of(self, inks: [InkReading]) -> List<InkReading>? {
 
 fn Draft.sample_of(self, inks: [InkReading]) -> Sample? {
   Sample { register: try @register, inks: try @readings_of(inks), defect: @defect }
+}
+
+test "a correction's form starts out saying just what its entry does" (operation: Operation) {
+  draft = Draft.of(operation) else return
+
+  // The forms trim their words, and refuse blank ones.
+  has_words = operation is :write_off(_, _, _) | :change_order(_, _) | :note(_)
+  if has_words and draft.trimmed_words() != draft.words { return }
+  expect draft.fill_in(operation) == operation
 }

@@ -1,7 +1,7 @@
 // The page's state: the journal, which is saved in the browser, and the shop clock.
 import json { Json }
 import storage
-import ./rules/journal { Journal }
+import ./rules/journal { Correction, Journal }
 import ./rules/operation { Operation }
 import ./rules/samples { sample_shift }
 
@@ -47,6 +47,11 @@ fn read_clock() -> Moment {
 pub fn record(job: Size, operations: [Operation]) {
   at = read_clock()
   @store.change(saved => saved.journal.record(job, operations, at))
+}
+
+pub fn correct(entry: Size, operation: Operation?, reason: Str) {
+  correction = Correction { at: read_clock(), reason, operation }
+  @store.change(saved => saved.journal.correct(entry, correction))
 }
 
 pub fn advance_clock(time: Duration) {

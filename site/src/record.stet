@@ -4,6 +4,7 @@ import ./describe { describe, is_fault }
 import ./rules/forecast { Forecast }
 import ./rules/job { Job }
 import ./rules/journal { Entry, Journal }
+import ./rules/readings { Tolerances }
 import ./wording { sheets }
 
 // An entry has a line for its original and one for each correction. Only the last has the counts,
@@ -14,6 +15,8 @@ pub data Line {
   key number: Text,
   at: Moment,
   text: Text,
+  // These are the ones that the entry was judged by.
+  tolerances: Tolerances,
   reason: Text? = none,
   is_superseded: Bool = true,
   is_fault: Bool = false,
@@ -47,18 +50,22 @@ pub fn record_of(journal: Journal, id: Size) -> List<Line> {
 }
 
 fn versions(entry: Entry, position: Size, number: Int, job: Job) -> List<Line> {
-  original = describe(entry.original, job.ticket, job.tolerances)
-  var lines: List<Line> = [
-    Line { entry: position, number: "{number}", at: entry.at, text: original },
-  ]
+  original = Line {
+    entry: position,
+    number: "{number}",
+    at: entry.at,
+    text: describe(entry.original, job.ticket, job.tolerances),
+    tolerances: job.tolerances,
+  }
+
+  var lines: List<Line> = [original]
   for index, correction in entry.corrections {
-    text =
-      correction.operation.map(it => describe(it, job.ticket, job.tolerances)) else "Struck out"
+    text = correction.operation.map(it => describe(it, job.ticket, job.tolerances))
     lines.push(Line {
-      entry: position,
+      ..original,
       number: "{number}.{index + 1}",
       at: correction.at,
-      text,
+      text: text else "Struck out",
       reason: correction.reason,
     })
   }

@@ -1,4 +1,5 @@
 // What the operator measures on a sheet, and the tolerances that it's judged by.
+import fields
 import json { Json }
 import ./ink { Density, Ink }
 import ./pile { Sheets }
@@ -32,6 +33,7 @@ pub data InkReading { ink: Ink, density: Density }
 // A sheet that's pulled from the delivery. `register` is how far it's out at the worst mark.
 pub data Sample { register: Millimeters, inks: List<InkReading>, defect: Defect? = none }
 
+pub Tolerances is fields.Fields
 pub Tolerances is Json
 pub Defect is Json
 pub InkReading is Json

@@ -25,8 +25,8 @@ h3 { color: var(--muted-foreground); font-size: 0.9rem; }
 .log { display: grid; gap: 0.15rem; }
 .log:empty { display: none; }
 .logged { display: flex; gap: 0.4rem; align-items: center; color: var(--muted-foreground); font-size: 0.82rem; }
-.logged :global(svg) { flex: none; color: var(--good); }
-.logged.fault, .fault :global(svg) { color: var(--spoiled); }
+.logged > :global(svg) { flex: none; color: var(--good); }
+.logged.fault, .fault > :global(svg) { color: var(--spoiled); }
 time { margin-left: auto; white-space: nowrap; font-variant-numeric: tabular-nums; }
 
 @media (max-width: 46rem) {

@@ -7,13 +7,14 @@ import ../record { Line }
 import ../rules/job { Job }
 import ../rules/run { Run }
 import ./between_passes { BetweenPasses }
+import ./correction { CorrectButton }
 import ./inks { InkChip }
 import ./printing { BreakOff, PrintingStep, WashUpStep }
 import ./setup { ColorStep, PileChoice, PlatesStep, RegisterStep }
 
 const most_lines_shown = 3
 
-pub view Docket(id: Size, job: Job, lines: List<Line>) {
+pub view Docket(id: Size, job: Job, lines: List<Line>, on.correct: Line) {
   live current = current_step(job)
 
   <section class="docket panel" aria-label="Docket" tabindex="-1">
@@ -33,6 +34,7 @@ pub view Docket(id: Size, job: Job, lines: List<Line>) {
             step={step}
             current={@current}
             lines={lines_of_step(pressroom.journal, lines, step)}
+            on.correct={on.correct(value)}
           >
             if job.run is some(run) { <Work id={id} job={job} run={run} step={step}/> }
           </DocketStep>
@@ -42,7 +44,7 @@ pub view Docket(id: Size, job: Job, lines: List<Line>) {
   </section>
 }
 
-view DocketStep(step: Step, current: Step?, lines: List<Line>, children: view()) {
+view DocketStep(step: Step, current: Step?, lines: List<Line>, on.correct: Line, children: view()) {
   live is_done = current is some(reached) and Int(step) < Int(reached)
 
   <li class="step" class.done={@is_done} aria-current={if current == step { "step" }}>
@@ -52,22 +54,25 @@ view DocketStep(step: Step, current: Step?, lines: List<Line>, children: view())
       <div class="work stack">
         children()
         <div class="log" role="log">
-          for line in lines[max(0, lines.size - most_lines_shown)..] { <Logged line={line}/> }
+          for line in lines[max(0, lines.size - most_lines_shown)..] {
+            <Logged line={line} on.correct={on.correct(line)}/>
+          }
         </div>
       </div>
     } else if @is_done and lines.last() is some(line) {
-      <Logged line={line}/>
+      <Logged line={line} on.correct={on.correct(line)}/>
     } else {
       <p class="muted">{step.purpose}</p>
     }
   </li>
 }
 
-view Logged(line: Line) {
+view Logged(line: Line, on.correct) {
   <p class="logged" class.fault={line.is_fault}>
     <Icon name={if line.is_fault { icons.x } else { icons.check }}/>
     <span>{line.text}</span>
     <time>{locale.moment_time(pressroom.journal.entries[line.entry].at)}</time>
+    <CorrectButton line={line} on.click={on.correct()}/>
   </p>
 }
 

@@ -9,6 +9,7 @@ import ./reading_fields { DensityField, RegisterField }
 pub view Fields(template: Operation, tolerances: Tolerances, edit draft: Draft) {
   <div class="fields">
     match template {
+      :issue(_, _) => <SheetsField label="Sheets issued" count={edit @draft.sheets}/>
       :check_register(_, _) => {
         <RegisterField tolerances={tolerances} register={edit @draft.register}/>
         <SheetsField label="Sheets used" count={edit @draft.spoiled}/>
@@ -35,6 +36,9 @@ pub view Fields(template: Operation, tolerances: Tolerances, edit draft: Draft) 
           <input type="checkbox" checked={edit @draft.washes[unit]}/>"Wash unit {unit + 1}"
         </label>
       }
+      :rub(_, _) => <label class="whole-row">
+        <input type="checkbox" checked={edit @draft.is_clean}/>"The rub was clean"
+      </label>
       :sort(_, _, _) => {
         <SheetsField label="Sheets saved" count={edit @draft.sheets}/>
         <SheetsField label="Sheets spoiled" count={edit @draft.spoiled}/>

@@ -19,7 +19,7 @@ del { color: var(--muted-foreground); text-decoration-color: var(--spoiled); }
 @media print {
   .record { padding: 0; border: 0; }
   .record :global(td), .record :global(th) { padding: 2pt 4pt; font-size: 8.5pt; }
-  button { display: none; }
+  .record :global(button) { display: none; }
   .signatures { display: flex; gap: 2rem; padding-top: 2.5rem; break-inside: avoid; }
   .signatures span { flex: 1; border-top: 1px solid; }
 }

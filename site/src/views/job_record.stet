@@ -7,9 +7,10 @@ import ../pressroom
 import ../record { Line }
 import ../rules/job { Job }
 import ../wording { sheets }
+import ./correction { CorrectButton }
 import ./entry_form { EntryDialog }
 
-pub view JobRecord(id: Size, job: Job, lines: List<Line>) {
+pub view JobRecord(id: Size, job: Job, lines: List<Line>, on.correct: Line) {
   var is_noting = false
   live columns = [
     data_table.column("number", "No.", sortable: false, width: 56),
@@ -19,6 +20,7 @@ pub view JobRecord(id: Size, job: Job, lines: List<Line>) {
     data_table.column("held", "Held", sortable: false, width: 68),
     data_table.column("spoiled", "Spoiled", sortable: false, width: 76),
     data_table.column("spare", "Spare", sortable: false, width: 76),
+    data_table.actions_column("Corrections", width: 48),
   ]
   live table = data_table.table(lines, line => line.number, @columns, is_paged: false)
 
@@ -39,6 +41,7 @@ pub view JobRecord(id: Size, job: Job, lines: List<Line>) {
               match field {
                 "at" => "{locale.date_time(record.at, :month_and_day)}"
                 "text" => <Wording line={record}/>
+                "actions" => <CorrectButton line={record} on.click={on.correct(record)}/>
                 "number" => "{record.number}"
                 "good" => "{figure(record.good)}"
                 "held" => "{figure(record.held)}"

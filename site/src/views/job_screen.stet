@@ -2,9 +2,10 @@ import icons { Icon }
 import widgets/menus
 import widgets/tabs
 import ../pressroom
-import ../record { record_of }
+import ../record { Line, record_of }
 import ../rules/job { Job }
 import ../wording { job_number }
+import ./correction { CorrectionDialog }
 import ./count { SheetCount }
 import ./docket { Docket }
 import ./job_dialogs { JobDialog, Topic }
@@ -19,6 +20,7 @@ table Section | label: Str {
 pub view JobScreen(id: Size, job: Job) {
   var section = Section.docket
   var topic: Topic? = none
+  var correcting: Line? = none
   live details = ["No. {job_number(id)}", job.ticket.customer, job.ticket.stock]
   live lines = record_of(pressroom.journal, id)
 
@@ -52,12 +54,15 @@ pub view JobScreen(id: Size, job: Job) {
   <tabs.Panel id="section">
     match @section {
       :docket => <div class="bench">
-        <Docket id={id} job={job} lines={@lines}/>
+        <Docket id={id} job={job} lines={@lines} on.correct={@correcting = value}/>
         <Piles id={id} job={job}/>
       </div>
-      :record => <JobRecord id={id} job={job} lines={@lines}/>
+      :record => <JobRecord id={id} job={job} lines={@lines} on.correct={@correcting = value}/>
     }
   </tabs.Panel>
+  if @correcting is some(line) and pressroom.journal.entries.get(line.entry) is some(entry) {
+    <CorrectionDialog line={line} entry={entry} on.close={@correcting = none}/>
+  }
   if @topic is some(topic) {
     <JobDialog id={id} job={job} topic={topic} on.close={@topic = none}/>
   }

@@ -1,0 +1,87 @@
+import icons { Icon }
+import widgets/dialog
+import ../draft { Draft }
+import ../pressroom
+import ../record { Line }
+import ../rules/journal { Conflict, Entry }
+import ../rules/operation { Operation }
+import ./entry_form { Problem }
+import ./fields { Fields, WordsField }
+
+// This draws nothing for a line that can't be corrected.
+pub view CorrectButton(line: Line, on.click) {
+  entry = pressroom.journal.entries.get(line.entry) else return
+
+  if not line.is_superseded and entry.original.can_be_corrected() {
+    <button
+      class="small ghost icon correct"
+      aria-label="Correct entry {line.number}"
+      data-tip="Correct this entry"
+      on.click={on.click()}
+    >
+      <Icon name={icons.pencil}/>
+    </button>
+  }
+}
+
+pub view CorrectionDialog(line: Line, entry: Entry, on.close) {
+  var draft = Draft.of(entry.standing() else entry.original) else Draft {}
+  var reason = ""
+  var problem: Text? = none
+  live is_struck = entry.standing() is none
+  live has_figures = Draft.of(entry.original) is not none
+
+  fn correct_to(operation: Operation?) {
+    pressroom.correct(line.entry, operation, @reason.trim()) catch conflict {
+      @problem = explain(conflict, line.entry)
+      return
+    }
+
+    on.close()
+  }
+
+  fn submit() {
+    if not @has_figures and not @is_struck {
+      correct_to(none)
+    } else if @draft.fill_in(entry.original) is some(operation) {
+      correct_to(operation)
+    } else {
+      @problem = "Fill in every field."
+    }
+  }
+
+  <dialog.AlertDialog aria-label="Correct an entry" on.close={on.close()}>
+    <h2>"Correct entry {line.number}"</h2>
+    <p class="muted">"“{line.text}” will stay on the record, with a line through it."</p>
+    <form on.submit={submit()} on.input={@problem = none}>
+      <Fields template={entry.original} tolerances={line.tolerances} draft={edit @draft}/>
+      <div class="fields"><WordsField label="Reason" words={edit @reason}/></div>
+      <Problem message={@problem}/>
+      <footer>
+        if @is_struck {
+          <button class="primary">"Restore the entry"</button>
+        } else if @has_figures {
+          <button class="primary">"Record the correction"</button>
+          <button type="button" on.click={correct_to(none)}>"Strike it out"</button>
+        } else {
+          <button class="primary">"Strike it out"</button>
+        }
+        <button type="button" on.click={on.close()}>"Cancel"</button>
+      </footer>
+    </form>
+  </dialog.AlertDialog>
+}
+
+fn explain(conflict: Conflict, corrected: Size) -> Text {
+  if conflict.entry == corrected { return conflict.refusal.message }
+  journal = pressroom.journal
+  job = journal.entries[conflict.entry].job
+  place = if job == journal.entries[corrected].job {
+    ""
+  } else {
+    " of {journal.tickets[job].title}"
+  }
+
+  "Then entry {journal.number_of(conflict.entry)}{place} couldn't have happened. "
+    + "{conflict.refusal.message} Correct that entry first, or add a note."
+}

@@ -1,0 +1,65 @@
+import test_tabs { BrowserTab, css, open_tab }
+import ../steps { in_hand, last_rows, winter_menu }
+
+with test_tabs
+
+fn begin_correcting(tab: BrowserTab, number: Str) {
+  tab.click(css(`button[aria-label="Correct entry ` + number + `"]`))
+  tab.type("Reason", "Misread")
+}
+
+test "a failed pull that's corrected releases its sheets, and stays on the record" {
+  tab = open_tab("/")
+  begin_correcting(tab, "56")
+  tab.type(css("dialog select"), "None")
+  tab.click("Record the correction")
+  tab.reload()
+  expect in_hand(tab) == "3,328 good + 0 held + 222 spoiled = 3,550 issued"
+  expect last_rows(tab, 3)[..2] == [
+    "Pull at 140 failed: hickeys, 0.05 mm, Black 1.72, Cyan 1.42 |  |  |  | ",
+    "Pull at 140 passed: 0.05 mm, Black 1.72, Cyan 1.42 Correction: Misread | 3,328 | 0 | 222 | 123",
+  ]
+}
+
+test "a miscounted issue is carried through every later count" {
+  tab = open_tab(winter_menu)
+  tab.click("Job record")
+  begin_correcting(tab, "1")
+  tab.type("Sheets issued", "1080")
+  tab.click("Record the correction")
+  expect last_rows(tab, 1) == ["Pass ended, unit 2 washed | 928 | 0 | 152 | 29"]
+  expect tab.texts(css("del")) == ["Issued 980 sheets as pile A"]
+}
+
+test "a correction that contradicts a later entry names it, and changes nothing" {
+  tab = open_tab(winter_menu)
+  tab.click("Job record")
+  begin_correcting(tab, "1")
+  tab.type("Sheets issued", "600")
+  tab.click("Record the correction")
+  expect tab.has_text(css("dialog .alert"), "Then entry 9 couldn't have happened.")
+  tab.click("Cancel")
+  expect tab.count(css("del")) == 0 and in_hand(tab).ends_with("980 issued")
+}
+
+test "an entry can be struck out and restored, and every version stays" {
+  tab = open_tab(winter_menu)
+  tab.click("Clean rub on pile A")
+  tab.click("Job record")
+  tab.click("Correct entry 13")
+  tab.click("Strike it out")
+  expect tab.is_visible("Give a reason for the correction.")
+  tab.type("Reason", "Wrong pile")
+  tab.click("Strike it out")
+  tab.click("Docket and piles")
+  expect tab.is_visible("Rub check due")
+
+  tab.click("Job record")
+  begin_correcting(tab, "13.1")
+  tab.click("Restore the entry")
+  expect last_rows(tab, 3) == [
+    "Rub check on pile A passed |  |  |  | ",
+    "Struck out Correction: Wrong pile |  |  |  | ",
+    "Rub check on pile A passed Correction: Misread | 828 | 0 | 152 | -70",
+  ]
+}
