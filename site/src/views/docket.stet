@@ -9,6 +9,7 @@ import ../rules/run { Run }
 import ./between_passes { BetweenPasses }
 import ./correction { CorrectButton }
 import ./inks { InkChip }
+import ./other_jobs { OtherJobs }
 import ./printing { BreakOff, PrintingStep, WashUpStep }
 import ./setup { ColorStep, PileChoice, PlatesStep, RegisterStep }
 
@@ -25,7 +26,9 @@ pub view Docket(id: Size, job: Job, lines: List<Line>, on.correct: Line) {
         if @current != :wash_up and job.obstacle_to_wash_up() is none { <BreakOff id={id}/> }
       </header>
     } else {
-      <div class="off-press stack"><BetweenPasses id={id} job={job}/></div>
+      <div class="off-press stack">
+        <BetweenPasses id={id} job={job}/><OtherJobs id={id} job={job}/>
+      </div>
     }
     if job.run is not none or (job.is_open() and not job.passes_awaited().is_empty()) {
       <ol>
@@ -41,6 +44,7 @@ pub view Docket(id: Size, job: Job, lines: List<Line>, on.correct: Line) {
         }
       </ol>
     }
+    if job.run is not none { <OtherJobs id={id} job={job}/> }
   </section>
 }
 

@@ -75,13 +75,11 @@ view PullTimer(left: Duration, has_fault: Bool) {
   </p>
 }
 
-const both_units = Draft { washes: [true, true] }
-
 pub view WashUpStep(id: Size) {
   <p>
     "Tick the units that you're washing. An ink that's left in saves a wash if the next pass uses it."
   </p>
-  <EntryForm id={id} template={:wash_up(true, true)} start={both_units} button="End the pass"/>
+  <EntryForm id={id} template={:wash_up(false, false)} button="End the pass"/>
 }
 
 // This lets the operator free the press while some piles still wait for the pass.
@@ -92,10 +90,9 @@ pub view BreakOff(id: Size) {
   if @is_asking {
     <EntryDialog
       id={id}
-      template={:wash_up(true, true)}
+      template={:wash_up(false, false)}
       title="End this pass early?"
       button="End the pass"
-      start={both_units}
       on.close={@is_asking = false}
     >
       "Piles that haven't been printed will need another make-ready. "

@@ -84,7 +84,7 @@ test "a wash-up leaves in the ink that isn't ticked" {
   tab = open_tab("/")
   expect not tab.is_visible("Wash up early")
   print_rest_of_pass(tab)
-  tab.click("Wash unit 1")
+  tab.click("Wash unit 2")
   tab.click("End the pass")
   expect tab.texts(css(".units li")) == ["Unit 1 Black", "Unit 2 Clean"]
 }
