@@ -1,5 +1,6 @@
 import calls { CallError }
 import icons { Icon }
+import widgets/dialog
 import widgets/toasts
 import widgets/tooltips
 import ./pressroom
@@ -7,6 +8,8 @@ import ./views/clock { ShopClock }
 import ./views/job_screen { JobScreen }
 import ./views/sidebar { Sidebar }
 import ./wording { job_index }
+
+claim before pressroom.start_over(_) { dialog.confirm returned true }
 
 view Pressroom(job: Int? = none) at "/" {
   // This is chosen once, so that a wash-up doesn't take the operator to another job.
@@ -28,10 +31,15 @@ view Pressroom(job: Int? = none) at "/" {
       }
       if @chosen is some(index) and pressroom.shop.jobs.get(index) is some(found) {
         <JobScreen key={index} id={index} job={found}/>
+      } else if pressroom.shop.jobs.is_empty() {
+        <div class="empty">
+          <h1>"The shop has no jobs"</h1><p>"Press New job to write the first ticket."</p>
+        </div>
       } else {
         <div class="empty"><h1>"There's no such job"</h1><p>"Choose one from the list."</p></div>
       }
     </main>
+    <dialog.ConfirmDialog/>
     <toasts.ToastList/>
     <tooltips.Tooltips/>
   </div>

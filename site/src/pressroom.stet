@@ -4,6 +4,7 @@ import storage
 import ./rules/journal { Correction, Journal }
 import ./rules/operation { Operation }
 import ./rules/samples { sample_shift }
+import ./rules/ticket { Ticket }
 
 data Saved { journal: Journal, seconds_ahead: Int = 0 }
 Saved is Json
@@ -52,6 +53,17 @@ pub fn record(job: Size, operations: [Operation]) {
 pub fn correct(entry: Size, operation: Operation?, reason: Str) {
   correction = Correction { at: read_clock(), reason, operation }
   @store.change(saved => saved.journal.correct(entry, correction))
+}
+
+pub fn add_job(ticket: Ticket) -> Size { @store.change(saved => saved.journal.add_job(ticket)) }
+
+pub fn rewrite_ticket(job: Size, ticket: Ticket) {
+  @store.change(saved => saved.journal.rewrite_ticket(job, ticket))
+}
+
+pub fn start_over(with_samples: Bool) {
+  @device_time = Clock.now()
+  @store.set(Saved { journal: if with_samples { sample_shift(@device_time) } else { Journal() } })
 }
 
 pub fn advance_clock(time: Duration) {

@@ -6,14 +6,16 @@ import ../rules/ticket { Quantity }
 import ../wording { sheets }
 import ./entry_form { EntryDialog }
 import ./issue_paper { IssueDialog }
+import ./ticket_form { TicketDialog }
 import ./tolerances { TolerancesDialog }
 
-pub type Topic = paper | tolerances | order | cancel
+pub type Topic = ticket | paper | tolerances | order | cancel
 
 pub view JobDialog(id: Size, job: Job, topic: Topic, on.close) {
   live deliverable = max(0, job.order + Forecast(job).spare)
 
   match topic {
+    :ticket => <TicketDialog id={id} start={job.ticket} on.close={on.close()}/>
     :paper => <IssueDialog id={id} job={job} on.close={on.close()}/>
     :tolerances => <TolerancesDialog id={id} current={job.tolerances} on.close={on.close()}/>
     :order => <EntryDialog

@@ -49,7 +49,9 @@ pub view JobScreen(id: Size, job: Job) {
     >
       view label(item) { {item.label} }
     </tabs.Tabs>
-    if job.is_open() { <JobButtons on.choose={@topic = value}/> }
+    if job.is_open() {
+      <JobButtons has_entries={not @lines.is_empty()} on.choose={@topic = value}/>
+    }
   </div>
   <tabs.Panel id="section">
     match @section {
@@ -68,7 +70,12 @@ pub view JobScreen(id: Size, job: Job) {
   }
 }
 
-view JobButtons(on.choose: Topic) {
+view JobButtons(has_entries: Bool, on.choose: Topic) {
+  if not has_entries {
+    <button class="small ghost" on.click={on.choose(:ticket)}>
+      <Icon name={icons.pencil}/>"Edit the ticket"
+    </button>
+  }
   <button class="small ghost" on.click={on.choose(:paper)}>
     <Icon name={icons.layers}/>"Issue paper"
   </button>

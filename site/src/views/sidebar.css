@@ -23,6 +23,7 @@ small { color: var(--muted-foreground); font-weight: 400; white-space: nowrap; }
 .jobs a[aria-current] {
   border-color: var(--border); background: var(--card); box-shadow: inset 3px 0 var(--foreground);
 }
+.row > button { background: var(--card); box-shadow: 0 0 0 1px var(--border); }
 
 @media (max-width: 68rem) {
   aside { position: static; max-height: none; gap: 0.75rem; padding: 1rem 1rem 0; }

@@ -1,8 +1,23 @@
+import icons { Icon }
+import router
+import widgets/dialog
+import widgets/menus
 import ../pressroom
 import ../rules/forecast { Forecast }
 import ../rules/job { Job }
 import ../wording { job_number }
 import ./inks { InkChip }
+import ./ticket_form { TicketDialog }
+
+action ask_to_start_over(with_samples: Bool) {
+  skip if running
+
+  detail = "This erases every job and its record from this browser, and resets the clock."
+  if await dialog.confirm("Start over?", detail, accept: "Erase everything", is_destructive: true) {
+    pressroom.start_over(with_samples)
+    router.push("/?job={job_number(0)}")
+  }
+}
 
 pub view Sidebar(chosen: Size?) {
   <aside>
@@ -30,7 +45,22 @@ pub view Sidebar(chosen: Size?) {
         }
       </div>
     </nav>
+    <ShopButtons/>
   </aside>
+}
+
+view ShopButtons() {
+  var is_writing = false
+
+  <div class="row">
+    <button class="small" on.click={@is_writing = true}><Icon name={icons.plus}/>"New job"</button>
+    <menus.Menu class="small ghost">
+      view label() { "Start over" }
+      <menus.MenuItem on.click={ask_to_start_over(true)}>"With the sample jobs"</menus.MenuItem>
+      <menus.MenuItem on.click={ask_to_start_over(false)}>"With an empty shop"</menus.MenuItem>
+    </menus.Menu>
+  </div>
+  if @is_writing { <TicketDialog on.close={@is_writing = false}/> }
 }
 
 view Standing(job: Job) {
