@@ -50,6 +50,7 @@ dialog.roomy { width: min(48rem, 100vw - 2rem); max-width: none; }
 form { max-width: none; gap: 0.8rem; }
 form > footer { justify-content: start; margin: 0; padding: 0; border: 0; }
 .fields { display: grid; grid-template-columns: repeat(auto-fill, minmax(7.5rem, 1fr)); gap: 0.7rem 0.9rem; align-items: start; }
+.fields.pairs { grid-template-columns: 1fr 1fr; align-items: end; }
 .fields:empty { display: none; }
 .fields .whole-row { grid-column: 1 / -1; }
 .fields :is(input:not([type=checkbox]), select) { width: 100%; min-width: 0; }

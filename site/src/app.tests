@@ -41,3 +41,12 @@ test "a saved record that breaks the rules isn't believed" {
   tab.reload()
   expect tab.is_visible("The saved record couldn't be read, so these are the sample jobs.")
 }
+
+test "the route shows how far each pass has come, and a new pile sets the first ones back" {
+  tab = open_tab("/")
+  expect tab.texts(css(".route small")) == ["printed", "printed", "on press", "to come"]
+  tab.click("Issue paper")
+  tab.type("Sheets", "300")
+  tab.click("Issue it")
+  expect tab.texts(css(".route small")) == ["3 of 4 piles", "3 of 4 piles", "on press", "to come"]
+}

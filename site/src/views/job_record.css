@@ -3,7 +3,8 @@ header { display: flex; flex-wrap: wrap; gap: 0.5rem; align-items: center; }
 h2 { flex: 1 0 14rem; }
 h2 small { margin-left: 0.4rem; color: var(--muted-foreground); font-weight: 400; }
 
-dl { display: grid; grid-template-columns: auto 1fr; gap: 0.2rem 1rem; align-items: baseline; margin: 0; }
+.summary { display: flex; flex-wrap: wrap; gap: 1rem 2rem; align-items: start; }
+dl { flex: 1 1 22rem; display: grid; grid-template-columns: auto 1fr; gap: 0.2rem 1rem; align-items: baseline; margin: 0; }
 dt { color: var(--muted-foreground); }
 dt, dd { margin: 0; }
 

@@ -9,6 +9,7 @@ import ../rules/job { Job }
 import ../wording { sheets }
 import ./correction { CorrectButton }
 import ./entry_form { EntryDialog }
+import ./spare_chart { SpareChart }
 
 pub view JobRecord(id: Size, job: Job, lines: List<Line>, on.correct: Line) {
   var is_noting = false
@@ -30,7 +31,7 @@ pub view JobRecord(id: Size, job: Job, lines: List<Line>, on.correct: Line) {
       <button on.click={@is_noting = true}>"Add a note"</button>
       <button class="primary" on.click={Window.print()}><Icon name={icons.printer}/>"Print"</button>
     </header>
-    <Particulars job={job}/>
+    <div class="summary"><Particulars job={job}/><SpareChart lines={lines}/></div>
     <data_table.Table table={@table} label="Entries" empty="Nothing has been recorded yet.">
       // Every row is drawn, so that the whole record is always there to print.
       view body() {

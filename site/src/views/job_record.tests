@@ -1,5 +1,5 @@
 import test_tabs { css, open_tab }
-import ../steps { last_rows, seed_packets }
+import ../steps { last_rows, seed_packets, winter_menu }
 
 with test_tabs
 
@@ -34,4 +34,15 @@ test "a note is the first entry on an empty record" {
   tab.type("Note", "Kraft is due at noon")
   tab.click("Add the note")
   expect last_rows(tab, 1) == ["Note: Kraft is due at noon | 0 | 0 | 0 | -2,520"]
+}
+
+// The menu's second register check took its make-ready to 85 sheets, and past its allowance.
+test "the chart shows the entry at which a job went short" {
+  tab = open_tab(winter_menu)
+  tab.click("Job record")
+  expect tab.is_visible("Spare sheets, entry by entry: from 11 to -70")
+  expect tab.count(css(".spare-chart rect")) == 11 and tab.count(css(".spare-chart .short")) == 7
+  expect tab.attribute(css(".spare-chart svg"), "viewBox") == "0 -11 11 81"
+  expect tab.attribute(css(".spare-chart rect:nth-of-type(4)"), "y") == "-11"
+  expect tab.attribute(css(".spare-chart rect:nth-of-type(5)"), "height") == "13"
 }

@@ -11,6 +11,7 @@ import ./docket { Docket }
 import ./job_dialogs { JobDialog, Topic }
 import ./job_record { JobRecord }
 import ./piles { Piles }
+import ./route { Route }
 
 table Section | label: Str {
   docket      | "Docket and piles"
@@ -30,6 +31,7 @@ pub view JobScreen(id: Size, job: Job) {
       <h1>{job.ticket.title}</h1>
       <p>{@details.filter(detail => not detail.is_empty()).join(" · ")}</p>
     </hgroup>
+    <Route job={job}/>
   </header>
   <SheetCount job={job}>
     if job.issued == 0 {
