@@ -46,6 +46,7 @@ html { scroll-padding-top: calc(var(--bar-height) + 1rem); }
 }
 
 button.correct { flex: none; margin-block: -0.15rem; color: var(--muted-foreground); }
+button.correct svg { width: 0.85rem; height: 0.85rem; }
 dialog.roomy { width: min(48rem, 100vw - 2rem); max-width: none; }
 form { max-width: none; gap: 0.8rem; }
 form > footer { justify-content: start; margin: 0; padding: 0; border: 0; }

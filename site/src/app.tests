@@ -50,3 +50,11 @@ test "the route shows how far each pass has come, and a new pile sets the first 
   tab.click("Issue it")
   expect tab.texts(css(".route small")) == ["3 of 4 piles", "3 of 4 piles", "on press", "to come"]
 }
+
+test "the docket and the record fit a phone" {
+  tab = open_tab("/")
+  tab.resize(360, 740)
+  expect not tab.overflows_horizontally(css("html"))
+  tab.click("Job record")
+  expect not tab.overflows_horizontally(css("html"))
+}

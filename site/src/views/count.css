@@ -8,6 +8,7 @@
 [data-outlook=short] { --tone: var(--spoiled); }
 
 .verdict { display: grid; gap: 0.5rem; }
+[role=status] { display: grid; gap: 0.2rem; }
 h2 { color: var(--tone); font-size: 1.5rem; letter-spacing: -0.02em; }
 p { color: var(--muted-foreground); font-size: 0.875rem; }
 .term { white-space: nowrap; }

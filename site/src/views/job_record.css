@@ -1,4 +1,4 @@
-.record { --background: var(--card); display: grid; grid-template-columns: minmax(0, 1fr); gap: 1rem; padding: 1.1rem 1.25rem; }
+.record { display: grid; grid-template-columns: minmax(0, 1fr); gap: 1rem; padding: 1.1rem 1.25rem; }
 header { display: flex; flex-wrap: wrap; gap: 0.5rem; align-items: center; }
 h2 { flex: 1 0 14rem; }
 h2 small { margin-left: 0.4rem; color: var(--muted-foreground); font-weight: 400; }
@@ -11,6 +11,7 @@ dt, dd { margin: 0; }
 del { color: var(--muted-foreground); text-decoration-color: var(--spoiled); }
 .fault { color: var(--spoiled); font-weight: 600; }
 .reason { display: block; color: var(--held); overflow-wrap: anywhere; }
+.record :global(tr) { --row-background: var(--card); }
 .record :global(tr:has(del, .reason)) { --row-background: color-mix(in srgb, #e2a233 9%, var(--card)); }
 .record :global(tbody tr), .record :global(td) { height: auto; }
 .record :global(td) { padding-block: 0.25rem; }

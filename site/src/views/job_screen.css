@@ -7,4 +7,5 @@ h1 { font-size: 1.55rem; }
 .bench { display: grid; grid-template-columns: minmax(0, 1fr) 22.5rem; gap: 1rem; align-items: start; }
 
 @media (max-width: 54rem) { .bench { grid-template-columns: minmax(0, 1fr); } }
+@media (max-width: 34rem) { .toolbar :global([role=tablist]) { order: 1; width: 100%; } }
 @media print { .toolbar { display: none; } }

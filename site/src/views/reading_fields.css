@@ -1,5 +1,5 @@
 .gauge {
-  position: relative; width: 100%; height: 5px;
+  position: relative; grid-column: 1 / -1; height: 5px;
   background: linear-gradient(90deg, var(--border) 25%, color-mix(in srgb, var(--good) 50%, var(--card)) 0 75%, var(--border) 0);
 }
 .needle { position: absolute; inset-block: -3px; width: 3px; translate: -50%; background: var(--foreground); }

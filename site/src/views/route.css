@@ -7,4 +7,5 @@ small { color: var(--muted-foreground); font-size: inherit; }
 .on-press small { color: var(--foreground); }
 .to-come svg { opacity: 0.45; }
 
+@media (max-width: 46rem) { li { grid-template-columns: 4.6rem; } svg { margin-bottom: 0.3rem; } }
 @media print { .route { display: none; } }

@@ -19,6 +19,7 @@ small { color: var(--muted-foreground); font-weight: 400; white-space: nowrap; }
   border: 1px solid transparent; border-radius: var(--radius);
 }
 .jobs strong { width: 100%; overflow-wrap: anywhere; }
+.badge { box-shadow: inset 0 0 0 1px color-mix(in srgb, currentColor 18%, transparent); }
 .jobs a:hover { border-color: var(--border); }
 .jobs a[aria-current] {
   border-color: var(--border); background: var(--card); box-shadow: inset 3px 0 var(--foreground);
