@@ -20,6 +20,7 @@ pub data Line {
   reason: Text? = none,
   is_superseded: Bool = true,
   is_fault: Bool = false,
+  newly_held: Int = 0,
   good: Int? = none,
   held: Int? = none,
   spoiled: Int? = none,
@@ -27,6 +28,10 @@ pub data Line {
 }
 
 pub Line is fields.Fields
+
+pub fn Line.text_with_outcome(self) -> Text {
+  if @newly_held > 0 { "{@text}. {sheets(@newly_held)} held" } else { @text }
+}
 
 pub fn record_of(journal: Journal, id: Size) -> List<Line> {
   var job = Job(journal.tickets[id]), lines = List<Line>(), number = 0
@@ -40,7 +45,7 @@ pub fn record_of(journal: Journal, id: Size) -> List<Line> {
     operation = entry.standing() else continue
     held_before = job.held()
     job.apply(operation, entry.at) catch _ { panic("only a journal that replays is ever kept") }
-    if job.held() > held_before { last.text += ". {sheets(job.held() - held_before)} held" }
+    last.newly_held = max(0, job.held() - held_before)
     last.is_fault = is_fault(operation, job.tolerances)
     (last.good, last.held, last.spoiled) = (job.good(), job.held(), job.spoiled())
     last.spare = Forecast(job).spare

@@ -11,6 +11,7 @@ fn begin_correcting(tab: BrowserTab, number: Str) {
 test "a failed pull that's corrected releases its sheets, and stays on the record" {
   tab = open_tab("/")
   begin_correcting(tab, "56")
+  expect tab.has_text(css("dialog"), "Cyan 1.42” will stay on the record")
   tab.type(css("dialog select"), "None")
   tab.click("Record the correction")
   tab.reload()

@@ -74,7 +74,7 @@ view DocketStep(step: Step, current: Step?, lines: List<Line>, on.correct: Line,
 view Logged(line: Line, on.correct) {
   <p class="logged" class.fault={line.is_fault}>
     <Icon name={if line.is_fault { icons.x } else { icons.check }}/>
-    <span>{line.text}</span>
+    <span>{line.text_with_outcome()}</span>
     <time>{locale.moment_time(pressroom.journal.entries[line.entry].at)}</time>
     <CorrectButton line={line} on.click={on.correct()}/>
   </p>

@@ -90,7 +90,7 @@ view Wording(line: Line) {
   if line.is_superseded {
     <del>{line.text}</del>
   } else {
-    <span class.fault={line.is_fault}>{line.text}</span>
+    <span class.fault={line.is_fault}>{line.text_with_outcome()}</span>
   }
   if line.reason is some(reason) { " " <small class="reason">"Correction: {reason}"</small> }
 }
