@@ -58,3 +58,13 @@ test "the docket and the record fit a phone" {
   tab.click("Job record")
   expect not tab.overflows_horizontally(css("html"))
 }
+
+test "the list says when a pull or a rub check falls due" {
+  tab = open_tab("/?job=4103")
+  tab.click("Smeared rub on pile A")
+  expect tab.texts(css("nav small"))[..3]
+    == ["No. 4101 · on press", "No. 4102", "No. 4103 · drying"]
+  tab.click("+1 hour")
+  expect tab.texts(css("nav small"))[..3]
+    == ["No. 4101 · pull due", "No. 4102", "No. 4103 · rub due"]
+}

@@ -33,6 +33,10 @@ pub fn Job.unchecked(self) -> Int { @piles.sum(pile => Int(pile.unchecked)) }
 
 pub fn Job.is_open(self) -> Bool { @status == :open }
 
+pub fn Job.is_drying(self, now: Moment) -> Bool {
+  @piles.any(pile => pile.has_sheets() and pile.is_drying(now))
+}
+
 pub fn Job.pass_on_press(self) -> Pass? { @ticket.passes[(try @run).pass] }
 
 pub fn Job.feeder(self) -> Size? { (try @run).feeder }

@@ -6,7 +6,7 @@ import ../wording { job_number }
 
 // This shows only while one of the job's piles is drying.
 pub view OtherJobs(id: Size, job: Job) {
-  live is_drying = job.piles.any(pile => pile.has_sheets() and pile.is_drying(pressroom.now))
+  live is_drying = job.is_drying(pressroom.now)
   live fits = other_jobs(pressroom.shop, id, pressroom.now)
 
   if job.is_open() and @is_drying {

@@ -37,7 +37,8 @@ pub view Sidebar(chosen: Size?) {
             <a href="/?job={job_number(id)}" aria-current={if chosen == id { "page" }}>
               <strong>{job.ticket.title}</strong>
               <small>
-                "No. {job_number(id)}" if job.run is not none { " · on press" }
+                "No. {job_number(id)}"
+                if activity(job, pressroom.now) is some(doing) { " · {doing}" }
               </small>
               <Standing job={job}/>
             </a>
@@ -47,6 +48,15 @@ pub view Sidebar(chosen: Size?) {
     </nav>
     <ShopButtons/>
   </aside>
+}
+
+// The most pressing thing about a job, so that a timer isn't missed from another job's screen.
+fn activity(job: Job, now: Moment) -> Text? {
+  if not job.is_open() { return none }
+  if job.pull_due_at() is some(due) and due <= now { return "pull due" }
+  if job.run is not none { return "on press" }
+  if job.piles.any(pile => pile.has_sheets() and pile.is_rub_due(now)) { return "rub due" }
+  if job.is_drying(now) { "drying" } else { none }
 }
 
 view ShopButtons() {
