@@ -68,3 +68,8 @@ test "the list says when a pull or a rub check falls due" {
   expect tab.texts(css("nav small"))[..3]
     == ["No. 4101 · pull due", "No. 4102", "No. 4103 · rub due"]
 }
+
+test "no run of clicks and typing breaks the page" {
+  set_time_limit(120s)
+  open_tab(each("/", "/?job=4103", "/?job=4104")).run_random_steps(150)
+}

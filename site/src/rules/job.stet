@@ -60,6 +60,17 @@ pub fn Job.apply(edit self, operation: Operation, now: Moment) {
     if @piles[index].unprinted > before.unprinted { before.is_ready(now) }
   }
 
+  // Only its own sort releases a pile's held sheets, and only its own clean rub passes it.
+  claim every index, before in old @piles {
+    if @piles[index].held < before.held { operation is :sort(pile, _, _) and pile == index }
+  }
+
+  claim every index, before in old @piles {
+    if @piles[index].rub == :passed and before.rub != :passed {
+      operation is :rub(pile, true) and pile == index and not before.is_drying(now)
+    }
+  }
+
   if not @is_open() and operation is not :note(_) { fail Refusal.job_closed }
   match operation {
     :issue(pile, sheets) => @issue(pile, sheets)

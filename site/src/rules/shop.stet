@@ -6,6 +6,9 @@ import ./refusal { Refusal }
 import ./ticket { Ticket }
 
 pub type Shop { pub readonly jobs: List<Job>, pub readonly units: Units = Units {} }
+  claim every one, job in @jobs {
+    every other in 0..one { job.run is none or @jobs[other].run is none }
+  }
 
 pub fn Shop.new(tickets: [Ticket]) -> Shop { Shop { jobs: tickets.map(ticket => Job(ticket)) } }
 
