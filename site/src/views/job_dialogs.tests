@@ -46,6 +46,7 @@ test "new tolerances apply from now on" {
   tab.type("Make-ready, sheets a pass", "100")
   tab.type("Running waste, % a pass", "0")
   tab.type("Minutes between pulls", "15")
+  tab.type("After a smear, minutes", "7")
   tab.click("Save")
   expect tab.texts(css(".needed"))
     == ["3,000 ordered + 90 finishing + 100 for pass 4 = 3,190 needed"]
@@ -56,6 +57,9 @@ test "new tolerances apply from now on" {
   expect in_hand(tab) == "3,096 good + 232 held + 222 spoiled = 3,550 issued"
   run_out(tab, "B")
   expect tab.is_visible("Timer 1:13:00 left") and tab.is_visible("Timer 20:00 left")
+  tab.click("Next timer")
+  tab.click("Smeared rub on pile B")
+  expect tab.is_visible("Timer 7:00 left")
 }
 
 test "a job can be called off, unless it's on the press" {

@@ -38,6 +38,8 @@ test "a smear restarts the timer, which outlasts a reload" {
   tab.click("Smeared rub on pile A")
   tab.click("+10 min")
   tab.reload()
+  expect tab.attribute(css("progress"), "value") == "600"
+  expect tab.attribute(css("progress"), "max") == "1800"
   expect first_pile(tab)[1..3] == ["Timer 20:00 left", "Rub check smeared, so try again later"]
 }
 

@@ -49,6 +49,7 @@ test "a job goes from white paper, through a tumble, to finishing" {
 
 test "the pull timer counts down, runs over, and starts again at each pull" {
   tab = open_tab("/")
+  expect tab.attribute(css(".feeder progress"), "value") == "160"
   wait(5s)
   expect tab.is_visible("Next pull in 5:55")
   tab.click("+10 min")

@@ -14,6 +14,8 @@ test "a turn from side to side keeps the gripper edge, and moves the guide" {
   expect tab.texts(css("figcaption"))
     == ["As it was last fed, front up", "As it goes in now, back up"]
   expect edges(tab, "first") == ("0", "0") and edges(tab, "last") == ("0", "100")
+  expect tab.attribute(css("figure:first-of-type .side-guide"), "x") == "25"
+  expect tab.attribute(css("figure:last-of-type .side-guide"), "x") == "224"
   expect tab.is_visible("Move the side guide to the gear side, where the guide edge now is.")
 
   // The front has its four inks, and the back is still white.
