@@ -14,14 +14,18 @@ del { color: var(--muted-foreground); text-decoration-color: var(--spoiled); }
 .record :global(tr) { --row-background: var(--card); }
 .record :global(tr:has(del, .reason)) { --row-background: color-mix(in srgb, #e2a233 9%, var(--card)); }
 .record :global(tbody tr), .record :global(td) { height: auto; }
-.record :global(td) { padding-block: 0.25rem; }
+@media (min-width: 46rem) { .record :global(td) { padding-block: 0.25rem; } }
 
 .signatures { display: none; }
 
 @media print {
   .record { padding: 0; border: 0; }
   .record :global(td), .record :global(th) { padding: 2pt 4pt; font-size: 8.5pt; }
-  .record :global(button) { display: none; }
+  /* Paper is narrow, so the figures give up their fixed widths to the entry. */
+  .record :global(table) { table-layout: auto !important; width: 100% !important; min-width: 0 !important; }
+  .record :global(:is(col, th, td)) { width: auto !important; min-width: 0 !important; max-width: none !important; }
+  .record :global(td:not(.wrap)) { white-space: nowrap; }
+  .record :global(tr > :last-child), .record :global(button) { display: none; }
   .signatures { display: flex; gap: 2rem; padding-top: 2.5rem; break-inside: avoid; }
   .signatures span { flex: 1; border-top: 1px solid; }
 }
