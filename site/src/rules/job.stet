@@ -1,7 +1,7 @@
 // Where a job stands, and what each operation does to it.
 import ./operation { Operation }
 import ./pile { Pile, Sheets }
-import ./readings { InkReading, Sample, Tolerances }
+import ./readings { InkReading, Sample, Tolerances, usual_tolerances }
 import ./refusal { Refusal }
 import ./run { Run, Stage }
 import ./ticket { Pass, Quantity, Ticket }
@@ -12,7 +12,7 @@ pub type Job {
   pub readonly ticket: Ticket,
   // This starts as the ticket's, and the customer may agree to another.
   pub readonly order: Quantity,
-  pub readonly tolerances: Tolerances = Tolerances {},
+  pub readonly tolerances: Tolerances = usual_tolerances,
   pub readonly issued: Int = 0,
   pub readonly piles: List<Pile> = [],
   pub readonly run: Run? = none,

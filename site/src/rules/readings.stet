@@ -20,6 +20,9 @@ pub data Tolerances {
   running_waste: WastePercent = 1.0,
 }
 
+// Every job starts with these, and saved journals are replayed from them, so they mustn't change.
+pub const usual_tolerances = Tolerances {}
+
 pub table Defect | label: Str {
   hickeys        | "Hickeys"
   scumming       | "Scumming"

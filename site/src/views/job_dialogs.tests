@@ -60,6 +60,9 @@ test "new tolerances apply from now on" {
   tab.click("Next timer")
   tab.click("Smeared rub on pile B")
   expect tab.is_visible("Timer 7:00 left")
+
+  tab.click("Job record")
+  expect tab.has_text(css("dl"), "density ±0.01") and tab.has_text(css("dl"), "density ±0.07")
 }
 
 test "a job can be called off, unless it's on the press" {

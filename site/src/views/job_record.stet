@@ -6,6 +6,7 @@ import ../describe { describe_tolerances }
 import ../pressroom
 import ../record { Line }
 import ../rules/job { Job }
+import ../rules/readings { usual_tolerances }
 import ../wording { sheets }
 import ./correction { CorrectButton }
 import ./entry_form { EntryDialog }
@@ -83,6 +84,10 @@ view Particulars(job: Job) {
     </dd>
     <dt>"Tolerances"</dt>
     <dd>{describe_tolerances(job.tolerances)}</dd>
+    if job.tolerances != usual_tolerances {
+      <dt>"At the start"</dt>
+      <dd>{describe_tolerances(usual_tolerances)}</dd>
+    }
   </dl>
 }
 
