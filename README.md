@@ -35,7 +35,7 @@ It's also proved that:
 
 - Two jobs are never on the press at once.
 - The check before finishing passes only if there are enough good sheets, and every pile that has any is fully printed, dry, rubbed and sorted.
-- The inks are put in the units with the fewest washes.
+- The inks are put in the units with the fewest washes. Counting a wash is only tested.
 - After a turn, the side guide's place is at the same edge of the paper.
 - *Start over* runs only after it's been confirmed.
 

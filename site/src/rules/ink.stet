@@ -3,7 +3,8 @@ import json { Json }
 
 pub type Density = Decimal(2) where 0 <= it <= 3, "Enter a density from 0 to 3."
 
-// `target` is the solid density that the shop prints each ink to.
+// `target` is the solid density that the shop prints each ink to. Saved readings are judged again
+// at each replay, so changing a target would change old records.
 pub table Ink | label: Str    | target: Density | color: Literal {
   black       | "Black"       | 1.70            | "#1d1d1f"
   cyan        | "Cyan"        | 1.40            | "#00a3dd"
