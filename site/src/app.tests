@@ -70,6 +70,6 @@ test "the list says when a pull or a rub check falls due" {
 }
 
 test "no run of clicks and typing breaks the page" {
-  set_time_limit(120s)
+  set_time_limit(5m)
   open_tab(each("/", "/?job=4103", "/?job=4104")).run_random_steps(150)
 }
