@@ -238,6 +238,14 @@ fn Job.wash_up(edit self) {
 }
 
 fn Job.write_off(edit self, pile: Size, sheets: Sheets) {
+  // The pile in the feeder can lose only sheets that are still to be printed, and any of those.
+  claim if old @feeder() == pile and pile < old @piles.size {
+    (before, after) = (old @piles[pile], @piles[pile])
+    succeeds == (0 < sheets <= before.unprinted)
+      and (after.unchecked, after.cleared) == (before.unchecked, before.cleared)
+      and if succeeds { after.unprinted == before.unprinted - sheets }
+  }
+
   @check_pile(pile)
   if sheets == 0 { fail Refusal.no_sheets }
   if @feeder() == pile { @piles[pile].waste(sheets) } else { @piles[pile].write_off(sheets) }

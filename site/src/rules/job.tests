@@ -17,6 +17,27 @@ test "a failed pull holds what's been printed since the last good one, across pi
   expect (job.good(), job.held(), job.spoiled(), job.issued) == (850, 415, 35, 1300)
 }
 
+test "a write-off from the feeder leaves the printed sheets, and fewer to print" {
+  now = Clock.now()
+  var job = with_piles([700])
+  set_up(edit job, 0, 0, now)
+  job.apply(:pull(400, good_sample()), now)
+  expect job.apply(:write_off(0, 271, "Damp"), now) fails Refusal.too_few_sheets
+  job.apply(:write_off(0, 70, "Damp"), now)
+  expect job.apply(:pull(601, bad_sample()), now) fails Refusal.too_few_sheets
+  job.apply(:run_out(0, 0), now)
+  job.apply(:pull(none, bad_sample()), now)
+  expect (job.good(), job.held(), job.spoiled()) == (400, 200, 100)
+}
+
+test "a write-off from another pile leaves the feeder alone" {
+  now = Clock.now()
+  var job = with_piles([700, 600])
+  set_up(edit job, 0, 0, now)
+  job.apply(:write_off(1, 50, "Damp"), now)
+  expect job.piles.map(pile => (pile.unprinted, pile.good())) == [(670, 670), (0, 550)]
+}
+
 test "the docket moves on only when a reading is within tolerance" {
   now = Clock.now()
   var job = with_piles([700])

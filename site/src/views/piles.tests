@@ -83,3 +83,14 @@ test "a write-off needs a cause, and lowers the pile's drawing" {
   expect in_hand(tab) == "490 good + 0 held + 490 spoiled = 980 issued"
   expect tab.attribute(css("rect.good"), "height") == "17"
 }
+
+test "a write-off from the pile in the feeder shortens its run" {
+  tab = open_tab("/")
+  tab.click("Write off sheets from pile B")
+  expect tab.is_visible("These come out of the 1,024 sheets of pile B left in the feeder.")
+  tab.type("Sheets spoiled", "15")
+  tab.type("Cause", "Bent corners")
+  tab.click("Write them off")
+  expect tab.texts(css(".feeder p"))[0] == "Pile B · counter last read 160 of 1,169"
+  expect in_hand(tab) == "3,121 good + 192 held + 237 spoiled = 3,550 issued"
+}
