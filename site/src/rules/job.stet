@@ -20,6 +20,31 @@ pub type Job {
 }
   claim @piles.sum(good_in) + @piles.sum(held_in) + @piles.sum(spoiled_in) == @issued
 
+  // The press runs one of the ticket's passes, on a pile that has had just those before it.
+  claim if @run is some(run) {
+    run.pass < @ticket.passes.size
+      and if run.feeder is some(fed) { fed < @piles.size and @piles[fed].passes_done == run.pass }
+  }
+
+  claim every pile in @piles { pile.passes_done <= @ticket.passes.size }
+
+  // Only the pile in the feeder has sheets waiting to be printed.
+  claim every index, pile in @piles {
+    if pile.unprinted > 0 { @run is some(run) and run.feeder == index }
+  }
+
+  // No sheet leaves a pass unjudged: any that await a pull were printed by the pass that's running.
+  claim every index, pile in @piles {
+    if pile.unchecked > 0 {
+      @run is some(run)
+        and run.stage == :printing
+        and if run.feeder == index { pile.counter > 0 } else { pile.passes_done == run.pass + 1 }
+    }
+  }
+
+  // A job is closed only off the press, so never with unjudged sheets.
+  claim @status == :open or @run is none
+
 fn good_in(pile: Pile) -> Int { pile.good() }
 fn held_in(pile: Pile) -> Int { pile.held }
 fn spoiled_in(pile: Pile) -> Int { pile.spoiled }
@@ -146,6 +171,8 @@ pub fn Job.has_pile_ready_for(self, pass: Size, now: Moment) -> Bool {
 }
 
 fn Job.begin(edit self, pass: Size, now: Moment) {
+  proved require @is_open()
+
   if @run is not none { fail Refusal.press_busy }
   if not @has_pile_ready_for(pass, now) { fail Refusal.no_pile_ready }
   @run = Run { pass, checked_at: now }
@@ -172,8 +199,9 @@ fn Job.load(edit self, pile: Size, now: Moment) {
   claim succeeds == old @can_load(pile, now)
 
   if @obstacle_at_press(pile) is some(refusal) { fail refusal }
+  swapped_out = @feeder()
   @piles[pile].load(now)
-  if @feeder() is some(previous) { @piles[previous].unload() }
+  if swapped_out is some(previous) { @piles[previous].unload() }
   if edit @run is some(run) { run.feeder = pile }
 }
 
@@ -252,11 +280,11 @@ fn Job.write_off(edit self, pile: Size, sheets: Sheets) {
 }
 
 pub fn Job.obstacle_to_finishing(self, now: Moment) -> Refusal? {
-  // The bindery never gets too few sheets, or any that are half printed, wet or unsorted.
+  // The bindery never gets too few sheets, or any that are half printed, unjudged, wet or unsorted.
   claim if result is none {
     @good() >= @order + @ticket.finishing and every pile in @piles {
       if pile.good() + pile.held > 0 {
-        pile.passes_done >= @ticket.passes.size and pile.is_ready(now)
+        pile.passes_done >= @ticket.passes.size and pile.unchecked == 0 and pile.is_ready(now)
       }
     }
   }
