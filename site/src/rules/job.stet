@@ -1,4 +1,5 @@
 // Where a job stands, and what each operation does to it.
+import ./effects
 import ./operation { Operation }
 import ./pile { Pile, Sheets }
 import ./readings { InkReading, Sample, Tolerances, usual_tolerances }
@@ -79,11 +80,47 @@ pub fn Job.needed_at_finishing(self) -> Int { @order + @ticket.finishing }
 pub fn Job.apply(edit self, operation: Operation, now: Moment) {
   spec added = if operation is :issue(_, sheets) { Int(sheets) } else { 0 }
   claim if succeeds { @issued == old @issued + added }
+  claim if fails { identical(self, old self) }
 
-  // No operation of any kind gets sheets into the feeder from a pile that isn't ready.
-  claim every index, before in old @piles {
-    if @piles[index].unprinted > before.unprinted { before.is_ready(now) }
+  // Each operation moves just the sheets that it should, in every pile.
+  claim if succeeds { @feeder() == effects.feeder_after(old self, operation) }
+  claim if succeeds {
+    every index in 0..old @piles.size {
+      pile = @piles[index]
+      pile.unprinted == effects.unprinted_after(old self, operation, index)
+        and pile.counter == effects.counter_after(old self, operation, index)
+        and pile.unchecked == effects.unchecked_after(old self, operation, index)
+        and pile.held == effects.held_after(old self, operation, index)
+        and pile.spoiled == effects.spoiled_after(old self, operation, index)
+    }
   }
+
+  // Only an issue adds a pile, and that's white paper.
+  claim if succeeds and operation is :issue(_, sheets) {
+    @piles.size == old @piles.size + 1
+      and @piles.last() is some(pile)
+      and pile.cleared == sheets
+      and pile.passes_done == 0
+  } else {
+    @piles.size == old @piles.size
+  }
+
+  // No operation of any kind gets sheets into the feeder from a pile that isn't ready, or that a
+  // pull could still hold.
+  claim every index, before in old @piles {
+    if @piles[index].unprinted > before.unprinted { before.is_ready(now) and before.unchecked == 0 }
+  }
+
+  // A printed sheet is never vouched for except by a good pull, or by being sorted.
+  claim every index, before in old @piles {
+    if @piles[index].cleared + @piles[index].unprinted > before.cleared + before.unprinted {
+      (operation is :pull(_, sample) and (old @tolerances).accepts(sample))
+        or (operation is :sort(pile, _, _) and pile == index)
+    }
+  }
+
+  // A pile that's partway through leaves the feeder only by being run out.
+  claim if old @is_feeder_busy() and @feeder() != old @feeder() { operation is :run_out(_, _) }
 
   // Only its own sort releases a pile's held sheets, and only its own clean rub passes it.
   claim every index, before in old @piles {

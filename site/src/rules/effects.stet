@@ -1,0 +1,70 @@
+// What an operation that's accepted has to do to a job's piles. Job.apply is proved to do just
+// this, and none of it runs. `job` is always the job as it stood before the operation.
+import ./job { Job }
+import ./operation { Operation }
+
+// The sheets of this pile that the operation reports as printed.
+pub spec fn printed(job: Job, operation: Operation, index: Size) -> Int {
+  match operation {
+    :pull(some(counter), _) if job.feeder() == index => counter - job.piles[index].counter
+    :run_out(pile, jammed) if pile == index => job.piles[index].unprinted - jammed
+    else => 0
+  }
+}
+
+// Every sheet that's printed awaits the next pull. A write-off takes such sheets only if the pile
+// has no other good ones.
+pub spec fn unchecked_after(job: Job, operation: Operation, index: Size) -> Int {
+  before = job.piles[index]
+  match operation {
+    :pull(_, _) => 0
+    :write_off(pile, sheets, _) if pile == index => min(before.unchecked, before.good() - sheets)
+    else => before.unchecked + printed(job, operation, index)
+  }
+}
+
+pub spec fn held_after(job: Job, operation: Operation, index: Size) -> Int {
+  before = job.piles[index]
+  match operation {
+    :pull(_, sample) if not job.tolerances.accepts(sample) =>
+      before.held + before.unchecked + printed(job, operation, index)
+    :sort(pile, saved, spoiled) if pile == index => before.held - saved - spoiled
+    else => before.held
+  }
+}
+
+pub spec fn spoiled_after(job: Job, operation: Operation, index: Size) -> Int {
+  job.piles[index].spoiled + match operation {
+    :check_register(_, used) | :read_inks(_, used) if job.feeder() == index => used
+    :run_out(pile, lost) | :sort(pile, _, lost) | :write_off(pile, lost, _) if pile == index => lost
+    else => 0
+  }
+}
+
+pub spec fn feeder_after(job: Job, operation: Operation) -> Size? {
+  match operation {
+    :load(pile) => pile
+    :run_out(_, _) | :wash_up(_, _) => none
+    else => job.feeder()
+  }
+}
+
+// Loading puts all of a pile's good sheets in the feeder, and each leaves it printed or spoiled.
+pub spec fn unprinted_after(job: Job, operation: Operation, index: Size) -> Int {
+  before = job.piles[index]
+  if feeder_after(job, operation) != index { return 0 }
+  match operation {
+    :load(_) => before.good()
+    :check_register(_, used) | :read_inks(_, used) => before.unprinted - used
+    :write_off(pile, sheets, _) if pile == index => before.unprinted - sheets
+    else => before.unprinted - printed(job, operation, index)
+  }
+}
+
+pub spec fn counter_after(job: Job, operation: Operation, index: Size) -> Int {
+  match operation {
+    :load(pile) if pile == index => 0
+    :pull(some(counter), _) if job.feeder() == index => counter
+    else => job.piles[index].counter
+  }
+}
