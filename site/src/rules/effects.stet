@@ -2,6 +2,8 @@
 // this, and none of it runs. `job` is always the job as it stood before the operation.
 import ./job { Job }
 import ./operation { Operation }
+import ./pile { Rub }
+import ./readings { Minutes }
 
 // The sheets of this pile that the operation reports as printed.
 pub spec fn printed(job: Job, operation: Operation, index: Size) -> Int {
@@ -67,4 +69,26 @@ pub spec fn counter_after(job: Job, operation: Operation, index: Size) -> Int {
     :pull(some(counter), _) if job.feeder() == index => counter
     else => job.piles[index].counter
   }
+}
+
+// The length of the timer that the operation starts on this pile, if it starts one.
+pub spec fn timer_started(job: Job, operation: Operation, index: Size) -> Minutes? {
+  match operation {
+    :run_out(pile, _) if pile == index => job.tolerances.drying
+    :rub(pile, false) if pile == index => job.tolerances.drying_after_smear
+    else => none
+  }
+}
+
+pub spec fn rub_after(job: Job, operation: Operation, index: Size) -> Rub {
+  match operation {
+    :run_out(pile, _) if pile == index => :untried
+    :rub(pile, is_clean) if pile == index => if is_clean { :passed } else { :smeared }
+    else => job.piles[index].rub
+  }
+}
+
+pub spec fn passes_after(job: Job, operation: Operation, index: Size) -> Int {
+  is_run_out = operation is :run_out(pile, _) and pile == index
+  job.piles[index].passes_done + if is_run_out { 1 } else { 0 }
 }

@@ -95,6 +95,34 @@ pub fn Job.apply(edit self, operation: Operation, now: Moment) {
     }
   }
 
+  // Only a run-out or a smear moves a pile's timer, and only a run-out moves it on by a pass.
+  claim if succeeds {
+    every index, before in old @piles {
+      pile = @piles[index]
+      pile.passes_done == effects.passes_after(old self, operation, index)
+        and pile.rub == effects.rub_after(old self, operation, index)
+        and if effects.timer_started(old self, operation, index) is some(minutes) {
+          pile.timer_started_at == now and pile.dry_at == now + 1m * minutes
+        } else {
+          pile.timer_started_at == before.timer_started_at and pile.dry_at == before.dry_at
+        }
+    }
+  }
+
+  // No pile is credited with a pass unless it was in the feeder, and the pass had been set up.
+  claim every index, before in old @piles {
+    if @piles[index].passes_done != before.passes_done {
+      old @run is some(run) and run.feeder == index and run.stage == :printing
+    }
+  }
+
+  // What the job is judged by changes only when an entry says so.
+  claim if succeeds {
+    @ticket == old @ticket
+      and @tolerances == (if operation is :adjust(next) { next } else { old @tolerances })
+      and @order == (if operation is :change_order(next, _) { next } else { old @order })
+  }
+
   // Only an issue adds a pile, and that's white paper.
   claim if succeeds and operation is :issue(_, sheets) {
     @piles.size == old @piles.size + 1
