@@ -1,8 +1,8 @@
-// What an operation that's accepted has to do to a job's piles. Job.apply is proved to do just
-// this, and none of it runs. `job` is always the job as it stood before the operation.
+// What an operation has to do to a job's piles, and when a pile may go through. Job.apply is proved
+// to do just this, and none of it runs. `job` is always the job as it stood before the operation.
 import ./job { Job }
 import ./operation { Operation }
-import ./pile { Rub }
+import ./pile { Pile, Rub }
 import ./readings { Minutes }
 
 // The sheets of this pile that the operation reports as printed.
@@ -91,4 +91,30 @@ pub spec fn rub_after(job: Job, operation: Operation, index: Size) -> Rub {
 pub spec fn passes_after(job: Job, operation: Operation, index: Size) -> Int {
   is_run_out = operation is :run_out(pile, _) and pile == index
   job.piles[index].passes_done + if is_run_out { 1 } else { 0 }
+}
+
+// The brief's rule for going through the press, in terms of none of the code's own helpers.
+pub spec fn may_go_through(pile: Pile, pass: Size, now: Moment) -> Bool {
+  pile.passes_done == pass
+    and pile.spoiled < pile.issued
+    and pile.held == 0
+    and if pass > 0 {
+      pile.dry_at is some(end) and end <= now and pile.rub == :passed
+    }
+}
+
+// The plates are hung, and the feeder is empty or has another pile that hasn't started through.
+pub spec fn may_load(job: Job, index: Size, now: Moment) -> Bool {
+  run = job.run else return false
+  run.stage != :plates
+    and index < job.piles.size
+    and may_go_through(job.piles[index], run.pass, now)
+    and if run.feeder is some(fed) { fed != index and job.piles[fed].counter == 0 }
+}
+
+pub spec fn may_begin(job: Job, pass: Size, now: Moment) -> Bool {
+  job.status == :open
+    and job.run is none
+    and pass < job.ticket.passes.size
+    and any pile in job.piles { may_go_through(pile, pass, now) }
 }

@@ -82,6 +82,15 @@ pub fn Job.apply(edit self, operation: Operation, now: Moment) {
   claim if succeeds { @issued == old @issued + added }
   claim if fails { identical(self, old self) }
 
+  // A pile that's ready is never turned away, and one that isn't is never taken.
+  claim if operation is :begin(pass) { succeeds == effects.may_begin(old self, pass, now) }
+  claim if operation is :load(pile) { succeeds == effects.may_load(old self, pile, now) }
+
+  // No operation gets a job to finishing without its check.
+  claim if @status == :finished and old @status != :finished {
+    operation is :finish and @obstacle_to_finishing(now) is none
+  }
+
   // Each operation moves just the sheets that it should, in every pile.
   claim if succeeds { @feeder() == effects.feeder_after(old self, operation) }
   claim if succeeds {
@@ -198,6 +207,13 @@ pub fn Job.apply(edit self, operation: Operation, now: Moment) {
       @status = :canceled
     }
   }
+}
+
+// This is `apply` in a form that a claim can call.
+pub fn Job.after(self, operation: Operation, now: Moment) -> Job {
+  var job = copy self
+  job.apply(operation, now)
+  job
 }
 
 fn Job.check_pile(self, pile: Size) {

@@ -15,6 +15,20 @@ pub fn Shop.new(tickets: [Ticket]) -> Shop { Shop { jobs: tickets.map(ticket => 
 pub fn Shop.job_on_press(self) -> Size? { @jobs.find_where(job => job.run is not none) }
 
 pub fn Shop.apply(edit self, job: Size, operation: Operation, now: Moment) {
+  claim if fails { identical(self, old self) }
+
+  // The job's own rules decide, except that a pass has to wait for the press.
+  spec waits = operation is :begin(_) and any other in old @jobs { other.run is not none }
+  claim succeeds
+    == (job < old @jobs.size and not waits and (old @jobs[job]).after(operation, now) succeeds)
+
+  // It changes that job as those rules say, and no other.
+  claim if succeeds {
+    @jobs.size == old @jobs.size and every index, before in old @jobs {
+      @jobs[index] == if index == job { before.after(operation, now) } else { before }
+    }
+  }
+
   if job >= @jobs.size { fail Refusal.no_such_job }
   if operation is :begin(_) and @job_on_press() is not none { fail Refusal.press_busy }
   @jobs[job].apply(operation, now)
