@@ -15,6 +15,17 @@ pub data Entry { job: Size, at: Moment, original: Operation, corrections: List<C
 pub data Conflict { entry: Size, refusal: Refusal }
 
 pub type Journal { pub readonly tickets: List<Ticket> = [], pub readonly entries: List<Entry> = [] }
+  claim every method { keeps_history(old self, self) }
+
+// Nothing that was written is changed or lost, and nor is the ticket that it was written under.
+spec fn keeps_history(before: Journal, after: Journal) -> Bool {
+  before.entries.size <= after.entries.size and every position, was in before.entries {
+    entry = after.entries[position]
+    (entry.job, entry.at, entry.original) == (was.job, was.at, was.original)
+      and entry.corrections.starts_with(was.corrections)
+      and if before.tickets.get(was.job) is some(ticket) { after.tickets.get(was.job) == ticket }
+  }
+}
 
 pub Correction is Json
 pub Entry is Json
@@ -27,11 +38,36 @@ pub fn Entry.standing(self) -> Operation? {
 
 pub fn Journal.new() -> Journal { Journal {} }
 
-pub fn Journal.shop(self) -> Shop { replay(@tickets, @entries) }
+pub fn Journal.shop(self) -> Shop {
+  claim if succeeds {
+    replayed(@tickets, @entries) == result
+  } else {
+    replayed(@tickets, @entries) is none
+  }
+
+  replay(@tickets, @entries)
+}
+
+// The latest version of each entry takes effect, at the entry's own place and time. This is none
+// if any of them breaks a rule.
+spec fn replayed(tickets: [Ticket], entries: [Entry]) -> Shop? {
+  last = entries.last() else return Shop(tickets)
+  shop = try replayed(tickets, entries[..entries.size - 1])
+  latest = if last.corrections.last() is some(it) { it.operation } else { some(last.original) }
+  if latest is some(operation) { shop.after(last.job, operation, last.at) } else { shop }
+}
 
 fn replay(tickets: [Ticket], entries: [Entry]) -> Shop {
+  claim if succeeds {
+    replayed(tickets, entries) == result
+  } else {
+    replayed(tickets, entries) is none
+  }
+
   var shop = Shop(tickets)
   for position, entry in entries {
+    invariant replayed(tickets, entries[..position]) == shop
+
     operation = entry.standing() else continue
     shop.apply(entry.job, operation, entry.at) catch refusal {
       fail Conflict { entry: position, refusal }
@@ -44,6 +80,7 @@ fn replay(tickets: [Ticket], entries: [Entry]) -> Shop {
 // Returns the new job's index.
 pub fn Journal.add_job(edit self, ticket: Ticket) -> Size {
   claim @entries == old @entries
+  claim @tickets == old @tickets + [ticket] and result == old @tickets.size
 
   @tickets.push(ticket)
   @tickets.size - 1
@@ -54,6 +91,9 @@ pub fn Journal.has_entries(self, job: Size) -> Bool { @entries.any(entry => entr
 // Once a job has entries, another ticket would change what they mean.
 pub fn Journal.rewrite_ticket(edit self, job: Size, ticket: Ticket) {
   claim @entries == old @entries
+  claim @tickets.size == old @tickets.size and every index, before in old @tickets {
+    @tickets[index] == if succeeds and index == job { ticket } else { before }
+  }
 
   if job >= @tickets.size { fail Refusal.no_such_job }
   if @has_entries(job) { fail Refusal.ticket_in_use }
@@ -65,6 +105,13 @@ pub fn Journal.record(edit self, job: Size, operations: [Operation], now: Moment
   claim if fails { identical(self, old self) }
   claim every position, before in old @entries { @entries[position] == before }
 
+  // They're recorded exactly when the journal would still replay, in order and with nothing else.
+  spec added = operations.map(original => Entry { job, at: now, original })
+  claim succeeds == (replayed(old @tickets, old @entries + added) is not none)
+  claim if succeeds {
+    @entries == old @entries + added and @tickets == old @tickets
+  }
+
   entries = @entries + operations.map(original => Entry { job, at: now, original })
   _ = replay(@tickets, entries)
   @entries = entries
@@ -73,6 +120,11 @@ pub fn Journal.record(edit self, job: Size, operations: [Operation], now: Moment
 // A correction is refused if the entry, or any later one, would then break a rule.
 pub fn Journal.correct(edit self, entry: Size, correction: Correction) {
   claim if fails { identical(self, old self) }
+
+  // What's kept always replays, so a correction can't make any entry break a rule.
+  claim if succeeds {
+    @tickets == old @tickets and replayed(@tickets, @entries) is not none
+  }
 
   // The correction is added to its entry, and nothing that was written is changed or lost.
   claim if succeeds {

@@ -39,6 +39,13 @@ pub fn Shop.apply(edit self, job: Size, operation: Operation, now: Moment) {
   }
 }
 
+// This is `apply` in a form that a claim can call. It's none if the operation is refused.
+pub fn Shop.after(self, job: Size, operation: Operation, now: Moment) -> Shop? {
+  var shop = copy self
+  shop.apply(job, operation, now) catch _ { return none }
+  shop
+}
+
 // The next time that a pile's timer ends or a pull falls due.
 pub fn Shop.next_timer(self, now: Moment) -> Moment? {
   var ends = List<Moment>()
