@@ -121,6 +121,20 @@ pub fn Journal.record(edit self, job: Size, operations: [Operation], now: Moment
 pub fn Journal.correct(edit self, entry: Size, correction: Correction) {
   claim if fails { identical(self, old self) }
 
+  // No correction adds, changes or removes the tolerances that a reading was judged by. Any other
+  // is accepted if it gives a reason, changes something and breaks no rule.
+  claim if (old @entries).get(entry) is some(before) {
+    corrected = with_correction(old @entries, entry, correction)
+    succeeds
+      == (before.original is not :adjust(_)
+        and correction.operation is not some(:adjust(_))
+        and not correction.reason.is_blank()
+        and correction.operation != before.standing()
+        and replayed(old @tickets, corrected) is not none)
+  } else {
+    fails
+  }
+
   // What's kept always replays, so a correction can't make any entry break a rule.
   claim if succeeds {
     @tickets == old @tickets and replayed(@tickets, @entries) is not none
@@ -143,15 +157,23 @@ pub fn Journal.correct(edit self, entry: Size, correction: Correction) {
     fail Conflict { entry, refusal: :not_correctable }
   }
 
+  if correction.operation is some(operation) and not operation.can_be_corrected() {
+    fail Conflict { entry, refusal: :not_correctable }
+  }
+
   if correction.reason.is_blank() { fail Conflict { entry, refusal: :no_reason } }
   if correction.operation == @entries[entry].standing() {
     fail Conflict { entry, refusal: :nothing_changed }
   }
 
-  var entries = @entries
-  entries[entry].corrections.push(correction)
+  entries = with_correction(@entries, entry, correction)
   _ = replay(@tickets, entries)
   @entries = entries
+}
+
+fn with_correction(take entries: List<Entry>, entry: Size, correction: Correction) -> List<Entry> {
+  entries[entry].corrections.push(correction)
+  entries
 }
 
 // Each job's entries are numbered from 1.

@@ -54,6 +54,16 @@ test "a correction needs a reason and a change, and can't rejudge old readings" 
   expect journal.shop().jobs[0].held() == 0
 }
 
+test "an entry can't be corrected into a change of tolerances, which would rejudge later pulls" {
+  var journal = after_one_pass()
+  expect journal.correct(pull, to(:adjust(Tolerances { register: 0.01 }))) fails Conflict {
+    refusal: :not_correctable,
+    ..,
+  }
+
+  expect journal.shop().jobs[0].held() == 0
+}
+
 test "two jobs are never on the press at once, even by a correction" {
   var journal = after_one_pass()
   expect journal.shop().units == Units { first: :black }
