@@ -4,7 +4,8 @@ import ./describe { describe, is_fault }
 import ./rules/forecast { Forecast }
 import ./rules/job { Job }
 import ./rules/journal { Entry, Journal }
-import ./rules/readings { Tolerances }
+import ./rules/readings { Tolerances, usual_tolerances }
+import ./rules/ticket { Ticket }
 import ./wording { sheets }
 
 // An entry has a line for its original and one for each correction. Only the last has the counts,
@@ -33,9 +34,58 @@ pub fn Line.text_with_outcome(self) -> Text {
   if @newly_held > 0 { "{@text}. {sheets(@newly_held)} held" } else { @text }
 }
 
+spec fn line_count(entries: [Entry], id: Size) -> Int {
+  entries.sum(entry => if entry.job == id { 1 + entry.corrections.size } else { 0 })
+}
+
+// The job's latest change of tolerances among these entries, or else the usual ones.
+spec fn tolerances_after(entries: [Entry], id: Size) -> Tolerances {
+  last = entries.last() else return usual_tolerances
+  if last.job == id and last.standing() is some(:adjust(tolerances)) { return tolerances }
+  tolerances_after(entries[..entries.size - 1], id)
+}
+
+// Version 0 is the original, and the rest are its corrections.
+spec fn shows(line: Line, entry: Entry, version: Int, ticket: Ticket) -> Bool {
+  if version == 0 {
+    return line.at == entry.at
+      and line.reason is none
+      and line.text == describe(entry.original, ticket, line.tolerances)
+  }
+
+  correction = entry.corrections[version - 1]
+  line.at == correction.at and line.reason == correction.reason and match correction.operation {
+    some(operation) => line.text == describe(operation, ticket, line.tolerances)
+    none => line.text == "Struck out"
+  }
+}
+
+// Whether the lines have every version of the job's entries among the journal's first `count`.
+spec fn has_every_version(lines: [Line], journal: Journal, id: Size, count: Int) -> Bool {
+  every position in 0..count {
+    (earlier, entry) = (journal.entries[..position], journal.entries[position])
+    entry.job != id or every version in 0..=entry.corrections.size {
+      lines.get(line_count(earlier, id) + version) is some(line)
+        and line.entry == position
+        and line.tolerances == tolerances_after(earlier, id)
+        and line.is_superseded == (version < entry.corrections.size)
+        and shows(line, entry, version, journal.tickets[id])
+    }
+  }
+}
+
 pub fn record_of(journal: Journal, id: Size) -> List<Line> {
+  // The record has every version of every entry of the job, in order, and nothing else.
+  claim has_every_version(result, journal, id, journal.entries.size)
+  claim result.size == line_count(journal.entries, id)
+
   var job = Job(journal.tickets[id]), lines = List<Line>(), number = 0
   for position, entry in journal.entries {
+    invariant lines.size == line_count(journal.entries[..position], id)
+    invariant job.ticket == journal.tickets[id]
+    invariant job.tolerances == tolerances_after(journal.entries[..position], id)
+    invariant has_every_version(lines, journal, id, position)
+
     if entry.job != id { continue }
     number += 1
     lines.append(versions(entry, position, number, job))
@@ -55,6 +105,13 @@ pub fn record_of(journal: Journal, id: Size) -> List<Line> {
 }
 
 fn versions(entry: Entry, position: Size, number: Int, job: Job) -> List<Line> {
+  claim result.size == 1 + entry.corrections.size and every version, line in result {
+    line.entry == position
+      and line.tolerances == job.tolerances
+      and line.is_superseded
+      and shows(line, entry, version, job.ticket)
+  }
+
   original = Line {
     entry: position,
     number: "{number}",

@@ -1,5 +1,5 @@
 import test_tabs { BrowserTab, css, open_tab }
-import ../steps { in_hand, last_rows, winter_menu }
+import ../steps { in_hand, last_rows, pull, winter_menu }
 
 with test_tabs
 
@@ -63,4 +63,34 @@ test "an entry can be struck out and restored, and every version stays" {
     "Struck out Correction: Wrong pile |  |  |  | ",
     "Rub check on pile A passed Correction: Misread | 828 | 0 | 152 | -70",
   ]
+}
+
+fn set_tolerances(tab: BrowserTab, register: Str, density: Str) {
+  tab.click("Tolerances")
+  tab.type("Register, up to mm", register)
+  tab.type("Density, either way", density)
+  tab.click("Save")
+}
+
+// Entry 57 was judged by the usual tolerances, and entry 59 by ones that have since been replaced.
+test "a correction shows, and is judged by, the tolerances of its entry's time" {
+  tab = open_tab("/")
+  set_tolerances(tab, "0.06", "0.02")
+  pull(tab, "200", [("Black", "1.70"), ("Cyan", "1.40")])
+  set_tolerances(tab, "0.30", "0.20")
+
+  begin_correcting(tab, "57")
+  expect tab.texts(css("dialog .gauge + small")) == ["Up to 0.10 mm", "1.70 ±0.07", "1.40 ±0.07"]
+  tab.click("Cancel")
+
+  begin_correcting(tab, "59")
+  expect tab.texts(css("dialog .gauge + small")) == ["Up to 0.06 mm", "1.70 ±0.02", "1.40 ±0.02"]
+  tab.type(css(`dialog [aria-label="Cyan density"]`), "1.43")
+  expect tab.is_visible("Too heavy for 1.40")
+  tab.click("Record the correction")
+  expect in_hand(tab) == "3,096 good + 232 held + 222 spoiled = 3,550 issued"
+  expect tab.is_visible("Pull at 200 failed: 0.05 mm, Black 1.70, Cyan 1.43. 40 sheets held")
+
+  begin_correcting(tab, "59.1")
+  expect tab.texts(css("dialog .gauge + small"))[..2] == ["Up to 0.06 mm", "1.70 ±0.02"]
 }
