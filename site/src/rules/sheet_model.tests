@@ -1,124 +1,281 @@
-// Checks a job against a slow model that follows every sheet by itself.
+// Checks a job against a slow model that follows every sheet by itself. The model decides for
+// itself what's allowed and which readings pass, so it mustn't call the code that it checks.
 import random
-import ./examples { bad_sample, good_sample, with_piles }
+import ./examples { leaflet }
+import ./ink { Density }
 import ./job { Job }
 import ./operation { Operation }
-import ./readings { on_target }
+import ./readings { InkReading, Millimeters, Sample, Tolerances }
+import ./ticket { Ticket }
 
-const pile_size = 40
+const most_piles = 5
+
+// It has two passes in black, and an order that a few small piles can fill.
+pub fn small_leaflet() -> Ticket { Ticket { ..leaflet(), order: 30, finishing: 5 } }
 
 // A sheet is fresh from its impression until the next pull.
-type State = good | fresh | held | spoiled
-type Sheet { pile: Int, impressions: Int = 0, state: State = :good }
+pub type State = good | fresh | held | spoiled
+type Sheet { impressions: Int = 0, state: State = :good }
+type Skid { sheets: List<Sheet>, passes: Int = 0, dry_at: Moment? = none, is_rubbed: Bool = false }
+type Step = off_press | plates | register | color | printing | closed
 
-type Model {
-  sheets: List<Sheet> = List.filled_by(3 * pile_size, index => Sheet { pile: index % 3 }),
-  dry_at: List<Moment?> = [none, none, none],
-  is_rubbed: List<Bool> = [false, false, false],
+pub type Model {
+  skids: List<Skid> = [],
+  pub readonly limits: Tolerances = Tolerances {},
+  order: Int = 30,
+  step: Step = :off_press,
   pass: Int = 0,
-  feeder: Int = 0,
+  feeder: Size? = none,
   counter: Int = 0,
 }
 
-// The first sheet that's still in the feeder.
-fn Model.next_to_feed(self) -> Size? {
-  @sheets.find(Sheet { pile: @feeder, impressions: @pass, state: :good })
+fn Skid.count(self, state: State) -> Int { @sheets.count(sheet => sheet.state == state) }
+
+fn Skid.survivors(self) -> List<Sheet> { @sheets.filter(sheet => sheet.state != :spoiled) }
+
+fn Skid.is_dry(self, now: Moment) -> Bool { @dry_at is some(end) and end <= now }
+
+fn Skid.is_ready(self, now: Moment) -> Bool {
+  @count(:held) == 0 and (@passes == 0 or (@is_dry(now) and @is_rubbed))
+}
+
+fn Skid.can_have(self, pass: Int, now: Moment) -> Bool {
+  @passes == pass and @is_ready(now) and not @survivors().is_empty()
+}
+
+fn Skid.change(edit self, count: Int, from: State, to: State) {
+  for _ in 0..count {
+    at = @sheets.find_where(sheet => sheet.state == from) else panic("there's no such sheet")
+    @sheets[at].state = to
+  }
+}
+
+pub fn Model.count(self, state: State) -> Int { @skids.sum(skid => skid.count(state)) }
+
+fn Model.in_feeder(self) -> Int {
+  pile = @feeder else return 0
+  @skids[pile].sheets.count(sheet => sheet == Sheet { impressions: @pass })
 }
 
 fn Model.feed(edit self, count: Int, state: State) {
+  pile = @feeder else panic("the feeder is empty")
   for _ in 0..count {
-    at = @next_to_feed() else panic("the job fed a sheet that isn't there")
-    @sheets[at] = Sheet { pile: @feeder, impressions: @pass + 1, state }
+    at = @skids[pile].sheets.find(Sheet { impressions: @pass }) else panic("the pile has run out")
+    @skids[pile].sheets[at] = Sheet { impressions: @pass + 1, state }
   }
 }
 
-fn Model.sort(edit self, pile: Int, count: Int, state: State) {
-  for _ in 0..count {
-    at = @sheets.find_where(sheet => sheet.pile == pile and sheet.state == :held)
-    @sheets[at else panic("the job sorted a sheet that isn't held")].state = state
-  }
+fn Model.is_on_color(self, readings: [InkReading]) -> Bool {
+  170 - @limits.density.units <= readings[0].density.units <= 170 + @limits.density.units
 }
 
-fn Model.follow(edit self, operation: Operation, now: Moment) {
+pub fn Model.finds_fault(self, operation: Operation) -> Bool {
   match operation {
-    :begin(pass) => @pass = pass
+    :check_register(register, _) => register > @limits.register
+    :read_inks(readings, _) => not @is_on_color(readings)
+    :pull(_, sample) => sample.defect is not none
+      or sample.register > @limits.register
+      or not @is_on_color(sample.inks)
+    :rub(_, false) => true
+    else => false
+  }
+}
+
+pub fn Model.allows(self, operation: Operation, now: Moment) -> Bool {
+  if @step == :closed { return operation is :note(_) }
+  is_partway = @feeder is not none and @counter > 0
+  match operation {
+    :issue(pile, sheets) => pile == @skids.size and sheets > 0
+    :begin(pass) => @step == :off_press and pass < 2 and @skids.any(it => it.can_have(pass, now))
+    :hang_plates => @step == :plates
+    :load(pile) => @step is :register | :color | :printing
+      and not is_partway
+      and @feeder != pile
+      and @skids.get(pile) is some(skid)
+      and skid.can_have(@pass, now)
+    :check_register(_, used) => @step == :register and @feeder is not none and used <= @in_feeder()
+    :read_inks(_, used) => @step == :color and @feeder is not none and used <= @in_feeder()
+    :pull(none, _) => @feeder is none and @count(:fresh) > 0
+    :pull(some(counter), _) => @step == :printing
+      and @feeder is not none
+      and 0 <= counter - @counter <= @in_feeder()
+      and (counter > @counter or @count(:fresh) > 0)
+    :run_out(pile, jammed) => @step == :printing and @feeder == pile and jammed <= @in_feeder()
+    :wash_up(_, _) => @step != :off_press and not is_partway and @count(:fresh) == 0
+    :rub(pile, _) => @skids.get(pile) is some(skid) and skid.is_dry(now) and not skid.is_rubbed
+    :sort(pile, saved, spoiled) =>
+      @skids.get(pile) is some(skid) and 0 < saved + spoiled <= skid.count(:held)
+    :write_off(pile, sheets, _) if @feeder == pile => 0 < sheets <= @in_feeder()
+    :write_off(pile, sheets, _) =>
+      @skids.get(pile) is some(skid) and 0 < sheets <= skid.count(:good) + skid.count(:fresh)
+    :adjust(_) | :change_order(_, _) | :note(_) => true
+    :finish => @step == :off_press
+      and @count(:good) >= @order + 5
+      and @skids.all(skid => skid.survivors().is_empty() or skid.can_have(2, now))
+    :cancel => @step == :off_press
+  }
+}
+
+pub fn Model.follow(edit self, operation: Operation, now: Moment) {
+  is_good = not @finds_fault(operation)
+  match operation {
+    :issue(_, sheets) => @skids.push(Skid { sheets: List.filled(sheets, Sheet {}) })
+    :begin(pass) => (@step, @pass) = (:plates, pass)
+    :hang_plates => @step = :register
     :load(pile) => (@feeder, @counter) = (pile, 0)
-    :check_register(_, used) | :read_inks(_, used) => @feed(used, :spoiled)
-    :pull(counter, sample) => {
+    :check_register(_, used) | :read_inks(_, used) => {
+      @feed(used, :spoiled)
+      if is_good {
+        @step = if @step == :register { :color } else { :printing }
+      }
+    }
+    :pull(counter, _) => {
       if counter is some(count) { @feed(count - replace(edit @counter, count), :fresh) }
-      for edit sheet in @sheets {
-        if sheet.state == :fresh {
-          sheet.state = if sample.defect is none { :good } else { :held }
-        }
+      for edit skid in @skids {
+        skid.change(skid.count(:fresh), :fresh, if is_good { :good } else { :held })
       }
     }
     :run_out(pile, jammed) => {
       @feed(jammed, :spoiled)
-      while @next_to_feed() is not none { @feed(1, :fresh) }
-      @dry_at[pile] = now + 90m
-      @is_rubbed[pile] = false
+      @feed(@in_feeder(), :fresh)
+      @feeder = none
+      edit skid = @skids[pile]
+      (skid.passes, skid.dry_at, skid.is_rubbed) = (@pass + 1, now + 1m * @limits.drying, false)
     }
-    :rub(pile, true) => @is_rubbed[pile] = true
-    :rub(pile, false) => @dry_at[pile] = now + 30m
+    :wash_up(_, _) => (@step, @feeder) = (:off_press, none)
+    :rub(pile, true) => @skids[pile].is_rubbed = true
+    :rub(pile, false) => @skids[pile].dry_at = now + 1m * @limits.drying_after_smear
     :sort(pile, saved, spoiled) => {
-      @sort(pile, saved, :good)
-      @sort(pile, spoiled, :spoiled)
+      @skids[pile].change(saved, :held, :good)
+      @skids[pile].change(spoiled, :held, :spoiled)
     }
-    else => {}
+    :write_off(pile, sheets, _) if @feeder == pile => @feed(sheets, :spoiled)
+    :write_off(pile, sheets, _) => for _ in 0..sheets {
+      edit skid = @skids[pile]
+      skid.change(1, if skid.count(:good) > 0 { :good } else { :fresh }, :spoiled)
+    }
+    :adjust(tolerances) => @limits = tolerances
+    :change_order(order, _) => @order = order
+    :note(_) => {}
+    :finish | :cancel => @step = :closed
   }
 }
 
-fn Model.count(self, pile: Int, state: State) -> Int {
-  @sheets.count(sheet => sheet.pile == pile and sheet.state == state)
-}
+pub fn expect_alike(job: Job, model: Model, now: Moment) {
+  expect job.piles.size == model.skids.size and job.is_open() == (model.step != :closed)
+  for index, pile in job.piles {
+    skid = model.skids[index]
+    expect pile.good() == skid.count(:good) + skid.count(:fresh)
+    expect pile.unchecked == skid.count(:fresh)
+    expect pile.held == skid.count(:held)
+    expect pile.spoiled == skid.count(:spoiled)
+    expect pile.dry_at == skid.dry_at and pile.is_ready(now) == skid.is_ready(now)
 
-fn Model.is_ready(self, pile: Int, now: Moment) -> Bool {
-  if @count(pile, :held) > 0 { return false }
-  end = @dry_at[pile] else return true
-  end <= now and @is_rubbed[pile]
-}
-
-// Most of these are refused at any one time.
-fn attempts(job: Job, pile: Size, count: u8, is_good: Bool) -> List<Operation> {
-  sample = if is_good { good_sample() } else { bad_sample() }
-  pull: Operation = match job.feeder() {
-    some(fed) => :pull(job.piles[fed].counter + count, sample)
-    none => :pull(none, sample)
+    // No sheet has missed one of its pile's passes, or had one twice.
+    if model.feeder != index {
+      expect skid.survivors().all(sheet => sheet.impressions == pile.passes_done)
+    }
   }
+}
 
-  [
-    :begin(pile),
+// Most of these are refused at any one time. The readings fall on both sides of the tolerances.
+pub fn attempts(model: Model, edit rng: random.Rng) -> List<Operation> {
+  (pile, count) = (rng.below(model.skids.size + 1), rng.below(15))
+  register = Millimeters.units(rng.below(12))
+  inks: List<InkReading> = [InkReading { ink: :black, density: Density.units(162 + rng.below(17)) }]
+  sample = Sample { register, inks, defect: if rng.below(8) == 0 { :slur } else { none } }
+  counter = model.feeder.map(_ => max(0, model.counter + count - 1))
+  var choices: List<Operation> = [
+    :begin(rng.below(3)),
     :hang_plates,
     :load(pile),
-    :check_register(0, count % 2),
-    :read_inks(on_target([:black]), 1),
-    copy pull,
-    pull,
+    :check_register(register, count % 2),
+    :read_inks(inks, 1),
+    :pull(counter, sample),
+    :pull(if rng.below(8) > 0 { counter } else if counter is none { count } else { none }, sample),
     :run_out(pile, count % 3),
-    :wash_up(false, false),
-    :rub(pile, is_good),
+    :rub(pile, rng.below(3) > 0),
     :sort(pile, count, 1),
-    :sort(pile, job.piles[pile].held, 0),
+    :sort(pile, model.skids.get(pile).map(skid => skid.count(:held)) else 0, 0),
+    :finish,
   ]
+
+  // If these were as common as the rest, few runs would last long enough to print.
+  if rng.below(12) == 0 { choices.push(:wash_up(false, false)) }
+  if model.count(:fresh) > 0 or rng.below(if model.step == :printing { 3 } else { 30 }) == 0 {
+    choices.push(:write_off(pile, count, "Torn"))
+  }
+
+  if model.skids.size < 2 or (model.skids.size < most_piles and rng.below(30) == 0) {
+    choices.push(:issue(model.skids.size + count / 14, 30 + count))
+  }
+
+  if rng.below(10) == 0 {
+    choices.push(:change_order(1 + rng.below(60), "Ann"))
+    choices.push(:note("Tea"))
+    choices.push(:adjust(Tolerances {
+      register: Millimeters.units(6 + rng.below(8)),
+      density: Density.units(4 + rng.below(6)),
+      drying: 5 + 5 * rng.below(20),
+      drying_after_smear: 5 + 5 * rng.below(8),
+    }))
+  }
+
+  if rng.below(500) == 0 { choices.push(:cancel) }
+  choices
 }
 
-test "counts and readiness match a model that follows each sheet" (seed: u64) {
-  var rng = random.new(seed), now = Clock.now(), model = Model {}
-  var job = with_piles([pile_size, pile_size, pile_size])
+type Rarity =
+  | feeder_written_off
+  | fresh_written_off
+  | make_up_printed
+  | judged_by_new_tolerances
+  | held_across_piles
+  | finished
+
+fn rarity_of(model: Model, operation: Operation) -> Rarity? {
+  is_fault = model.finds_fault(operation)
+  match operation {
+    :write_off(pile, _, _) if model.feeder == pile and model.counter > 0 => :feeder_written_off
+    :write_off(pile, sheets, _) if sheets > model.skids[pile].count(:good) => :fresh_written_off
+    :run_out(_, _) if model.pass == 0 and model.skids.any(it => it.passes == 2) => :make_up_printed
+    :pull(some(_), _) if is_fault and model.count(:fresh) > 0 => :held_across_piles
+    :pull(_, _) if is_fault != (Model {}).finds_fault(operation) => :judged_by_new_tolerances
+    :finish => :finished
+    else => none
+  }
+}
+
+// Returns the rarer things that happened along the way.
+fn compare_with_model(seed: u64) -> Set<Rarity> {
+  var rng = random.new(seed), now = Clock.now(), model = Model {}, job = Job(small_leaflet())
+  var seen = Set<Rarity>()
   for _ in 0..1000 {
     now += 5m * rng.below(2)
-    choices = attempts(job, rng.below(3), u8(rng.below(15)), rng.below(3) > 0)
-    operation = choices[rng.below(choices.size)]
-
-    // Otherwise few runs would last long enough to print.
-    if operation is :wash_up(_, _) and rng.below(4) > 0 { continue }
-    job.apply(operation, now) catch _ { continue }
-    model.follow(operation, now)
-    for index, pile in job.piles {
-      expect pile.good() == model.count(index, :good) + model.count(index, :fresh)
-      expect pile.held == model.count(index, :held)
-      expect pile.spoiled == model.count(index, :spoiled)
-      expect pile.is_ready(now) == model.is_ready(index, now)
+    var allowed = List<Operation>()
+    for operation in attempts(model, edit rng) {
+      if model.allows(operation, now) {
+        allowed.push(operation)
+      } else {
+        expect job.apply(operation, now) fails _
+      }
     }
+
+    chosen = allowed.get(rng.below(allowed.size + 1)) else continue
+    if rarity_of(model, chosen) is some(rarity) { seen.add(rarity) }
+    job.apply(chosen, now)
+    model.follow(chosen, now)
+    expect_alike(job, model, now)
   }
+
+  seen
+}
+
+test "refusals, counts and readiness match a model that follows each sheet" (seed: u64) {
+  _ = compare_with_model(seed)
+}
+
+test "the random work reaches the rarer cases" {
+  runs = List.filled_by(40, seed => compare_with_model(u64(seed)))
+  expect Rarity.all.filter(rarity => not runs.any(seen => seen.has(rarity))) == []
 }
