@@ -21,7 +21,7 @@ type Step = off_press | plates | register | color | printing | closed
 
 pub type Model {
   skids: List<Skid> = [],
-  pub readonly limits: Tolerances = Tolerances {},
+  limits: Tolerances = Tolerances {},
   order: Int = 30,
   step: Step = :off_press,
   pass: Int = 0,
@@ -49,6 +49,10 @@ fn Skid.change(edit self, count: Int, from: State, to: State) {
     @sheets[at].state = to
   }
 }
+
+pub fn Model.new() -> Model { Model {} }
+
+pub fn Model.is_on_press(self) -> Bool { @step != :off_press and @step != :closed }
 
 pub fn Model.count(self, state: State) -> Int { @skids.sum(skid => skid.count(state)) }
 
@@ -240,7 +244,7 @@ fn rarity_of(model: Model, operation: Operation) -> Rarity? {
     :write_off(pile, sheets, _) if sheets > model.skids[pile].count(:good) => :fresh_written_off
     :run_out(_, _) if model.pass == 0 and model.skids.any(it => it.passes == 2) => :make_up_printed
     :pull(some(_), _) if is_fault and model.count(:fresh) > 0 => :held_across_piles
-    :pull(_, _) if is_fault != (Model {}).finds_fault(operation) => :judged_by_new_tolerances
+    :pull(_, _) if is_fault != Model().finds_fault(operation) => :judged_by_new_tolerances
     :finish => :finished
     else => none
   }
@@ -248,7 +252,7 @@ fn rarity_of(model: Model, operation: Operation) -> Rarity? {
 
 // Returns the rarer things that happened along the way.
 fn compare_with_model(seed: u64) -> Set<Rarity> {
-  var rng = random.new(seed), now = Clock.now(), model = Model {}, job = Job(small_leaflet())
+  var rng = random.new(seed), now = Clock.now(), model = Model(), job = Job(small_leaflet())
   var seen = Set<Rarity>()
   for _ in 0..1000 {
     now += 5m * rng.below(2)
