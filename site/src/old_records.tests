@@ -1,0 +1,88 @@
+// An operator's entries are judged again each time that the page opens, by the ink targets, usual
+// tolerances and rules that it has then. If one of these tests fails, a change would rejudge or
+// lose real records. Don't edit the saved text to match: have the change apply only to later
+// entries.
+import test_tabs { BrowserTab, css, open_blank_tab }
+import ./steps { in_hand, sort }
+
+with test_tabs
+
+// This has every kind of entry, correction, defect and turn. Each ink is read at both edges of its
+// tolerance, and the first job's piles are rubbed just as their timers end.
+const saved: Str = embed "old_records/2027-01.json"
+
+// Each row is a job, an entry's number and wording, and the good, held, spoiled and spare sheets.
+const expected_rows: Str = embed "old_records/2027-01.txt"
+
+const unreadable = "The saved record couldn't be read, so these are the sample jobs."
+
+fn open_saved(text: Str) -> BrowserTab {
+  tab = open_blank_tab()
+  tab.store(:local, "pressroom", text)
+  tab.visit("/")
+  tab
+}
+
+fn rows_of(tab: BrowserTab, job: Int) -> List<Text> {
+  tab.visit("/?job={job}")
+  tab.click(css("[role=tab]", text: "Job record"))
+  cells = tab.texts(css("tbody tr > :nth-child(-n + 7):not(:nth-child(2))"))
+  List.filled_by(
+    cells.size / 6,
+    row => "{job} | " + cells[row * 6..row * 6 + 6].filter(cell => cell != "").join(" | "),
+  )
+}
+
+fn old_rows_of(job: Int) -> List<Text> {
+  expected_rows.lines().filter(row => row.starts_with("{job}")).map(row => Text(row))
+}
+
+test "an old record has the verdicts and counts that it was saved with" {
+  job = each(4101, 4102, 4103)
+  expect rows_of(open_saved(saved), job) == old_rows_of(job)
+}
+
+// Pile A smeared at 4:11, and pile B ran out at 2:47, both under the usual tolerances.
+test "an old record leaves the press, the timers and the clock as they were" {
+  tab = open_saved(saved)
+  expect tab.texts(css("h1")) == ["Hymn sheet"] and not tab.is_visible(unreadable)
+  expect tab.texts(css("nav .badge"))[1..] == ["finished", "canceled"]
+  expect tab.texts(css(".units li")) == ["Unit 1 Black", "Unit 2 Green"]
+  expect tab.texts(css(".feeder p"))[0] == "Pile C · counter last read 100 of 300"
+  expect tab.texts(css(".gate")).filter(gate => gate.starts_with("Timer"))
+    == ["Timer ended 4:41 PM", "Timer ended 4:17 PM"]
+  expect tab.is_visible("1h ahead")
+}
+
+test "an old record keeps its tickets, its times and the tolerances that it began with" {
+  tab = open_saved(saved)
+  tab.click("Gripper and guide edges of pile A")
+  expect tab.has_text(css("dialog"), "Tumble end over end")
+
+  _ = rows_of(tab, 4101)
+  expect tab.is_visible("No. 4101 · Ellery Harbor Board · 80 lb matte")
+  expect tab.texts(css("tbody tr:first-child > :nth-child(2)")) == ["Jan 7, 6:00 AM"]
+  expect tab.texts(css(".record dd")).last()
+    == "Register within 0.10 mm, density ±0.07, a pull every 10 min. "
+      + "Drying 90 min, and 30 more after a smear. Each pass is allowed 60 sheets and 1.0%."
+}
+
+test "work goes on from an old record, and saving it again loses nothing" {
+  tab = open_saved(saved)
+  sort(tab, "A", 20, 5)
+  tab.reload()
+  expect in_hand(tab) == "712 good + 680 held + 108 spoiled = 1,500 issued"
+  for job in 4101..=4103 { expect rows_of(tab, job).starts_with(old_rows_of(job)) }
+}
+
+test "a record that can't be read is kept, even once the samples have been worked on" {
+  damaged = each(
+    Text(saved.first_bytes(5000)),
+    saved.replace("reflex_blue", "violet"),
+    saved.replace("[0,1000]", "[0,10]"),
+  )
+  tab = open_saved(damaged)
+  expect tab.is_visible(unreadable) and tab.stored(:local, "pressroom") == damaged
+  sort(tab, "A", 1, 0)
+  expect tab.stored(:local, "pressroom.unread") == damaged
+}
