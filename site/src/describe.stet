@@ -9,6 +9,8 @@ pub fn describe(operation: Operation, ticket: Ticket, tolerances: Tolerances) ->
   verdict = if is_fault(operation, tolerances) { "failed" } else { "passed" }
   match operation {
     :issue(pile, count) => "Issued {sheets(count)} as pile {pile_name(pile)}"
+    // An entry that's been superseded isn't replayed, so nothing has checked its pass.
+    :begin(pass) if pass >= ticket.passes.size => "Began a pass that isn't on the ticket"
     :begin(pass) => "Began pass {pass + 1}: {ticket.passes[pass].label()}"
     :hang_plates => "Plates hung and units inked"
     :load(pile) => "Loaded pile {pile_name(pile)}"

@@ -86,3 +86,9 @@ test "a record that can't be read is kept, even once the samples have been worke
   sort(tab, "A", 1, 0)
   expect tab.stored(:local, "pressroom.unread") == damaged
 }
+
+// A replay checks only an entry's latest version, so this one is believed.
+test "a struck-out entry that names a pass which isn't on the ticket doesn't blank the record" {
+  tab = open_saved(saved.replace(`{"sort":[1,50,0]}`, `{"begin":7}`))
+  expect rows_of(tab, 4103).has("4103 | 27 | Began a pass that isn't on the ticket")
+}
