@@ -94,3 +94,50 @@ test "a correction shows, and is judged by, the tolerances of its entry's time" 
   begin_correcting(tab, "59.1")
   expect tab.texts(css("dialog .gauge + small"))[..2] == ["Up to 0.06 mm", "1.70 ±0.02"]
 }
+
+test "an entry with no figures can be struck out, which reopens a job that was called off" {
+  tab = open_tab(winter_menu)
+  tab.click("More for this job")
+  tab.click("Call off the job")
+  tab.click("Call it off")
+  expect tab.is_visible("Canceled")
+  tab.click("Job record")
+  begin_correcting(tab, "13")
+  tab.click("Strike it out")
+  expect not tab.is_visible("Canceled") and tab.texts(css("del")) == ["Job canceled"]
+}
+
+test "a correction that contradicts another job's entry names that job" {
+  tab = open_tab(winter_menu)
+  tab.click("Job record")
+  begin_correcting(tab, "12")
+  tab.click("Strike it out")
+  expect tab.has_text(css("dialog .alert"), "Then entry 4 of Harbor Festival program couldn't")
+}
+
+test "an entry and its correction each have their own time, by the shop clock" {
+  tab = open_tab(winter_menu)
+  tab.click("+1 hour")
+  tab.click("Clean rub on pile A")
+  tab.click("+10 min")
+  tab.click("Job record")
+  begin_correcting(tab, "13")
+  tab.click("Strike it out")
+  expect tab.texts(css("tbody tr:nth-last-child(-n + 2) > :nth-child(2)"))
+    == ["Mar 1, 10:00 AM", "Mar 1, 10:10 AM"]
+}
+
+test "a tab that hasn't heard of another's correction adds to it, and loses nothing" {
+  (tab, other) = (open_tab(winter_menu), open_tab(winter_menu, browser: "other"))
+  for (window, sheets) in [(tab, "1000"), (other, "990")] {
+    window.click("Job record")
+    begin_correcting(window, "1")
+    window.type("Sheets issued", sheets)
+  }
+
+  other.click("Record the correction")
+  tab.store(:local, "pressroom", other.stored(:local, "pressroom"), is_heard: false)
+  tab.click("Record the correction")
+  expect tab.texts(css("del")) == ["Issued 980 sheets as pile A", "Issued 990 sheets as pile A"]
+  expect in_hand(tab) == "848 good + 0 held + 152 spoiled = 1,000 issued"
+}
