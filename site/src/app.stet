@@ -11,6 +11,17 @@ import ./wording { job_index }
 
 claim before pressroom.start_over(_) { dialog.confirm returned true }
 
+// No other code saves anything, so none can go around that confirmation or the journal's rules.
+claim never uses Storage.set except [
+  pressroom.record,
+  pressroom.correct,
+  pressroom.add_job,
+  pressroom.rewrite_ticket,
+  pressroom.advance_clock,
+  pressroom.start_over,
+  pressroom.keep_first_visit,
+]
+
 view Pressroom(job: Int? = none) at "/" {
   // This is chosen once, so that a wash-up doesn't take the operator to another job.
   var usual_job: Size =
