@@ -84,3 +84,10 @@ test "a ticket can be rewritten only until its job has an entry" {
   expect journal.shop().jobs[1].order == 5
   expect journal.rewrite_ticket(0, leaflet()) fails Refusal.ticket_in_use
 }
+
+test "nobody waits for the timer of a pile that's used up, or of a job that's closed" {
+  var journal = after_one_pass()
+  expect journal.shop().next_timer(Clock.now()) == journal.entries[0].at + 90m
+  journal.record(0, [each(Operation.cancel, :write_off(0, 1270, "Flood"))], Clock.now())
+  expect journal.shop().next_timer(Clock.now()) is none
+}

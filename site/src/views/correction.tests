@@ -16,6 +16,11 @@ test "a failed pull that's corrected releases its sheets, and stays on the recor
   tab.click("Record the correction")
   tab.reload()
   expect in_hand(tab) == "3,328 good + 0 held + 222 spoiled = 3,550 issued"
+  expect tab.texts(css(".log .logged span")) == [
+    "Pile A ran out, 9 sheets jammed",
+    "Pull at 140 passed: 0.05 mm, Black 1.72, Cyan 1.42",
+    "Pull at 160 passed: 0.05 mm, Black 1.72, Cyan 1.42",
+  ]
   expect last_rows(tab, 3)[..2] == [
     "Pull at 140 failed: hickeys, 0.05 mm, Black 1.72, Cyan 1.42 |  |  |  | ",
     "Pull at 140 passed: 0.05 mm, Black 1.72, Cyan 1.42 Correction: Misread | 3,328 | 0 | 222 | 123",

@@ -94,3 +94,20 @@ test "a write-off from the pile in the feeder shortens its run" {
   expect tab.texts(css(".feeder p"))[0] == "Pile B · counter last read 160 of 1,169"
   expect in_hand(tab) == "3,121 good + 192 held + 237 spoiled = 3,550 issued"
 }
+
+test "a timer that starts between two ticks of the page's clock isn't cut short" {
+  tab = open_tab(winter_menu)
+  wait(500ms)
+  tab.click("Smeared rub on pile A")
+  wait(30m - 100ms)
+  expect first_pile(tab)[1] == "Timer 0:01 left"
+}
+
+test "a tab that hasn't heard of a smear can't pass the pile, and says why" {
+  (tab, other) = (open_tab(winter_menu), open_tab(winter_menu, browser: "other"))
+  other.click("Smeared rub on pile A")
+  tab.store(:local, "pressroom", other.stored(:local, "pressroom"), is_heard: false)
+  tab.click("Clean rub on pile A")
+  expect tab.is_visible("The pile's drying timer hasn't ended.")
+  expect first_pile(tab)[0] == "Drying after pass 1"
+}

@@ -1,5 +1,5 @@
 import test_tabs { BrowserTab, css, open_tab }
-import ../rules/examples { leaflet }
+import ../rules/examples { good_sample, leaflet }
 import ../steps { in_hand, open_job, tide_tables }
 
 with test_tabs
@@ -54,4 +54,19 @@ test "a job can't begin while another is on the press" {
   tab = open_tab(tide_tables)
   expect tab.is_visible("Harbor Festival program is on the press until its wash-up.")
   expect not tab.is_visible("Begin pass 1")
+}
+
+test "a make-up pile may be left behind, and the docket shows only the pass that's begun" {
+  tab = open_job(leaflet(), [
+    :issue(0, 1300), :begin(0), :hang_plates, :load(0), :check_register(0.05, 10),
+    :read_inks(good_sample().inks, 20), :run_out(0, 0), :pull(none, good_sample()),
+    :wash_up(false, false), :issue(1, 200),
+  ])
+  tab.click("Next timer")
+  tab.click("Clean rub on pile A")
+  expect tab.is_visible("Begin pass 1")
+  tab.click("Begin pass 2")
+  expect tab.is_visible("Pass 2 of 2, back") and tab.texts(css(".logged span")) == []
+  tab.click("The plates are hung")
+  expect tab.texts(css(".pile-choice button")) == ["Turn and load pile A"]
 }

@@ -1,0 +1,31 @@
+import ./examples { leaflet }
+import ./operation { Operation }
+import ./ticket { Pass, Ticket }
+
+// Each job has one pass and a pile of white paper, and the first has left black in one unit.
+fn shop_with(inks: [(Ink, Ink?)]) -> Shop {
+  passes = inks.map(((ink, second_ink)) => Pass { side: :front, ink, second_ink })
+  var shop = Shop([leaflet()] + passes.map(pass => Ticket { ..leaflet(), passes: [pass] }))
+  for job in 0..=inks.size { shop.apply(job, :issue(0, 100), Clock.now()) }
+  for operation in [Operation.begin(0), :hang_plates, :wash_up(false, false)] {
+    shop.apply(0, operation, Clock.now())
+  }
+
+  shop
+}
+
+fn ranking(shop: Shop) -> List<(Size, Int)> {
+  other_jobs(shop, 0, Clock.now()).map(fit => (fit.job, fit.washes))
+}
+
+test "fewer washes come first, and then more of the inks that are loaded" {
+  shop = shop_with([(:green, :yellow), (:green, none), (:cyan, :black)])
+  expect ranking(shop) == [(3, 0), (2, 0), (1, 1)]
+}
+
+test "a job that's closed or on the press isn't suggested" {
+  var shop = shop_with([(:black, none), (:black, none), (:green, none)])
+  shop.apply(1, :cancel, Clock.now())
+  shop.apply(2, :begin(0), Clock.now())
+  expect ranking(shop) == [(3, 0)]
+}
