@@ -94,9 +94,10 @@ pub fn Job.apply(edit self, operation: Operation, now: Moment) {
   // Each operation moves just the sheets that it should, in every pile.
   claim if succeeds { @feeder() == effects.feeder_after(old self, operation) }
   claim if succeeds {
-    every index in 0..old @piles.size {
+    every index, before in old @piles {
       pile = @piles[index]
-      pile.unprinted == effects.unprinted_after(old self, operation, index)
+      pile.issued == before.issued
+        and pile.unprinted == effects.unprinted_after(old self, operation, index)
         and pile.counter == effects.counter_after(old self, operation, index)
         and pile.unchecked == effects.unchecked_after(old self, operation, index)
         and pile.held == effects.held_after(old self, operation, index)
