@@ -38,6 +38,11 @@ pub data Handling { before: Lay, turn: Turn?, after: Lay }
 pub fn handling_for(ticket: Ticket, pass: Size) -> Handling {
   claim result.after.face_up == ticket.passes[pass].side
 
+  // A pile is turned exactly when the side changes, in the way that the ticket says.
+  spec changes_side = pass > 0 and ticket.passes[pass - 1].side != ticket.passes[pass].side
+  claim result.turn == if changes_side { some(ticket.turn) } else { none }
+  claim result.after.guide_edge == printing_lay(ticket.passes[pass].side, ticket.turn).guide_edge
+
   before = printing_lay(ticket.passes[max(pass, 1) - 1].side, ticket.turn)
   if before.face_up == ticket.passes[pass].side {
     return Handling { before, turn: none, after: before }
