@@ -86,6 +86,12 @@ pub fn Job.apply(edit self, operation: Operation, now: Moment) {
   claim if operation is :begin(pass) { succeeds == effects.may_begin(old self, pass, now) }
   claim if operation is :load(pile) { succeeds == effects.may_load(old self, pile, now) }
 
+  // A job is on the press from a pass's beginning to its wash-up.
+  claim if succeeds {
+    (@run is none)
+      == (operation is :wash_up(_, _) or (old @run is none and operation is not :begin(_)))
+  }
+
   // No operation gets a job to finishing without its check.
   claim if @status == :finished and old @status != :finished {
     operation is :finish and @obstacle_to_finishing(now) is none
@@ -93,15 +99,30 @@ pub fn Job.apply(edit self, operation: Operation, now: Moment) {
 
   // Each operation moves just the sheets that it should, in every pile.
   claim if succeeds { @feeder() == effects.feeder_after(old self, operation) }
+  claim every index, before in old @piles { @piles[index].issued == before.issued }
+  claim every index in 0..old @piles.size {
+    if succeeds {
+      @piles[index].unprinted == effects.unprinted_after(old self, operation, index)
+    }
+  }
+
+  claim every index in 0..old @piles.size {
+    if succeeds {
+      @piles[index].counter == effects.counter_after(old self, operation, index)
+    }
+  }
+
+  claim every index in 0..old @piles.size {
+    if succeeds {
+      @piles[index].spoiled == effects.spoiled_after(old self, operation, index)
+    }
+  }
+
+  // Every sheet that's printed is counted until the next pull, which holds them all if it fails.
   claim if succeeds {
-    every index, before in old @piles {
-      pile = @piles[index]
-      pile.issued == before.issued
-        and pile.unprinted == effects.unprinted_after(old self, operation, index)
-        and pile.counter == effects.counter_after(old self, operation, index)
-        and pile.unchecked == effects.unchecked_after(old self, operation, index)
-        and pile.held == effects.held_after(old self, operation, index)
-        and pile.spoiled == effects.spoiled_after(old self, operation, index)
+    every index in 0..old @piles.size {
+      @piles[index].unchecked == effects.unchecked_after(old self, operation, index)
+        and @piles[index].held == effects.held_after(old self, operation, index)
     }
   }
 
