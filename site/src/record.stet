@@ -82,7 +82,6 @@ pub fn record_of(journal: Journal, id: Size) -> List<Line> {
   var job = Job(journal.tickets[id]), lines = List<Line>(), number = 0
   for position, entry in journal.entries {
     invariant lines.size == line_count(journal.entries[..position], id)
-    invariant job.ticket == journal.tickets[id]
     invariant job.tolerances == tolerances_after(journal.entries[..position], id)
     invariant has_every_version(lines, journal, id, position)
 

@@ -55,6 +55,7 @@ pub fn make_up(job: Job) -> Sheets? {
   if spare_with(job, most_paper) < 0 { return none }
   var too_few: Sheets = 0, enough: Sheets = most_paper
   while enough - too_few > 1 {
+    // The search closes in on an amount that is enough, where a sheet less is not.
     invariant too_few < enough and spare_with(job, too_few) < 0 <= spare_with(job, enough)
 
     middle = (too_few + enough) / 2
