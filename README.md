@@ -26,37 +26,45 @@ Everything is kept in the browser's storage, which has room for some hundreds of
 
 | Rule | Proved | Only tested |
 |-|-|-|
-| Good, held and spoiled sheets add up to the paper issued. | It holds for every pile and every job, and only an issue changes the paper issued. | That each operation moves the right sheets. A model that follows every sheet checks all but write-offs, which have examples. |
-| A pile can go through again exactly when its timer has ended, its rub check has passed and its held sheets are sorted. | If the press can take the pile, loading succeeds exactly then, and no other operation gets an unready pile's sheets into the feeder. Running a pile out restarts its timer and cancels its rub check. Only its own sort releases held sheets, and only its own clean rub, after the timer, passes it. | When the press can take a pile: its plates are hung for that pile's next pass, and no other pile is partway through. The timer's length. |
-| A failed pull holds everything printed since the last good one. | A pull fails exactly when a reading is out of tolerance or there's a defect. It then holds all the sheets that no pull has judged, in every pile. A good pull holds and releases nothing. | Keeping count of the unjudged sheets between pulls. |
-| Corrections leave the original entry visible on the printable record. | Recording and correcting never change or drop an entry or an earlier correction, and a refusal changes nothing. | That the record and its printout show every version. |
+| Good, held and spoiled sheets add up to the paper issued. | It holds for every pile and every job, and only an issue changes the paper issued. Each operation moves just the sheets that it should, and a refused one moves none. A write-off from the pile in the feeder takes sheets that are still to be printed. | That every fair entry is accepted, and the counts on the record's lines. |
+| A pile can go through again exactly when its timer has ended, its rub check has passed and its held sheets are sorted. | On a free press, a pass can begin exactly when such a pile has it next. Once the plates are hung, the pile can be loaded unless another is partway through. No operation gets an unready pile's sheets into the feeder. Only a pile's own run-out or smear moves its timer, which then runs for the job's time. Only its run-out moves it on by a pass, and that cancels its rub check. Only its own sort releases held sheets, and only its own clean rub, after the timer, passes it. | That a rub check which is due is accepted, and that the page gives each entry the shop clock's time. |
+| A failed pull holds everything printed since the last good one. | A pull fails exactly when a reading is out of tolerance or there's a defect. Every printed sheet counts as unjudged until the next pull, unless it's written off. A failed pull holds them all, in every pile, and a good one holds and releases nothing. No sheet leaves a pass, or goes through again, unjudged. | That the form records the counter and readings that were typed. |
+| Corrections leave the original entry visible on the printable record. | Nothing that changes a journal alters or drops an entry, an earlier correction or the ticket that they were written under. Recording adds just what it was given, and a refusal changes nothing. A job's record has a line for every version of every entry, in order, with its time, its reason and the tolerances that it was judged by. All but the latest are marked as superseded. | The wording and numbering of the lines, and that the page and its printout draw them. |
 
 It's also proved that:
 
-- Two jobs are never on the press at once.
-- The check before finishing passes only if there are enough good sheets, and every pile that has any is fully printed, dry, rubbed and sorted.
+- The shop is what comes of applying each entry's latest version, at that entry's place and time.
+- Entries are recorded exactly when the whole journal still replays. So is a correction, if it has a reason, changes something and doesn't touch a change of tolerances. That's checked on every call, by replaying the journal, and the proof is that the check decides.
+- Two jobs are never on the press at once, and an entry changes no job but its own.
+- A job goes to finishing only if there are enough good sheets, and every pile that has any is fully printed, judged, dry, rubbed and sorted.
 - The inks are put in the units with the fewest washes. Counting a wash is only tested.
-- After a turn, the side guide's place is at the same edge of the paper.
-- *Start over* runs only after it's been confirmed.
+- A pile is to be turned exactly when its side changes, and the side guide's place is then at the same edge of the paper.
+- *Start over* runs only after it's been confirmed. The compiler checks that only seven listed parts of pressroom.stet save anything, and what they save is only tested.
 
-A correction can't make a later entry break a rule. That's checked on every call, by replaying the whole journal.
+The proofs take the operator's counts and readings as true, and say nothing of a call that panics. A saved journal is checked each time that it's read, by replaying it.
 
 The forecast of spoilage is only tested, against figures worked out by hand. Given that forecast, it's proved that the make-up covers the order and that a sheet less wouldn't. The order of the docket's steps, the ranking of other jobs, saving, and all that the page draws are only tested.
+
+Two kinds of test cover much of what the proofs leave:
+
+- **A model that follows every sheet** decides for itself what's refused, held and ready. It's compared with random work that has write-offs, make-up piles and changed tolerances (rules/sheet_model.tests), and with two jobs and their records as entries are corrected, struck out and restored (record.tests).
+- **A fixed saved record** is opened in the page, and every line is read back (old_records.tests). Saved entries are judged again at each visit, so this fails if an ink's target, a usual tolerance, the saved layout or a rule that it uses is changed. Don't edit the record to match. Make such a change apply only to later entries, and add a second record for it.
 
 ## What the brief left open
 
 - **What's needed** is the order, its finishing allowance, and for each pass to come, a make-ready and a percentage of the sheets run. Held sheets don't count until they're sorted. A make-up pile is assumed to catch up with the others, and the figure changes if it's left behind.
 - **Sheets that have been sorted by hand aren't held again** if the next pull fails too.
 - **A pass ends with a pull,** so no sheet leaves it unjudged. A late pull is flagged, but doesn't stop the press.
+- **A write-off from the pile in the feeder** takes sheets that are still to be printed. From any other pile it takes unjudged sheets last, so a failed pull can't hold too few.
 - **A rub check waits for the timer,** and a smear starts another.
 - **A correction takes effect at its entry's place,** and later counts are worked out again. If a later entry would become impossible, the correction is refused and that entry is named. A note or a write-off can still record what happened.
-- **A change of tolerances applies from then on,** and is the one entry that can't be corrected. Change them again instead.
+- **A change of tolerances applies from then on,** and is the one entry that can't be corrected. Change them again instead. Nor can another entry be corrected into one.
 - **An ink may run in either unit.** The order in which two inks go down is left to the operator. There are seven inks, each with a fixed target density.
 - **The clock's buttons only move it forward.** It stays ahead until *Start over*.
 - The pictures of sheets are a stand-in, with a shape for each ink.
 
 ## The code
 
-site/src/rules/ has the rules, with no vars or views. Read pile, job, shop and journal, in that order. site/src/pressroom.stet has the page's state, and site/src/views/ has the views, with their styles and page tests beside them.
+site/src/rules/ has the rules, with no vars or views. Read pile, job, shop and journal, in that order. effects.stet says what each operation is proved to do. site/src/pressroom.stet has the page's state, and site/src/views/ has the views, with their styles and page tests beside them.
 
 The page uses Stet's look, data table, dialogs, tabs, menus, toasts, tooltips and icons. The record leaves out the data table's sorting, filters and pages, since they could part a correction from its original.
