@@ -48,7 +48,7 @@ The forecast of spoilage is only tested, against figures worked out by hand. Giv
 Two kinds of test cover much of what the proofs leave:
 
 - **A model that follows every sheet** decides for itself what's refused, held and ready. It's compared with random work that has write-offs, make-up piles and changed tolerances (rules/sheet_model.tests), and with two jobs and their records as entries are corrected, struck out and restored (record.tests).
-- **A fixed saved record** is opened in the page, and every line is read back (old_records.tests). Saved entries are judged again at each visit, so this fails if an ink's target, a usual tolerance, the saved layout or a rule that it uses is changed. Don't edit the record to match. Make such a change apply only to later entries, and add a second record for it.
+- **A fixed saved record** is opened in the page, and every line is read back (old_records.tests). Saved entries are judged again at each visit, so this fails if an ink's target or a usual tolerance is changed, or if a new rule or layout would rejudge or refuse that record. Don't edit the record to match. Make such a change apply only to later entries, and add a second record for it.
 
 ## What the brief left open
 
