@@ -4,6 +4,7 @@ import widgets/dialog
 import widgets/toasts
 import widgets/tooltips
 import ./pressroom
+import ./safekeeping
 import ./views/clock { ShopClock }
 import ./views/job_screen { JobScreen }
 import ./views/sidebar { Sidebar }
@@ -20,6 +21,7 @@ claim never uses Storage.set except [
   pressroom.advance_clock,
   pressroom.start_over,
   pressroom.keep_first_visit,
+  safekeeping.move_to_safe_area,
 ]
 
 view Pressroom(job: Int? = none) at "/" {

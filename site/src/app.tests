@@ -36,8 +36,8 @@ test "the list gives each job's standing, and leads to it" {
 
 test "a saved record that breaks the rules isn't believed" {
   tab = open_tab("/")
-  saved = tab.stored(:local, "pressroom") else panic("the first visit is saved")
-  tab.store(:local, "pressroom", saved.replace("[0,980]", "[0,9]"))
+  saved = tab.stored(:unsent, "pressroom") else panic("the first visit is saved")
+  tab.store(:unsent, "pressroom", saved.replace("[0,980]", "[0,9]"))
   tab.reload()
   expect tab.is_visible("The saved record couldn't be read, so these are the sample jobs.")
 }

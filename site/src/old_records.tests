@@ -75,6 +75,30 @@ test "work goes on from an old record, and saving it again loses nothing" {
   for job in 4101..=4103 { expect rows_of(tab, job).starts_with(old_rows_of(job)) }
 }
 
+test "an old record is moved to where a crash can't undo it" {
+  tab = open_saved(saved)
+  expect tab.stored(:unsent, "pressroom") == saved and tab.stored_keys(:local) == []
+}
+
+test "an old record that there's no room to move is used where it is" {
+  tab = open_blank_tab()
+  tab.store(:local, "pressroom", saved)
+  tab.set_storage_full(true)
+  tab.visit("/")
+  tab.set_storage_full(false)
+  sort(tab, "A", 20, 5)
+  tab.reload()
+  expect in_hand(tab) == "712 good + 680 held + 108 spoiled = 1,500 issued"
+}
+
+test "what an old tab saves after the move neither replaces the record nor is erased" {
+  tab = open_saved(saved)
+  other = saved.replace("Hymn sheet", "Carol sheet")
+  tab.store(:local, "pressroom", other)
+  tab.reload()
+  expect tab.texts(css("h1")) == ["Hymn sheet"] and tab.stored(:local, "pressroom") == other
+}
+
 test "a record that can't be read is kept, even once the samples have been worked on" {
   damaged = each(
     Text(saved.first_bytes(5000)),
@@ -82,9 +106,9 @@ test "a record that can't be read is kept, even once the samples have been worke
     saved.replace("[0,1000]", "[0,10]"),
   )
   tab = open_saved(damaged)
-  expect tab.is_visible(unreadable) and tab.stored(:local, "pressroom") == damaged
+  expect tab.is_visible(unreadable) and tab.stored(:unsent, "pressroom") == damaged
   sort(tab, "A", 1, 0)
-  expect tab.stored(:local, "pressroom.unread") == damaged
+  expect tab.stored(:unsent, "pressroom.unread") == damaged
 }
 
 // A replay checks only an entry's latest version, so this one is believed.

@@ -5,14 +5,16 @@ import ./rules/journal { Correction, Journal }
 import ./rules/operation { Operation }
 import ./rules/samples { sample_shift }
 import ./rules/ticket { Ticket }
+import ./safekeeping { move_to_safe_area, record_key }
 
 data Saved { journal: Journal, seconds_ahead: Int = 0 }
 Saved is Json
 
 var device_time = Clock.now()
 var first_visit = Saved { journal: sample_shift(Clock.now()) }
+var area = move_to_safe_area()
 
-live store = storage.slot("pressroom", @first_visit, from_text: read_saved)
+live store = storage.slot(record_key, @first_visit, from_text: read_saved, area: @area)
 
 pub live journal = @store.value.journal
 pub live shop = @journal.shop() catch _ { panic("only a journal that replays is ever kept") }

@@ -32,7 +32,7 @@ pub fn open_job(ticket: Ticket, operations: [Operation]) -> BrowserTab {
   id = journal.add_job(ticket)
   journal.record(id, operations, Clock.now())
   tab = open_tab("/")
-  tab.store(:local, "pressroom", "\{\"journal\":{json.encode(journal)}}")
+  tab.store(:unsent, "pressroom", "\{\"journal\":{json.encode(journal)}}")
   tab
 }
 

@@ -141,7 +141,7 @@ test "a tab that hasn't heard of another's correction adds to it, and loses noth
   }
 
   other.click("Record the correction")
-  tab.store(:local, "pressroom", other.stored(:local, "pressroom"), is_heard: false)
+  tab.store(:unsent, "pressroom", other.stored(:unsent, "pressroom"), is_heard: false)
   tab.click("Record the correction")
   expect tab.texts(css("del")) == ["Issued 980 sheets as pile A", "Issued 990 sheets as pile A"]
   expect in_hand(tab) == "848 good + 0 held + 152 spoiled = 1,000 issued"

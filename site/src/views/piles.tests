@@ -106,7 +106,7 @@ test "a timer that starts between two ticks of the page's clock isn't cut short"
 test "a tab that hasn't heard of a smear can't pass the pile, and says why" {
   (tab, other) = (open_tab(winter_menu), open_tab(winter_menu, browser: "other"))
   other.click("Smeared rub on pile A")
-  tab.store(:local, "pressroom", other.stored(:local, "pressroom"), is_heard: false)
+  tab.store(:unsent, "pressroom", other.stored(:unsent, "pressroom"), is_heard: false)
   tab.click("Clean rub on pile A")
   expect tab.is_visible("The pile's drying timer hasn't ended.")
   expect first_pile(tab)[0] == "Drying after pass 1"
