@@ -111,6 +111,12 @@ test "a record that can't be read is kept, even once the samples have been worke
   expect tab.stored(:unsent, "pressroom.unread") == damaged
 }
 
+test "the warning about an unreadable record outlasts a press of the clock" {
+  tab = open_saved(saved.first_bytes(5000))
+  tab.click("+10 min")
+  expect tab.count(css("main > .alert")) == 1
+}
+
 // A replay checks only an entry's latest version, so this one is believed.
 test "a struck-out entry that names a pass which isn't on the ticket doesn't blank the record" {
   tab = open_saved(saved.replace(`{"sort":[1,50,0]}`, `{"begin":7}`))
