@@ -117,6 +117,32 @@ test "the warning about an unreadable record outlasts a press of the clock" {
   expect tab.count(css("main > .alert")) == 1
 }
 
+test "every record that the page isn't using can be downloaded, whatever has been done since" {
+  first = Text(saved.first_bytes(5000))
+  tab = open_saved(first)
+  var unused: List<Text> = [first]
+  presses: List<List<Text>> = [
+    [],
+    ["+10 min"],
+    ["Start over", "With an empty shop", "Erase everything"],
+  ]
+  for button in presses[each(0..3)] { tab.click(button) }
+
+  // A second record goes bad, and a tab of an old build saves a third.
+  if each(false, true) {
+    (second, third) = (saved.replace("reflex_blue", "violet"), Text(saved))
+    tab.click("+10 min")
+    tab.store(:unsent, "pressroom", second)
+    tab.store(:local, "pressroom", third)
+    tab.click("+10 min")
+    unused.extend([second, third])
+  }
+
+  if each(false, true) { tab.reload() }
+  tab.click("Download")
+  expect tab.downloads().map(file => file.text()).sorted() == unused.sorted()
+}
+
 // A replay checks only an entry's latest version, so this one is believed.
 test "a struck-out entry that names a pass which isn't on the ticket doesn't blank the record" {
   tab = open_saved(saved.replace(`{"sort":[1,50,0]}`, `{"begin":7}`))
