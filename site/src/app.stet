@@ -7,12 +7,14 @@ import ./pressroom
 import ./safekeeping
 import ./views/clock { ShopClock }
 import ./views/job_screen { JobScreen }
+import ./views/saving { SavingAlerts }
 import ./views/sidebar { Sidebar }
 import ./wording { job_index }
 
 claim before pressroom.start_over(_) { dialog.confirm returned true }
+claim before safekeeping.erase_set_aside(_) { dialog.confirm returned true }
 
-// No other code saves anything, so none can go around that confirmation or the journal's rules.
+// No other code saves anything, so none can go around those confirmations or the journal's rules.
 claim never uses Storage.set except [
   pressroom.record,
   pressroom.correct,
@@ -22,6 +24,7 @@ claim never uses Storage.set except [
   pressroom.start_over,
   pressroom.keep_first_visit,
   safekeeping.move_to_safe_area,
+  safekeeping.erase_set_aside,
 ]
 
 view Pressroom(job: Int? = none) at "/" {
@@ -37,11 +40,7 @@ view Pressroom(job: Int? = none) at "/" {
     </header>
     <Sidebar chosen={@chosen}/>
     <main>
-      if pressroom.is_unreadable {
-        <p class="alert danger" role="alert">
-          "The saved record couldn't be read, so these are the sample jobs."
-        </p>
-      }
+      <SavingAlerts/>
       if @chosen is some(index) and pressroom.shop.jobs.get(index) is some(found) {
         <JobScreen key={index} id={index} job={found}/>
       } else if pressroom.shop.jobs.is_empty() {

@@ -148,3 +148,17 @@ test "a struck-out entry that names a pass which isn't on the ticket doesn't bla
   tab = open_saved(saved.replace(`{"sort":[1,50,0]}`, `{"begin":7}`))
   expect rows_of(tab, 4103).has("4103 | 27 | Began a pass that isn't on the ticket")
 }
+
+test "discarding what was set aside asks first, and keeps the jobs in use" {
+  tab = open_saved(saved.first_bytes(5000))
+  sort(tab, "A", 1, 0)
+  for answer in ["Cancel", "Erase it"] {
+    expect tab.stored(:unsent, "pressroom.unread") is not none
+    tab.click("Discard")
+    tab.click(answer)
+  }
+
+  expect tab.count(css("main > .alert")) == 0 and tab.stored_keys(:unsent) == ["pressroom"]
+  tab.reload()
+  expect in_hand(tab) == "3,137 good + 191 held + 222 spoiled = 3,550 issued"
+}

@@ -5,7 +5,7 @@ import ./rules/journal { Correction, Journal }
 import ./rules/operation { Operation }
 import ./rules/samples { sample_shift }
 import ./rules/ticket { Ticket }
-import ./safekeeping { move_to_safe_area, record_key }
+import ./safekeeping { erase_set_aside, move_to_safe_area, record_key, records_set_aside }
 
 data Saved { journal: Journal, seconds_ahead: Int = 0 }
 Saved is Json
@@ -13,8 +13,10 @@ Saved is Json
 var device_time = Clock.now()
 var first_visit = Saved { journal: sample_shift(Clock.now()) }
 var area = move_to_safe_area()
+pub var has_set_aside = false
 
 live store = storage.slot(record_key, @first_visit, from_text: read_saved, area: @area)
+live other_tabs = storage.watch(record_key, on.outside_change: look_for_set_aside())
 
 pub live journal = @store.value.journal
 pub live shop = @journal.shop() catch _ { panic("only a journal that replays is ever kept") }
@@ -32,6 +34,27 @@ fn read_saved(text: Str) -> Saved? {
 // Without this, each reload would set the sample shift's timers back.
 task keep_first_visit {
   if @store.found is none and not @store.is_unreadable { @store.set(@first_visit) }
+}
+
+// An unreadable record is set aside by the save that replaces it.
+task notice_set_aside {
+  restart on @is_unreadable, @store.has_failed
+
+  look_for_set_aside()
+}
+
+fn look_for_set_aside() { @has_set_aside = not records_set_aside(@area).is_empty() }
+
+// The text of every record that the browser has and the page isn't showing.
+pub fn unused_records() -> List<Text> {
+  var texts = records_set_aside(@area)
+  if @is_unreadable and Storage.get(@area, record_key) is some(text) { texts.push(text) }
+  texts
+}
+
+pub fn discard_set_aside() {
+  erase_set_aside(@area)
+  look_for_set_aside()
 }
 
 task tick {

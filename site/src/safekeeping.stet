@@ -13,3 +13,26 @@ pub fn move_to_safe_area() -> StorageArea {
 
   :unsent
 }
+
+// A slot sets aside text that it can't read before it saves over it, and a tab of an old build may
+// have saved in :local since the move.
+fn places_set_aside(in_use: StorageArea) -> List<(StorageArea, Text)> {
+  var places = List<(StorageArea, Text)>()
+  for area in [StorageArea.local, :unsent] {
+    for name in Storage.keys(area) {
+      if name.starts_with("{record_key}.unread") or (name == record_key and area != in_use) {
+        places.push((area, name))
+      }
+    }
+  }
+
+  places
+}
+
+pub fn records_set_aside(in_use: StorageArea) -> List<Text> {
+  places_set_aside(in_use).filter_map(((area, name)) => Storage.get(area, name))
+}
+
+pub fn erase_set_aside(in_use: StorageArea) {
+  for (area, name) in places_set_aside(in_use) { _ = Storage.set(area, name, none) }
+}
