@@ -21,6 +21,7 @@ live other_tabs = storage.watch(record_key, on.outside_change: look_for_set_asid
 pub live journal = @store.value.journal
 pub live shop = @journal.shop() catch _ { panic("only a journal that replays is ever kept") }
 pub live is_unreadable = @store.is_unreadable
+pub live is_unsaved = @store.has_failed
 pub live time_ahead = 1s * @store.value.seconds_ahead
 pub live now = @device_time + @time_ahead
 

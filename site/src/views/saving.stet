@@ -1,9 +1,21 @@
 // Warnings about what the browser has saved.
 import browser
+import router
 import widgets/dialog
 import ../pressroom
 
 pub view SavingAlerts() {
+  task guard_unsaved {
+    run while pressroom.is_unsaved
+
+    await router.ask_before_leaving("Keep this tab open, since some changes aren't saved. Go on?")
+  }
+
+  if pressroom.is_unsaved {
+    <p class="alert danger">
+      "The latest changes aren't saved, since this browser's storage is full or turned off. Print the records that you need before you close this tab."
+    </p>
+  }
   if pressroom.is_unreadable or pressroom.has_set_aside {
     <div class="alert danger" role="alert">
       if pressroom.is_unreadable {
