@@ -1,4 +1,6 @@
 import test_tabs { BrowserTab, css, open_tab }
+import ../rules/examples { good_sample, leaflet }
+import ../steps { open_job }
 
 with test_tabs
 
@@ -30,4 +32,19 @@ test "a second pass on the back needs no turn, and a wet pile is left alone" {
   expect tab.is_visible("Don't turn the pile. Keep its back face up.")
   expect tab.is_visible("Leave it where it is for now. The pile's drying timer hasn't ended.")
   expect tab.texts(css("dialog button")) == ["Close"]
+}
+
+test "loading a pile over one that's being printed warns that it will count as unprinted" {
+  tab = open_job(leaflet(), [
+    :issue(0, 700),
+    :issue(1, 600),
+    :begin(0),
+    :hang_plates,
+    :load(0),
+    :check_register(0.05, 10),
+    :read_inks(good_sample().inks, 20),
+  ])
+  tab.click("+10 min")
+  tab.click("Gripper and guide edges of pile B")
+  expect tab.is_visible("It's loaded") and tab.has_text(css("dialog"), "unprinted")
 }
