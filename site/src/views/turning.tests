@@ -1,5 +1,6 @@
 import test_tabs { BrowserTab, css, open_tab }
 import ../rules/examples { good_sample, leaflet }
+import ../rules/operation { Operation }
 import ../steps { open_job }
 
 with test_tabs
@@ -47,4 +48,18 @@ test "loading a pile over one that's being printed warns that it will count as u
   tab.click("+10 min")
   tab.click("Gripper and guide edges of pile B")
   expect tab.is_visible("It's loaded") and tab.has_text(css("dialog"), "unprinted")
+}
+
+test "at every step, a form warns exactly when it would put the feeder's pile back" {
+  work: List<Operation> = [
+    :issue(0, 700), :issue(1, 600), :issue(2, 500), :begin(0), :hang_plates, :load(0),
+    :check_register(0.05, 10), :read_inks(good_sample().inks, 20), :run_out(0, 0),
+    :pull(none, good_sample()), :load(1),
+  ]
+  tab = open_job(leaflet(), work[..each(5, 6, 7, 8, 10, 11)])
+  fed = tab.texts(css(".pile:has(.badge.primary) h3"))
+  tab.click(each("Gripper and guide edges of pile C", "Wash up early"))
+  expect tab.texts(css("dialog .alert")) == fed.map(
+    pile => "{pile} will leave the feeder as unprinted, with no timer. If you've started it, run it out first."
+  )
 }
