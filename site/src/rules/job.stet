@@ -181,6 +181,13 @@ pub fn Job.apply(edit self, operation: Operation, now: Moment) {
   // A pile that's partway through leaves the feeder only by being run out.
   claim if old @is_feeder_busy() and @feeder() != old @feeder() { operation is :run_out(_, _) }
 
+  // Nor does any other leave it without a timer, unless the operator's warning names that pile.
+  claim every index, before in old @piles {
+    if before.unprinted > 0 and @feeder() != index and operation is not :run_out(_, _) {
+      (old self).pile_put_back_by(operation) == index
+    }
+  }
+
   // Only its own sort releases a pile's held sheets, and only its own clean rub passes it.
   claim every index, before in old @piles {
     if @piles[index].held < before.held { operation is :sort(pile, _, _) and pile == index }
@@ -283,6 +290,13 @@ fn Job.begin(edit self, pass: Size, now: Moment) {
 
 // A pile that hasn't started through may still be swapped for another.
 pub fn Job.is_feeder_busy(self) -> Bool { @feeder() is some(pile) and @piles[pile].counter > 0 }
+
+// The pile whose sheets the operation would take out of the feeder as unprinted. Until its first
+// pull, only the operator knows whether they are.
+pub fn Job.pile_put_back_by(self, operation: Operation) -> Size? {
+  pile = try @feeder()
+  if operation is :load(_) | :wash_up(_, _) and @piles[pile].unprinted > 0 { pile } else { none }
+}
 
 // Why the press can't take this pile, whatever state the pile is in.
 pub fn Job.obstacle_at_press(self, pile: Size) -> Refusal? {

@@ -4,6 +4,7 @@ import widgets/toasts
 import ../draft { Draft }
 import ../pressroom
 import ../rules/operation { Operation }
+import ../rules/pile { pile_name }
 import ./fields { Fields }
 
 // This is for a button, which has no form to show a refusal in.
@@ -46,6 +47,11 @@ pub view EntryForm(
       tolerances={pressroom.shop.jobs[id].tolerances}
       draft={edit @draft}
     />
+    if pressroom.shop.jobs[id].pile_put_back_by(template) is some(pile) {
+      <p class="alert warning">
+        "Pile {pile_name(pile)} will leave the feeder as unprinted, with no timer. If you've started it, run it out first."
+      </p>
+    }
     <Problem message={@problem}/>
     <footer><button class="primary">{button}</button>children()</footer>
   </form>

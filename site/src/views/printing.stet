@@ -95,8 +95,7 @@ pub view BreakOff(id: Size) {
       button="End the pass"
       on.close={@is_asking = false}
     >
-      "Piles that haven't been printed will need another make-ready. "
-      "Any pile in the feeder goes back as unprinted, so run it out first if you've started it."
+      "Piles that haven't been printed will need another make-ready."
     </EntryDialog>
   }
 }
