@@ -17,6 +17,7 @@ claim before safekeeping.erase_set_aside(_) { dialog.confirm returned true }
 // No other code saves anything, so none can go around those confirmations or the journal's rules.
 claim never uses Storage.set except [
   pressroom.record,
+  pressroom.adjust,
   pressroom.correct,
   pressroom.add_job,
   pressroom.rewrite_ticket,

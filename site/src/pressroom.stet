@@ -1,9 +1,12 @@
 // The page's state: the journal, which is saved in the browser, and the shop clock.
 import json { Json }
 import storage
-import ./rules/journal { Correction, Journal }
+import ./rules/journal { Conflict, Correction, Entry, Journal }
 import ./rules/operation { Operation }
+import ./rules/readings { Tolerances }
+import ./rules/refusal { Refusal }
 import ./rules/samples { sample_shift }
+import ./rules/shop { Shop }
 import ./rules/ticket { Ticket }
 import ./safekeeping { erase_set_aside, move_to_safe_area, record_key, records_set_aside }
 
@@ -19,11 +22,15 @@ live store = storage.slot(record_key, @first_visit, from_text: read_saved, area:
 live other_tabs = storage.watch(record_key, on.outside_change: look_for_set_aside())
 
 pub live journal = @store.value.journal
-pub live shop = @journal.shop() catch _ { panic("only a journal that replays is ever kept") }
+pub live shop = shop_of(@journal)
 pub live is_unreadable = @store.is_unreadable
 pub live is_unsaved = @store.has_failed
 pub live time_ahead = 1s * @store.value.seconds_ahead
 pub live now = @device_time + @time_ahead
+
+fn shop_of(kept: Journal) -> Shop {
+  kept.shop() catch _ { panic("only a journal that replays is ever kept") }
+}
 
 // A journal that was edited by hand may break the rules, and then it counts as unreadable.
 fn read_saved(text: Str) -> Saved? {
@@ -76,15 +83,31 @@ pub fn record(job: Size, operations: [Operation]) {
   @store.change(saved => saved.journal.record(job, operations, at))
 }
 
-pub fn correct(entry: Size, operation: Operation?, reason: Str) {
+// Here and below, `seen` is what a form was filled from. Saving it after that has changed would undo
+// another tab's work.
+pub fn adjust(job: Size, seen: Tolerances, tolerances: Tolerances) {
+  at = read_clock()
+  @store.change(saved => {
+    if shop_of(saved.journal).jobs.get(job)?.tolerances != seen { fail Refusal.changed_elsewhere }
+    saved.journal.record(job, [:adjust(tolerances)], at) catch conflict { fail conflict.refusal }
+  })
+}
+
+pub fn correct(entry: Size, seen: Entry, operation: Operation?, reason: Str) {
   correction = Correction { at: read_clock(), reason, operation }
-  @store.change(saved => saved.journal.correct(entry, correction))
+  @store.change(saved => {
+    if saved.journal.entries.get(entry) != seen { fail Conflict { entry, refusal: :changed_elsewhere } }
+    saved.journal.correct(entry, correction)
+  })
 }
 
 pub fn add_job(ticket: Ticket) -> Size { @store.change(saved => saved.journal.add_job(ticket)) }
 
-pub fn rewrite_ticket(job: Size, ticket: Ticket) {
-  @store.change(saved => saved.journal.rewrite_ticket(job, ticket))
+pub fn rewrite_ticket(job: Size, seen: Ticket, ticket: Ticket) {
+  @store.change(saved => {
+    if saved.journal.tickets.get(job) != seen { fail Refusal.changed_elsewhere }
+    saved.journal.rewrite_ticket(job, ticket)
+  })
 }
 
 pub fn start_over(with_samples: Bool) {

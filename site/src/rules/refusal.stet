@@ -25,6 +25,7 @@ pub table Refusal    | message: Str {
   no_such_job        | "That job is no longer in the shop."
   ticket_in_use      | "The ticket can't be changed, since the job has entries on its record."
   not_correctable    | "That entry can't be corrected."
+  changed_elsewhere  | "This has been changed in another tab. Cancel, and open it again."
   no_reason          | "Give a reason for the correction."
   nothing_changed    | "That's what the entry already says."
 }

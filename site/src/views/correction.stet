@@ -3,7 +3,7 @@ import widgets/dialog
 import ../draft { Draft }
 import ../pressroom
 import ../record { Line }
-import ../rules/journal { Conflict, Entry }
+import ../rules/journal { Conflict }
 import ../rules/operation { Operation }
 import ./entry_form { Problem }
 import ./fields { Fields, WordsField }
@@ -24,15 +24,16 @@ pub view CorrectButton(line: Line, on.click) {
   }
 }
 
-pub view CorrectionDialog(line: Line, entry: Entry, on.close) {
-  var draft = Draft.of(entry.standing() else entry.original) else Draft {}
+pub view CorrectionDialog(line: Line, on.close) {
+  var entry = pressroom.journal.entries[line.entry]
+  var draft = Draft.of(@entry.standing() else @entry.original) else Draft {}
   var reason = ""
   var problem: Text? = none
-  live is_struck = entry.standing() is none
-  live has_figures = Draft.of(entry.original) is not none
+  live is_struck = @entry.standing() is none
+  live has_figures = Draft.of(@entry.original) is not none
 
   fn correct_to(operation: Operation?) {
-    pressroom.correct(line.entry, operation, @reason.trim()) catch conflict {
+    pressroom.correct(line.entry, @entry, operation, @reason.trim()) catch conflict {
       @problem = explain(conflict, line.entry)
       return
     }
@@ -43,7 +44,7 @@ pub view CorrectionDialog(line: Line, entry: Entry, on.close) {
   fn submit() {
     if not @has_figures and not @is_struck {
       correct_to(none)
-    } else if @draft.fill_in(entry.original) is some(operation) {
+    } else if @draft.fill_in(@entry.original) is some(operation) {
       correct_to(operation)
     } else {
       @problem = "Fill in every field."
@@ -54,7 +55,7 @@ pub view CorrectionDialog(line: Line, entry: Entry, on.close) {
     <h2>"Correct entry {line.number}"</h2>
     <p class="muted">"“{line.text}” will stay on the record, with a line through it."</p>
     <form on.submit={submit()} on.input={@problem = none}>
-      <Fields template={entry.original} tolerances={line.tolerances} draft={edit @draft}/>
+      <Fields template={@entry.original} tolerances={line.tolerances} draft={edit @draft}/>
       <div class="fields"><WordsField label="Reason" words={edit @reason}/></div>
       <Problem message={@problem}/>
       <footer>

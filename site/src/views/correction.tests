@@ -132,7 +132,7 @@ test "an entry and its correction each have their own time, by the shop clock" {
     == ["Mar 1, 10:00 AM", "Mar 1, 10:10 AM"]
 }
 
-test "a tab that hasn't heard of another's correction adds to it, and loses nothing" {
+test "a tab that hasn't heard of another's correction is shown it, and can then add to it" {
   (tab, other) = (open_tab(winter_menu), open_tab(winter_menu, browser: "other"))
   for (window, sheets) in [(tab, "1000"), (other, "990")] {
     window.click("Job record")
@@ -142,6 +142,11 @@ test "a tab that hasn't heard of another's correction adds to it, and loses noth
 
   other.click("Record the correction")
   tab.store(:unsent, "pressroom", other.stored(:unsent, "pressroom"), is_heard: false)
+  tab.click("Record the correction")
+  expect tab.is_visible("This has been changed in another tab. Cancel, and open it again.")
+  tab.click("Cancel")
+  begin_correcting(tab, "1.1")
+  tab.type("Sheets issued", "1000")
   tab.click("Record the correction")
   expect tab.texts(css("del")) == ["Issued 980 sheets as pile A", "Issued 990 sheets as pile A"]
   expect in_hand(tab) == "848 good + 0 held + 152 spoiled = 1,000 issued"

@@ -64,8 +64,8 @@ pub view JobScreen(id: Size, job: Job) {
       :record => <JobRecord id={id} job={job} lines={@lines} on.correct={@correcting = value}/>
     }
   </tabs.Panel>
-  if @correcting is some(line) and pressroom.journal.entries.get(line.entry) is some(entry) {
-    <CorrectionDialog line={line} entry={entry} on.close={@correcting = none}/>
+  if @correcting is some(line) {
+    <CorrectionDialog key={line.number} line={line} on.close={@correcting = none}/>
   }
   if @topic is some(topic) {
     <JobDialog id={id} job={job} topic={topic} on.close={@topic = none}/>

@@ -17,6 +17,7 @@ const blank = Ticket {
 }
 
 pub view TicketDialog(id: Size? = none, start: Ticket = blank, on.close) {
+  var seen = start
   var ticket = start
   var order: Quantity? = start.order
   var finishing: Sheets? = start.finishing
@@ -34,7 +35,7 @@ pub view TicketDialog(id: Size? = none, start: Ticket = blank, on.close) {
     @problem = problem_with(typed)
     if @problem is not none { return }
     if id is some(job) {
-      pressroom.rewrite_ticket(job, typed) catch refusal { @problem = refusal.message }
+      pressroom.rewrite_ticket(job, @seen, typed) catch refusal { @problem = refusal.message }
     } else {
       router.push("/?job={job_number(pressroom.add_job(typed))}")
     }

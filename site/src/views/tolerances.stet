@@ -1,10 +1,13 @@
 import widgets/dialog
+import ../pressroom
 import ../rules/ink { Density }
 import ../rules/pile { Sheets }
 import ../rules/readings { Millimeters, Minutes, Tolerances, WastePercent }
-import ./entry_form { record_at_once }
+import ./entry_form { Problem }
 
 pub view TolerancesDialog(id: Size, current: Tolerances, on.close) {
+  var seen = current
+  var problem: Text? = none
   var register: Millimeters? = current.register
   var density: Density? = current.density
   var pull_every: Minutes? = current.pull_every
@@ -27,7 +30,13 @@ pub view TolerancesDialog(id: Size, current: Tolerances, on.close) {
 
   fn submit() {
     tolerances = typed() else return
-    if tolerances != current { record_at_once(id, :adjust(tolerances)) }
+    if tolerances != @seen {
+      pressroom.adjust(id, @seen, tolerances) catch refusal {
+        @problem = refusal.message
+        return
+      }
+    }
+
     on.close()
   }
 
@@ -60,6 +69,7 @@ pub view TolerancesDialog(id: Size, current: Tolerances, on.close) {
           "Minutes between pulls" <input required inputmode="numeric" value={edit @pull_every}/>
         </label>
       </div>
+      <Problem message={@problem}/>
       <footer>
         <button class="primary">"Save"</button>
         <button type="button" on.click={on.close()}>"Cancel"</button>
