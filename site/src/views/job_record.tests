@@ -3,6 +3,9 @@ import ../steps { last_rows, seed_packets, winter_menu }
 
 with test_tabs
 
+// An A4 sheet between its margins, in pixels.
+const paper_width = 688
+
 test "the record has every entry, with the counts after it" {
   tab = open_tab("/")
   expect last_rows(tab, 5) == [
@@ -45,4 +48,16 @@ test "the chart shows the entry at which a job went short" {
   expect tab.attribute(css(".spare-chart svg"), "viewBox") == "0 -11 11 81"
   expect tab.attribute(css(".spare-chart rect:nth-of-type(4)"), "y") == "-11"
   expect tab.attribute(css(".spare-chart rect:nth-of-type(5)"), "height") == "13"
+}
+
+test "a long address in a note doesn't push the counts off the printout" {
+  tab = open_tab(winter_menu)
+  tab.click("Job record")
+  tab.click("Add a note")
+  tab.type("Note", "Proof at https://example.com/{"0a1b2c3d".repeat(12)}")
+  tab.click("Add the note")
+  tab.resize(paper_width, 1000)
+  tab.set_printing(true)
+  box = tab.bounding_box(css("table"))
+  expect box.x + box.width <= F64(paper_width)
 }
