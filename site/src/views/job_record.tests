@@ -1,5 +1,7 @@
 import test_tabs { css, open_tab }
-import ../steps { last_rows, seed_packets, winter_menu }
+import ../rules/examples { bad_sample, leaflet }
+import ../rules/ticket { Ticket }
+import ../steps { last_rows, open_job, seed_packets, winter_menu }
 
 with test_tabs
 
@@ -60,4 +62,22 @@ test "a long address in a note doesn't push the counts off the printout" {
   tab.set_printing(true)
   box = tab.bounding_box(css("table"))
   expect box.x + box.width <= F64(paper_width)
+}
+
+test "no cell is cut off, with the longest words and the largest counts, on screen or on paper" {
+  word = "W".repeat(200)
+  tab = open_job(Ticket { ..leaflet(), order: 500_000, finishing: 1_000_000 }, [
+    :note(word), :issue(0, 1_000_000), :issue(1, 1_000_000), :write_off(1, 1_000_000, word),
+    :change_order(499_999, word), :begin(0), :hang_plates, :load(0), :check_register(0, 0),
+    :read_inks(bad_sample().inks, 0), :pull(1_000_000, bad_sample()),
+  ])
+  tab.click("Job record")
+  tab.click("Correct entry 1")
+  tab.paste("Reason", word)
+  tab.click("Strike it out")
+  for (width, is_printing) in [(1280, false), (800, false), (360, false), (paper_width, true)] {
+    tab.resize(width, 1000)
+    tab.set_printing(is_printing)
+    expect not tab.overflows_horizontally(css("html, tbody tr > :not(:last-child)"))
+  }
 }
