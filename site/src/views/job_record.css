@@ -10,7 +10,8 @@ dt, dd { margin: 0; }
 
 del { color: var(--muted-foreground); text-decoration-color: var(--spoiled); }
 .fault { color: var(--spoiled); font-weight: 600; }
-.reason { display: block; color: var(--held); overflow-wrap: anywhere; }
+.reason { display: block; color: var(--held); }
+.record :global(.wrap) { overflow-wrap: anywhere; }
 .record :global(tr) { --row-background: var(--card); }
 .record :global(tr:has(del, .reason)) { --row-background: color-mix(in srgb, #e2a233 9%, var(--card)); }
 .record :global(tbody tr), .record :global(td) { height: auto; }
@@ -20,6 +21,7 @@ del { color: var(--muted-foreground); text-decoration-color: var(--spoiled); }
 
 @media print {
   .record { padding: 0; border: 0; }
+  .record > :global(*) { margin-inline: 0; padding-inline: 0; }
   .record :global(td), .record :global(th) { padding: 2pt 4pt; font-size: 8.5pt; }
   /* Paper is narrow, so the figures give up their fixed widths to the entry. */
   .record :global(table) { table-layout: auto !important; width: 100% !important; min-width: 0 !important; }

@@ -14,14 +14,15 @@ import ./spare_chart { SpareChart }
 
 pub view JobRecord(id: Size, job: Job, lines: List<Line>, on.correct: Line) {
   var is_noting = false
+  live figure_width: data_table.Width = if lines.any(has_long_figure) { 104 } else { 76 }
   live columns = [
     data_table.column("number", "No.", sortable: false, width: 56),
     data_table.column("at", "Time", sortable: false, width: 140),
     data_table.column("text", "Entry", sortable: false, cell_class: "wrap"),
-    data_table.column("good", "Good", sortable: false, width: 76),
-    data_table.column("held", "Held", sortable: false, width: 68),
-    data_table.column("spoiled", "Spoiled", sortable: false, width: 76),
-    data_table.column("spare", "Spare", sortable: false, width: 76),
+    data_table.column("good", "Good", sortable: false, width: @figure_width),
+    data_table.column("held", "Held", sortable: false, width: @figure_width),
+    data_table.column("spoiled", "Spoiled", sortable: false, width: @figure_width),
+    data_table.column("spare", "Spare", sortable: false, width: @figure_width),
     data_table.actions_column("Corrections", width: 48),
   ]
   live table = data_table.table(lines, line => line.number, @columns, is_paged: false)
@@ -71,6 +72,10 @@ pub view JobRecord(id: Size, job: Job, lines: List<Line>, on.correct: Line) {
 }
 
 fn figure(count: Int?) -> Text { count.map(it => it.with_commas()) else "" }
+
+fn has_long_figure(line: Line) -> Bool {
+  [line.good, line.held, line.spoiled, line.spare].any(count => figure(count).size > "999,999".size)
+}
 
 view Particulars(job: Job) {
   <dl>
