@@ -100,3 +100,12 @@ test "make-ready may use up a pile, and the pass may be given up" {
   tab.click("End the pass")
   expect tab.texts(css(".pile .badge")) == ["Used up", "Ready for pass 1"]
 }
+
+test "a half-typed pull is still there after a look at the record" {
+  tab = open_tab("/")
+  tab.type("Counter", "700")
+  tab.type("Visible defect", "Slur")
+  tab.click("Job record")
+  tab.click("Docket and piles")
+  expect tab.value("Counter") == "700" and tab.value("Visible defect") == "slur"
+}
