@@ -1,5 +1,6 @@
 import test_tabs { BrowserTab, css, open_tab, wait }
-import ../rules/examples { leaflet }
+import ../rules/examples { good_sample, leaflet }
+import ../rules/operation { Operation }
 import ../rules/ticket { Ticket }
 import ../steps { in_hand, open_job, print_rest_of_pass, pull, run_out, sort }
 
@@ -108,4 +109,22 @@ test "a half-typed pull is still there after a look at the record" {
   tab.click("Job record")
   tab.click("Docket and piles")
   expect tab.value("Counter") == "700" and tab.value("Visible defect") == "slur"
+}
+
+test "each of the docket's readings outlasts anything else that's opened on its job" {
+  work: List<Operation> = [
+    :issue(0, 1300), :begin(0), :hang_plates, :load(0), :check_register(0.05, 10),
+    :read_inks(good_sample().inks, 20), :run_out(0, 0),
+  ]
+  done = each(4..=7)
+  tab = open_job(leaflet(), work[..done])
+  field = if done == 4 { "Register, mm out" } else { "Black density" }
+  tab.type(field, "1.25")
+  for (away, back) in [
+    ("Tolerances", "Save"), ("Correct entry 3", "Cancel"), ("Job record", "Docket and piles"),
+  ] {
+    tab.click(away)
+    tab.click(back)
+    expect tab.value(field) == "1.25"
+  }
 }
