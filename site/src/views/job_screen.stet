@@ -56,12 +56,13 @@ pub view JobScreen(id: Size, job: Job) {
     }
   </div>
   <tabs.Panel id="section">
-    match @section {
-      :docket => <div class="bench">
-        <Docket id={id} job={job} lines={@lines} on.correct={@correcting = value}/>
-        <Piles id={id} job={job}/>
-      </div>
-      :record => <JobRecord id={id} job={job} lines={@lines} on.correct={@correcting = value}/>
+    // The docket is only hidden, so that its form keeps what's been typed.
+    <div class="bench" hidden={@section != :docket}>
+      <Docket id={id} job={job} lines={@lines} on.correct={@correcting = value}/>
+      <Piles id={id} job={job}/>
+    </div>
+    if @section == :record {
+      <JobRecord id={id} job={job} lines={@lines} on.correct={@correcting = value}/>
     }
   </tabs.Panel>
   if @correcting is some(line) {
