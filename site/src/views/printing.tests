@@ -128,3 +128,10 @@ test "each of the docket's readings outlasts anything else that's opened on its 
     expect tab.value(field) == "1.25"
   }
 }
+
+test "the docket doesn't ask for another pull once a pile's last sheet has been judged" {
+  tab = open_tab("/")
+  pull(tab, "1184", [("Black", "1.70"), ("Cyan", "1.32")])
+  expect tab.texts(css(".feeder p")) == ["Pile B · counter last read 1,184 of 1,184"]
+  expect tab.texts(css("nav small"))[0] == "No. 4101 · on press"
+}
