@@ -1,7 +1,7 @@
 // Checks a job against a slow model that follows every sheet by itself. The model decides for
 // itself what's allowed and which readings pass, so it mustn't call the code that it checks.
 import random
-import ./examples { leaflet }
+import ./examples { good_sample, leaflet }
 import ./ink { Density }
 import ./job { Job }
 import ./operation { Operation }
@@ -167,6 +167,11 @@ pub fn Model.follow(edit self, operation: Operation, now: Moment) {
 
 pub fn expect_alike(job: Job, model: Model, now: Moment) {
   expect job.piles.size == model.skids.size and job.is_open() == (model.step != :closed)
+
+  // The pull timer runs exactly while a pull on the pile in the feeder could be recorded.
+  can_pull = model.allows(:pull(model.counter + model.in_feeder(), good_sample()), now)
+  expect (job.pull_due_at() is not none) == can_pull
+
   for index, pile in job.piles {
     skid = model.skids[index]
     expect pile.good() == skid.count(:good) + skid.count(:fresh)
