@@ -70,7 +70,8 @@ pub fn Job.feeder(self) -> Size? { (try @run).feeder }
 // After a failed pull, the next is due as soon as the fault has been put right.
 pub fn Job.pull_due_at(self) -> Moment? {
   run = try @run
-  if run.stage != :printing or run.feeder is none { return none }
+  has_sheets_to_judge = @piles[try run.feeder].unprinted > 0 or @unchecked() > 0
+  if run.stage != :printing or not has_sheets_to_judge { return none }
   if run.has_fault { run.checked_at } else { run.checked_at + 1m * @tolerances.pull_every }
 }
 
