@@ -83,8 +83,8 @@ pub fn record(job: Size, operations: [Operation]) {
   @store.change(saved => saved.journal.record(job, operations, at))
 }
 
-// Here and below, `seen` is what a form was filled from. Saving it after that has changed would undo
-// another tab's work.
+// Here and below, `seen` is what a form was filled from. Saving it after that has changed would
+// undo another tab's work.
 pub fn adjust(job: Size, seen: Tolerances, tolerances: Tolerances) {
   at = read_clock()
   @store.change(saved => {
@@ -96,7 +96,10 @@ pub fn adjust(job: Size, seen: Tolerances, tolerances: Tolerances) {
 pub fn correct(entry: Size, seen: Entry, operation: Operation?, reason: Str) {
   correction = Correction { at: read_clock(), reason, operation }
   @store.change(saved => {
-    if saved.journal.entries.get(entry) != seen { fail Conflict { entry, refusal: :changed_elsewhere } }
+    if saved.journal.entries.get(entry) != seen {
+      fail Conflict { entry, refusal: :changed_elsewhere }
+    }
+
     saved.journal.correct(entry, correction)
   })
 }

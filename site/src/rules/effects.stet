@@ -3,7 +3,8 @@
 import ./job { Job }
 import ./operation { Operation }
 import ./pile { Pile, Rub }
-import ./readings { Minutes }
+import ./readings { InkReading, Minutes }
+import ./run { Stage }
 
 // The sheets of this pile that the operation reports as printed.
 pub spec fn printed(job: Job, operation: Operation, index: Size) -> Int {
@@ -91,6 +92,24 @@ pub spec fn rub_after(job: Job, operation: Operation, index: Size) -> Rub {
 pub spec fn passes_after(job: Job, operation: Operation, index: Size) -> Int {
   is_run_out = operation is :run_out(pile, _) and pile == index
   job.piles[index].passes_done + if is_run_out { 1 } else { 0 }
+}
+
+pub spec fn stage_after(job: Job, operation: Operation) -> Stage {
+  run = job.run else return :plates
+  match (run.stage, operation) {
+    (:plates, :hang_plates) => :register
+    (:register, :check_register(register, _)) if register <= job.tolerances.register => :color
+    (:color, :read_inks(readings, _)) if job.tolerances.accepts_inks(readings) => :printing
+    else => run.stage
+  }
+}
+
+pub spec fn readings_in(operation: Operation) -> List<InkReading>? {
+  match operation {
+    :read_inks(readings, _) => readings
+    :pull(_, sample) => sample.inks
+    else => none
+  }
 }
 
 // The brief's rule for going through the press, in terms of none of the code's own helpers.

@@ -50,12 +50,23 @@ fn good_in(pile: Pile) -> Int { pile.good() }
 fn held_in(pile: Pile) -> Int { pile.held }
 fn spoiled_in(pile: Pile) -> Int { pile.spoiled }
 
-pub fn Job.new(ticket: Ticket) -> Job { Job { ticket, order: ticket.order } }
+pub fn Job.new(ticket: Ticket) -> Job {
+  claim result.ticket == ticket and result.order == ticket.order and result.piles.is_empty()
+
+  Job { ticket, order: ticket.order }
+}
 
 pub fn Job.good(self) -> Int { @piles.sum(good_in) }
 pub fn Job.held(self) -> Int { @piles.sum(held_in) }
 pub fn Job.spoiled(self) -> Int { @piles.sum(spoiled_in) }
 pub fn Job.unchecked(self) -> Int { @piles.sum(pile => Int(pile.unchecked)) }
+
+// These are the totals that the page and the record show.
+pub proof fn totals_add_up(job: Job) {
+  claim job.good() + job.held() + job.spoiled() == job.issued
+  claim job.held() == job.piles.sum(pile => Int(pile.held))
+  claim job.spoiled() == job.piles.sum(pile => Int(pile.spoiled))
+}
 
 pub fn Job.is_open(self) -> Bool { @status == :open }
 
@@ -92,6 +103,17 @@ pub fn Job.apply(edit self, operation: Operation, now: Moment) {
     (@run is none)
       == (operation is :wash_up(_, _) or (old @run is none and operation is not :begin(_)))
   }
+
+  // Printing starts only after a register and ink readings that are within tolerance.
+  claim if succeeds and @run is some(run) { run.stage == effects.stage_after(old self, operation) }
+
+  // No sheet is judged without a density for each ink that it was printed in.
+  claim if succeeds and effects.readings_in(operation) is some(readings) {
+    (old self).pass_on_press() is some(pass) and readings.map(reading => reading.ink) == pass.inks()
+  }
+
+  // A job that's closed stays as it was.
+  claim if old @status != :open { identical(self, old self) }
 
   // No operation gets a job to finishing without its check.
   claim if @status == :finished and old @status != :finished {
@@ -345,6 +367,13 @@ fn Job.pull(edit self, counter: Sheets?, sample: Sample, now: Moment) {
       to_hold = if @tolerances.accepts(sample) { 0 } else { before.unchecked + just_printed }
       @piles[index].held == before.held + to_hold and @piles[index].unchecked == 0
     }
+  }
+
+  // The next pull is timed from this one, and is due at once if this one failed.
+  claim if succeeds {
+    @run is some(after)
+      and after.checked_at == now
+      and after.has_fault != @tolerances.accepts(sample)
   }
 
   run = @run_at(:printing)
