@@ -33,6 +33,9 @@ pub fn Forecast.new(job: Job) -> Forecast {
 }
 
 pub fn Forecast.outlook(self) -> Outlook {
+  // A job that's short by even one sheet is never shown as covered.
+  claim (result == :covered) == (@spare >= 0)
+
   if @spare >= 0 {
     :covered
   } else if @spare_if_all_saved >= 0 {

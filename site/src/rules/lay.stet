@@ -42,6 +42,8 @@ pub fn handling_for(ticket: Ticket, pass: Size) -> Handling {
   spec changes_side = pass > 0 and ticket.passes[pass - 1].side != ticket.passes[pass].side
   claim result.turn == if changes_side { some(ticket.turn) } else { none }
   claim result.after.guide_edge == printing_lay(ticket.passes[pass].side, ticket.turn).guide_edge
+  claim result.before.is_gripper_edge_leading
+  claim result.after.is_gripper_edge_leading == (result.turn != Turn.tumble)
 
   before = printing_lay(ticket.passes[max(pass, 1) - 1].side, ticket.turn)
   if before.face_up == ticket.passes[pass].side {

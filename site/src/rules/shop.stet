@@ -29,6 +29,18 @@ pub fn Shop.apply(edit self, job: Size, operation: Operation, now: Moment) {
     }
   }
 
+  // The press has the inks of the last plates that were hung, apart from any that were washed out.
+  claim if succeeds {
+    @units == match (operation, (old @jobs[job]).pass_on_press()) {
+      (:hang_plates, some(pass)) => (old @units).inked_for(pass.ink, pass.second_ink)
+      (:wash_up(first, second), _) => Units {
+        first: if first { none } else { old @units.first },
+        second: if second { none } else { old @units.second },
+      }
+      else => old @units
+    }
+  }
+
   if job >= @jobs.size { fail Refusal.no_such_job }
   if operation is :begin(_) and @job_on_press() is not none { fail Refusal.press_busy }
   @jobs[job].apply(operation, now)
