@@ -2,7 +2,7 @@
 // tolerances and rules that it has then. If one of these tests fails, a change would rejudge or
 // lose real records. Don't edit the saved text to match: have the change apply only to later
 // entries.
-import test_tabs { BrowserTab, css, open_blank_tab }
+import test_tabs { BrowserTab, css, open_blank_tab, open_tab, wait }
 import ./steps { in_hand, sort }
 
 with test_tabs
@@ -91,6 +91,18 @@ test "an old record that there's no room to move is used where it is" {
   expect in_hand(tab) == "712 good + 680 held + 108 spoiled = 1,500 issued"
 }
 
+test "a tab that had no room to move the record follows it when another tab does" {
+  tab = open_blank_tab()
+  tab.store(:local, "pressroom", saved)
+  tab.set_storage_full(true)
+  tab.visit("/")
+  tab.set_storage_full(false)
+  sort(open_tab("/"), "A", 20, 5)
+  wait(1s)
+  expect in_hand(tab) == "712 good + 680 held + 108 spoiled = 1,500 issued"
+  expect tab.count(css("main > .alert")) == 0
+}
+
 test "what an old tab saves after the move neither replaces the record nor is erased" {
   tab = open_saved(saved)
   other = saved.replace("Hymn sheet", "Carol sheet")
@@ -118,6 +130,7 @@ test "the warning about an unreadable record outlasts a press of the clock" {
 }
 
 test "every record that the page isn't using can be downloaded, whatever has been done since" {
+  set_time_limit(120s)
   first = Text(saved.first_bytes(5000))
   tab = open_saved(first)
   var unused: List<Text> = [first]

@@ -19,7 +19,7 @@ var area = move_to_safe_area()
 pub var has_set_aside = false
 
 live store = storage.slot(record_key, @first_visit, from_text: read_saved, area: @area)
-live other_tabs = storage.watch(record_key, on.outside_change: look_for_set_aside())
+live other_tabs = storage.watch(record_key, on.outside_change: hear_other_tab())
 
 pub live journal = @store.value.journal
 pub live shop = shop_of(@journal)
@@ -49,6 +49,15 @@ task notice_set_aside {
   restart on @is_unreadable, @store.has_failed
 
   look_for_set_aside()
+}
+
+fn hear_other_tab() {
+  // A slot keeps the area that it began with, so following a move takes a reload.
+  if @area == :local and Storage.get(:unsent, record_key) is not none {
+    Nav.reload()
+  } else {
+    look_for_set_aside()
+  }
 }
 
 fn look_for_set_aside() { @has_set_aside = not records_set_aside(@area).is_empty() }

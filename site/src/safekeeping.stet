@@ -20,9 +20,8 @@ fn places_set_aside(in_use: StorageArea) -> List<(StorageArea, Text)> {
   var places = List<(StorageArea, Text)>()
   for area in [StorageArea.local, :unsent] {
     for name in Storage.keys(area) {
-      if name.starts_with("{record_key}.unread") or (name == record_key and area != in_use) {
-        places.push((area, name))
-      }
+      is_left_behind = name == record_key and area == :local and in_use == :unsent
+      if is_left_behind or name.starts_with("{record_key}.unread") { places.push((area, name)) }
     }
   }
 
