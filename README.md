@@ -9,6 +9,18 @@ It's a web page with no server, written in Stet. **Stet's pages are experimental
     stet prove          # proves the claims
     stet release        # writes the site to site/dist
 
+## Questions for the owner
+
+The first four can let bad or wet sheets go through, so settle them before a release. A new rule has to apply only to later entries, or saved records would be rejudged.
+
+1. **Should a second failed pull hold sorted sheets again?** Today it doesn't. If a pull at 200 fails for hickeys, 190 sheets are saved, and a pull at 220 fails for light ink, just 20 are held. Read to the letter, the brief holds 210, and they'd be sorted twice.
+2. **Should a write-off from the pile in the feeder say whether its sheets were printed?** Today it always takes unprinted ones. If 100 are dropped from the delivery and written off before the pile runs out, a failed closing pull holds 100 too few.
+3. **Should the clock's buttons work on real jobs?** One press of *+1 hour* takes an hour off every pile's timer, can't be undone, and isn't on the record. The device's clock is trusted too, so a run-out entered while it's two hours slow is dry once it's put right. Only the rub check then stops the pile. Each move could be recorded, or the buttons kept for the samples.
+4. **What if a pull turns out to have failed after its pile has gone through again?** The correction is refused, and nothing else can hold those sheets. There could be an entry that holds sheets by hand.
+5. **What should "needed" mean when a job is short?** It counts spoilage only on the sheets in hand. So Seed packets, with no paper, shows 2,520 needed and takes 2,693. It could be worked back from the order instead.
+6. **Can unused paper go back to stock?** Today a spare white pile keeps a job from finishing until it's printed, or written off as spoiled.
+7. **Which pass should be suggested if another job has piles ready for two?** It's the earlier, even if the later suits the loaded inks.
+
 ## Using it
 
 The first visit opens in the middle of a sample shift. Pass 3 of a festival program is running, a failed pull has held 192 sheets in two piles, and the job is short unless enough of them can be saved.
@@ -22,13 +34,19 @@ The first visit opens in the middle of a sample shift. Pass 3 of a festival prog
 
 Everything is kept in the browser's storage, which has room for some hundreds of jobs. There's no backup, so print the records that matter.
 
+- Entries outlast a crash of the browser. The exception is a record from an earlier build that fills over half of the storage, since it can't be moved to the area that does that. An earlier build can't find a record that has been moved.
+- If a change can't be saved, the page says so until a save works, and asks before it's left.
+- A record that can't be read is set aside, even through *Start over*. The page offers it for download until it's discarded, but can't load one back.
+- A form for tolerances, a ticket or a correction is refused if another tab has changed that since it was opened.
+- A half-typed form is lost on a reload, or on going to another job.
+
 ## The rules
 
 | Rule | Proved | Only tested |
 |-|-|-|
 | Good, held and spoiled sheets add up to the paper issued. | It holds for every pile and every job, and only an issue changes the paper issued. Each operation moves just the sheets that it should, and a refused one moves none. A write-off from the pile in the feeder takes sheets that are still to be printed. | That every fair entry is accepted, and the counts on the record's lines. |
 | A pile can go through again exactly when its timer has ended, its rub check has passed and its held sheets are sorted. | On a free press, a pass can begin exactly when such a pile has it next. Once the plates are hung, the pile can be loaded unless another is partway through. No operation gets an unready pile's sheets into the feeder. Only a pile's own run-out or smear moves its timer, which then runs for the job's time. Only its run-out moves it on by a pass, and that cancels its rub check. Only its own sort releases held sheets, and only its own clean rub, after the timer, passes it. | That a rub check which is due is accepted, and that the page gives each entry the shop clock's time. |
-| A failed pull holds everything printed since the last good one. | A pull fails exactly when a reading is out of tolerance or there's a defect. Every printed sheet counts as unjudged until the next pull, unless it's written off. A failed pull holds them all, in every pile, and a good one holds and releases nothing. No sheet leaves a pass, or goes through again, unjudged. | That the form records the counter and readings that were typed. |
+| A failed pull holds everything printed since the last good one. | A pull has a density for each ink of its pass, and fails exactly when a reading is out of tolerance or there's a defect. Every printed sheet counts as unjudged until the next pull, unless it's written off. A failed pull holds them all, in every pile, but not any that have been sorted since. A good one holds and releases nothing. No sheet leaves a pass, or goes through again, unjudged. | That the form records the counter and readings that were typed. |
 | Corrections leave the original entry visible on the printable record. | Nothing that changes a journal alters or drops an entry, an earlier correction or the ticket that they were written under. Recording adds just what it was given, and a refusal changes nothing. A job's record has a line for every version of every entry, in order, with its time, its reason and the tolerances that it was judged by. All but the latest are marked as superseded. | The wording and numbering of the lines, and that the page and its printout draw them. |
 
 It's also proved that:
@@ -37,13 +55,14 @@ It's also proved that:
 - Entries are recorded exactly when the whole journal still replays. So is a correction, if it has a reason, changes something and doesn't touch a change of tolerances. That's checked on every call, by replaying the journal, and the proof is that the check decides.
 - Two jobs are never on the press at once, and an entry changes no job but its own.
 - A job goes to finishing only if there are enough good sheets, and every pile that has any is fully printed, judged, dry, rubbed and sorted.
-- The inks are put in the units with the fewest washes. Counting a wash is only tested.
-- A pile is to be turned exactly when its side changes, and the side guide's place is then at the same edge of the paper.
-- *Start over* runs only after it's been confirmed. The compiler checks that only seven listed parts of pressroom.stet save anything, and what they save is only tested.
+- Printing starts only after a register and ink readings that were accepted, and a closed job stays as it was.
+- A pass's inks are put in the units with the fewest washes, and stay until they're washed out or replaced. Counting a wash is only tested.
+- A pile is to be turned exactly when its side changes, and the side guide's place is then at the same edge of the paper. Only a tumble changes its gripper edge.
+- *Start over* and *Discard* run only after a confirmation. The compiler checks that only the parts listed in app.stet save anything, and what they save is only tested.
 
-The proofs take the operator's counts and readings as true, and say nothing of a call that panics. A saved journal is checked each time that it's read, by replaying it.
+The proofs take the operator's counts and readings as true, and say nothing of a call that panics. A sheet counts as printed only once a pull or a run-out reports it. A saved journal is checked each time that it's read, by replaying it.
 
-The forecast of spoilage is only tested, against figures worked out by hand. Given that forecast, it's proved that the make-up covers the order and that a sheet less wouldn't. The order of the docket's steps, the ranking of other jobs, saving, and all that the page draws are only tested.
+The forecast of spoilage is only tested, against figures worked out by hand. Given that forecast, it's proved that the make-up covers the order and that a sheet less wouldn't. Which step the docket shows, when a pull is due, the ranking of other jobs, saving, and all that the page draws are only tested.
 
 Two kinds of test cover much of what the proofs leave:
 
@@ -52,9 +71,10 @@ Two kinds of test cover much of what the proofs leave:
 
 ## What the brief left open
 
-- **What's needed** is the order, its finishing allowance, and for each pass to come, a make-ready and a percentage of the sheets run. Held sheets don't count until they're sorted. A make-up pile is assumed to catch up with the others, and the figure changes if it's left behind.
+- **What's needed** is the order, its finishing allowance, and what each pass to come will spoil of the sheets in hand: a make-ready and a percentage of the rest. Held sheets don't count until they're sorted. A make-up pile is assumed to catch up with the others, and the figure changes if it's left behind.
 - **Sheets that have been sorted by hand aren't held again** if the next pull fails too.
 - **A pass ends with a pull,** so no sheet leaves it unjudged. A late pull is flagged, but doesn't stop the press.
+- **Until its first pull, a pile can leave the feeder as unprinted,** by a wash-up or by loading another. The form warns of that.
 - **A write-off from the pile in the feeder** takes sheets that are still to be printed. From any other pile it takes unjudged sheets last, so a failed pull can't hold too few.
 - **A rub check waits for the timer,** and a smear starts another.
 - **A correction takes effect at its entry's place,** and later counts are worked out again. If a later entry would become impossible, the correction is refused and that entry is named. A note or a write-off can still record what happened.
@@ -65,6 +85,6 @@ Two kinds of test cover much of what the proofs leave:
 
 ## The code
 
-site/src/rules/ has the rules, with no vars or views. Read pile, job, shop and journal, in that order. effects.stet says what each operation is proved to do. site/src/pressroom.stet has the page's state, and site/src/views/ has the views, with their styles and page tests beside them.
+site/src/rules/ has the rules, with no vars or views. Read pile, job, shop and journal, in that order. effects.stet says what each operation is proved to do. site/src/pressroom.stet has the page's state, safekeeping.stet says where it's kept, and site/src/views/ has the views, with their styles and page tests beside them. test/killed_browser.py kills a real Chromium, and runs with `stet test --scripts`.
 
 The page uses Stet's look, data table, dialogs, tabs, menus, toasts, tooltips and icons. The record leaves out the data table's sorting, filters and pages, since they could part a correction from its original.
