@@ -9,18 +9,6 @@ It's a web page with no server, written in Stet. **Stet's pages are experimental
     stet prove          # proves the claims
     stet release        # writes the site to site/dist
 
-## Questions for the owner
-
-The first four can let bad or wet sheets go through, so settle them before a release. A new rule has to apply only to later entries, or saved records would be rejudged.
-
-1. **Should a second failed pull hold sorted sheets again?** Today it doesn't. If a pull at 200 fails for hickeys, 190 sheets are saved, and a pull at 220 fails for light ink, just 20 are held. Read to the letter, the brief holds 210, and they'd be sorted twice.
-2. **Should a write-off from the pile in the feeder say whether its sheets were printed?** Today it always takes unprinted ones. If 100 are dropped from the delivery and written off before the pile runs out, a failed closing pull holds 100 too few.
-3. **Should the clock's buttons work on real jobs?** One press of *+1 hour* takes an hour off every pile's timer, can't be undone, and isn't on the record. The device's clock is trusted too, so a run-out entered while it's two hours slow is dry once it's put right. Only the rub check then stops the pile. Each move could be recorded, or the buttons kept for the samples.
-4. **What if a pull turns out to have failed after its pile has gone through again?** The correction is refused, and nothing else can hold those sheets. There could be an entry that holds sheets by hand.
-5. **What should "needed" mean when a job is short?** It counts spoilage only on the sheets in hand. So Seed packets, with no paper, shows 2,520 needed and takes 2,693. It could be worked back from the order instead.
-6. **Can unused paper go back to stock?** Today a spare white pile keeps a job from finishing until it's printed, or written off as spoiled.
-7. **Which pass should be suggested if another job has piles ready for two?** It's the earlier, even if the later suits the loaded inks.
-
 ## Using it
 
 The first visit opens in the middle of a sample shift. Pass 3 of a festival program is running, a failed pull has held 192 sheets in two piles, and the job is short unless enough of them can be saved.
@@ -36,9 +24,17 @@ Everything is kept in the browser's storage, which has room for some hundreds of
 
 - Entries outlast a crash of the browser. The exception is a record from an earlier build that fills over half of the storage, since it can't be moved to the area that does that. An earlier build can't find a record that has been moved.
 - If a change can't be saved, the page says so until a save works, and asks before it's left.
-- A record that can't be read is set aside, even through *Start over*. The page offers it for download until it's discarded, but can't load one back.
+- A record that can't be read is set aside, even through *Start over*. The page offers it for download until it's discarded.
 - A form for tolerances, a ticket or a correction is refused if another tab has changed that since it was opened.
-- A half-typed form is lost on a reload, or on going to another job.
+
+## Limits
+
+- **The device's clock is trusted.** A run-out entered while it's two hours slow is dry once it's put right, and only the rub check then stops the pile.
+- **"Needed" counts spoilage only on the sheets in hand.** So Seed packets, with no paper, shows 2,520 needed and takes 2,693.
+- **Unused paper can't go back to stock.** A spare white pile keeps a job from finishing until it's printed, or written off as spoiled.
+- **If another job has piles ready for two passes, the earlier is suggested,** even if the later suits the loaded inks.
+- **A downloaded record can't be loaded back.**
+- **A half-typed form is lost** on a reload, or on going to another job.
 
 ## The rules
 
@@ -69,13 +65,22 @@ Two kinds of test cover much of what the proofs leave:
 - **A model that follows every sheet** decides for itself what's refused, held and ready. It's compared with random work that has write-offs, make-up piles and changed tolerances (rules/sheet_model.tests), and with two jobs and their records as entries are corrected, struck out and restored (record.tests).
 - **A fixed saved record** is opened in the page, and every line is read back (old_records.tests). Saved entries are judged again at each visit, so this fails if an ink's target or a usual tolerance is changed, or if a new rule or layout would rejudge or refuse that record. Don't edit the record to match. Make such a change apply only to later entries, and add a second record for it.
 
+## What the owner has settled
+
+- **A failed pull holds every surviving sheet printed since the last good pull,** in every pile, sorted or not. It never reaches back past a wash-up.
+- **Sorted sheets count as good,** and need no further pull before a wash-up. A pull with nothing newly printed is refused.
+- **A sort saves the newer sheets first and spoils the older first,** when a pile's held sheets date from both sides of the last good pull.
+- **A write-off of printed sheets** takes first those that no pull could hold, then those sorted since the last good pull, and unjudged ones last.
+- **A write-off from the pile in the feeder says whether its sheets were printed on this pass.** Unprinted ones shorten the run. Printed ones come from the good sheets that a pull has counted, and leave the number still to print alone. A correction can change the kind.
+- ***Hold sheets* moves good sheets to held,** in a write-off's order, and leaves the timer and rub check alone. It needs a reason, and is refused for a pile that's in the feeder or has unjudged sheets.
+- **Each move of the clock goes on the record** of every open job that has a pile drying as it's made. That line changes no count, can't be corrected or struck out, and never blocks another entry's correction.
+- **Saved entries keep the rules that they were made under,** even when corrected. So a pull that was saved before sorted sheets were held again still doesn't hold them. Any later change of rule or ink target must leave saved entries alone too.
+
 ## What the brief left open
 
 - **What's needed** is the order, its finishing allowance, and what each pass to come will spoil of the sheets in hand: a make-ready and a percentage of the rest. Held sheets don't count until they're sorted. A make-up pile is assumed to catch up with the others, and the figure changes if it's left behind.
-- **Sheets that have been sorted by hand aren't held again** if the next pull fails too.
 - **A pass ends with a pull,** so no sheet leaves it unjudged. A late pull is flagged, but doesn't stop the press.
 - **Until its first pull, a pile can leave the feeder as unprinted,** by a wash-up or by loading another. The form warns of that.
-- **A write-off from the pile in the feeder** takes sheets that are still to be printed. From any other pile it takes unjudged sheets last, so a failed pull can't hold too few.
 - **A rub check waits for the timer,** and a smear starts another.
 - **A correction takes effect at its entry's place,** and later counts are worked out again. If a later entry would become impossible, the correction is refused and that entry is named. A note or a write-off can still record what happened.
 - **A change of tolerances applies from then on,** and is the one entry that can't be corrected. Change them again instead. Nor can another entry be corrected into one.
