@@ -2,7 +2,9 @@ import test_tabs { BrowserTab, css, open_tab, wait }
 import ../rules/examples { good_sample, leaflet }
 import ../rules/operation { Operation }
 import ../rules/ticket { Ticket }
-import ../steps { in_hand, open_job, print_rest_of_pass, pull, run_out, sort }
+import ../steps {
+  in_hand, last_rows, open_at_printing, open_job, print_rest_of_pass, pull, run_out, sort,
+}
 
 with test_tabs
 
@@ -134,4 +136,14 @@ test "the docket doesn't ask for another pull once a pile's last sheet has been 
   pull(tab, "1184", [("Black", "1.70"), ("Cyan", "1.32")])
   expect tab.texts(css(".feeder p")) == ["Pile B · counter last read 1,184 of 1,184"]
   expect tab.texts(css("nav small"))[0] == "No. 4101 · on press"
+}
+
+test "a second failed pull holds the sheets that were sorted after the first" {
+  tab = open_at_printing([])
+  tab.type("Visible defect", "Hickeys")
+  pull(tab, "200", [("Black", "1.70")])
+  sort(tab, "A", 190, 10)
+  pull(tab, "220", [("Black", "1.50")])
+  expect last_rows(tab, 1)[0]
+    .starts_with("Pull at 220 failed: 0.05 mm, Black 1.50. 210 sheets held | 780 | 210 | 10 |")
 }
