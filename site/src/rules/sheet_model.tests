@@ -15,7 +15,9 @@ pub fn small_leaflet() -> Ticket { Ticket { ..leaflet(), order: 30, finishing: 5
 
 // A sheet is fresh from its impression until the next pull.
 pub type State = good | fresh | held | spoiled
-type Sheet { impressions: Int = 0, state: State = :good }
+
+// `serial` numbers the job's impressions, and is that of the sheet's latest.
+type Sheet { impressions: Int = 0, serial: Int = 0, state: State = :good }
 type Skid { sheets: List<Sheet>, passes: Int = 0, dry_at: Moment? = none, is_rubbed: Bool = false }
 type Step = off_press | plates | register | color | printing | closed
 
@@ -27,7 +29,12 @@ pub type Model {
   pass: Int = 0,
   feeder: Size? = none,
   counter: Int = 0,
+  serial: Int = 0,
+  // The serial that had been reached at the last good pull or wash-up.
+  settled: Int = 0,
 }
+
+fn Sheet.awaits(self, pass: Int) -> Bool { @state == :good and @impressions == pass }
 
 fn Skid.count(self, state: State) -> Int { @sheets.count(sheet => sheet.state == state) }
 
@@ -43,7 +50,9 @@ fn Skid.can_have(self, pass: Int, now: Moment) -> Bool {
   @passes == pass and @is_ready(now) and not @survivors().is_empty()
 }
 
-fn Skid.change(edit self, count: Int, from: State, to: State) {
+// It takes the oldest sheets, unless it's told otherwise.
+fn Skid.change(edit self, count: Int, from: State, to: State, newest: Bool = false) {
+  @sheets.sort_by(sheet => if newest { -sheet.serial } else { sheet.serial })
   for _ in 0..count {
     at = @sheets.find_where(sheet => sheet.state == from) else panic("there's no such sheet")
     @sheets[at].state = to
@@ -58,14 +67,15 @@ pub fn Model.count(self, state: State) -> Int { @skids.sum(skid => skid.count(st
 
 fn Model.in_feeder(self) -> Int {
   pile = @feeder else return 0
-  @skids[pile].sheets.count(sheet => sheet == Sheet { impressions: @pass })
+  @skids[pile].sheets.count(sheet => sheet.awaits(@pass))
 }
 
 fn Model.feed(edit self, count: Int, state: State) {
   pile = @feeder else panic("the feeder is empty")
   for _ in 0..count {
-    at = @skids[pile].sheets.find(Sheet { impressions: @pass }) else panic("the pile has run out")
-    @skids[pile].sheets[at] = Sheet { impressions: @pass + 1, state }
+    at = @skids[pile].sheets.find_where(it => it.awaits(@pass)) else panic("the pile has run out")
+    @serial += 1
+    @skids[pile].sheets[at] = Sheet { impressions: @pass + 1, serial: @serial, state }
   }
 }
 
@@ -135,8 +145,12 @@ pub fn Model.follow(edit self, operation: Operation, now: Moment) {
     }
     :pull(counter, _) => {
       if counter is some(count) { @feed(count - replace(edit @counter, count), :fresh) }
+      if is_good { @settled = @serial }
       for edit skid in @skids {
-        skid.change(skid.count(:fresh), :fresh, if is_good { :good } else { :held })
+        for edit sheet in skid.sheets {
+          if sheet.state != :spoiled and sheet.serial > @settled { sheet.state = :held }
+          if sheet.state == :fresh { sheet.state = :good }
+        }
       }
     }
     :run_out(pile, jammed) => {
@@ -146,11 +160,11 @@ pub fn Model.follow(edit self, operation: Operation, now: Moment) {
       edit skid = @skids[pile]
       (skid.passes, skid.dry_at, skid.is_rubbed) = (@pass + 1, now + 1m * @limits.drying, false)
     }
-    :wash_up(_, _) => (@step, @feeder) = (:off_press, none)
+    :wash_up(_, _) => (@step, @feeder, @settled) = (:off_press, none, @serial)
     :rub(pile, true) => @skids[pile].is_rubbed = true
     :rub(pile, false) => @skids[pile].dry_at = now + 1m * @limits.drying_after_smear
     :sort(pile, saved, spoiled) => {
-      @skids[pile].change(saved, :held, :good)
+      @skids[pile].change(saved, :held, :good, newest: true)
       @skids[pile].change(spoiled, :held, :spoiled)
     }
     :write_off(pile, sheets, _) if @feeder == pile => @feed(sheets, :spoiled)
