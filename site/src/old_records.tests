@@ -3,7 +3,7 @@
 // lose real records. Don't edit the saved text to match: have the change apply only to later
 // entries.
 import test_tabs { BrowserTab, css, open_blank_tab, open_tab, wait }
-import ./steps { in_hand, sort }
+import ./steps { in_hand, pull, sort }
 
 with test_tabs
 
@@ -13,6 +13,9 @@ const saved: Str = embed "old_records/2027-01.json"
 
 // Each row is a job, an entry's number and wording, and the good, held, spoiled and spare sheets.
 const expected_rows: Str = embed "old_records/2027-01.txt"
+
+// Under the first edition, a pull at 200 failed, 190 sheets were saved, and a pull at 220 failed.
+const sorted_between_failures: Str = embed "old_records/2027-01-sorted.json"
 
 const unreadable = "The saved record couldn't be read, so these are the sample jobs."
 
@@ -73,6 +76,28 @@ test "work goes on from an old record, and saving it again loses nothing" {
   tab.reload()
   expect in_hand(tab) == "712 good + 680 held + 108 spoiled = 1,500 issued"
   for job in 4101..=4103 { expect rows_of(tab, job).starts_with(old_rows_of(job)) }
+}
+
+test "an old pull doesn't hold sorted sheets again, but a new one after it does" {
+  tab = open_saved(sorted_between_failures)
+  expect in_hand(tab) == "970 good + 20 held + 10 spoiled = 1,000 issued"
+  pull(tab, "240", [("Black", "1.50")])
+  tab.reload()
+  expect in_hand(tab) == "760 good + 230 held + 10 spoiled = 1,000 issued"
+  expect tab.texts(css(".log .logged span"))[1..] == [
+    "Pull at 220 failed: 0.05 mm, Black 1.50. 20 sheets held",
+    "Pull at 240 failed: 0.05 mm, Black 1.50. 210 sheets held",
+  ]
+}
+
+test "an old pull keeps its rule when it's corrected" {
+  tab = open_saved(sorted_between_failures)
+  tab.click("Correct entry 9")
+  tab.type(css(`dialog [aria-label="Counter"]`), "230")
+  tab.type("Reason", "Misread")
+  tab.click("Record the correction")
+  tab.reload()
+  expect in_hand(tab) == "960 good + 30 held + 10 spoiled = 1,000 issued"
 }
 
 test "an old record is moved to where a crash can't undo it" {

@@ -2,12 +2,18 @@
 // the record have to agree with the sheet model, which starts again after each correction.
 import json
 import random
+import ./rules/edition { Edition, current_edition }
 import ./rules/journal { Conflict, Correction }
 import ./rules/operation { Operation }
 import ./rules/sheet_model { Model, attempts, expect_alike, small_leaflet }
 
 // The first version is the original, and one that's none strikes the entry out.
-type Written { job: Size, at: Moment, versions: List<Operation?> }
+type Written {
+  job: Size,
+  at: Moment,
+  versions: List<Operation?>,
+  edition: Edition = current_edition,
+}
 
 type Impossible { entry: Size }
 
@@ -23,7 +29,7 @@ fn follow_all(book: [Written]) -> List<Model> {
   for entry, written in book {
     operation = written.latest() else continue
     if not is_allowed(models, written.job, operation, written.at) { fail Impossible { entry } }
-    models[written.job].follow(operation, written.at)
+    models[written.job].follow(operation, written.at, written.edition)
   }
 
   models
@@ -45,7 +51,15 @@ fn Shift.work(edit self, edit rng: random.Rng, now: Moment) {
   operation = allowed.get(rng.below(allowed.size + 1)) else return
   @journal.record(job, [operation], now)
   @book.push(Written { job, at: now, versions: [operation] })
-  @models[job].follow(operation, now)
+  @models[job].follow(operation, now, current_edition)
+}
+
+// Makes the entries so far into ones that were saved before entries had an edition.
+fn Shift.backdate(edit self) {
+  text = json.encode(@journal).replace(",\"edition\":\"{current_edition.name}\"", "")
+  @journal = json.decode<Journal>(text)
+  for edit written in @book { written.edition = :first }
+  @models = follow_all(@book)
 }
 
 // Strikes out a recent entry, restores it, or puts in its place something else that fitted there.
@@ -92,7 +106,7 @@ fn Shift.expect_record(self, job: Size) {
   for index, written in @book.filter(it => it.job == job) {
     held_before = model.count(:held)
     is_fault = written.latest() is some(judged) and model.finds_fault(judged)
-    if written.latest() is some(operation) { model.follow(operation, written.at) }
+    if written.latest() is some(operation) { model.follow(operation, written.at, written.edition) }
     for version, operation in written.versions {
       line = lines[next + version]
       expect line.number == if version == 0 { "{index + 1}" } else { "{index + 1}.{version}" }
@@ -116,9 +130,11 @@ fn Shift.expect_record(self, job: Size) {
 fn checked_shift(seed: u64) -> Shift {
   var rng = random.new(seed), now = Clock.now(), shift = Shift { journal: Journal() }
   for _ in 0..2 { _ = shift.journal.add_job(small_leaflet()) }
-  for _ in 0..400 {
+  old_steps = rng.below(2) * rng.below(200)
+  for step in 0..400 {
     now += 5m * rng.below(3)
     if rng.below(4) > 0 { shift.work(edit rng, now) } else { shift.correct(edit rng, now) }
+    if step < old_steps { shift.backdate() }
     for job, model in shift.models { expect_alike(shift.journal.shop().jobs[job], model, now) }
   }
 

@@ -1,10 +1,10 @@
 // Steps that the page tests share.
 import json
 import test_tabs { BrowserTab, css, open_tab }
+import ./rules/examples { notice, ready_to_print }
 import ./rules/journal { Journal }
 import ./rules/operation { Operation }
-import ./rules/readings { on_target }
-import ./rules/ticket { Pass, Ticket }
+import ./rules/ticket { Ticket }
 
 pub const tide_tables = "/?job=4102"
 pub const winter_menu = "/?job=4103"
@@ -39,12 +39,7 @@ pub fn open_job(ticket: Ticket, operations: [Operation]) -> BrowserTab {
 
 // Opens a job of 500 whose pile of 1,000 is set up to print pass 1, and has then had `later`.
 pub fn open_at_printing(later: [Operation]) -> BrowserTab {
-  pass = Pass { side: :front, ink: :black }
-  setup: List<Operation> = [
-    :issue(0, 1000), :begin(0), :hang_plates, :load(0), :check_register(0.05, 0),
-    :read_inks(on_target([:black]), 0),
-  ]
-  open_job(Ticket { title: "Notice", order: 500, finishing: 0, passes: [pass, pass] }, setup + later)
+  open_job(notice(), ready_to_print() + later)
 }
 
 // `counter` is empty for a pull at the end of a pile.

@@ -1,5 +1,6 @@
 // What an operation has to do to a job's piles, and when a pile may go through. Job.apply is proved
 // to do just this, and none of it runs. `job` is always the job as it stood before the operation.
+import ./edition { Edition }
 import ./job { Job }
 import ./operation { Operation }
 import ./pile { Pile, Rub }
@@ -26,11 +27,45 @@ pub spec fn unchecked_after(job: Job, operation: Operation, index: Size) -> Int 
   }
 }
 
-pub spec fn held_after(job: Job, operation: Operation, index: Size) -> Int {
+// A sheet is recent from its impression until a good pull or a wash-up, unless it's spoiled. A sort
+// or a write-off spoils recent ones only when it has no older ones left to take.
+pub spec fn recent_after(job: Job, operation: Operation, index: Size) -> Int {
   before = job.piles[index]
   match operation {
+    :pull(_, sample) if job.tolerances.accepts(sample) => 0
+    :wash_up(_, _) => 0
+    :sort(pile, _, spoiled) if pile == index =>
+      before.recent() - max(0, spoiled - (before.held - before.recent_held))
+    :write_off(pile, sheets, _) if pile == index and job.feeder() != index =>
+      before.recent() - max(0, sheets - (before.cleared - before.recent_cleared))
+    else => before.recent() + printed(job, operation, index)
+  }
+}
+
+// Only a sort makes a recent held sheet good again, and it saves those first.
+pub spec fn recent_cleared_after(
+  job: Job,
+  operation: Operation,
+  index: Size,
+  edition: Edition,
+) -> Int {
+  before = job.piles[index]
+  match operation {
+    :pull(_, sample) if edition != :first or job.tolerances.accepts(sample) => 0
+    :wash_up(_, _) => 0
+    :sort(pile, saved, _) if pile == index => before.recent_cleared + min(saved, before.recent_held)
+    :write_off(pile, sheets, _) if pile == index and job.feeder() != index =>
+      min(before.recent_cleared, max(0, before.cleared - sheets))
+    else => before.recent_cleared
+  }
+}
+
+pub spec fn held_after(job: Job, operation: Operation, index: Size, edition: Edition) -> Int {
+  before = job.piles[index]
+  sorted = if edition == :first { 0 } else { before.recent_cleared }
+  match operation {
     :pull(_, sample) if not job.tolerances.accepts(sample) =>
-      before.held + before.unchecked + printed(job, operation, index)
+      before.held + sorted + before.unchecked + printed(job, operation, index)
     :sort(pile, saved, spoiled) if pile == index => before.held - saved - spoiled
     else => before.held
   }

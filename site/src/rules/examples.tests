@@ -1,5 +1,6 @@
 // A small job, and the steps that the rules' tests share.
 import ./job { Job }
+import ./operation { Operation }
 import ./pile { Sheets }
 import ./readings { Sample, on_target }
 import ./ticket { Pass, Ticket }
@@ -7,6 +8,11 @@ import ./ticket { Pass, Ticket }
 pub fn leaflet() -> Ticket {
   passes: List<Pass> = [Pass { side: :front, ink: :black }, Pass { side: :back, ink: :black }]
   Ticket { title: "Leaflet", order: 1000, finishing: 50, passes }
+}
+
+pub fn notice() -> Ticket {
+  pass = Pass { side: :front, ink: :black }
+  Ticket { title: "Notice", order: 500, finishing: 0, passes: [pass, pass] }
 }
 
 pub fn good_sample() -> Sample { Sample { register: 0.05, inks: on_target([:black]) } }
@@ -25,6 +31,18 @@ pub fn set_up(edit job: Job, pass: Size, pile: Size, now: Moment) {
   job.apply(:load(pile), now)
   job.apply(:check_register(0.05, 10), now)
   job.apply(:read_inks(on_target([:black]), 20), now)
+}
+
+// The first pile has 1,000 sheets, and is set up for pass 1 with none spoiled.
+pub fn ready_to_print() -> List<Operation> {
+  [
+    :issue(0, 1000),
+    :begin(0),
+    :hang_plates,
+    :load(0),
+    :check_register(0.05, 0),
+    :read_inks(on_target([:black]), 0),
+  ]
 }
 
 // Prints a pass on the first pile, which is dry and rubbed two hours later.

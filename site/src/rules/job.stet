@@ -1,4 +1,5 @@
 // Where a job stands, and what each operation does to it.
+import ./edition { Edition, current_edition }
 import ./effects
 import ./operation { Operation }
 import ./pile { Pile, Sheets }
@@ -34,9 +35,10 @@ pub type Job {
     if pile.unprinted > 0 { @run is some(run) and run.feeder == index }
   }
 
-  // No sheet leaves a pass unjudged: any that await a pull were printed by the pass that's running.
+  // No sheet leaves a pass unjudged, and no pull reaches back past a wash-up: any sheets that one
+  // could hold were printed by the pass that's running.
   claim every index, pile in @piles {
-    if pile.unchecked > 0 {
+    if pile.recent() > 0 {
       @run is some(run)
         and run.stage == :printing
         and if run.feeder == index { pile.counter > 0 } else { pile.passes_done == run.pass + 1 }
@@ -89,7 +91,7 @@ pub fn Job.pull_due_at(self) -> Moment? {
 // The good sheets that have to come off the last pass.
 pub fn Job.needed_at_finishing(self) -> Int { @order + @ticket.finishing }
 
-pub fn Job.apply(edit self, operation: Operation, now: Moment) {
+pub fn Job.apply(edit self, operation: Operation, now: Moment, edition: Edition = current_edition) {
   spec added = if operation is :issue(_, sheets) { Int(sheets) } else { 0 }
   claim if succeeds { @issued == old @issued + added }
   claim if fails { identical(self, old self) }
@@ -145,8 +147,26 @@ pub fn Job.apply(edit self, operation: Operation, now: Moment) {
   claim if succeeds {
     every index in 0..old @piles.size {
       @piles[index].unchecked == effects.unchecked_after(old self, operation, index)
-        and @piles[index].held == effects.held_after(old self, operation, index)
+        and @piles[index].held == effects.held_after(old self, operation, index, edition)
     }
+  }
+
+  claim every index in 0..old @piles.size {
+    if succeeds {
+      @piles[index].recent() == effects.recent_after(old self, operation, index)
+    }
+  }
+
+  claim every index in 0..old @piles.size {
+    if succeeds {
+      @piles[index].recent_cleared
+        == effects.recent_cleared_after(old self, operation, index, edition)
+    }
+  }
+
+  // After a failed pull, no sheet printed since the last good one counts as good.
+  claim if succeeds and operation is :pull(_, _) and edition != :first {
+    every pile in @piles { pile.recent_held == pile.recent() }
   }
 
   // Only a run-out or a smear moves a pile's timer, and only a run-out moves it on by a pass.
@@ -190,7 +210,7 @@ pub fn Job.apply(edit self, operation: Operation, now: Moment) {
   // No operation of any kind gets sheets into the feeder from a pile that isn't ready, or that a
   // pull could still hold.
   claim every index, before in old @piles {
-    if @piles[index].unprinted > before.unprinted { before.is_ready(now) and before.unchecked == 0 }
+    if @piles[index].unprinted > before.unprinted { before.is_ready(now) and before.recent() == 0 }
   }
 
   // A printed sheet is never vouched for except by a good pull, or by being sorted.
@@ -235,7 +255,7 @@ pub fn Job.apply(edit self, operation: Operation, now: Moment) {
       @check_inks(readings)
       @make_ready(:color, used, @tolerances.accepts_inks(readings), now)
     }
-    :pull(counter, sample) => @pull(counter, sample, now)
+    :pull(counter, sample) => @pull(counter, sample, now, edition)
     :run_out(pile, jammed) => @run_out(pile, jammed, now)
     :wash_up(_, _) => @wash_up()
     :rub(pile, is_clean) => {
@@ -262,9 +282,9 @@ pub fn Job.apply(edit self, operation: Operation, now: Moment) {
 }
 
 // This is `apply` in a form that a claim can call.
-pub fn Job.after(self, operation: Operation, now: Moment) -> Job {
+pub fn Job.after(self, operation: Operation, now: Moment, edition: Edition) -> Job {
   var job = copy self
-  job.apply(operation, now)
+  job.apply(operation, now, edition)
   job
 }
 
@@ -358,13 +378,19 @@ fn Job.make_ready(edit self, stage: Stage, used: Sheets, is_good: Bool, now: Mom
   @run = run
 }
 
-fn Job.pull(edit self, counter: Sheets?, sample: Sample, now: Moment) {
-  // A failed pull holds all that's been printed since the last pull, in every pile. A good one
+fn Job.pull(edit self, counter: Sheets?, sample: Sample, now: Moment, edition: Edition) {
+  // A failed pull holds all that's been printed since the last good one, in every pile. A good one
   // holds nothing, and releases nothing that's already held.
   claim if succeeds {
     every index, before in old @piles {
       just_printed = if old @feeder() == index { (counter else 0) - before.counter } else { 0 }
-      to_hold = if @tolerances.accepts(sample) { 0 } else { before.unchecked + just_printed }
+      sorted = if edition == :first { 0 } else { before.recent_cleared }
+      to_hold = if @tolerances.accepts(sample) {
+        0
+      } else {
+        sorted + before.unchecked + just_printed
+      }
+
       @piles[index].held == before.held + to_hold and @piles[index].unchecked == 0
     }
   }
@@ -386,7 +412,7 @@ fn Job.pull(edit self, counter: Sheets?, sample: Sample, now: Moment) {
 
   if @unchecked() == 0 { fail Refusal.nothing_printed }
   is_good = @tolerances.accepts(sample)
-  for edit pile in @piles { pile = pile.after_pull(is_good) }
+  for edit pile in @piles { pile = pile.after_pull(is_good, edition) }
   @run = Run { ..run, checked_at: now, has_fault: not is_good }
 }
 
@@ -409,6 +435,7 @@ pub fn Job.obstacle_to_wash_up(self) -> Refusal? {
 fn Job.wash_up(edit self) {
   if @obstacle_to_wash_up() is some(refusal) { fail refusal }
   if @feeder() is some(pile) { @piles[pile].unload() }
+  for edit pile in @piles { pile = pile.settled() }
   @run = none
 }
 

@@ -1,5 +1,15 @@
-import ./examples { bad_sample, good_sample, print_pass, set_up, with_piles }
+import ./examples {
+  bad_sample, good_sample, notice, print_pass, ready_to_print, set_up, with_piles,
+}
 import ./readings { on_target }
+
+fn job_after(operations: [Operation]) -> Job {
+  var job = Job(notice())
+  for operation in ready_to_print() + operations { job.apply(operation, Clock.now()) }
+  job
+}
+
+fn counts(job: Job) -> (Int, Int, Int) { (job.good(), job.held(), job.spoiled()) }
 
 test "a failed pull holds what's been printed since the last good one, across piles" {
   now = Clock.now()
@@ -15,6 +25,56 @@ test "a failed pull holds what's been printed since the last good one, across pi
   job.apply(:pull(200, good_sample()), now)
   expect job.piles.map(pile => pile.held) == [265, 150]
   expect (job.good(), job.held(), job.spoiled(), job.issued) == (850, 415, 35, 1300)
+}
+
+test "a failed pull doesn't hold sorted sheets from before the last good one" {
+  job = job_after([
+    :pull(200, bad_sample()), :pull(220, good_sample()), :sort(0, 190, 10),
+    :pull(300, bad_sample()),
+  ])
+  expect counts(job) == (910, 80, 10)
+}
+
+test "a sort saves the newer sheets first, and spoils the older first" {
+  var job = job_after([
+    :pull(200, bad_sample()), :pull(300, good_sample()), :pull(400, bad_sample()),
+    :sort(0, 150, 20),
+  ])
+  expect counts(job) == (850, 130, 20)
+  expect job.apply(:pull(400, bad_sample()), Clock.now()) fails Refusal.nothing_printed
+  job.apply(:pull(450, bad_sample()), Clock.now())
+  expect counts(job) == (700, 280, 20)
+}
+
+test "a failed pull holds another pile's sorted sheets, but not from before a wash-up" {
+  sorted: List<Operation> = [
+    :issue(1, 500), :pull(900, good_sample()), :run_out(0, 0), :pull(none, bad_sample()),
+    :sort(0, 100, 0),
+  ]
+  same_setup = job_after(sorted + [:load(1), :pull(50, bad_sample())])
+  expect same_setup.piles.map(pile => pile.held) == [100, 50]
+
+  new_setup = job_after(
+    sorted + [
+      :wash_up(true, true), :begin(0), :hang_plates, :load(1), :check_register(0.05, 0),
+      :read_inks(on_target([:black]), 0), :pull(50, bad_sample()),
+    ]
+  )
+  expect new_setup.piles.map(pile => pile.held) == [0, 50]
+}
+
+test "a write-off takes sheets that no pull could hold, then sorted ones, and unjudged ones last" {
+  (sheets, unjudged, held) = each((100, 700, 900), (250, 700, 750), (350, 650, 650))
+  var job = job_after([
+    :pull(100, good_sample()),
+    :pull(300, bad_sample()),
+    :sort(0, 200, 0),
+    :run_out(0, 0),
+    :write_off(0, sheets, "Dropped"),
+  ])
+  expect job.unchecked() == unjudged
+  job.apply(:pull(none, bad_sample()), Clock.now())
+  expect job.held() == held
 }
 
 test "a write-off from the feeder leaves the printed sheets, and fewer to print" {

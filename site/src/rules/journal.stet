@@ -1,6 +1,7 @@
 // The journal is all that's saved. It only ever grows, and the shop's state is worked out by
 // replaying it, so a correction reaches every count and timer that followed from its entry.
 import json { Json }
+import ./edition { Edition, current_edition }
 import ./operation { Operation }
 import ./refusal { Refusal }
 import ./shop { Shop }
@@ -9,7 +10,14 @@ import ./ticket { Ticket }
 // A correction with no operation strikes its entry out.
 pub data Correction { at: Moment, reason: Text, operation: Operation? }
 
-pub data Entry { job: Size, at: Moment, original: Operation, corrections: List<Correction> = [] }
+pub data Entry {
+  job: Size,
+  at: Moment,
+  original: Operation,
+  corrections: List<Correction> = [],
+  // The first edition's entries were saved without this.
+  edition: Edition = :first,
+}
 
 // The entry at this position couldn't have happened.
 pub data Conflict { entry: Size, refusal: Refusal }
@@ -22,6 +30,7 @@ spec fn keeps_history(before: Journal, after: Journal) -> Bool {
   before.entries.size <= after.entries.size and every position, was in before.entries {
     entry = after.entries[position]
     (entry.job, entry.at, entry.original) == (was.job, was.at, was.original)
+      and entry.edition == was.edition
       and entry.corrections.starts_with(was.corrections)
       and if before.tickets.get(was.job) is some(ticket) { after.tickets.get(was.job) == ticket }
   }
@@ -54,7 +63,11 @@ spec fn replayed(tickets: [Ticket], entries: [Entry]) -> Shop? {
   last = entries.last() else return Shop(tickets)
   shop = try replayed(tickets, entries[..entries.size - 1])
   latest = if last.corrections.last() is some(it) { it.operation } else { some(last.original) }
-  if latest is some(operation) { shop.after(last.job, operation, last.at) } else { shop }
+  if latest is some(operation) {
+    shop.after(last.job, operation, last.at, last.edition)
+  } else {
+    shop
+  }
 }
 
 fn replay(tickets: [Ticket], entries: [Entry]) -> Shop {
@@ -69,7 +82,7 @@ fn replay(tickets: [Ticket], entries: [Entry]) -> Shop {
     invariant replayed(tickets, entries[..position]) == shop
 
     operation = entry.standing() else continue
-    shop.apply(entry.job, operation, entry.at) catch refusal {
+    shop.apply(entry.job, operation, entry.at, entry.edition) catch refusal {
       fail Conflict { entry: position, refusal }
     }
   }
@@ -106,13 +119,15 @@ pub fn Journal.record(edit self, job: Size, operations: [Operation], now: Moment
   claim every position, before in old @entries { @entries[position] == before }
 
   // They're recorded exactly when the journal would still replay, in order and with nothing else.
-  spec added = operations.map(original => Entry { job, at: now, original })
+  spec added =
+    operations.map(original => Entry { job, at: now, original, edition: current_edition })
   claim succeeds == (replayed(old @tickets, old @entries + added) is not none)
   claim if succeeds {
     @entries == old @entries + added and @tickets == old @tickets
   }
 
-  entries = @entries + operations.map(original => Entry { job, at: now, original })
+  entries = @entries
+    + operations.map(original => Entry { job, at: now, original, edition: current_edition })
   _ = replay(@tickets, entries)
   @entries = entries
 }

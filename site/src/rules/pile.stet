@@ -1,4 +1,5 @@
 // A pile is a lift of paper that stays together from the stockroom to finishing.
+import ./edition { Edition }
 import ./refusal { Refusal }
 
 pub type Sheets = Int where 0 <= it <= 1_000_000, "Enter a whole number from 0 to 1,000,000."
@@ -15,6 +16,10 @@ pub type Pile {
   pub readonly cleared: Sheets,
   pub readonly held: Sheets = 0,
   pub readonly spoiled: Sheets = 0,
+  // Of the cleared and the held sheets, these are recent: they've been printed since the last good
+  // pull of the setup that's on the press. A sort doesn't put them beyond the next pull's reach.
+  pub readonly recent_cleared: Sheets = 0,
+  pub readonly recent_held: Sheets = 0,
   // The press counter starts from zero each time that a pile is loaded.
   pub readonly counter: Sheets = 0,
   pub readonly passes_done: Size = 0,
@@ -23,12 +28,16 @@ pub type Pile {
   pub readonly rub: Rub = :untried,
 }
   claim @unprinted + @unchecked + @cleared + @held + @spoiled == @issued
+  claim @recent_cleared <= @cleared and @recent_held <= @held
   // Only white paper has no timer.
   claim (@dry_at is none) == (@passes_done == 0)
 
 pub fn Pile.new(sheets: Sheets) -> Pile { Pile { issued: sheets, cleared: sheets } }
 
 pub fn Pile.good(self) -> Int { @unprinted + @unchecked + @cleared }
+
+// The surviving sheets that have been printed since this setup's last good pull.
+pub spec fn Pile.recent(self) -> Int { @unchecked + @recent_cleared + @recent_held }
 
 pub fn Pile.has_sheets(self) -> Bool { @spoiled < @issued }
 
@@ -61,7 +70,13 @@ pub fn Pile.load(edit self, now: Moment) {
   claim if fails { identical(self, old self) } else { @good() == old @good() }
 
   if @obstacle(now) is some(refusal) { fail refusal }
-  self = Pile { ..self, unprinted: @unprinted + @cleared, cleared: 0, counter: 0 }
+  self = Pile {
+    ..self,
+    unprinted: @unprinted + @cleared,
+    cleared: 0,
+    recent_cleared: 0,
+    counter: 0,
+  }
 }
 
 // Takes the pile back out of the feeder before any of it has been printed.
@@ -98,12 +113,24 @@ pub fn Pile.run_out(edit self, now: Moment, drying: Duration) {
   @rub = :untried
 }
 
-// A good pull clears the unchecked sheets, and a failed one holds them.
-pub fn Pile.after_pull(self, is_good: Bool) -> Pile {
+// No pull reaches back past a good one, or past a wash-up.
+pub fn Pile.settled(self) -> Pile { Pile { ..self, recent_cleared: 0, recent_held: 0 } }
+
+// A good pull clears the unchecked sheets. A failed one holds them, and the recent ones that were
+// sorted, since nobody was looking for this fault then.
+pub fn Pile.after_pull(self, is_good: Bool, edition: Edition) -> Pile {
   if is_good {
-    Pile { ..self, unchecked: 0, cleared: @cleared + @unchecked }
-  } else {
-    Pile { ..self, unchecked: 0, held: @held + @unchecked }
+    return Pile { ..@settled(), unchecked: 0, cleared: @cleared + @unchecked }
+  }
+
+  held_again = if edition == :first { 0 } else { @recent_cleared }
+  Pile {
+    ..self,
+    unchecked: 0,
+    cleared: @cleared - held_again,
+    recent_cleared: @recent_cleared - held_again,
+    held: @held + @unchecked + held_again,
+    recent_held: @recent_held + @unchecked + held_again,
   }
 }
 
@@ -118,7 +145,8 @@ pub fn Pile.check_rub(edit self, is_clean: Bool, now: Moment, more_drying: Durat
   }
 }
 
-// The held sheets may be sorted a few at a time.
+// The held sheets may be sorted a few at a time. The newer are saved first and the older spoiled
+// first, so a pull that fails later can't hold too few.
 pub fn Pile.sort(edit self, saved: Sheets, spoiled: Sheets) {
   claim succeeds == (0 < saved + spoiled <= old @held)
   claim if succeeds {
@@ -127,17 +155,21 @@ pub fn Pile.sort(edit self, saved: Sheets, spoiled: Sheets) {
 
   if saved + spoiled == 0 { fail Refusal.no_sheets }
   if saved + spoiled > @held { fail Refusal.too_few_held }
+  recent_saved = min(saved, @recent_held)
   @held -= saved + spoiled
+  @recent_held = min(@recent_held - recent_saved, @held)
+  @recent_cleared += recent_saved
   @cleared += saved
   @spoiled += spoiled
 }
 
-// Spoils good sheets of a pile that's off the press. Nobody knows which they were, so cleared ones
+// Spoils good sheets of a pile that's off the press. Nobody knows which they were, so the oldest
 // go first, and a pull that fails later can't hold too few.
 pub fn Pile.write_off(edit self, sheets: Sheets) {
   if sheets > @cleared + @unchecked { fail Refusal.too_few_sheets }
   from_cleared = min(sheets, @cleared)
   @cleared -= from_cleared
+  @recent_cleared = min(@recent_cleared, @cleared)
   @unchecked -= sheets - from_cleared
   @spoiled += sheets
 }

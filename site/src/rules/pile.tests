@@ -1,11 +1,13 @@
+import ./edition { current_edition }
+
 fn printed_pile(now: Moment) -> Pile {
   var pile = Pile(500)
   pile.load(now)
   pile.waste(20)
   pile.print_up_to(100)
-  pile = pile.after_pull(false)
+  pile = pile.after_pull(false, current_edition)
   pile.run_out(now, 1h)
-  pile.after_pull(true)
+  pile.after_pull(true, current_edition)
 }
 
 test "a pile waits for its timer, its rub check and its sort" {
@@ -44,7 +46,7 @@ test "a write-off leaves as many sheets as it can for the next pull to judge" {
   var pile = Pile(500)
   pile.load(Clock.now())
   pile.print_up_to(100)
-  pile = pile.after_pull(true)
+  pile = pile.after_pull(true, current_edition)
   pile.run_out(Clock.now(), 1h)
   pile.write_off(130)
   expect (pile.cleared, pile.unchecked) == (0, 370)

@@ -1,6 +1,7 @@
 // Checks a job against a slow model that follows every sheet by itself. The model decides for
 // itself what's allowed and which readings pass, so it mustn't call the code that it checks.
 import random
+import ./edition { Edition, current_edition }
 import ./examples { good_sample, leaflet }
 import ./ink { Density }
 import ./job { Job }
@@ -130,7 +131,7 @@ pub fn Model.allows(self, operation: Operation, now: Moment) -> Bool {
   }
 }
 
-pub fn Model.follow(edit self, operation: Operation, now: Moment) {
+pub fn Model.follow(edit self, operation: Operation, now: Moment, edition: Edition) {
   is_good = not @finds_fault(operation)
   match operation {
     :issue(_, sheets) => @skids.push(Skid { sheets: List.filled(sheets, Sheet {}) })
@@ -148,7 +149,8 @@ pub fn Model.follow(edit self, operation: Operation, now: Moment) {
       if is_good { @settled = @serial }
       for edit skid in @skids {
         for edit sheet in skid.sheets {
-          if sheet.state != :spoiled and sheet.serial > @settled { sheet.state = :held }
+          can_hold = sheet.state == :fresh or (sheet.state == :good and edition != :first)
+          if can_hold and sheet.serial > @settled { sheet.state = :held }
           if sheet.state == :fresh { sheet.state = :good }
         }
       }
@@ -254,7 +256,13 @@ type Rarity =
   | make_up_printed
   | judged_by_new_tolerances
   | held_across_piles
+  | sorted_held_again
+  | sorted_old_and_new
   | finished
+
+fn Model.recent(self, pile: Size, state: State) -> Int {
+  @skids[pile].sheets.count(sheet => sheet.state == state and sheet.serial > @settled)
+}
 
 fn rarity_of(model: Model, operation: Operation) -> Rarity? {
   is_fault = model.finds_fault(operation)
@@ -264,6 +272,9 @@ fn rarity_of(model: Model, operation: Operation) -> Rarity? {
     :run_out(_, _) if model.pass == 0 and model.skids.any(it => it.passes == 2) => :make_up_printed
     :pull(some(_), _) if is_fault and model.count(:fresh) > 0 => :held_across_piles
     :pull(_, _) if is_fault != Model().finds_fault(operation) => :judged_by_new_tolerances
+    :pull(_, _) if is_fault and model.recent(0, :good) > 0 => :sorted_held_again
+    :sort(pile, _, _) if 0 < model.recent(pile, :held) < model.skids[pile].count(:held) =>
+      :sorted_old_and_new
     :finish => :finished
     else => none
   }
@@ -287,7 +298,7 @@ fn compare_with_model(seed: u64) -> Set<Rarity> {
     chosen = allowed.get(rng.below(allowed.size + 1)) else continue
     if rarity_of(model, chosen) is some(rarity) { seen.add(rarity) }
     job.apply(chosen, now)
-    model.follow(chosen, now)
+    model.follow(chosen, now, current_edition)
     expect_alike(job, model, now)
   }
 

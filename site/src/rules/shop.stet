@@ -1,4 +1,5 @@
 // The shop has several jobs and one press.
+import ./edition { Edition, current_edition }
 import ./ink { Units }
 import ./job { Job }
 import ./operation { Operation }
@@ -14,18 +15,26 @@ pub fn Shop.new(tickets: [Ticket]) -> Shop { Shop { jobs: tickets.map(ticket => 
 
 pub fn Shop.job_on_press(self) -> Size? { @jobs.find_where(job => job.run is not none) }
 
-pub fn Shop.apply(edit self, job: Size, operation: Operation, now: Moment) {
+pub fn Shop.apply(
+  edit self,
+  job: Size,
+  operation: Operation,
+  now: Moment,
+  edition: Edition = current_edition,
+) {
   claim if fails { identical(self, old self) }
 
   // The job's own rules decide, except that a pass has to wait for the press.
   spec waits = operation is :begin(_) and any other in old @jobs { other.run is not none }
   claim succeeds
-    == (job < old @jobs.size and not waits and (old @jobs[job]).after(operation, now) succeeds)
+    == (job < old @jobs.size
+      and not waits
+      and (old @jobs[job]).after(operation, now, edition) succeeds)
 
   // It changes that job as those rules say, and no other.
   claim if succeeds {
     @jobs.size == old @jobs.size and every index, before in old @jobs {
-      @jobs[index] == if index == job { before.after(operation, now) } else { before }
+      @jobs[index] == if index == job { before.after(operation, now, edition) } else { before }
     }
   }
 
@@ -43,7 +52,7 @@ pub fn Shop.apply(edit self, job: Size, operation: Operation, now: Moment) {
 
   if job >= @jobs.size { fail Refusal.no_such_job }
   if operation is :begin(_) and @job_on_press() is not none { fail Refusal.press_busy }
-  @jobs[job].apply(operation, now)
+  @jobs[job].apply(operation, now, edition)
 
   if operation is :wash_up(first, second) { @units = @units.washed(first, second) }
   if operation is :hang_plates and @jobs[job].pass_on_press() is some(pass) {
@@ -52,9 +61,9 @@ pub fn Shop.apply(edit self, job: Size, operation: Operation, now: Moment) {
 }
 
 // This is `apply` in a form that a claim can call. It's none if the operation is refused.
-pub fn Shop.after(self, job: Size, operation: Operation, now: Moment) -> Shop? {
+pub fn Shop.after(self, job: Size, operation: Operation, now: Moment, edition: Edition) -> Shop? {
   var shop = copy self
-  shop.apply(job, operation, now) catch _ { return none }
+  shop.apply(job, operation, now, edition) catch _ { return none }
   shop
 }
 
