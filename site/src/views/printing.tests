@@ -147,3 +147,9 @@ test "a second failed pull holds the sheets that were sorted after the first" {
   expect last_rows(tab, 1)[0]
     .starts_with("Pull at 220 failed: 0.05 mm, Black 1.50. 210 sheets held | 780 | 210 | 10 |")
 }
+
+test "the emptied fields aren't marked as wrong after a pull is recorded" {
+  tab = open_at_printing([])
+  pull(tab, "200", [("Black", "1.70")])
+  expect tab.value("Counter") == "" and tab.count(css(":user-invalid")) == 0
+}
