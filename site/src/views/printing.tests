@@ -1,5 +1,5 @@
 import test_tabs { BrowserTab, css, open_tab, wait }
-import ../rules/examples { good_sample, leaflet }
+import ../rules/examples { good_sample, leaflet, notice, ready_to_print }
 import ../rules/operation { Operation }
 import ../rules/ticket { Ticket }
 import ../steps {
@@ -152,4 +152,25 @@ test "the emptied fields aren't marked as wrong after a pull is recorded" {
   tab = open_at_printing([])
   pull(tab, "200", [("Black", "1.70")])
   expect tab.value("Counter") == "" and tab.count(css(":user-invalid")) == 0
+}
+
+// A reading of 1 fails each of these, so the docket stays at its step.
+test "each form that stays open is left untouched by an entry, and keeps the focus" {
+  forms: List<(Size, List<Text>, Text)> = [
+    (4, ["Register, mm out", "Sheets used"], "Record the register"),
+    (5, ["Black density", "Sheets used"], "Record the readings"),
+    (6, ["Counter", "Register, mm out", "Black density"], "Record the pull"),
+  ]
+  (done, fields, button) = forms[each(0..3)]
+  tab = open_job(notice(), ready_to_print()[..done])
+  for field in fields { tab.type(field, "1") }
+  sender = each(button, fields[fields.size - 1])
+  tab.press_in(sender, "enter")
+  expect tab.is_focused(sender) and fields.all(field => tab.value(field) == "")
+  tab.focus(fields[0])
+  expect tab.count(css(":user-invalid")) == 0
+
+  // Fields that really have been left out are still marked.
+  tab.click(button)
+  expect tab.count(css(":user-invalid")) == fields.size
 }
