@@ -26,22 +26,25 @@ pub view EntryForm(
   var draft = start
   var problem: Text? = none
 
-  fn submit() {
+  // Returns whether the entry was recorded.
+  fn submit() -> Bool {
     operation = @draft.fill_in(template) else {
       @problem = "Fill in every field."
-      return
+      return false
     }
 
     pressroom.record(id, [operation]) catch conflict {
       @problem = conflict.refusal.message
-      return
+      return false
     }
 
     (@draft, @problem) = (start, none)
     on.recorded()
+    true
   }
 
-  <form on.submit={submit()} on.input={@problem = none}>
+  // Without the reset, the browser would mark the emptied fields as left out.
+  <form on.submit={if submit() { form.reset() }} on.input={@problem = none}>
     <Fields
       template={template}
       tolerances={pressroom.shop.jobs[id].tolerances}
