@@ -49,6 +49,7 @@ pub view DensityField(ink: Ink, tolerances: Tolerances, edit density: Density?) 
 // The middle half of the scale is within tolerance, and the needle stops at either end.
 view Gauge(offset: Int?, limit: Int) {
   <span class="gauge" aria-hidden="true">
+    <span class="band"></span>
     if offset is some(amount) {
       shift = if limit == 0 { amount * 50 } else { amount * 25 / limit }
       <span class="needle" style.left="{50 + shift.clamp(-50, 50)}%"></span>
