@@ -15,7 +15,7 @@ pub view RegisterField(tolerances: Tolerances, edit register: Millimeters?) {
       aria-label="Register, mm out"
       value={edit @register}
     />
-    <Gauge offset={@register.map(it => it.units)} limit={tolerances.register.units}/>
+    <Gauge offset={@register.map(it => it.units)} limit={tolerances.register.units} zero_at={0}/>
     <small>
       if @is_out { "Over {tolerances.register} mm" } else { "Up to {tolerances.register} mm" }
     </small>
@@ -35,7 +35,11 @@ pub view DensityField(ink: Ink, tolerances: Tolerances, edit density: Density?) 
       aria-label="{ink.label} density"
       value={edit @density}
     />
-    <Gauge offset={@reading.map(it => it.deviation())} limit={tolerances.density.units}/>
+    <Gauge
+      offset={@reading.map(it => it.deviation())}
+      limit={tolerances.density.units}
+      zero_at={50}
+    />
     <small>
       if @is_out and @reading is some(typed) {
         "Too {if typed.deviation() < 0 { "light" } else { "heavy" }} for {ink.target}"
@@ -46,13 +50,14 @@ pub view DensityField(ink: Ink, tolerances: Tolerances, edit density: Density?) 
   </label>
 }
 
-// The middle half of the scale is within tolerance, and the needle stops at either end.
-view Gauge(offset: Int?, limit: Int) {
+// Half of the scale is within tolerance, and the needle stops at either end. `zero_at` is where an
+// offset of zero stands, in percent of the scale.
+view Gauge(offset: Int?, limit: Int, zero_at: Int) {
   <span class="gauge" aria-hidden="true">
-    <span class="band"></span>
+    <span class="band" style.left="{zero_at / 2}%"></span>
     if offset is some(amount) {
-      shift = if limit == 0 { amount * 50 } else { amount * 25 / limit }
-      <span class="needle" style.left="{50 + shift.clamp(-50, 50)}%"></span>
+      shift = if limit == 0 { amount * 100 } else { amount * (100 - zero_at) / (2 * limit) }
+      <span class="needle" style.left="{(zero_at + shift).clamp(0, 100)}%"></span>
     }
   </span>
 }
