@@ -25,6 +25,10 @@ pub fn describe(operation: Operation, ticket: Ticket, tolerances: Tolerances) ->
     :sort(pile, saved, spoiled) =>
       "Sorted pile {pile_name(pile)}: {saved.with_commas()} saved, {spoiled.with_commas()} spoiled"
     :write_off(pile, count, cause) => "Wrote off {sheets(count)} of pile {pile_name(pile)}: {cause}"
+    :feeder_write_off(pile, count, were_printed, cause) => {
+      kind = if were_printed { "printed" } else { "unprinted" }
+      "Wrote off {sheets(count)} of pile {pile_name(pile)}, {kind} on this pass: {cause}"
+    }
     :adjust(next) => "Tolerances changed. {describe_tolerances(next)}"
     :change_order(order, agreed_with) =>
       "Order changed to {sheets(order)}, agreed with {agreed_with}"

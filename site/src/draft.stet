@@ -14,6 +14,7 @@ pub data Draft {
   defect: Defect? = none,
   washes: List<Bool> = [false, false],
   is_clean: Bool = false,
+  were_printed: Bool? = none,
   order: Quantity? = none,
   words: Text = "",
 }
@@ -35,10 +36,16 @@ pub fn Draft.of(operation: Operation) -> Draft? {
     :rub(_, is_clean) => Draft { is_clean }
     :sort(_, saved, spoiled) => Draft { sheets: saved, spoiled }
     :write_off(_, spoiled, words) => Draft { spoiled, words }
+    :feeder_write_off(_, spoiled, were_printed, words) => Draft { spoiled, were_printed, words }
     :change_order(order, words) => Draft { order, words }
     :note(words) => Draft { words }
     :begin(_) | :hang_plates | :load(_) | :adjust(_) | :finish | :cancel => none
   }
+}
+
+// The template for a write-off's form, which has one more question for the pile in the feeder.
+pub fn write_off_template(pile: Size, feeder: Size?) -> Operation {
+  if feeder == pile { :feeder_write_off(pile, 0, false, "") } else { :write_off(pile, 0, "") }
 }
 
 fn densities_of(readings: [InkReading]) -> List<Density?> {
@@ -59,6 +66,8 @@ pub fn Draft.fill_in(self, template: Operation) -> Operation? {
     :rub(pile, _) => :rub(pile, @is_clean)
     :sort(pile, _, _) => :sort(pile, try @sheets, try @spoiled)
     :write_off(pile, _, _) => :write_off(pile, try @spoiled, try @trimmed_words())
+    :feeder_write_off(pile, _, _, _) =>
+      :feeder_write_off(pile, try @spoiled, try @were_printed, try @trimmed_words())
     :change_order(_, _) => :change_order(try @order, try @trimmed_words())
     :note(_) => :note(try @trimmed_words())
     :begin(_) | :hang_plates | :load(_) | :adjust(_) | :finish | :cancel => template
@@ -86,7 +95,10 @@ test "a correction's form starts out saying just what its entry does" (operation
   draft = Draft.of(operation) else return
 
   // The forms trim their words, and refuse blank ones.
-  has_words = operation is :write_off(_, _, _) | :change_order(_, _) | :note(_)
+  has_words = operation is :write_off(_, _, _)
+    | :feeder_write_off(_, _, _, _)
+    | :change_order(_, _)
+    | :note(_)
   if has_words and draft.trimmed_words() != draft.words { return }
   expect draft.fill_in(operation) == operation
 }

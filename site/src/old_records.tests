@@ -100,6 +100,17 @@ test "an old pull keeps its rule when it's corrected" {
   expect in_hand(tab) == "960 good + 30 held + 10 spoiled = 1,000 issued"
 }
 
+// With 40 more sheets of pile A left to print, the failed pull at entry 19 holds 40 more.
+test "an old write-off from the feeder can be corrected to printed sheets" {
+  tab = open_saved(saved)
+  tab.click("Job record")
+  tab.click("Correct entry 15")
+  tab.type("Were they printed on this pass?", "Printed")
+  tab.type("Reason", "From the delivery")
+  tab.click("Record the correction")
+  expect in_hand(tab) == "652 good + 745 held + 103 spoiled = 1,500 issued"
+}
+
 test "an old record is moved to where a crash can't undo it" {
   tab = open_saved(saved)
   expect tab.stored(:unsent, "pressroom") == saved and tab.stored_keys(:local) == []

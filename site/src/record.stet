@@ -18,6 +18,8 @@ pub data Line {
   text: Text,
   // These are the ones that the entry was judged by.
   tolerances: Tolerances,
+  // The pile that was in the feeder at the entry's place.
+  feeder: Size?,
   reason: Text? = none,
   is_superseded: Bool = true,
   is_fault: Bool = false,
@@ -120,6 +122,7 @@ fn versions(entry: Entry, position: Size, number: Int, job: Job) -> List<Line> {
     at: entry.at,
     text: describe(entry.original, job.ticket, job.tolerances),
     tolerances: job.tolerances,
+    feeder: job.feeder(),
   }
 
   var lines: List<Line> = [original]

@@ -19,16 +19,25 @@ type Impossible { entry: Size }
 
 fn Written.latest(self) -> Operation? { @versions[@versions.size - 1] }
 
-fn is_allowed(models: [Model], job: Size, operation: Operation, now: Moment) -> Bool {
+fn is_allowed(
+  models: [Model],
+  job: Size,
+  operation: Operation,
+  now: Moment,
+  edition: Edition,
+) -> Bool {
   if operation is :begin(_) and models[1 - job].is_on_press() { return false }
-  models[job].allows(operation, now)
+  models[job].allows(operation, now, edition)
 }
 
 fn follow_all(book: [Written]) -> List<Model> {
   var models = List.filled(2, Model())
   for entry, written in book {
     operation = written.latest() else continue
-    if not is_allowed(models, written.job, operation, written.at) { fail Impossible { entry } }
+    if not is_allowed(models, written.job, operation, written.at, written.edition) {
+      fail Impossible { entry }
+    }
+
     models[written.job].follow(operation, written.at, written.edition)
   }
 
@@ -47,7 +56,8 @@ type Shift {
 
 fn Shift.work(edit self, edit rng: random.Rng, now: Moment) {
   job = rng.below(2)
-  allowed = attempts(@models[job], edit rng).filter(it => is_allowed(@models, job, it, now))
+  allowed = attempts(@models[job], edit rng)
+    .filter(it => is_allowed(@models, job, it, now, current_edition))
   operation = allowed.get(rng.below(allowed.size + 1)) else return
   @journal.record(job, [operation], now)
   @book.push(Written { job, at: now, versions: [operation] })
@@ -69,7 +79,9 @@ fn Shift.correct(edit self, edit rng: random.Rng, now: Moment) {
   model = follow_all(@book[..entry])[was.job]
   var choices: List<Operation?> = [none, was.versions[0]]
   choices.append(
-    attempts(model, edit rng).filter(it => model.allows(it, was.at)).map(it => some(it))
+    attempts(model, edit rng)
+      .filter(it => model.allows(it, was.at, was.edition))
+      .map(it => some(it))
   )
   operation = choices[rng.below(choices.size)]
   correction = Correction { at: now, reason: "Misread", operation }

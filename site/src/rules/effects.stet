@@ -16,29 +16,35 @@ pub spec fn printed(job: Job, operation: Operation, index: Size) -> Int {
   }
 }
 
+// The good sheets that the operation takes from those of this pile that aren't still to be fed.
+spec fn taken(job: Job, operation: Operation, index: Size) -> Int {
+  is_fed = job.feeder() == index
+  match operation {
+    :write_off(pile, sheets, _) if pile == index and not is_fed => sheets
+    :feeder_write_off(pile, sheets, were_printed, _) if pile == index and (were_printed or not is_fed) => sheets
+    else => 0
+  }
+}
+
 // Every sheet that's printed awaits the next pull. A write-off takes such sheets only if the pile
 // has no other good ones.
 pub spec fn unchecked_after(job: Job, operation: Operation, index: Size) -> Int {
   before = job.piles[index]
-  match operation {
-    :pull(_, _) => 0
-    :write_off(pile, sheets, _) if pile == index => min(before.unchecked, before.good() - sheets)
-    else => before.unchecked + printed(job, operation, index)
-  }
+  lost = max(0, taken(job, operation, index) - before.cleared)
+  if operation is :pull(_, _) { 0 } else { before.unchecked + printed(job, operation, index) - lost }
 }
 
 // A sheet is recent from its impression until a good pull or a wash-up, unless it's spoiled. A sort
 // or a write-off spoils recent ones only when it has no older ones left to take.
 pub spec fn recent_after(job: Job, operation: Operation, index: Size) -> Int {
   before = job.piles[index]
+  lost = max(0, taken(job, operation, index) - (before.cleared - before.recent_cleared))
   match operation {
     :pull(_, sample) if job.tolerances.accepts(sample) => 0
     :wash_up(_, _) => 0
     :sort(pile, _, spoiled) if pile == index =>
       before.recent() - max(0, spoiled - (before.held - before.recent_held))
-    :write_off(pile, sheets, _) if pile == index and job.feeder() != index =>
-      before.recent() - max(0, sheets - (before.cleared - before.recent_cleared))
-    else => before.recent() + printed(job, operation, index)
+    else => before.recent() + printed(job, operation, index) - lost
   }
 }
 
@@ -54,9 +60,7 @@ pub spec fn recent_cleared_after(
     :pull(_, sample) if edition != :first or job.tolerances.accepts(sample) => 0
     :wash_up(_, _) => 0
     :sort(pile, saved, _) if pile == index => before.recent_cleared + min(saved, before.recent_held)
-    :write_off(pile, sheets, _) if pile == index and job.feeder() != index =>
-      min(before.recent_cleared, max(0, before.cleared - sheets))
-    else => before.recent_cleared
+    else => min(before.recent_cleared, max(0, before.cleared - taken(job, operation, index)))
   }
 }
 
@@ -75,6 +79,7 @@ pub spec fn spoiled_after(job: Job, operation: Operation, index: Size) -> Int {
   job.piles[index].spoiled + match operation {
     :check_register(_, used) | :read_inks(_, used) if job.feeder() == index => used
     :run_out(pile, lost) | :sort(pile, _, lost) | :write_off(pile, lost, _) if pile == index => lost
+    :feeder_write_off(pile, lost, _, _) if pile == index => lost
     else => 0
   }
 }
@@ -94,7 +99,7 @@ pub spec fn unprinted_after(job: Job, operation: Operation, index: Size) -> Int 
   match operation {
     :load(_) => before.good()
     :check_register(_, used) | :read_inks(_, used) => before.unprinted - used
-    :write_off(pile, sheets, _) if pile == index => before.unprinted - sheets
+    :write_off(pile, sheets, _) | :feeder_write_off(pile, sheets, false, _) if pile == index => before.unprinted - sheets
     else => before.unprinted - printed(job, operation, index)
   }
 }

@@ -266,7 +266,9 @@ pub fn Job.apply(edit self, operation: Operation, now: Moment, edition: Edition 
       @check_pile(pile)
       @piles[pile].sort(saved, spoiled)
     }
-    :write_off(pile, sheets, _) => @write_off(pile, sheets)
+    :write_off(pile, sheets, _) => @write_off(pile, sheets, none, edition)
+    :feeder_write_off(pile, sheets, were_printed, _) =>
+      @write_off(pile, sheets, were_printed, edition)
     :adjust(tolerances) => @tolerances = tolerances
     :change_order(order, _) => @order = order
     :note(_) => {}
@@ -439,18 +441,37 @@ fn Job.wash_up(edit self) {
   @run = none
 }
 
-fn Job.write_off(edit self, pile: Size, sheets: Sheets) {
-  // The pile in the feeder can lose only sheets that are still to be printed, and any of those.
+// `were_printed` is about the pass that's on the press, and is none if the operator wasn't asked.
+fn Job.write_off(edit self, pile: Size, sheets: Sheets, were_printed: Bool?, edition: Edition) {
+  // The pile in the feeder can lose only sheets of the kind that's named, and any of those. The
+  // first edition didn't ask, and took unprinted ones.
   claim if old @feeder() == pile and pile < old @piles.size {
     (before, after) = (old @piles[pile], @piles[pile])
-    succeeds == (0 < sheets <= before.unprinted)
-      and (after.unchecked, after.cleared) == (before.unchecked, before.cleared)
-      and if succeeds { after.unprinted == before.unprinted - sheets }
+    if were_printed == true {
+      succeeds == (0 < sheets <= before.cleared) and after.unprinted == before.unprinted
+    } else if were_printed == false or edition == :first {
+      succeeds == (0 < sheets <= before.unprinted)
+        and (after.unchecked, after.cleared) == (before.unchecked, before.cleared)
+        and if succeeds { after.unprinted == before.unprinted - sheets }
+    } else {
+      fails
+    }
   }
 
   @check_pile(pile)
   if sheets == 0 { fail Refusal.no_sheets }
-  if @feeder() == pile { @piles[pile].waste(sheets) } else { @piles[pile].write_off(sheets) }
+  if @feeder() != pile {
+    // A correction, or another tab, may have moved the pile since the operator was asked.
+    has_had_pass = @run is some(run) and @piles[pile].passes_done > run.pass
+    if were_printed is some(answer) and answer != has_had_pass { fail Refusal.none_of_that_kind }
+    @piles[pile].write_off(sheets)
+  } else if were_printed == true {
+    if sheets > @piles[pile].cleared { fail Refusal.too_few_counted }
+    @piles[pile].write_off(sheets)
+  } else {
+    if were_printed is none and edition != :first { fail Refusal.kind_not_given }
+    @piles[pile].waste(sheets)
+  }
 }
 
 pub fn Job.obstacle_to_finishing(self, now: Moment) -> Refusal? {

@@ -82,12 +82,21 @@ test "a write-off from the feeder leaves the printed sheets, and fewer to print"
   var job = with_piles([700])
   set_up(edit job, 0, 0, now)
   job.apply(:pull(400, good_sample()), now)
-  expect job.apply(:write_off(0, 271, "Damp"), now) fails Refusal.too_few_sheets
-  job.apply(:write_off(0, 70, "Damp"), now)
+  expect job.apply(:feeder_write_off(0, 271, false, "Damp"), now) fails Refusal.too_few_sheets
+  job.apply(:feeder_write_off(0, 70, false, "Damp"), now)
   expect job.apply(:pull(601, bad_sample()), now) fails Refusal.too_few_sheets
   job.apply(:run_out(0, 0), now)
   job.apply(:pull(none, bad_sample()), now)
   expect (job.good(), job.held(), job.spoiled()) == (400, 200, 100)
+}
+
+test "a write-off of printed sheets from the feeder's pile takes sorted ones last, and no held ones" {
+  var job = job_after([:pull(100, good_sample()), :pull(300, bad_sample()), :sort(0, 150, 0)])
+  now = Clock.now()
+  expect job.apply(:feeder_write_off(0, 251, true, "Dropped"), now) fails Refusal.too_few_counted
+  job.apply(:feeder_write_off(0, 120, true, "Dropped"), now)
+  job.apply(:pull(1000, bad_sample()), now)
+  expect counts(job) == (0, 880, 120)
 }
 
 test "a write-off from another pile leaves the feeder alone" {

@@ -1,4 +1,4 @@
-import ./examples { bad_sample, good_sample, leaflet }
+import ./examples { bad_sample, good_sample, leaflet, ready_to_print }
 import ./ink { Units }
 import ./readings { Tolerances, on_target }
 
@@ -15,6 +15,13 @@ fn after_one_pass() -> Journal {
     :pull(none, good_sample()), :wash_up(false, false),
   ]
   journal.record(0, operations, Clock.now())
+  journal
+}
+
+fn printing(later: [Operation]) -> Journal {
+  var journal = Journal()
+  job = journal.add_job(leaflet())
+  journal.record(job, ready_to_print() + later, Clock.now())
   journal
 }
 
@@ -39,6 +46,23 @@ test "a correction can't leave a pile having gone through with held sheets" {
   journal.record(0, [:rub(0, true), :begin(1), :hang_plates, :load(0)], Clock.now() + 2h)
   expect journal.correct(pull, to(:pull(400, bad_sample()))) fails Conflict { entry: 11, .. }
   expect journal.correct(10, to(:rub(0, false))) fails Conflict { entry: 11, .. }
+}
+
+test "correcting a run-out can't change which kind of sheets a write-off took" {
+  var journal = printing([:run_out(0, 0), :write_off(0, 100, "Dropped")])
+  expect journal.correct(6, to(none)) fails Conflict { entry: 7, refusal: :kind_not_given }
+  for entry in [7, 6] { journal.correct(entry, to(none)) }
+  journal.correct(7, to(:feeder_write_off(0, 100, false, "Dropped")))
+  expect journal.correct(6, to(:run_out(0, 0))) fails Conflict {
+    entry: 7,
+    refusal: :none_of_that_kind,
+  }
+}
+
+test "a load can be struck out after unprinted sheets were written off" {
+  var journal = printing([:issue(1, 500), :load(1), :feeder_write_off(1, 20, false, "Damp")])
+  journal.correct(7, to(none))
+  expect journal.shop().jobs[0].piles.map(pile => pile.good()) == [1000, 480]
 }
 
 test "a correction needs a reason and a change, and can't rejudge old readings" {

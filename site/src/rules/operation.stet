@@ -18,6 +18,8 @@ pub type Operation =
   | rub(pile: Size, is_clean: Bool)
   | sort(pile: Size, saved: Sheets, spoiled: Sheets)
   | write_off(pile: Size, sheets: Sheets, cause: Text)
+  // The pile in the feeder has both kinds of sheet, so this says if they'd had the pass.
+  | feeder_write_off(pile: Size, sheets: Sheets, were_printed: Bool, cause: Text)
   | adjust(tolerances: Tolerances)
   | change_order(order: Quantity, agreed_with: Text)
   | note(text: Text)

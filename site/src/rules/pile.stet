@@ -163,7 +163,7 @@ pub fn Pile.sort(edit self, saved: Sheets, spoiled: Sheets) {
   @spoiled += spoiled
 }
 
-// Spoils good sheets of a pile that's off the press. Nobody knows which they were, so the oldest
+// Spoils good sheets that aren't waiting in the feeder. Nobody knows which they were, so the oldest
 // go first, and a pull that fails later can't hold too few.
 pub fn Pile.write_off(edit self, sheets: Sheets) {
   if sheets > @cleared + @unchecked { fail Refusal.too_few_sheets }

@@ -35,6 +35,8 @@ pub type Model {
   settled: Int = 0,
 }
 
+fn Sheet.is_good(self) -> Bool { @state is :good | :fresh }
+
 fn Sheet.awaits(self, pass: Int) -> Bool { @state == :good and @impressions == pass }
 
 fn Skid.count(self, state: State) -> Int { @sheets.count(sheet => sheet.state == state) }
@@ -71,6 +73,19 @@ fn Model.in_feeder(self) -> Int {
   @skids[pile].sheets.count(sheet => sheet.awaits(@pass))
 }
 
+fn Model.has_printed(self, sheet: Sheet) -> Bool { @is_on_press() and sheet.impressions > @pass }
+
+// Takes the oldest good sheets that aren't waiting in the feeder.
+fn Model.take_out(edit self, pile: Size, count: Int, state: State) {
+  @skids[pile].sheets.sort_by(sheet => sheet.serial)
+  for _ in 0..count {
+    at = @skids[pile].sheets.find_where(
+      it => it.is_good() and (@feeder != pile or @has_printed(it))
+    ) else panic("there's no such sheet")
+    @skids[pile].sheets[at].state = state
+  }
+}
+
 fn Model.feed(edit self, count: Int, state: State) {
   pile = @feeder else panic("the feeder is empty")
   for _ in 0..count {
@@ -96,7 +111,12 @@ pub fn Model.finds_fault(self, operation: Operation) -> Bool {
   }
 }
 
-pub fn Model.allows(self, operation: Operation, now: Moment) -> Bool {
+pub fn Model.allows(
+  self,
+  operation: Operation,
+  now: Moment,
+  edition: Edition = current_edition,
+) -> Bool {
   if @step == :closed { return operation is :note(_) }
   is_partway = @feeder is not none and @counter > 0
   match operation {
@@ -120,7 +140,10 @@ pub fn Model.allows(self, operation: Operation, now: Moment) -> Bool {
     :rub(pile, _) => @skids.get(pile) is some(skid) and skid.is_dry(now) and not skid.is_rubbed
     :sort(pile, saved, spoiled) =>
       @skids.get(pile) is some(skid) and 0 < saved + spoiled <= skid.count(:held)
-    :write_off(pile, sheets, _) if @feeder == pile => 0 < sheets <= @in_feeder()
+    :write_off(pile, sheets, _) if @feeder == pile =>
+      edition == :first and 0 < sheets <= @in_feeder()
+    :feeder_write_off(pile, sheets, were_printed, _) => @skids.get(pile) is some(skid)
+      and 0 < sheets <= skid.sheets.count(it => it.is_good() and @has_printed(it) == were_printed)
     :write_off(pile, sheets, _) =>
       @skids.get(pile) is some(skid) and 0 < sheets <= skid.count(:good) + skid.count(:fresh)
     :adjust(_) | :change_order(_, _) | :note(_) => true
@@ -169,11 +192,10 @@ pub fn Model.follow(edit self, operation: Operation, now: Moment, edition: Editi
       @skids[pile].change(saved, :held, :good, newest: true)
       @skids[pile].change(spoiled, :held, :spoiled)
     }
-    :write_off(pile, sheets, _) if @feeder == pile => @feed(sheets, :spoiled)
-    :write_off(pile, sheets, _) => for _ in 0..sheets {
-      edit skid = @skids[pile]
-      skid.change(1, if skid.count(:good) > 0 { :good } else { :fresh }, :spoiled)
-    }
+    :write_off(pile, sheets, _) | :feeder_write_off(pile, sheets, false, _) if @feeder == pile =>
+      @feed(sheets, :spoiled)
+    :write_off(pile, sheets, _) | :feeder_write_off(pile, sheets, _, _) =>
+      @take_out(pile, sheets, :spoiled)
     :adjust(tolerances) => @limits = tolerances
     :change_order(order, _) => @order = order
     :note(_) => {}
@@ -229,6 +251,7 @@ pub fn attempts(model: Model, edit rng: random.Rng) -> List<Operation> {
   if rng.below(12) == 0 { choices.push(:wash_up(false, false)) }
   if model.count(:fresh) > 0 or rng.below(if model.step == :printing { 3 } else { 30 }) == 0 {
     choices.push(:write_off(pile, count, "Torn"))
+    choices.push(:feeder_write_off(pile, count, rng.below(2) == 0, "Torn"))
   }
 
   if model.skids.size < 2 or (model.skids.size < most_piles and rng.below(30) == 0) {
@@ -252,6 +275,7 @@ pub fn attempts(model: Model, edit rng: random.Rng) -> List<Operation> {
 
 type Rarity =
   | feeder_written_off
+  | printed_written_off
   | fresh_written_off
   | make_up_printed
   | judged_by_new_tolerances
@@ -267,7 +291,9 @@ fn Model.recent(self, pile: Size, state: State) -> Int {
 fn rarity_of(model: Model, operation: Operation) -> Rarity? {
   is_fault = model.finds_fault(operation)
   match operation {
-    :write_off(pile, _, _) if model.feeder == pile and model.counter > 0 => :feeder_written_off
+    :feeder_write_off(pile, _, true, _) if model.feeder == pile => :printed_written_off
+    :feeder_write_off(pile, _, _, _) if model.feeder == pile and model.counter > 0 =>
+      :feeder_written_off
     :write_off(pile, sheets, _) if sheets > model.skids[pile].count(:good) => :fresh_written_off
     :run_out(_, _) if model.pass == 0 and model.skids.any(it => it.passes == 2) => :make_up_printed
     :pull(some(_), _) if is_fault and model.count(:fresh) > 0 => :held_across_piles

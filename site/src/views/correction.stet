@@ -1,6 +1,6 @@
 import icons { Icon }
 import widgets/dialog
-import ../draft { Draft }
+import ../draft { Draft, write_off_template }
 import ../pressroom
 import ../record { Line }
 import ../rules/journal { Conflict }
@@ -31,6 +31,11 @@ pub view CorrectionDialog(line: Line, on.close) {
   var problem: Text? = none
   live is_struck = @entry.standing() is none
   live has_figures = Draft.of(@entry.original) is not none
+  live template = match @entry.original {
+    :write_off(pile, _, _) | :feeder_write_off(pile, _, _, _) =>
+      write_off_template(pile, line.feeder)
+    else => @entry.original
+  }
 
   fn correct_to(operation: Operation?) {
     pressroom.correct(line.entry, @entry, operation, @reason.trim()) catch conflict {
@@ -44,7 +49,7 @@ pub view CorrectionDialog(line: Line, on.close) {
   fn submit() {
     if not @has_figures and not @is_struck {
       correct_to(none)
-    } else if @draft.fill_in(@entry.original) is some(operation) {
+    } else if @draft.fill_in(@template) is some(operation) {
       correct_to(operation)
     } else {
       @problem = "Fill in every field."
@@ -55,7 +60,7 @@ pub view CorrectionDialog(line: Line, on.close) {
     <h2>"Correct entry {line.number}"</h2>
     <p class="muted">"“{line.text}” will stay on the record, with a line through it."</p>
     <form on.submit={submit()} on.input={@problem = none}>
-      <Fields template={@entry.original} tolerances={line.tolerances} draft={edit @draft}/>
+      <Fields template={@template} tolerances={line.tolerances} draft={edit @draft}/>
       <div class="fields"><WordsField label="Reason" words={edit @reason}/></div>
       <Problem message={@problem}/>
       <footer>

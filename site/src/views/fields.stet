@@ -43,8 +43,11 @@ pub view Fields(template: Operation, tolerances: Tolerances, edit draft: Draft) 
         <SheetsField label="Sheets saved" count={edit @draft.sheets}/>
         <SheetsField label="Sheets spoiled" count={edit @draft.spoiled}/>
       }
-      :write_off(_, _, _) => {
+      :write_off(_, _, _) | :feeder_write_off(_, _, _, _) => {
         <SheetsField label="Sheets spoiled" count={edit @draft.spoiled}/>
+        if template is :feeder_write_off(_, _, _, _) {
+          <PrintedField were_printed={edit @draft.were_printed}/>
+        }
         <WordsField label="Cause" words={edit @draft.words}/>
       }
       :change_order(_, _) => {
@@ -69,6 +72,17 @@ view DefectField(edit defect: Defect?) {
     <select value={edit @defect}>
       <option value="">"None"</option>
       for choice in Defect.all { <option value={choice.name}>{choice.label}</option> }
+    </select>
+  </label>
+}
+
+view PrintedField(edit were_printed: Bool?) {
+  <label class="whole-row">
+    "Were they printed on this pass?"
+    <select required value={edit @were_printed}>
+      <option value="">"Choose one"</option>
+      <option value="true">"Printed"</option>
+      <option value="false">"Unprinted"</option>
     </select>
   </label>
 }

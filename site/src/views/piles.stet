@@ -1,6 +1,7 @@
 // A card for each pile, with the three things that it waits for between passes.
 import icons { Icon }
 import locale
+import ../draft { write_off_template }
 import ../pressroom
 import ../rules/job { Job }
 import ../rules/pile { Pile, pile_name }
@@ -81,13 +82,14 @@ view PileCard(id: Size, job: Job, index: Size, pile: Pile) {
     </EntryDialog>
     some(:write_off) => <EntryDialog
       id={id}
-      template={:write_off(index, 0, "")}
+      template={write_off_template(index, job.feeder())}
       title="Write off sheets"
       button="Write them off"
       on.close={@asking = none}
     >
       if @is_in_feeder {
-        "These come out of the {sheets(pile.unprinted)} of pile {@name} left in the feeder."
+        "Unprinted ones come out of the {sheets(pile.unprinted)} of pile {@name} left in the feeder. "
+        "Printed ones come out of the {pile.cleared.with_commas()} that a pull has counted and that are still good."
       } else {
         "These come out of the good sheets in pile {@name}."
       }

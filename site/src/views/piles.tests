@@ -1,5 +1,6 @@
 import test_tabs { BrowserTab, css, open_tab, wait }
-import ../steps { in_hand, sort, winter_menu }
+import ../rules/examples { good_sample }
+import ../steps { in_hand, open_at_printing, pull, run_out, sort, winter_menu }
 
 with test_tabs
 
@@ -87,12 +88,44 @@ test "a write-off needs a cause, and lowers the pile's drawing" {
 test "a write-off from the pile in the feeder shortens its run" {
   tab = open_tab("/")
   tab.click("Write off sheets from pile B")
-  expect tab.is_visible("These come out of the 1,024 sheets of pile B left in the feeder.")
+  expect tab.texts(css("dialog p")) == [
+    "Unprinted ones come out of the 1,024 sheets of pile B left in the feeder. "
+      + "Printed ones come out of the 20 that a pull has counted and that are still good.",
+  ]
+  tab.type("Were they printed on this pass?", "Unprinted")
   tab.type("Sheets spoiled", "15")
   tab.type("Cause", "Bent corners")
   tab.click("Write them off")
   expect tab.texts(css(".feeder p"))[0] == "Pile B · counter last read 160 of 1,169"
   expect in_hand(tab) == "3,121 good + 192 held + 237 spoiled = 3,550 issued"
+}
+
+test "printed sheets are written off from the feeder's pile, and a correction can change their kind" {
+  tab = open_at_printing([:pull(400, good_sample())])
+  tab.click("Write off sheets from pile A")
+  tab.type("Sheets spoiled", "401")
+  tab.type("Cause", "Dropped")
+  tab.click("Write them off")
+  expect in_hand(tab) == "1,000 good + 0 held + 0 spoiled = 1,000 issued"
+  tab.type("Were they printed on this pass?", "Printed")
+  tab.click("Write them off")
+  expect tab.has_text(css("dialog .alert"), "Take a pull first.")
+  tab.type("Sheets spoiled", "100")
+  tab.click("Write them off")
+  expect tab.texts(css(".feeder p"))[0] == "Pile A · counter last read 400 of 1,000"
+  run_out(tab, "A")
+  pull(tab, "", [("Black", "1.50")])
+  expect in_hand(tab) == "300 good + 600 held + 100 spoiled = 1,000 issued"
+
+  tab.click("Job record")
+  tab.click("Correct entry 8")
+  expect tab.value("Were they printed on this pass?") == "true"
+  tab.type("Were they printed on this pass?", "Unprinted")
+  tab.type("Reason", "They were white")
+  tab.click("Record the correction")
+  expect in_hand(tab) == "400 good + 500 held + 100 spoiled = 1,000 issued"
+  expect tab.texts(css("del")) == ["Wrote off 100 sheets of pile A, printed on this pass: Dropped"]
+  expect tab.is_visible("Wrote off 100 sheets of pile A, unprinted on this pass: Dropped")
 }
 
 test "a timer that starts between two ticks of the page's clock isn't cut short" {
