@@ -29,6 +29,7 @@ pub fn describe(operation: Operation, ticket: Ticket, tolerances: Tolerances) ->
       kind = if were_printed { "printed" } else { "unprinted" }
       "Wrote off {sheets(count)} of pile {pile_name(pile)}, {kind} on this pass: {cause}"
     }
+    :hold(pile, count, reason) => "Held {sheets(count)} of pile {pile_name(pile)}: {reason}"
     :adjust(next) => "Tolerances changed. {describe_tolerances(next)}"
     :change_order(order, agreed_with) =>
       "Order changed to {sheets(order)}, agreed with {agreed_with}"

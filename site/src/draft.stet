@@ -37,6 +37,7 @@ pub fn Draft.of(operation: Operation) -> Draft? {
     :sort(_, saved, spoiled) => Draft { sheets: saved, spoiled }
     :write_off(_, spoiled, words) => Draft { spoiled, words }
     :feeder_write_off(_, spoiled, were_printed, words) => Draft { spoiled, were_printed, words }
+    :hold(_, sheets, words) => Draft { sheets, words }
     :change_order(order, words) => Draft { order, words }
     :note(words) => Draft { words }
     :begin(_) | :hang_plates | :load(_) | :adjust(_) | :finish | :cancel => none
@@ -68,6 +69,7 @@ pub fn Draft.fill_in(self, template: Operation) -> Operation? {
     :write_off(pile, _, _) => :write_off(pile, try @spoiled, try @trimmed_words())
     :feeder_write_off(pile, _, _, _) =>
       :feeder_write_off(pile, try @spoiled, try @were_printed, try @trimmed_words())
+    :hold(pile, _, _) => :hold(pile, try @sheets, try @trimmed_words())
     :change_order(_, _) => :change_order(try @order, try @trimmed_words())
     :note(_) => :note(try @trimmed_words())
     :begin(_) | :hang_plates | :load(_) | :adjust(_) | :finish | :cancel => template
@@ -97,6 +99,7 @@ test "a correction's form starts out saying just what its entry does" (operation
   // The forms trim their words, and refuse blank ones.
   has_words = operation is :write_off(_, _, _)
     | :feeder_write_off(_, _, _, _)
+    | :hold(_, _, _)
     | :change_order(_, _)
     | :note(_)
   if has_words and draft.trimmed_words() != draft.words { return }

@@ -32,8 +32,9 @@ pub data Line {
 
 pub Line is fields.Fields
 
+// A hold by hand isn't a failed check, and its text already has its number.
 pub fn Line.text_with_outcome(self) -> Text {
-  if @newly_held > 0 { "{@text}. {sheets(@newly_held)} held" } else { @text }
+  if @is_fault and @newly_held > 0 { "{@text}. {sheets(@newly_held)} held" } else { @text }
 }
 
 spec fn line_count(entries: [Entry], id: Size) -> Int {

@@ -20,7 +20,7 @@ pub spec fn printed(job: Job, operation: Operation, index: Size) -> Int {
 spec fn taken(job: Job, operation: Operation, index: Size) -> Int {
   is_fed = job.feeder() == index
   match operation {
-    :write_off(pile, sheets, _) if pile == index and not is_fed => sheets
+    :write_off(pile, sheets, _) | :hold(pile, sheets, _) if pile == index and not is_fed => sheets
     :feeder_write_off(pile, sheets, were_printed, _) if pile == index and (were_printed or not is_fed) => sheets
     else => 0
   }
@@ -44,6 +44,7 @@ pub spec fn recent_after(job: Job, operation: Operation, index: Size) -> Int {
     :wash_up(_, _) => 0
     :sort(pile, _, spoiled) if pile == index =>
       before.recent() - max(0, spoiled - (before.held - before.recent_held))
+    :hold(_, _, _) => before.recent()
     else => before.recent() + printed(job, operation, index) - lost
   }
 }
@@ -71,6 +72,7 @@ pub spec fn held_after(job: Job, operation: Operation, index: Size, edition: Edi
     :pull(_, sample) if not job.tolerances.accepts(sample) =>
       before.held + sorted + before.unchecked + printed(job, operation, index)
     :sort(pile, saved, spoiled) if pile == index => before.held - saved - spoiled
+    :hold(pile, sheets, _) if pile == index => before.held + sheets
     else => before.held
   }
 }
@@ -176,4 +178,13 @@ pub spec fn may_begin(job: Job, pass: Size, now: Moment) -> Bool {
     and job.run is none
     and pass < job.ticket.passes.size
     and any pile in job.piles { may_go_through(pile, pass, now) }
+}
+
+pub spec fn may_hold(job: Job, index: Size, sheets: Int, reason: Str) -> Bool {
+  pile = job.piles.get(index) else return false
+  job.status == :open
+    and job.feeder() != index
+    and pile.unchecked == 0
+    and 0 < sheets <= pile.good()
+    and not reason.is_blank()
 }

@@ -100,6 +100,11 @@ pub fn Job.apply(edit self, operation: Operation, now: Moment, edition: Edition 
   claim if operation is :begin(pass) { succeeds == effects.may_begin(old self, pass, now) }
   claim if operation is :load(pile) { succeeds == effects.may_load(old self, pile, now) }
 
+  // Any of a pile's good sheets can be held by hand, once it's out of the feeder and all judged.
+  claim if operation is :hold(pile, sheets, reason) {
+    succeeds == effects.may_hold(old self, pile, sheets, reason)
+  }
+
   // A job is on the press from a pass's beginning to its wash-up.
   claim if succeeds {
     (@run is none)
@@ -269,6 +274,7 @@ pub fn Job.apply(edit self, operation: Operation, now: Moment, edition: Edition 
     :write_off(pile, sheets, _) => @write_off(pile, sheets, none, edition)
     :feeder_write_off(pile, sheets, were_printed, _) =>
       @write_off(pile, sheets, were_printed, edition)
+    :hold(pile, sheets, reason) => @hold(pile, sheets, reason)
     :adjust(tolerances) => @tolerances = tolerances
     :change_order(order, _) => @order = order
     :note(_) => {}
@@ -472,6 +478,13 @@ fn Job.write_off(edit self, pile: Size, sheets: Sheets, were_printed: Bool?, edi
     if were_printed is none and edition != :first { fail Refusal.kind_not_given }
     @piles[pile].waste(sheets)
   }
+}
+
+fn Job.hold(edit self, pile: Size, sheets: Sheets, reason: Str) {
+  @check_pile(pile)
+  if @feeder() == pile { fail Refusal.hold_in_feeder }
+  if reason.is_blank() { fail Refusal.hold_unexplained }
+  @piles[pile].hold(sheets)
 }
 
 pub fn Job.obstacle_to_finishing(self, now: Moment) -> Refusal? {

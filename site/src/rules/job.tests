@@ -107,6 +107,34 @@ test "a write-off from another pile leaves the feeder alone" {
   expect job.piles.map(pile => (pile.unprinted, pile.good())) == [(670, 670), (0, 550)]
 }
 
+test "a hold is refused without a reason, in the feeder, and while sheets are unjudged" {
+  now = Clock.now()
+  var job = job_after([:pull(400, good_sample())])
+  expect job.apply(:hold(0, 10, "Slur"), now) fails Refusal.hold_in_feeder
+  job.apply(:run_out(0, 0), now)
+  expect job.apply(:hold(0, 10, "Slur"), now) fails Refusal.hold_unjudged
+  job.apply(:pull(none, good_sample()), now)
+  expect job.apply(:hold(0, 10, " "), now) fails Refusal.hold_unexplained
+  job.apply(:hold(0, 1000, "Slur"), now)
+  expect counts(job) == (0, 1000, 0)
+}
+
+test "holding sorted sheets by hand, and saving them, doesn't put them beyond a failed pull" {
+  job = job_after([
+    :issue(1, 500), :pull(900, good_sample()), :run_out(0, 0), :pull(none, bad_sample()),
+    :sort(0, 100, 0), :hold(0, 940, "Slur"), :sort(0, 930, 10), :load(1), :pull(50, bad_sample()),
+  ])
+  expect job.piles.map(pile => pile.held) == [100, 50]
+}
+
+test "sheets that are held by hand keep a job from finishing" {
+  now = Clock.now()
+  var job = with_piles([1300])
+  for pass in 0..2 { print_pass(edit job, pass, now + 2h * pass) }
+  job.apply(:hold(0, 1, "Slur"), now + 4h)
+  expect job.apply(:finish, now + 4h) fails Refusal.not_sorted
+}
+
 test "the docket moves on only when a reading is within tolerance" {
   now = Clock.now()
   var job = with_piles([700])

@@ -174,6 +174,18 @@ pub fn Pile.write_off(edit self, sheets: Sheets) {
   @spoiled += sheets
 }
 
+// Holds cleared sheets for a fault that was found late, in a write-off's order.
+pub fn Pile.hold(edit self, sheets: Sheets) {
+  if @unchecked > 0 { fail Refusal.hold_unjudged }
+  if sheets == 0 { fail Refusal.no_sheets }
+  if sheets > @cleared { fail Refusal.too_few_good }
+  recent = max(0, sheets - (@cleared - @recent_cleared))
+  @cleared -= sheets
+  @recent_cleared -= recent
+  @held += sheets
+  @recent_held += recent
+}
+
 // Piles are lettered as a spreadsheet's columns are.
 pub fn pile_name(index: Size) -> Text {
   letter = "{Char(u8(65 + index % 26))}"

@@ -146,6 +146,11 @@ pub fn Model.allows(
       and 0 < sheets <= skid.sheets.count(it => it.is_good() and @has_printed(it) == were_printed)
     :write_off(pile, sheets, _) =>
       @skids.get(pile) is some(skid) and 0 < sheets <= skid.count(:good) + skid.count(:fresh)
+    :hold(pile, sheets, reason) => @skids.get(pile) is some(skid)
+      and @feeder != pile
+      and skid.count(:fresh) == 0
+      and 0 < sheets <= skid.count(:good)
+      and reason != ""
     :adjust(_) | :change_order(_, _) | :note(_) => true
     :finish => @step == :off_press
       and @count(:good) >= @order + 5
@@ -196,6 +201,7 @@ pub fn Model.follow(edit self, operation: Operation, now: Moment, edition: Editi
       @feed(sheets, :spoiled)
     :write_off(pile, sheets, _) | :feeder_write_off(pile, sheets, _, _) =>
       @take_out(pile, sheets, :spoiled)
+    :hold(pile, sheets, _) => @take_out(pile, sheets, :held)
     :adjust(tolerances) => @limits = tolerances
     :change_order(order, _) => @order = order
     :note(_) => {}
@@ -249,6 +255,10 @@ pub fn attempts(model: Model, edit rng: random.Rng) -> List<Operation> {
 
   // If these were as common as the rest, few runs would last long enough to print.
   if rng.below(12) == 0 { choices.push(:wash_up(false, false)) }
+  if rng.below(if model.step == :printing { 4 } else { 30 }) == 0 {
+    choices.push(:hold(pile, rng.below(45), if count == 0 { "" } else { "Slur" }))
+  }
+
   if model.count(:fresh) > 0 or rng.below(if model.step == :printing { 3 } else { 30 }) == 0 {
     choices.push(:write_off(pile, count, "Torn"))
     choices.push(:feeder_write_off(pile, count, rng.below(2) == 0, "Torn"))
@@ -282,6 +292,7 @@ type Rarity =
   | held_across_piles
   | sorted_held_again
   | sorted_old_and_new
+  | sorted_held_by_hand
   | finished
 
 fn Model.recent(self, pile: Size, state: State) -> Int {
@@ -301,6 +312,8 @@ fn rarity_of(model: Model, operation: Operation) -> Rarity? {
     :pull(_, _) if is_fault and model.recent(0, :good) > 0 => :sorted_held_again
     :sort(pile, _, _) if 0 < model.recent(pile, :held) < model.skids[pile].count(:held) =>
       :sorted_old_and_new
+    :hold(pile, sheets, _) if sheets > model.skids[pile].count(:good) - model.recent(pile, :good) =>
+      :sorted_held_by_hand
     :finish => :finished
     else => none
   }

@@ -88,6 +88,15 @@ fn explain(conflict: Conflict, corrected: Size) -> Text {
     " of {journal.tickets[job].title}"
   }
 
+  is_late_fault = journal.entries[corrected].original is :pull(_, _)
+    and journal.entries[conflict.entry].standing() is some(:begin(_) | :load(_))
+    and conflict.refusal is :no_pile_ready | :not_sorted
+  advice = if is_late_fault {
+    "If the pile has gone through again, use Hold sheets on it instead."
+  } else {
+    "Correct that entry first, or add a note."
+  }
+
   "Then entry {journal.number_of(conflict.entry)}{place} couldn't have happened. "
-    + "{conflict.refusal.message} Correct that entry first, or add a note."
+    + "{conflict.refusal.message} {advice}"
 }

@@ -1,5 +1,6 @@
 import test_tabs { BrowserTab, css, open_tab }
-import ../steps { in_hand, last_rows, pull, winter_menu }
+import ../rules/examples { good_sample }
+import ../steps { in_hand, last_rows, open_at_printing, pull, winter_menu }
 
 with test_tabs
 
@@ -46,6 +47,31 @@ test "a correction that contradicts a later entry names it, and changes nothing"
   expect tab.has_text(css("dialog .alert"), "Then entry 9 couldn't have happened.")
   tab.click("Cancel")
   expect tab.count(css("del")) == 0 and in_hand(tab).ends_with("980 issued")
+}
+
+// Entry 10 is a pull on pile A in pass 1, and entry 27 loaded that pile for pass 2.
+test "a pull that can't be failed, since its pile has gone through again, points to Hold sheets" {
+  tab = open_tab("/")
+  tab.click("Job record")
+  begin_correcting(tab, "10")
+  tab.type(css("dialog select"), "Scumming")
+  tab.click("Record the correction")
+  expect tab.texts(css("dialog .alert")) == [
+    "Then entry 27 couldn't have happened. The pile has held sheets to sort. "
+      + "If the pile has gone through again, use Hold sheets on it instead.",
+  ]
+}
+
+test "a pull on a job's only pile points to Hold sheets once the next pass has begun" {
+  tab = open_at_printing([:run_out(0, 0), :pull(none, good_sample()), :wash_up(true, true)])
+  for button in ["Next timer", "Clean rub on pile A", "Begin pass 2", "Job record"] {
+    tab.click(button)
+  }
+
+  begin_correcting(tab, "8")
+  tab.type(css("dialog select"), "Scumming")
+  tab.click("Record the correction")
+  expect tab.has_text(css("dialog .alert"), "use Hold sheets")
 }
 
 test "an entry can be struck out and restored, and every version stays" {

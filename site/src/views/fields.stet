@@ -50,6 +50,10 @@ pub view Fields(template: Operation, tolerances: Tolerances, edit draft: Draft) 
         }
         <WordsField label="Cause" words={edit @draft.words}/>
       }
+      :hold(_, _, _) => {
+        <SheetsField label="Sheets to hold" count={edit @draft.sheets}/>
+        <WordsField label="Reason for the hold" words={edit @draft.words}/>
+      }
       :change_order(_, _) => {
         <label>"New order" <input required inputmode="numeric" value={edit @draft.order}/></label>
         <WordsField label="Agreed with" words={edit @draft.words}/>

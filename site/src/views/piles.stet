@@ -9,7 +9,7 @@ import ../wording { countdown, sheets }
 import ./entry_form { EntryDialog, record_at_once }
 import ./turning { TurningDialog }
 
-type Asking = sort | write_off | turn
+type Asking = sort | hold | write_off | turn
 
 pub view Piles(id: Size, job: Job) {
   <section class="piles" aria-label="Piles">
@@ -53,6 +53,13 @@ view PileCard(id: Size, job: Job, index: Size, pile: Pile) {
       <footer>
         <button
           class="small ghost"
+          aria-label="Hold sheets in pile {@name}"
+          on.click={@asking = :hold}
+        >
+          "Hold sheets"
+        </button>
+        <button
+          class="small ghost"
           aria-label="Write off sheets from pile {@name}"
           on.click={@asking = :write_off}
         >
@@ -80,6 +87,15 @@ view PileCard(id: Size, job: Job, index: Size, pile: Pile) {
     >
       "It has {sheets(pile.held)} on hold. Any that you don't count here stay held."
     </EntryDialog>
+    some(:hold) => <EntryDialog
+      id={id}
+      template={:hold(index, 0, "")}
+      title="Hold sheets"
+      button="Hold them"
+      on.close={@asking = none}
+    >
+      "These come out of the good sheets in pile {@name}, which then waits until they're sorted."
+    </EntryDialog>
     some(:write_off) => <EntryDialog
       id={id}
       template={write_off_template(index, job.feeder())}
@@ -104,6 +120,7 @@ fn standing(job: Job, index: Size, now: Moment) -> Text {
   if not pile.has_sheets() { return "Used up" }
   if not job.is_open() { return "Closed" }
   if job.feeder() == index { return "In the feeder" }
+  if pile.is_white() and pile.held > 0 { return "Waiting to be sorted" }
   if not pile.is_ready(now) {
     return "{if pile.is_drying(now) { "Drying" } else { "Waiting" }} after pass {pile.passes_done}"
   }

@@ -1,11 +1,18 @@
 import test_tabs { BrowserTab, css, open_tab, wait }
-import ../rules/examples { good_sample }
-import ../steps { in_hand, open_at_printing, pull, run_out, sort, winter_menu }
+import ../rules/examples { good_sample, notice }
+import ../steps { in_hand, last_rows, open_at_printing, open_job, pull, run_out, sort, winter_menu }
 
 with test_tabs
 
 fn first_pile(tab: BrowserTab) -> List<Text> {
   tab.texts(css(`[aria-label="Pile A"] .badge, [aria-label="Pile A"] .gate`))
+}
+
+fn hold(tab: BrowserTab, sheets: Int) {
+  tab.click("Hold sheets in pile A")
+  tab.type("Sheets to hold", "{sheets}")
+  tab.type("Reason for the hold", "Scumming")
+  tab.click("Hold them")
 }
 
 test "a pile is ready only once its timer, its rub check and its sort are all done" {
@@ -126,6 +133,48 @@ test "printed sheets are written off from the feeder's pile, and a correction ca
   expect in_hand(tab) == "400 good + 500 held + 100 spoiled = 1,000 issued"
   expect tab.texts(css("del")) == ["Wrote off 100 sheets of pile A, printed on this pass: Dropped"]
   expect tab.is_visible("Wrote off 100 sheets of pile A, unprinted on this pass: Dropped")
+}
+
+test "sheets that are held by hand stop the next pass until they're sorted, and no longer" {
+  tab = open_at_printing([:run_out(0, 0), :pull(none, good_sample()), :wash_up(true, true)])
+  tab.click("Next timer")
+  tab.click("Clean rub on pile A")
+  for (sheets, message) in [
+    (0, "Enter at least one sheet."),
+    (1001, "The pile doesn't have that many good sheets."),
+  ] {
+    hold(tab, sheets)
+    expect tab.is_visible(message)
+    tab.click("Cancel")
+  }
+
+  hold(tab, 120)
+  expect in_hand(tab) == "880 good + 120 held + 0 spoiled = 1,000 issued"
+  expect first_pile(tab)
+    == ["Waiting after pass 1", "Timer ended 10:30 AM", "Rub check passed", "Held 120 to sort"]
+  expect not tab.is_visible("Begin pass 2")
+  sort(tab, "A", 100, 20)
+  expect in_hand(tab) == "980 good + 0 held + 20 spoiled = 1,000 issued"
+  tab.click("Begin pass 2")
+  expect tab.is_visible("Pass 2 of 2, front")
+}
+
+test "a hold on white paper is on the record, and can be corrected and struck out" {
+  tab = open_job(notice(), [:issue(0, 1000)])
+  hold(tab, 120)
+  expect first_pile(tab) == ["Waiting to be sorted", "Held 120 to sort"]
+  expect last_rows(tab, 1) == ["Held 120 sheets of pile A: Scumming | 880 | 120 | 0 | 243"]
+  tab.click("Correct entry 2")
+  tab.type("Sheets to hold", "20")
+  tab.type("Reason", "Miscounted")
+  tab.click("Record the correction")
+  expect in_hand(tab) == "980 good + 20 held + 0 spoiled = 1,000 issued"
+  tab.click("Correct entry 2.1")
+  tab.type("Reason", "Wrong job")
+  tab.click("Strike it out")
+  expect in_hand(tab) == "1,000 good + 0 held + 0 spoiled = 1,000 issued"
+  expect tab.texts(css("del"))
+    == ["Held 120 sheets of pile A: Scumming", "Held 20 sheets of pile A: Scumming"]
 }
 
 test "a timer that starts between two ticks of the page's clock isn't cut short" {
