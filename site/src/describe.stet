@@ -3,7 +3,7 @@ import ./rules/operation { Operation }
 import ./rules/pile { pile_name }
 import ./rules/readings { InkReading, Sample, Tolerances }
 import ./rules/ticket { Ticket }
-import ./wording { sheets }
+import ./wording { sheets, time_in_words }
 
 pub fn describe(operation: Operation, ticket: Ticket, tolerances: Tolerances) -> Text {
   verdict = if is_fault(operation, tolerances) { "failed" } else { "passed" }
@@ -34,6 +34,7 @@ pub fn describe(operation: Operation, ticket: Ticket, tolerances: Tolerances) ->
     :change_order(order, agreed_with) =>
       "Order changed to {sheets(order)}, agreed with {agreed_with}"
     :note(text) => "Note: {text}"
+    :move_clock(seconds) => "Clock moved ahead {time_in_words(seconds)}"
     :finish => "Sent to finishing"
     :cancel => "Job canceled"
   }

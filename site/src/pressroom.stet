@@ -129,7 +129,15 @@ pub fn start_over(with_samples: Bool) {
 
 pub fn advance_clock(time: Duration) {
   seconds = time.round_up(1s).seconds()
-  @store.change(saved => saved.seconds_ahead += seconds)
+  @device_time = Clock.now()
+  pressed_at = @device_time
+  @store.change(saved => {
+    saved.journal.record_clock_move(seconds, pressed_at + 1s * saved.seconds_ahead) catch _ {
+      panic("only a journal that replays is ever kept")
+    }
+
+    saved.seconds_ahead += seconds
+  })
 }
 
 pub fn skip_to_next_timer() {

@@ -86,8 +86,8 @@ fn Shift.correct(edit self, edit rng: random.Rng, now: Moment) {
   operation = choices[rng.below(choices.size)]
   correction = Correction { at: now, reason: "Misread", operation }
 
-  if was.latest() is some(:adjust(_))
-      or operation is some(:adjust(_))
+  if was.latest() is some(:adjust(_) | :move_clock(_))
+      or operation is some(:adjust(_) | :move_clock(_))
       or operation == was.latest() {
     expect refused_at(edit @journal, entry, correction) == entry
     return

@@ -18,3 +18,13 @@ pub fn countdown(left: Duration) -> Text {
 }
 
 expect [1ms, 59.5s, 1h + 5s].map(countdown) == ["0:01", "1:00", "1:00:05"]
+
+pub fn time_in_words(seconds: Size) -> Text {
+  parts = [(seconds / 3600, "hour"), (seconds / 60 % 60, "minute"), (seconds % 60, "second")]
+  parts
+    .filter(part => part.0 > 0)
+    .map(((count, unit)) => count.with_noun(unit, "{unit}s"))
+    .join(" ")
+}
+
+expect time_in_words(3600) == "1 hour" and time_in_words(7205) == "2 hours 5 seconds"

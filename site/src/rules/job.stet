@@ -73,6 +73,10 @@ pub proof fn totals_add_up(job: Job) {
 pub fn Job.is_open(self) -> Bool { @status == :open }
 
 pub fn Job.is_drying(self, now: Moment) -> Bool {
+  claim result == any pile in @piles {
+    pile.good() + pile.held > 0 and pile.dry_at is some(end) and now < end
+  }
+
   @piles.any(pile => pile.has_sheets() and pile.is_drying(now))
 }
 
@@ -118,6 +122,9 @@ pub fn Job.apply(edit self, operation: Operation, now: Moment, edition: Edition 
   claim if succeeds and effects.readings_in(operation) is some(readings) {
     (old self).pass_on_press() is some(pass) and readings.map(reading => reading.ink) == pass.inks()
   }
+
+  // A move of the clock changes nothing and is never refused, so it can't block a correction.
+  claim if operation is :move_clock(_) { succeeds and identical(self, old self) }
 
   // A job that's closed stays as it was.
   claim if old @status != :open { identical(self, old self) }
@@ -247,7 +254,7 @@ pub fn Job.apply(edit self, operation: Operation, now: Moment, edition: Edition 
     }
   }
 
-  if not @is_open() and operation is not :note(_) { fail Refusal.job_closed }
+  if not @is_open() and operation is not :note(_) | :move_clock(_) { fail Refusal.job_closed }
   match operation {
     :issue(pile, sheets) => @issue(pile, sheets)
     :begin(pass) => @begin(pass, now)
@@ -277,7 +284,7 @@ pub fn Job.apply(edit self, operation: Operation, now: Moment, edition: Edition 
     :hold(pile, sheets, reason) => @hold(pile, sheets, reason)
     :adjust(tolerances) => @tolerances = tolerances
     :change_order(order, _) => @order = order
-    :note(_) => {}
+    :note(_) | :move_clock(_) => {}
     :finish => {
       if @obstacle_to_finishing(now) is some(refusal) { fail refusal }
       @status = :finished

@@ -132,17 +132,35 @@ pub fn Journal.record(edit self, job: Size, operations: [Operation], now: Moment
   @entries = entries
 }
 
+// Puts a move of the clock on the record of each open job whose drying it shortens. `now` is the
+// time that it moves from.
+pub fn Journal.record_clock_move(edit self, seconds: Size, now: Moment) {
+  var added = List<Entry>()
+  for id, job in @shop().jobs {
+    if job.is_open() and job.is_drying(now) {
+      added.push(Entry {
+        job: id,
+        at: now,
+        original: :move_clock(seconds),
+        edition: current_edition,
+      })
+    }
+  }
+
+  @entries.append(added)
+}
+
 // A correction is refused if the entry, or any later one, would then break a rule.
 pub fn Journal.correct(edit self, entry: Size, correction: Correction) {
   claim if fails { identical(self, old self) }
 
-  // No correction adds, changes or removes the tolerances that a reading was judged by. Any other
-  // is accepted if it gives a reason, changes something and breaks no rule.
+  // No correction adds, changes or removes the tolerances that a reading was judged by, or a move
+  // of the clock. Any other is accepted if it gives a reason, changes something and breaks no rule.
   claim if (old @entries).get(entry) is some(before) {
     corrected = with_correction(old @entries, entry, correction)
     succeeds
-      == (before.original is not :adjust(_)
-        and correction.operation is not some(:adjust(_))
+      == (before.original is not :adjust(_) | :move_clock(_)
+        and correction.operation is not some(:adjust(_) | :move_clock(_))
         and not correction.reason.is_blank()
         and correction.operation != before.standing()
         and replayed(old @tickets, corrected) is not none)

@@ -115,3 +115,41 @@ test "nobody waits for the timer of a pile that's used up, or of a job that's cl
   journal.record(0, [each(Operation.cancel, :write_off(0, 1270, "Flood"))], Clock.now())
   expect journal.shop().next_timer(Clock.now()) is none
 }
+
+test "a move of the clock goes on the record of just the open jobs that have a pile drying" {
+  now = Clock.now()
+  var journal = Journal()
+  printed = ready_to_print() + [:run_out(0, 0), :pull(none, good_sample()), :wash_up(true, true)]
+  jobs: List<(List<Operation>, Moment)> = [
+    (printed, now - 90m),
+    (printed, now - 90m + 1ms),
+    (printed + [:hold(0, 1000, "Slur")], now),
+    (printed + [:write_off(0, 1000, "Flood")], now),
+    (printed + [:cancel], now),
+    (ready_to_print(), now),
+  ]
+  for (operations, at) in jobs {
+    job = journal.add_job(leaflet())
+    journal.record(job, operations, at)
+  }
+
+  size = journal.entries.size
+  journal.record_clock_move(7200, now)
+  expect journal.entries[size..].map(entry => (entry.job, entry.at, entry.original))
+    == [(1, now, :move_clock(7200)), (2, now, :move_clock(7200))]
+}
+
+test "a move of the clock can't be corrected, and doesn't keep its job from being closed before it" {
+  var journal = after_one_pass()
+  journal.record(0, [:cancel], Clock.now())
+  journal.correct(10, to(none))
+  journal.record_clock_move(600, Clock.now())
+  for (entry, operation) in [
+    (11, none), (11, some(Operation.move_clock(1))), (10, some(Operation.move_clock(1))),
+  ] {
+    expect journal.correct(entry, to(operation)) fails Conflict { refusal: :not_correctable, .. }
+  }
+
+  journal.correct(10, to(:cancel))
+  expect not journal.shop().jobs[0].is_open()
+}

@@ -24,10 +24,12 @@ pub type Operation =
   | adjust(tolerances: Tolerances)
   | change_order(order: Quantity, agreed_with: Text)
   | note(text: Text)
+  | move_clock(seconds: Size)
   | finish
   | cancel
 
 pub Operation is Json
 
 // Readings were judged by the tolerances of their time, so those can only be changed from now on.
-pub fn Operation.can_be_corrected(self) -> Bool { self is not :adjust(_) }
+// A move of the clock is the page's own word on what happened.
+pub fn Operation.can_be_corrected(self) -> Bool { self is not :adjust(_) | :move_clock(_) }

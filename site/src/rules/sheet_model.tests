@@ -117,7 +117,7 @@ pub fn Model.allows(
   now: Moment,
   edition: Edition = current_edition,
 ) -> Bool {
-  if @step == :closed { return operation is :note(_) }
+  if @step == :closed { return operation is :note(_) | :move_clock(_) }
   is_partway = @feeder is not none and @counter > 0
   match operation {
     :issue(pile, sheets) => pile == @skids.size and sheets > 0
@@ -151,7 +151,7 @@ pub fn Model.allows(
       and skid.count(:fresh) == 0
       and 0 < sheets <= skid.count(:good)
       and reason != ""
-    :adjust(_) | :change_order(_, _) | :note(_) => true
+    :adjust(_) | :change_order(_, _) | :note(_) | :move_clock(_) => true
     :finish => @step == :off_press
       and @count(:good) >= @order + 5
       and @skids.all(skid => skid.survivors().is_empty() or skid.can_have(2, now))
@@ -204,7 +204,7 @@ pub fn Model.follow(edit self, operation: Operation, now: Moment, edition: Editi
     :hold(pile, sheets, _) => @take_out(pile, sheets, :held)
     :adjust(tolerances) => @limits = tolerances
     :change_order(order, _) => @order = order
-    :note(_) => {}
+    :note(_) | :move_clock(_) => {}
     :finish | :cancel => @step = :closed
   }
 }
@@ -270,7 +270,7 @@ pub fn attempts(model: Model, edit rng: random.Rng) -> List<Operation> {
 
   if rng.below(10) == 0 {
     choices.push(:change_order(1 + rng.below(60), "Ann"))
-    choices.push(:note("Tea"))
+    choices.push(if rng.below(2) == 0 { :note("Tea") } else { :move_clock(600) })
     choices.push(:adjust(Tolerances {
       register: Millimeters.units(6 + rng.below(8)),
       density: Density.units(4 + rng.below(6)),
