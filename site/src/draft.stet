@@ -72,7 +72,8 @@ pub fn Draft.fill_in(self, template: Operation) -> Operation? {
     :hold(pile, _, _) => :hold(pile, try @sheets, try @trimmed_words())
     :change_order(_, _) => :change_order(try @order, try @trimmed_words())
     :note(_) => :note(try @trimmed_words())
-    :begin(_) | :hang_plates | :load(_) | :adjust(_) | :move_clock(_) | :finish | :cancel => template
+    :begin(_) | :hang_plates | :load(_) | :adjust(_) | :move_clock(_) | :finish | :cancel =>
+      template
   }
 }
 

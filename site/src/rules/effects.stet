@@ -21,7 +21,8 @@ spec fn taken(job: Job, operation: Operation, index: Size) -> Int {
   is_fed = job.feeder() == index
   match operation {
     :write_off(pile, sheets, _) | :hold(pile, sheets, _) if pile == index and not is_fed => sheets
-    :feeder_write_off(pile, sheets, were_printed, _) if pile == index and (were_printed or not is_fed) => sheets
+    :feeder_write_off(pile, sheets, were_printed, _)
+      if pile == index and (were_printed or not is_fed) => sheets
     else => 0
   }
 }
@@ -31,7 +32,11 @@ spec fn taken(job: Job, operation: Operation, index: Size) -> Int {
 pub spec fn unchecked_after(job: Job, operation: Operation, index: Size) -> Int {
   before = job.piles[index]
   lost = max(0, taken(job, operation, index) - before.cleared)
-  if operation is :pull(_, _) { 0 } else { before.unchecked + printed(job, operation, index) - lost }
+  if operation is :pull(_, _) {
+    0
+  } else {
+    before.unchecked + printed(job, operation, index) - lost
+  }
 }
 
 // A sheet is recent from its impression until a good pull or a wash-up, unless it's spoiled. A sort
@@ -101,7 +106,8 @@ pub spec fn unprinted_after(job: Job, operation: Operation, index: Size) -> Int 
   match operation {
     :load(_) => before.good()
     :check_register(_, used) | :read_inks(_, used) => before.unprinted - used
-    :write_off(pile, sheets, _) | :feeder_write_off(pile, sheets, false, _) if pile == index => before.unprinted - sheets
+    :write_off(pile, sheets, _) | :feeder_write_off(pile, sheets, false, _) if pile == index =>
+      before.unprinted - sheets
     else => before.unprinted - printed(job, operation, index)
   }
 }

@@ -135,19 +135,18 @@ pub fn Journal.record(edit self, job: Size, operations: [Operation], now: Moment
 // Puts a move of the clock on the record of each open job whose drying it shortens. `now` is the
 // time that it moves from.
 pub fn Journal.record_clock_move(edit self, seconds: Size, now: Moment) {
-  var added = List<Entry>()
-  for id, job in @shop().jobs {
-    if job.is_open() and job.is_drying(now) {
-      added.push(Entry {
-        job: id,
-        at: now,
-        original: :move_clock(seconds),
-        edition: current_edition,
-      })
-    }
+  // Each such job gets one entry, and the shop is otherwise as it was.
+  claim if replayed(old @tickets, old @entries) is some(shop) {
+    succeeds
+      and replayed(@tickets, @entries) == shop
+      and @entries == old @entries + shop.jobs_drying(now).map(job => clock_move(job, seconds, now))
   }
 
-  @entries.append(added)
+  for job in @shop().jobs_drying(now) { @entries.push(clock_move(job, seconds, now)) }
+}
+
+fn clock_move(job: Size, seconds: Size, at: Moment) -> Entry {
+  Entry { job, at, original: :move_clock(seconds), edition: current_edition }
 }
 
 // A correction is refused if the entry, or any later one, would then break a rule.

@@ -6,14 +6,14 @@ pub table Refusal    | message: Str {
   no_rub_due         | "The pile has no rub check due."
   no_sheets          | "Enter at least one sheet."
   too_few_sheets     | "The pile doesn't have that many sheets left."
-  too_few_good | "The pile doesn't have that many good sheets."
+  too_few_good       | "The pile doesn't have that many good sheets."
   too_few_held       | "The pile doesn't have that many held sheets."
-  too_few_counted | "The pile doesn't have that many good sheets that a pull has counted. Take a pull first."
-  kind_not_given | "The pile is in the feeder, so the write-off has to say whether its sheets were printed."
-  none_of_that_kind | "The pile isn't in the feeder, and has no sheets of that kind."
-  hold_in_feeder | "Sheets can't be held by hand while their pile is in the feeder."
-  hold_unjudged | "The pile has sheets that no pull has judged. Take a pull first."
-  hold_unexplained | "Give a reason for the hold."
+  too_few_counted    | "The pile doesn't have that many good sheets that a pull has counted. Take a pull first."
+  kind_not_given     | "The pile is in the feeder, so the write-off has to say whether its sheets were printed."
+  none_of_that_kind  | "The pile isn't in the feeder, and has no sheets of that kind."
+  hold_in_feeder     | "Sheets can't be held by hand while their pile is in the feeder."
+  hold_unjudged      | "The pile has sheets that no pull has judged. Take a pull first."
+  hold_unexplained   | "Give a reason for the hold."
   counter_went_back  | "The counter is lower than it was at the last pull."
   no_such_pile       | "That pile hasn't been issued."
   pile_out_of_turn   | "Piles have to be issued in the order of their letters."

@@ -15,6 +15,21 @@ pub fn Shop.new(tickets: [Ticket]) -> Shop { Shop { jobs: tickets.map(ticket => 
 
 pub fn Shop.job_on_press(self) -> Size? { @jobs.find_where(job => job.run is not none) }
 
+// The open jobs that have a pile drying.
+pub fn Shop.jobs_drying(self, now: Moment) -> List<Size> {
+  claim every id: Size {
+    is_drying = @jobs.get(id) is some(job) and job.status == :open and job.is_drying(now)
+    result.count(it => it == id) == if is_drying { 1 } else { 0 }
+  }
+
+  var found = List<Size>()
+  for id, job in @jobs {
+    if job.is_open() and job.is_drying(now) { found.push(id) }
+  }
+
+  found
+}
+
 pub fn Shop.apply(
   edit self,
   job: Size,
