@@ -17,6 +17,10 @@ const expected_rows: Str = embed "old_records/2027-01.txt"
 // Under the first edition, a pull at 200 failed, 190 sheets were saved, and a pull at 220 failed.
 const sorted_between_failures: Str = embed "old_records/2027-01-sorted.json"
 
+// This has each kind of entry, and each rule for which sheets are held, that came with that
+// edition.
+const second_edition: Str = embed "old_records/second-edition.json"
+
 const unreadable = "The saved record couldn't be read, so these are the sample jobs."
 
 fn open_saved(text: Str) -> BrowserTab {
@@ -43,6 +47,33 @@ fn old_rows_of(job: Int) -> List<Text> {
 test "an old record has the verdicts and counts that it was saved with" {
   job = each(4101, 4102, 4103)
   expect rows_of(open_saved(saved), job) == old_rows_of(job)
+}
+
+test "a record of the second edition has the counts that it was saved with" {
+  failed = "failed: 0.05 mm, Black 1.50."
+  rows = rows_of(open_saved(second_edition), 4101).map(row => Text(row.cut_last('|').0.trim()))
+  expect rows[8..21] + [rows[23], rows[31]] == [
+    "4101 | 9 | Pull at 200 {failed} 200 sheets held | 1,400 | 200 | 0",
+    "4101 | 10 | Pull at 300 passed: 0.05 mm, Black 1.70 | 1,400 | 200 | 0",
+    "4101 | 11 | Pull at 400 {failed} 100 sheets held | 1,300 | 300 | 0",
+    "4101 | 12 | Sorted pile A: 150 saved, 20 spoiled | 1,450 | 130 | 20",
+    "4101 | 13 | Wrote off 160 sheets of pile A, printed on this pass: Dropped | 1,290 | 130 | 180",
+    "4101 | 14 | Wrote off 40 sheets of pile A, unprinted on this pass: Damp | 1,250 | 130 | 220",
+    "4101 | 15 | Pull at 450 {failed} 140 sheets held | 1,110 | 270 | 220",
+    "4101 | 16 | Sorted pile A: 270 saved, 0 spoiled | 1,380 | 0 | 220",
+    "4101 | 17 | Pile A ran out, 0 sheets jammed | 1,380 | 0 | 220",
+    "4101 | 18 | Pull at the end of the pile {failed} 650 sheets held | 730 | 650 | 220",
+    "4101 | 19 | Sorted pile A: 650 saved, 0 spoiled | 1,380 | 0 | 220",
+    "4101 | 20 | Held 140 sheets of pile A: Slur | 1,240 | 140 | 220",
+    "4101 | 21 | Clock moved ahead 10 minutes | 1,240 | 140 | 220",
+    "4101 | 24 | Pull at the end of the pile {failed} 1,140 sheets held | 100 | 1,280 | 220",
+    "4101 | 32 | Pull at 50 {failed} 50 sheets held | 550 | 830 | 220",
+  ]
+}
+
+test "the second edition has the first's ink targets" {
+  relabeled = saved.replace(`{"job":0,`, `{"edition":"second","job":0,`)
+  expect rows_of(open_saved(relabeled), 4101) == old_rows_of(4101)
 }
 
 // Pile A smeared at 4:11, and pile B ran out at 2:47, both under the usual tolerances.
