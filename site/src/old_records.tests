@@ -109,6 +109,14 @@ test "work goes on from an old record, and saving it again loses nothing" {
   for job in 4101..=4103 { expect rows_of(tab, job).starts_with(old_rows_of(job)) }
 }
 
+test "old entries take no more room when they're saved again" {
+  tab = open_saved(saved)
+  tab.click("+10 min")
+  expect tab.stored(:unsent, "pressroom") is some(text)
+    and text != saved
+    and text.size <= saved.size
+}
+
 test "an old pull doesn't hold sorted sheets again, but a new one after it does" {
   tab = open_saved(sorted_between_failures)
   expect in_hand(tab) == "970 good + 20 held + 10 spoiled = 1,000 issued"
