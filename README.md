@@ -14,7 +14,7 @@ It's a web page with no server, written in Stet. **Stet's pages are experimental
 The first visit opens in the middle of a sample shift. Pass 3 of a festival program is running, a failed pull has held 192 sheets in two piles, and the job is short unless enough of them can be saved.
 
 - **Follow the docket.** Its current step has the form that's needed. Zero the press counter for each pile, and enter it with each pull.
-- **Tend the piles.** Each has a timer, a rub check and its held sheets. *Gripper and guide* shows how it's turned, and so does loading it.
+- **Tend the piles.** Each has a timer, a rub check and its held sheets. *Hold sheets* is for a fault that's found late. *Gripper and guide* shows how it's turned, and so does loading it.
 - **Move the clock** from the top bar. *Next timer* skips to the next pull or the end of a pile's drying. While piles dry, the docket ranks the other jobs for the loaded inks.
 - **If the job is short,** *Make it up* issues a pile that starts from pass 1, and *Deliver short* records a smaller order that the customer has agreed to.
 - **Correct an entry** with its pencil, and print from *Job record*.
@@ -33,6 +33,7 @@ Everything is kept in the browser's storage, which has room for some hundreds of
 - **"Needed" counts spoilage only on the sheets in hand.** So Seed packets, with no paper, shows 2,520 needed and takes 2,693.
 - **Unused paper can't go back to stock.** A spare white pile keeps a job from finishing until it's printed, or written off as spoiled.
 - **If another job has piles ready for two passes, the earlier is suggested,** even if the later suits the loaded inks.
+- **There's no going back to an earlier build,** so reload any tab that still has one. Such a build can't read a record with a hold, a move of the clock or a write-off that names its kind. If it saves any other, every pull in it goes back to the old rule.
 - **A downloaded record can't be loaded back.**
 - **A half-typed form is lost** on a reload, or on going to another job.
 
@@ -40,15 +41,16 @@ Everything is kept in the browser's storage, which has room for some hundreds of
 
 | Rule | Proved | Only tested |
 |-|-|-|
-| Good, held and spoiled sheets add up to the paper issued. | It holds for every pile and every job, and only an issue changes the paper issued. Each operation moves just the sheets that it should, and a refused one moves none. A write-off from the pile in the feeder takes sheets that are still to be printed. | That every fair entry is accepted, and the counts on the record's lines. |
+| Good, held and spoiled sheets add up to the paper issued. | It holds for every pile and every job, and only an issue changes the paper issued. Each operation moves just the sheets that it should, and a refused one moves none. A write-off from the pile in the feeder takes just the kind of sheets that it names, and is accepted exactly when there are that many. A hold by hand is accepted exactly when the rule below allows it. | That every fair entry is accepted, and the counts on the record's lines. |
 | A pile can go through again exactly when its timer has ended, its rub check has passed and its held sheets are sorted. | On a free press, a pass can begin exactly when such a pile has it next. Once the plates are hung, the pile can be loaded unless another is partway through. No operation gets an unready pile's sheets into the feeder. Only a pile's own run-out or smear moves its timer, which then runs for the job's time. Only its run-out moves it on by a pass, and that cancels its rub check. Only its own sort releases held sheets, and only its own clean rub, after the timer, passes it. | That a rub check which is due is accepted, and that the page gives each entry the shop clock's time. |
-| A failed pull holds everything printed since the last good one. | A pull has a density for each ink of its pass, and fails exactly when a reading is out of tolerance or there's a defect. Every printed sheet counts as unjudged until the next pull, unless it's written off. A failed pull holds them all, in every pile, but not any that have been sorted since. A good one holds and releases nothing. No sheet leaves a pass, or goes through again, unjudged. | That the form records the counter and readings that were typed. |
-| Corrections leave the original entry visible on the printable record. | Nothing that changes a journal alters or drops an entry, an earlier correction or the ticket that they were written under. Recording adds just what it was given, and a refusal changes nothing. A job's record has a line for every version of every entry, in order, with its time, its reason and the tolerances that it was judged by. All but the latest are marked as superseded. | The wording and numbering of the lines, and that the page and its printout draw them. |
+| A failed pull holds everything printed since the last good one. | A pull has a density for each ink of its pass, and fails exactly when a reading is out of tolerance or there's a defect. Every printed sheet counts as unjudged until the next pull, unless it's written off. A failed pull holds every surviving sheet printed since the last good pull or wash-up, in every pile, sorted or not, and no others. One that was saved under the old rule leaves out the sorted ones. Sorts, write-offs and holds take sheets in the order given below. A good pull holds and releases nothing. No sheet leaves a pass, or goes through again, unjudged. | That the form records the counter and readings that were typed. |
+| Corrections leave the original entry visible on the printable record. | Nothing that changes a journal alters or drops an entry, an earlier correction, or the ticket or edition of the rules that they were written under. Recording adds just what it was given, and a refusal changes nothing. A job's record has a line for every version of every entry, in order, with its time, its reason and the tolerances that it was judged by. All but the latest are marked as superseded. | The wording and numbering of the lines, and that the page and its printout draw them. |
 
 It's also proved that:
 
-- The shop is what comes of applying each entry's latest version, at that entry's place and time.
-- Entries are recorded exactly when the whole journal still replays. So is a correction, if it has a reason, changes something and doesn't touch a change of tolerances. That's checked on every call, by replaying the journal, and the proof is that the check decides.
+- The shop is what comes of applying each entry's latest version, at that entry's place and time, and by its edition of the rules.
+- Entries are recorded exactly when the whole journal still replays. So is a correction, if it has a reason, changes something and doesn't touch a change of tolerances or a move of the clock. That's checked on every call, by replaying the journal, and the proof is that the check decides.
+- Recording a move of the clock adds one entry to each open job that has a pile drying, and to no other. Such an entry changes nothing, and no state of its job refuses it. That the buttons record their moves is only tested.
 - Two jobs are never on the press at once, and an entry changes no job but its own.
 - A job goes to finishing only if there are enough good sheets, and every pile that has any is fully printed, judged, dry, rubbed and sorted.
 - Printing starts only after a register and ink readings that were accepted, and a closed job stays as it was.
@@ -62,8 +64,8 @@ The forecast of spoilage is only tested, against figures worked out by hand. Giv
 
 Two kinds of test cover much of what the proofs leave:
 
-- **A model that follows every sheet** decides for itself what's refused, held and ready. It's compared with random work that has write-offs, make-up piles and changed tolerances (rules/sheet_model.tests), and with two jobs and their records as entries are corrected, struck out and restored (record.tests).
-- **A fixed saved record** is opened in the page, and every line is read back (old_records.tests). Saved entries are judged again at each visit, so this fails if an ink's target or a usual tolerance is changed, or if a new rule or layout would rejudge or refuse that record. Don't edit the record to match. Make such a change apply only to later entries, and add a second record for it.
+- **A model that follows every sheet** decides for itself what's refused, held and ready. It's compared with random work that has write-offs, holds, make-up piles and changed tolerances (rules/sheet_model.tests), and with two jobs and their records as entries of both editions are corrected, struck out and restored (record.tests).
+- **Fixed saved records** of each edition are opened in the page, and their lines are read back (old_records.tests). Saved entries are judged again at each visit, so this fails if an ink's target or a usual tolerance is changed, or if a new rule or layout would rejudge or refuse one. Don't edit a record to match. Give such a change a new edition (rules/edition.stet), and add a record for it.
 
 ## What the owner has settled
 
@@ -72,7 +74,7 @@ Two kinds of test cover much of what the proofs leave:
 - **A sort saves the newer sheets first and spoils the older first,** when a pile's held sheets date from both sides of the last good pull.
 - **A write-off of printed sheets** takes first those that no pull could hold, then those sorted since the last good pull, and unjudged ones last.
 - **A write-off from the pile in the feeder says whether its sheets were printed on this pass.** Unprinted ones shorten the run. Printed ones come from the good sheets that a pull has counted, and leave the number still to print alone. A correction can change the kind.
-- ***Hold sheets* moves good sheets to held,** in a write-off's order, and leaves the timer and rub check alone. It needs a reason, and is refused for a pile that's in the feeder or has unjudged sheets.
+- ***Hold sheets* moves good sheets to held,** in a write-off's order, and leaves the timer and rub check alone. It needs an open job, a reason and from 1 sheet up to the pile's good ones, and is refused for a pile that's in the feeder or has unjudged sheets.
 - **Each move of the clock goes on the record** of every open job that has a pile drying as it's made. That line changes no count, can't be corrected or struck out, and never blocks another entry's correction.
 - **Saved entries keep the rules that they were made under,** even when corrected. So a pull that was saved before sorted sheets were held again still doesn't hold them. Any later change of rule or ink target must leave saved entries alone too.
 
@@ -81,11 +83,13 @@ Two kinds of test cover much of what the proofs leave:
 - **What's needed** is the order, its finishing allowance, and what each pass to come will spoil of the sheets in hand: a make-ready and a percentage of the rest. Held sheets don't count until they're sorted. A make-up pile is assumed to catch up with the others, and the figure changes if it's left behind.
 - **A pass ends with a pull,** so no sheet leaves it unjudged. A late pull is flagged, but doesn't stop the press.
 - **Until its first pull, a pile can leave the feeder as unprinted,** by a wash-up or by loading another. The form warns of that.
+- **A write-off can't change its kind by accident.** If a correction, or another tab, would put a new write-off's pile in the feeder without the kind having been asked, or take it out so that the kind named is untrue, that's refused. One that was saved before the form asked still takes unprinted sheets, and can be corrected to either kind.
+- **White paper can be held by hand too.** A pile that's used up has no buttons.
 - **A rub check waits for the timer,** and a smear starts another.
-- **A correction takes effect at its entry's place,** and later counts are worked out again. If a later entry would become impossible, the correction is refused and that entry is named. A note or a write-off can still record what happened.
-- **A change of tolerances applies from then on,** and is the one entry that can't be corrected. Change them again instead. Nor can another entry be corrected into one.
+- **A correction takes effect at its entry's place,** and later counts are worked out again. If a later entry would become impossible, the correction is refused and that entry is named. A note, a hold or a write-off can still record what happened.
+- **A change of tolerances applies from then on,** and can't be corrected. Change them again instead. Nor can another entry be corrected into one.
 - **An ink may run in either unit.** The order in which two inks go down is left to the operator. There are seven inks, each with a fixed target density.
-- **The clock's buttons only move it forward.** It stays ahead until *Start over*.
+- **The clock's buttons only move it forward.** It stays ahead until *Start over*. A move's line has the time that the clock was moved from.
 - The pictures of sheets are a stand-in, with a shape for each ink.
 
 ## The code

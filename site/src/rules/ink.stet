@@ -4,7 +4,7 @@ import json { Json }
 pub type Density = Decimal(2) where 0 <= it <= 3, "Enter a density from 0 to 3."
 
 // `target` is the solid density that the shop prints each ink to. Saved readings are judged again
-// at each replay, so changing a target would change old records.
+// at each replay, so another target needs a new edition of the rules.
 pub table Ink | label: Str    | target: Density | color: Literal {
   black       | "Black"       | 1.70            | "#1d1d1f"
   cyan        | "Cyan"        | 1.40            | "#00a3dd"

@@ -37,6 +37,7 @@ spec fn keeps_history(before: Journal, after: Journal) -> Bool {
 }
 
 pub Correction is Json
+
 // If old entries gained a field when they were saved again, a full record might no longer fit.
 pub Entry is Json { omits_defaults = true }
 pub Journal is Json
