@@ -74,7 +74,11 @@ Two kinds of test cover much of what the proofs leave:
 - **A sort saves the newer sheets first and spoils the older first,** when a pile's held sheets date from both sides of the last good pull.
 - **A write-off of printed sheets** takes first those that no pull could hold, then those sorted since the last good pull, and unjudged ones last.
 - **A write-off from the pile in the feeder says whether its sheets were printed on this pass.** Unprinted ones shorten the run. Printed ones come from the good sheets that a pull has counted, and leave the number still to print alone. A correction can change the kind.
-- ***Hold sheets* moves good sheets to held,** in a write-off's order, and leaves the timer and rub check alone. It needs an open job, a reason and from 1 sheet up to the pile's good ones, and is refused for a pile that's in the feeder or has unjudged sheets.
+- ***Hold sheets* moves good sheets to held,** in a write-off's order, and leaves the timer and rub check alone. It needs an open job, a reason and from 1 sheet up to the pile's good ones, and is refused for a pile that has unjudged sheets. It isn't offered for the pile in the feeder, nor suggested on a closed job.
+- **A stop splits the pile that's printing.** The printed part keeps the letter, every sheet up to the counter, and all the held and spoiled ones, with the jam. It moves on a pass and dries, as after a run-out. The rest takes the next letter, keeps the timer and rub check that it was loaded with, and is then like any other pile.
+- **A stop judges nothing,** and leaves the pass on the press. It needs a reason, a counter that's above zero and not below this load's last pull, and at least one sheet left to print.
+- **A stop's counter, jam and reason can be corrected,** and it can be struck out and restored. No correction changes a pile's letter, so a stop can't be struck out while there's a later pile.
+- **A pile is turned once for a pass.** The rest of a stopped pile is already turned, and so is a pile that was turned, loaded and put back unprinted.
 - **Each move of the clock goes on the record** of every open job that has a pile drying as it's made. That line changes no count, can't be corrected or struck out, and never blocks another entry's correction.
 - **Saved entries keep the rules that they were made under,** even when corrected. So a pull that was saved before sorted sheets were held again still doesn't hold them. Any later change of rule or ink target must leave saved entries alone too.
 
@@ -84,6 +88,9 @@ Two kinds of test cover much of what the proofs leave:
 - **A pass ends with a pull,** so no sheet leaves it unjudged. A late pull is flagged, but doesn't stop the press.
 - **Until its first pull, a pile can leave the feeder as unprinted,** by a wash-up or by loading another. The form warns of that.
 - **A write-off can't change its kind by accident.** If a correction, or another tab, would put a new write-off's pile in the feeder without the kind having been asked, or take it out so that the kind named is untrue, that's refused. One that was saved before the form asked still takes unprinted sheets, and can be corrected to either kind.
+- **A stop at zero after a pull is refused as below that pull,** since the pile can no longer be put back. One past the end of the pile points to the run-out.
+- **Each version of a stop's line counts its new pile from the earlier entries as they now stand.** A superseded version that would no longer be possible says "the rest" in place of a number.
+- **The rest is "already turned the right way" even on a pass that needs no turn.** A pile that's put back on such a pass keeps its usual diagram.
 - **White paper can be held by hand too.** A pile that's used up has no buttons.
 - **A rub check waits for the timer,** and a smear starts another.
 - **A correction takes effect at its entry's place,** and later counts are worked out again. If a later entry would become impossible, the correction is refused and that entry is named. A note, a hold or a write-off can still record what happened.
