@@ -20,6 +20,9 @@ pub fn describe(operation: Operation, ticket: Ticket, tolerances: Tolerances) ->
     :pull(some(counter), sample) => "Pull at {counter.with_commas()} {verdict}: {findings(sample)}"
     :pull(none, sample) => "Pull at the end of the pile {verdict}: {findings(sample)}"
     :run_out(pile, jammed) => "Pile {pile_name(pile)} ran out, {sheets(jammed)} jammed"
+    :stop(pile, rest, counter, jammed, reason) =>
+      "Pile {pile_name(pile)} stopped at {counter.with_commas()}, {sheets(jammed)} jammed, "
+        + "the rest to pile {pile_name(rest)}: {reason}"
     :wash_up(first, second) => "Pass ended, {washing(first, second)}"
     :rub(pile, _) => "Rub check on pile {pile_name(pile)} {verdict}"
     :sort(pile, saved, spoiled) =>

@@ -32,6 +32,7 @@ pub fn Draft.of(operation: Operation) -> Draft? {
       defect: sample.defect,
     }
     :run_out(_, jammed) => Draft { spoiled: jammed }
+    :stop(_, _, counter, jammed, words) => Draft { sheets: counter, spoiled: jammed, words }
     :wash_up(first, second) => Draft { washes: [first, second] }
     :rub(_, is_clean) => Draft { is_clean }
     :sort(_, saved, spoiled) => Draft { sheets: saved, spoiled }
@@ -63,6 +64,7 @@ pub fn Draft.fill_in(self, template: Operation) -> Operation? {
     :pull(some(_), sample) => :pull(try @sheets, try @sample_of(sample.inks))
     :pull(none, sample) => :pull(none, try @sample_of(sample.inks))
     :run_out(pile, _) => :run_out(pile, try @spoiled)
+    :stop(pile, rest, _, _, _) => :stop(pile, rest, try @sheets, try @spoiled, try @trimmed_words())
     :wash_up(_, _) => :wash_up(@washes[0], @washes[1])
     :rub(pile, _) => :rub(pile, @is_clean)
     :sort(pile, _, _) => :sort(pile, try @sheets, try @spoiled)
@@ -101,6 +103,7 @@ test "a correction's form starts out saying just what its entry does" (operation
   has_words = operation is :write_off(_, _, _)
     | :feeder_write_off(_, _, _, _)
     | :hold(_, _, _)
+    | :stop(_, _, _, _, _)
     | :change_order(_, _)
     | :note(_)
   if has_words and draft.trimmed_words() != draft.words { return }

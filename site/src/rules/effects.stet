@@ -12,8 +12,32 @@ pub spec fn printed(job: Job, operation: Operation, index: Size) -> Int {
   match operation {
     :pull(some(counter), _) if job.feeder() == index => counter - job.piles[index].counter
     :run_out(pile, jammed) if pile == index => job.piles[index].unprinted - jammed
+    :stop(pile, _, counter, _, _) if pile == index => counter - job.piles[index].counter
     else => 0
   }
+}
+
+// The sheets of this pile that the operation moves to a new one.
+pub spec fn split_off(job: Job, operation: Operation, index: Size) -> Int {
+  match operation {
+    :stop(pile, _, _, jammed, _) if pile == index =>
+      job.piles[index].unprinted - printed(job, operation, index) - jammed
+    else => 0
+  }
+}
+
+// The rest of a stopped pile is all good, and has the passes, timer and rub check that it went in
+// with.
+pub spec fn is_rest_of(job: Job, operation: Operation, index: Size, rest: Pile) -> Bool {
+  before = job.piles[index]
+  rest.issued == split_off(job, operation, index)
+    and rest.cleared == rest.issued
+    and rest.recent() == 0
+    and rest.passes_done == before.passes_done
+    and rest.timer_started_at == before.timer_started_at
+    and rest.dry_at == before.dry_at
+    and rest.rub == before.rub
+    and rest.came_from == index
 }
 
 // The good sheets that the operation takes from those of this pile that aren't still to be fed.
@@ -86,7 +110,7 @@ pub spec fn spoiled_after(job: Job, operation: Operation, index: Size) -> Int {
   job.piles[index].spoiled + match operation {
     :check_register(_, used) | :read_inks(_, used) if job.feeder() == index => used
     :run_out(pile, lost) | :sort(pile, _, lost) | :write_off(pile, lost, _) if pile == index => lost
-    :feeder_write_off(pile, lost, _, _) if pile == index => lost
+    :feeder_write_off(pile, lost, _, _) | :stop(pile, _, _, lost, _) if pile == index => lost
     else => 0
   }
 }
@@ -94,7 +118,7 @@ pub spec fn spoiled_after(job: Job, operation: Operation, index: Size) -> Int {
 pub spec fn feeder_after(job: Job, operation: Operation) -> Size? {
   match operation {
     :load(pile) => pile
-    :run_out(_, _) | :wash_up(_, _) => none
+    :run_out(_, _) | :stop(_, _, _, _, _) | :wash_up(_, _) => none
     else => job.feeder()
   }
 }
@@ -116,6 +140,7 @@ pub spec fn counter_after(job: Job, operation: Operation, index: Size) -> Int {
   match operation {
     :load(pile) if pile == index => 0
     :pull(some(counter), _) if job.feeder() == index => counter
+    :stop(pile, _, counter, _, _) if pile == index => counter
     else => job.piles[index].counter
   }
 }
@@ -123,7 +148,7 @@ pub spec fn counter_after(job: Job, operation: Operation, index: Size) -> Int {
 // The length of the timer that the operation starts on this pile, if it starts one.
 pub spec fn timer_started(job: Job, operation: Operation, index: Size) -> Minutes? {
   match operation {
-    :run_out(pile, _) if pile == index => job.tolerances.drying
+    :run_out(pile, _) | :stop(pile, _, _, _, _) if pile == index => job.tolerances.drying
     :rub(pile, false) if pile == index => job.tolerances.drying_after_smear
     else => none
   }
@@ -131,15 +156,15 @@ pub spec fn timer_started(job: Job, operation: Operation, index: Size) -> Minute
 
 pub spec fn rub_after(job: Job, operation: Operation, index: Size) -> Rub {
   match operation {
-    :run_out(pile, _) if pile == index => :untried
+    :run_out(pile, _) | :stop(pile, _, _, _, _) if pile == index => :untried
     :rub(pile, is_clean) if pile == index => if is_clean { :passed } else { :smeared }
     else => job.piles[index].rub
   }
 }
 
 pub spec fn passes_after(job: Job, operation: Operation, index: Size) -> Int {
-  is_run_out = operation is :run_out(pile, _) and pile == index
-  job.piles[index].passes_done + if is_run_out { 1 } else { 0 }
+  comes_off = operation is :run_out(pile, _) | :stop(pile, _, _, _, _) and pile == index
+  job.piles[index].passes_done + if comes_off { 1 } else { 0 }
 }
 
 pub spec fn stage_after(job: Job, operation: Operation) -> Stage {
@@ -192,5 +217,17 @@ pub spec fn may_hold(job: Job, index: Size, sheets: Int, reason: Str) -> Bool {
     and job.feeder() != index
     and pile.unchecked == 0
     and 0 < sheets <= pile.good()
+    and not reason.is_blank()
+}
+
+pub spec fn may_stop(job: Job, operation: Operation) -> Bool {
+  operation is :stop(pile, rest, counter, _, reason)
+    and job.run is some(run)
+    and run.stage == :printing
+    and run.feeder == pile
+    and rest == job.piles.size
+    and counter > 0
+    and counter >= job.piles[pile].counter
+    and split_off(job, operation, pile) > 0
     and not reason.is_blank()
 }

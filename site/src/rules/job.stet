@@ -109,6 +109,9 @@ pub fn Job.apply(edit self, operation: Operation, now: Moment, edition: Edition 
     succeeds == effects.may_hold(old self, pile, sheets, reason)
   }
 
+  // A pile that's printing can be stopped wherever some of it has gone through and some is left.
+  claim if operation is :stop(_, _, _, _, _) { succeeds == effects.may_stop(old self, operation) }
+
   // A job is on the press from a pass's beginning to its wash-up.
   claim if succeeds {
     (@run is none)
@@ -136,7 +139,12 @@ pub fn Job.apply(edit self, operation: Operation, now: Moment, edition: Edition 
 
   // Each operation moves just the sheets that it should, in every pile.
   claim if succeeds { @feeder() == effects.feeder_after(old self, operation) }
-  claim every index, before in old @piles { @piles[index].issued == before.issued }
+  claim every index, before in old @piles {
+    if succeeds {
+      @piles[index].issued == before.issued - effects.split_off(old self, operation, index)
+    }
+  }
+
   claim every index in 0..old @piles.size {
     if succeeds {
       @piles[index].unprinted == effects.unprinted_after(old self, operation, index)
@@ -181,7 +189,7 @@ pub fn Job.apply(edit self, operation: Operation, now: Moment, edition: Edition 
     every pile in @piles { pile.recent_held == pile.recent() }
   }
 
-  // Only a run-out or a smear moves a pile's timer, and only a run-out moves it on by a pass.
+  // Only a run-out or a stop moves a pile on by a pass, and only those or a smear move its timer.
   claim if succeeds {
     every index, before in old @piles {
       pile = @piles[index]
@@ -209,12 +217,16 @@ pub fn Job.apply(edit self, operation: Operation, now: Moment, edition: Edition 
       and @order == (if operation is :change_order(next, _) { next } else { old @order })
   }
 
-  // Only an issue adds a pile, and that's white paper.
+  // An issue adds a pile of white paper, a stop adds the rest of its own, and nothing else adds
+  // one.
   claim if succeeds and operation is :issue(_, sheets) {
     @piles.size == old @piles.size + 1
       and @piles.last() is some(pile)
       and pile.cleared == sheets
       and pile.passes_done == 0
+  } else if succeeds and operation is :stop(pile, rest, _, _, _) {
+    @piles.size == old @piles.size + 1
+      and effects.is_rest_of(old self, operation, pile, @piles[rest])
   } else {
     @piles.size == old @piles.size
   }
@@ -233,12 +245,13 @@ pub fn Job.apply(edit self, operation: Operation, now: Moment, edition: Edition 
     }
   }
 
-  // A pile that's partway through leaves the feeder only by being run out.
-  claim if old @is_feeder_busy() and @feeder() != old @feeder() { operation is :run_out(_, _) }
+  // A pile that's partway through leaves the feeder only by being run out or stopped.
+  spec ends_run = operation is :run_out(_, _) | :stop(_, _, _, _, _)
+  claim if old @is_feeder_busy() and @feeder() != old @feeder() { ends_run }
 
   // Nor does any other leave it without a timer, unless the operator's warning names that pile.
   claim every index, before in old @piles {
-    if before.unprinted > 0 and @feeder() != index and operation is not :run_out(_, _) {
+    if before.unprinted > 0 and @feeder() != index and not ends_run {
       (old self).pile_put_back_by(operation) == index
     }
   }
@@ -269,6 +282,7 @@ pub fn Job.apply(edit self, operation: Operation, now: Moment, edition: Edition 
     }
     :pull(counter, sample) => @pull(counter, sample, now, edition)
     :run_out(pile, jammed) => @run_out(pile, jammed, now)
+    :stop(pile, rest, counter, jammed, reason) => @stop(pile, rest, counter, jammed, reason, now)
     :wash_up(_, _) => @wash_up()
     :rub(pile, is_clean) => {
       @check_pile(pile)
@@ -436,6 +450,25 @@ fn Job.run_out(edit self, pile: Size, jammed: Sheets, now: Moment) {
   if run.feeder != pile { fail Refusal.out_of_step }
   @piles[pile].waste(jammed)
   @piles[pile].run_out(now, 1m * @tolerances.drying)
+  @run = Run { ..run, feeder: none }
+}
+
+// Like an issue, a stop names its new pile, so that no correction can change a pile's letter.
+fn Job.stop(
+  edit self,
+  pile: Size,
+  rest: Size,
+  counter: Sheets,
+  jammed: Sheets,
+  reason: Str,
+  now: Moment,
+) {
+  run = @run_at(:printing)
+  if run.feeder != pile { fail Refusal.out_of_step }
+  if rest != @piles.size { fail Refusal.pile_out_of_turn }
+  if reason.is_blank() { fail Refusal.stop_unexplained }
+  unprinted = @piles[pile].stop(pile, counter, jammed, now, 1m * @tolerances.drying)
+  @piles.push(unprinted)
   @run = Run { ..run, feeder: none }
 }
 

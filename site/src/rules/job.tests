@@ -197,3 +197,43 @@ test "a job goes to finishing only with enough sheets that have had every pass" 
   job.apply(:finish, now + 4h)
   expect job.apply(:issue(1, 10), now + 4h) fails Refusal.job_closed
 }
+
+fn pile_counts(job: Job) -> List<(Int, Int, Int)> {
+  job.piles.map(pile => (pile.good(), Int(pile.held), Int(pile.spoiled)))
+}
+
+test "a stop splits its pile, and a failed pull on the rest reaches back into the printed part" {
+  now = Clock.now()
+  var job = job_after([:pull(400, good_sample()), :stop(0, 1, 450, 10, "Plate cracked")])
+  expect pile_counts(job) == [(450, 0, 10), (540, 0, 0)] and job.issued == 1000
+  expect job.apply(:wash_up(false, false), now) fails Refusal.needs_closing_pull
+  expect job.apply(:load(0), now) fails Refusal.wrong_pass
+  job.apply(:load(1), now)
+  job.apply(:pull(30, bad_sample()), now)
+  expect pile_counts(job) == [(400, 50, 10), (510, 30, 0)]
+}
+
+test "a stop at the last pull needs no other, and leaves sorted sheets within a pull's reach" {
+  var job =
+    job_after([:pull(200, bad_sample()), :sort(0, 150, 10), :stop(0, 1, 200, 0, "Shift ended")])
+  expect pile_counts(job) == [(150, 40, 10), (800, 0, 0)] and job.obstacle_to_wash_up() is none
+  job.apply(:load(1), Clock.now())
+  job.apply(:pull(20, bad_sample()), Clock.now())
+  expect pile_counts(job) == [(0, 190, 10), (780, 20, 0)]
+}
+
+test "a stop needs a reason, some sheets printed and some left" {
+  now = Clock.now()
+  var job = job_after([])
+  expect job.apply(:stop(0, 1, 0, 0, "Rush"), now) fails Refusal.stop_at_zero
+  job.apply(:pull(400, good_sample()), now)
+  expect job.apply(:stop(0, 1, 450, 0, " "), now) fails Refusal.stop_unexplained
+  expect job.apply(:stop(0, 1, 0, 0, "Rush"), now) fails Refusal.counter_went_back
+  expect job.apply(:stop(0, 1, 399, 0, "Rush"), now) fails Refusal.counter_went_back
+  for (counter, jammed) in [(1000, 0), (1001, 0), (990, 10)] {
+    expect job.apply(:stop(0, 1, counter, jammed, "Rush"), now) fails Refusal.nothing_left
+  }
+
+  job.apply(:stop(0, 1, 989, 10, "Rush"), now)
+  expect pile_counts(job) == [(989, 0, 10), (1, 0, 0)]
+}

@@ -11,9 +11,11 @@ pub type Operation =
   | load(pile: Size)
   | check_register(register: Millimeters, used: Sheets)
   | read_inks(readings: List<InkReading>, used: Sheets)
-  // There's no counter to read once the pile has run out.
+  // There's no counter to read once the pile has run out or been stopped.
   | pull(counter: Sheets?, sample: Sample)
   | run_out(pile: Size, jammed: Sheets)
+  // `rest` is the new pile that the unprinted sheets become.
+  | stop(pile: Size, rest: Size, counter: Sheets, jammed: Sheets, reason: Text)
   | wash_up(first_unit: Bool, second_unit: Bool)
   | rub(pile: Size, is_clean: Bool)
   | sort(pile: Size, saved: Sheets, spoiled: Sheets)

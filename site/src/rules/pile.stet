@@ -1,4 +1,5 @@
-// A pile is a lift of paper that stays together from the stockroom to finishing.
+// A pile is a lift of paper that stays together from the stockroom to finishing, unless it's
+// stopped partway through a pass.
 import ./edition { Edition }
 import ./refusal { Refusal }
 
@@ -7,6 +8,7 @@ pub type Rub = untried | smeared | passed
 
 // Every sheet is in one of five places, and those in the first three count as good.
 pub type Pile {
+  // This is the pile's share of the job's paper, which a stop divides.
   pub readonly issued: Sheets,
   // These are waiting in the feeder.
   pub readonly unprinted: Sheets = 0,
@@ -26,6 +28,8 @@ pub type Pile {
   pub readonly dry_at: Moment? = none,
   pub readonly timer_started_at: Moment? = none,
   pub readonly rub: Rub = :untried,
+  // The pile that this is the rest of, if a stop made it.
+  pub readonly came_from: Size? = none,
 }
   claim @unprinted + @unchecked + @cleared + @held + @spoiled == @issued
   claim @recent_cleared <= @cleared and @recent_held <= @held
@@ -111,6 +115,43 @@ pub fn Pile.run_out(edit self, now: Moment, drying: Duration) {
   @timer_started_at = now
   @dry_at = now + drying
   @rub = :untried
+}
+
+// Ends the pile's run at the counter, and returns its unprinted sheets as a pile of their own.
+// `index` is this pile's place in its job.
+pub fn Pile.stop(
+  edit self,
+  index: Size,
+  counter: Sheets,
+  jammed: Sheets,
+  now: Moment,
+  drying: Duration,
+) -> Pile {
+  if counter < @counter { fail Refusal.counter_went_back }
+  if counter == 0 { fail Refusal.stop_at_zero }
+  left = @unprinted - (counter - @counter) - jammed
+  if left <= 0 { fail Refusal.nothing_left }
+
+  rest = Pile {
+    issued: left,
+    cleared: left,
+    passes_done: @passes_done,
+    dry_at: @dry_at,
+    timer_started_at: @timer_started_at,
+    rub: @rub,
+    came_from: index,
+  }
+
+  self = Pile {
+    ..self,
+    issued: @issued - left,
+    unprinted: counter - @counter,
+    spoiled: @spoiled + jammed,
+    counter,
+  }
+
+  @run_out(now, drying)
+  rest
 }
 
 // No pull reaches back past a good one, or past a wash-up.

@@ -15,12 +15,15 @@ pub table Refusal    | message: Str {
   hold_unjudged      | "The pile has sheets that no pull has judged. Take a pull first."
   hold_unexplained   | "Give a reason for the hold."
   counter_went_back  | "The counter is lower than it was at the last pull."
+  stop_unexplained   | "Give a reason for the stop."
+  stop_at_zero       | "None of the pile has been printed. To put it back, load another pile, or use Wash up early once any earlier sheets have had their pull."
+  nothing_left       | "That leaves nothing to print. If the pile has run out, record its run-out instead."
   no_such_pile       | "That pile hasn't been issued."
   pile_out_of_turn   | "Piles have to be issued in the order of their letters."
   wrong_pass         | "The pile isn't waiting for this pass."
   no_pile_ready      | "No pile is ready for this pass."
   feeder_empty       | "There's no pile in the feeder."
-  feeder_busy        | "The pile in the feeder has to be run out first."
+  feeder_busy        | "The pile in the feeder has to be run out or stopped first."
   out_of_step        | "The docket isn't at that step."
   wrong_inks         | "The readings aren't for this pass's inks."
   nothing_printed    | "Nothing has been printed since the last pull."

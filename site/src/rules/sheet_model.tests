@@ -10,6 +10,7 @@ import ./readings { InkReading, Millimeters, Sample, Tolerances }
 import ./ticket { Ticket }
 
 const most_piles = 5
+const most_rests = 2  // A stop may go this far past that.
 
 // It has two passes in black, and an order that a few small piles can fill.
 pub fn small_leaflet() -> Ticket { Ticket { ..leaflet(), order: 30, finishing: 5 } }
@@ -19,7 +20,15 @@ pub type State = good | fresh | held | spoiled
 
 // `serial` numbers the job's impressions, and is that of the sheet's latest.
 type Sheet { impressions: Int = 0, serial: Int = 0, state: State = :good }
-type Skid { sheets: List<Sheet>, passes: Int = 0, dry_at: Moment? = none, is_rubbed: Bool = false }
+
+type Skid {
+  sheets: List<Sheet>,
+  passes: Int = 0,
+  dry_at: Moment? = none,
+  is_rubbed: Bool = false,
+  came_from: Size? = none,
+}
+
 type Step = off_press | plates | register | color | printing | closed
 
 pub type Model {
@@ -95,6 +104,12 @@ fn Model.feed(edit self, count: Int, state: State) {
   }
 }
 
+fn Model.take_off(edit self, pile: Size, now: Moment) {
+  @feeder = none
+  edit skid = @skids[pile]
+  (skid.passes, skid.dry_at, skid.is_rubbed) = (@pass + 1, now + 1m * @limits.drying, false)
+}
+
 fn Model.is_on_color(self, readings: [InkReading]) -> Bool {
   170 - @limits.density.units <= readings[0].density.units <= 170 + @limits.density.units
 }
@@ -136,6 +151,12 @@ pub fn Model.allows(
       and 0 <= counter - @counter <= @in_feeder()
       and (counter > @counter or @count(:fresh) > 0)
     :run_out(pile, jammed) => @step == :printing and @feeder == pile and jammed <= @in_feeder()
+    :stop(pile, rest, counter, jammed, reason) => @step == :printing
+      and @feeder == pile
+      and rest == @skids.size
+      and counter >= max(1, @counter)
+      and counter - @counter + jammed < @in_feeder()
+      and reason != ""
     :wash_up(_, _) => @step != :off_press and not is_partway and @count(:fresh) == 0
     :rub(pile, _) => @skids.get(pile) is some(skid) and skid.is_dry(now) and not skid.is_rubbed
     :sort(pile, saved, spoiled) =>
@@ -186,9 +207,20 @@ pub fn Model.follow(edit self, operation: Operation, now: Moment, edition: Editi
     :run_out(pile, jammed) => {
       @feed(jammed, :spoiled)
       @feed(@in_feeder(), :fresh)
-      @feeder = none
-      edit skid = @skids[pile]
-      (skid.passes, skid.dry_at, skid.is_rubbed) = (@pass + 1, now + 1m * @limits.drying, false)
+      @take_off(pile, now)
+    }
+    :stop(pile, _, counter, jammed, _) => {
+      @feed(jammed, :spoiled)
+      @feed(counter - @counter, :fresh)
+      (skid, pass) = (@skids[pile], @pass)
+      @skids.push(Skid {
+        ..skid,
+        sheets: skid.sheets.filter(sheet => sheet.awaits(pass)),
+        came_from: pile,
+      })
+
+      @skids[pile].sheets.retain(sheet => not sheet.awaits(pass))
+      @take_off(pile, now)
     }
     :wash_up(_, _) => (@step, @feeder, @settled) = (:off_press, none, @serial)
     :rub(pile, true) => @skids[pile].is_rubbed = true
@@ -222,6 +254,7 @@ pub fn expect_alike(job: Job, model: Model, now: Moment) {
     expect pile.unchecked == skid.count(:fresh)
     expect pile.held == skid.count(:held)
     expect pile.spoiled == skid.count(:spoiled)
+    expect pile.issued == skid.sheets.size and pile.came_from == skid.came_from
     expect pile.dry_at == skid.dry_at and pile.is_ready(now) == skid.is_ready(now)
 
     // No sheet has missed one of its pile's passes, or had one twice.
@@ -229,6 +262,14 @@ pub fn expect_alike(job: Job, model: Model, now: Moment) {
       expect skid.survivors().all(sheet => sheet.impressions == pile.passes_done)
     }
   }
+}
+
+// Its counter is near the last pull's or near the end of the pile, on either side.
+fn random_stop(model: Model, pile: Size, edit rng: random.Rng) -> Operation {
+  rest = model.skids.size + if rng.below(12) == 0 { 1 } else { 0 }
+  lowest = model.counter + if rng.below(4) == 0 { model.in_feeder() - 6 } else { -2 }
+  reason = if rng.below(12) == 0 { "" } else { "Rush job" }
+  :stop(pile, rest, max(0, lowest + rng.below(8)), rng.below(3), reason)
 }
 
 // Most of these are refused at any one time. The readings fall on both sides of the tolerances.
@@ -258,6 +299,15 @@ pub fn attempts(model: Model, edit rng: random.Rng) -> List<Operation> {
   if rng.below(if model.step == :printing { 4 } else { 30 }) == 0 {
     choices.push(:hold(pile, rng.below(45), if count == 0 { "" } else { "Slur" }))
   }
+
+  if model.skids.size < most_piles + most_rests and rng.below(3) == 0 {
+    choices.push(
+      random_stop(model, if count < 3 { pile } else { model.feeder else pile }, edit rng)
+    )
+  }
+
+  // The rest of a stopped pile often goes straight back in.
+  if model.step == :printing and model.feeder is none { choices.push(:load(model.skids.size - 1)) }
 
   if model.count(:fresh) > 0 or rng.below(if model.step == :printing { 3 } else { 30 }) == 0 {
     choices.push(:write_off(pile, count, "Torn"))
@@ -293,6 +343,9 @@ type Rarity =
   | sorted_held_again
   | sorted_old_and_new
   | sorted_held_by_hand
+  | rest_stopped
+  | stopped_on_second_pass
+  | stopped_with_sorted_sheets
   | finished
 
 fn Model.recent(self, pile: Size, state: State) -> Int {
@@ -314,6 +367,9 @@ fn rarity_of(model: Model, operation: Operation) -> Rarity? {
       :sorted_old_and_new
     :hold(pile, sheets, _) if sheets > model.skids[pile].count(:good) - model.recent(pile, :good) =>
       :sorted_held_by_hand
+    :stop(pile, _, _, _, _) if model.recent(pile, :good) > 0 => :stopped_with_sorted_sheets
+    :stop(pile, _, _, _, _) if model.skids[pile].came_from is not none => :rest_stopped
+    :stop(_, _, _, _, _) if model.pass == 1 => :stopped_on_second_pass
     :finish => :finished
     else => none
   }
