@@ -33,6 +33,7 @@ table step_of(operation: Operation) -> Step? {
   :check_register(_, _)         => :register
   :read_inks(_, _)              => :color
   :pull(_, _) or :run_out(_, _) => :printing
+  :stop(_, _, _, _, _)          => :printing
   else                          => none
 }
 

@@ -55,6 +55,19 @@ pub fn run_out(tab: BrowserTab, pile: Str) {
   tab.click("Start its timer")
 }
 
+// Opens the form and types the figures, but no reason.
+pub fn begin_stop(tab: BrowserTab, pile: Str, counter: Int, jammed: Int = 0) {
+  tab.click("Stop pile {pile}")
+  tab.type(css(`dialog [aria-label="Counter"]`), "{counter}")
+  if jammed > 0 { tab.type("Sheets jammed", "{jammed}") }
+}
+
+pub fn stop(tab: BrowserTab, pile: Str, counter: Int, jammed: Int = 0) {
+  begin_stop(tab, pile, counter, jammed: jammed)
+  tab.type("Reason for the stop", "Plate cracked")
+  tab.click("Record the stop")
+}
+
 // Takes the sample shift's pass 3 as far as its wash-up.
 pub fn print_rest_of_pass(tab: BrowserTab) {
   run_out(tab, "B")

@@ -15,6 +15,8 @@ pub fn notice() -> Ticket {
   Ticket { title: "Notice", order: 500, finishing: 0, passes: [pass, pass] }
 }
 
+pub fn two_sided_notice() -> Ticket { Ticket { ..notice(), passes: leaflet().passes } }
+
 pub fn good_sample() -> Sample { Sample { register: 0.05, inks: on_target([:black]) } }
 pub fn bad_sample() -> Sample { Sample { ..good_sample(), defect: :hickeys } }
 

@@ -52,7 +52,7 @@ pub view EntryForm(
     />
     if pressroom.shop.jobs[id].pile_put_back_by(template) is some(pile) {
       <p class="alert warning">
-        "Pile {pile_name(pile)} will leave the feeder as unprinted, with no timer. If you've started it, run it out first."
+        "Pile {pile_name(pile)} will leave the feeder as unprinted, with no timer. If you've started it, run it out or stop it first."
       </p>
     }
     <Problem message={@problem}/>

@@ -31,6 +31,11 @@ pub view Fields(template: Operation, tolerances: Tolerances, edit draft: Draft) 
         <DefectField defect={edit @draft.defect}/>
       }
       :run_out(_, _) => <SheetsField label="Sheets jammed" count={edit @draft.spoiled}/>
+      :stop(_, _, _, _, _) => {
+        <SheetsField label="Counter" count={edit @draft.sheets}/>
+        <SheetsField label="Sheets jammed" count={edit @draft.spoiled}/>
+        <WordsField label="Reason for the stop" words={edit @draft.words}/>
+      }
       :wash_up(_, _) => for unit in 0..2 {
         <label>
           <input type="checkbox" checked={edit @draft.washes[unit]}/>"Wash unit {unit + 1}"

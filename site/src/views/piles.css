@@ -4,6 +4,7 @@ header { display: grid; grid-template-columns: 2.75rem 1fr auto; gap: 0 0.7rem; 
 header svg { grid-row: span 2; }
 h3 { font-size: 1rem; }
 .counts { grid-column: span 2; color: var(--muted-foreground); }
+.origin { grid-column: 2 / -1; color: var(--muted-foreground); }
 
 .as-issued { fill: none; stroke: var(--input); stroke-dasharray: 2 2; stroke-width: 0.7; }
 .good { fill: #fbf9f3; stroke: #77726a; stroke-width: 0.8; }

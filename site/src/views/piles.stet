@@ -39,6 +39,7 @@ view PileCard(id: Size, job: Job, index: Size, pile: Pile) {
       <p class="counts">
         "{pile.good().with_commas()} good · {pile.held.with_commas()} held · {pile.spoiled.with_commas()} spoiled"
       </p>
+      if pile.came_from is some(source) { <p class="origin">"From pile {pile_name(source)}"</p> }
     </header>
     if @is_live {
       <ul class="gates">

@@ -28,6 +28,7 @@ pub view PrintingStep(id: Size, job: Job, run: Run) {
 
 view Feeder(id: Size, job: Job, run: Run, index: Size, sample: Sample) {
   var has_run_out = false
+  var is_stopping = false
   live pile = job.piles[index]
   live name = pile_name(index)
   live total = @pile.counter + @pile.unprinted
@@ -44,6 +45,7 @@ view Feeder(id: Size, job: Job, run: Run, index: Size, sample: Sample) {
   </div>
   <EntryForm id={id} template={:pull(0, sample)} button="Record the pull">
     <button type="button" on.click={@has_run_out = true}>"Pile {@name} has run out"</button>
+    <button type="button" on.click={@is_stopping = true}>"Stop pile {@name}"</button>
   </EntryForm>
   if @has_run_out {
     <EntryDialog
@@ -56,6 +58,19 @@ view Feeder(id: Size, job: Job, run: Run, index: Size, sample: Sample) {
     >
       "The last {sheets(@pile.unprinted)} will count as printed, apart from any that jammed. "
       "The pile then dries for {job.tolerances.drying} min."
+    </EntryDialog>
+  }
+  if @is_stopping {
+    <EntryDialog
+      id={id}
+      template={:stop(index, job.piles.size, 0, 0, "")}
+      title="Stop pile {@name} partway"
+      button="Record the stop"
+      start={Draft { spoiled: 0 }}
+      on.close={@is_stopping = false}
+    >
+      "The sheets up to the counter stay as pile {@name}, and dry for {job.tolerances.drying} min. "
+      "The rest become pile {pile_name(job.piles.size)}, apart from any that jammed."
     </EntryDialog>
   }
 }

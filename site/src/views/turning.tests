@@ -60,6 +60,6 @@ test "at every step, a form warns exactly when it would put the feeder's pile ba
   fed = tab.texts(css(".pile:has(.badge.primary) h3"))
   tab.click(each("Gripper and guide edges of pile C", "Wash up early"))
   expect tab.texts(css("dialog .alert")) == fed.map(
-    pile => "{pile} will leave the feeder as unprinted, with no timer. If you've started it, run it out first."
+    pile => "{pile} will leave the feeder as unprinted, with no timer. If you've started it, run it out or stop it first."
   )
 }

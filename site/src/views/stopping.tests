@@ -1,0 +1,100 @@
+// Stopping a pile partway, on a job of 500 whose pile of 1,000 is printing its first side.
+import test_tabs { BrowserTab, css, open_tab }
+import ../rules/examples { bad_sample, good_sample, ready_to_print, two_sided_notice }
+import ../rules/operation { Operation }
+import ../steps { in_hand, open_job, pull, stop, tide_tables }
+
+with test_tabs
+
+fn open_after(later: [Operation]) -> BrowserTab {
+  open_job(two_sided_notice(), ready_to_print() + later)
+}
+
+fn stopped_at_450() -> BrowserTab {
+  tab = open_after([:pull(400, good_sample())])
+  stop(tab, "A", 450, jammed: 10)
+  tab
+}
+
+fn fail_pull_on_rest(tab: BrowserTab, counter: Str) {
+  tab.click("Load pile B")
+  tab.click("It's loaded")
+  pull(tab, counter, [("Black", "1.50")])
+}
+
+fn counts(tab: BrowserTab) -> List<Text> { tab.texts(css(".counts")) }
+
+test "a stop dries the printed part, readies the rest, and leaves a closing pull to take" {
+  tab = stopped_at_450()
+  expect counts(tab) == ["450 good · 0 held · 10 spoiled", "540 good · 0 held · 0 spoiled"]
+  expect tab.texts(css(".pile .badge")) == ["Drying after pass 1", "Ready for pass 1"]
+  expect tab.is_visible("Timer 1:30:00 left")
+  expect tab.texts(css(".origin")) == ["From pile A"]
+  expect in_hand(tab) == "990 good + 0 held + 10 spoiled = 1,000 issued"
+  expect tab.is_visible("414 sheets to spare") and not tab.is_visible("Wash up early")
+
+  pull(tab, "", [("Black", "1.70")])
+  tab.click("Wash up early")
+  tab.click("End the pass")
+  expect tab.is_visible("356 sheets to spare")
+}
+
+test "a stop frees the press for another job, and its rest takes the next free letter" {
+  tab = open_tab("/")
+  stop(tab, "B", 160)
+  tab.click("Wash up early")
+  tab.click("End the pass")
+  expect tab.texts(css(`[aria-label="Pile D"] header > :not(svg)`))
+    == ["Pile D", "Ready for pass 3", "1,024 good · 0 held · 0 spoiled", "From pile B"]
+  tab.visit(tide_tables)
+  tab.click("Begin pass 1")
+  expect tab.is_visible("Pass 1 of 2, front")
+}
+
+test "a failed pull on the rest reaches back into the printed part" {
+  tab = stopped_at_450()
+  fail_pull_on_rest(tab, "30")
+  expect counts(tab) == ["400 good · 50 held · 10 spoiled", "510 good · 30 held · 0 spoiled"]
+}
+
+test "a stop at the last pull needs no closing one, and its sorted sheets can be held again" {
+  tab = open_after([:pull(200, bad_sample()), :sort(0, 150, 10)])
+  stop(tab, "A", 200)
+  expect counts(tab) == ["150 good · 40 held · 10 spoiled", "800 good · 0 held · 0 spoiled"]
+  expect tab.is_visible("Wash up early")
+  fail_pull_on_rest(tab, "20")
+  expect counts(tab) == ["0 good · 190 held · 10 spoiled", "780 good · 20 held · 0 spoiled"]
+}
+
+// Tries a stop that has to change nothing, and returns what the form says.
+fn refusal_of(tab: BrowserTab, counter: Int, jammed: Int) -> Text {
+  saved = tab.stored(:unsent, "pressroom")
+  stop(tab, "A", counter, jammed: jammed)
+  message = tab.texts(css("dialog [role=alert]")).join("")
+  tab.click("Cancel")
+  expect tab.stored(:unsent, "pressroom") == saved
+  message
+}
+
+test "a stop that can't be right is refused, with what to do instead" {
+  tab = open_after([])
+  expect refusal_of(tab, 0, 0).contains("To put it back, load another pile, or use Wash up early")
+  pull(tab, "400", [("Black", "1.70")])
+  expect refusal_of(tab, 399, 0) == "The counter is lower than it was at the last pull."
+  for (counter, jammed) in [(1000, 0), (1001, 0), (990, 10)] {
+    expect refusal_of(tab, counter, jammed)
+      == "That leaves nothing to print. If the pile has run out, record its run-out instead."
+  }
+
+  stop(tab, "A", 989, jammed: 10)
+  expect counts(tab)[1] == "1 good · 0 held · 0 spoiled"
+}
+
+test "a tab that hasn't heard of a stop can't stop the pile again" {
+  (tab, other) = (open_tab("/"), open_tab("/", browser: "other"))
+  stop(other, "B", 200)
+  theirs = other.stored(:unsent, "pressroom")
+  tab.store(:unsent, "pressroom", theirs, is_heard: false)
+  stop(tab, "B", 300)
+  expect tab.stored(:unsent, "pressroom") == theirs and counts(tab) == counts(other)
+}
