@@ -5,7 +5,13 @@ import ./rules/readings { InkReading, Sample, Tolerances }
 import ./rules/ticket { Ticket }
 import ./wording { sheets, time_in_words }
 
-pub fn describe(operation: Operation, ticket: Ticket, tolerances: Tolerances) -> Text {
+// `rest_size` is how many sheets a stop puts in its new pile, if that's known.
+pub fn describe(
+  operation: Operation,
+  ticket: Ticket,
+  tolerances: Tolerances,
+  rest_size: Int?,
+) -> Text {
   verdict = if is_fault(operation, tolerances) { "failed" } else { "passed" }
   match operation {
     :issue(pile, count) => "Issued {sheets(count)} as pile {pile_name(pile)}"
@@ -22,7 +28,7 @@ pub fn describe(operation: Operation, ticket: Ticket, tolerances: Tolerances) ->
     :run_out(pile, jammed) => "Pile {pile_name(pile)} ran out, {sheets(jammed)} jammed"
     :stop(pile, rest, counter, jammed, reason) =>
       "Pile {pile_name(pile)} stopped at {counter.with_commas()}, {sheets(jammed)} jammed, "
-        + "the rest to pile {pile_name(rest)}: {reason}"
+        + "{rest_size.map(sheets) else "the rest"} to pile {pile_name(rest)}: {reason}"
     :wash_up(first, second) => "Pass ended, {washing(first, second)}"
     :rub(pile, _) => "Rub check on pile {pile_name(pile)} {verdict}"
     :sort(pile, saved, spoiled) =>

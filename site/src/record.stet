@@ -20,6 +20,9 @@ pub data Line {
   tolerances: Tolerances,
   // The pile that was in the feeder at the entry's place.
   feeder: Size?,
+  // The sheets that this version of a stop puts in its new pile, after the earlier entries as they
+  // now stand. A superseded one may no longer be possible.
+  rest_size: Int?,
   reason: Text? = none,
   is_superseded: Bool = true,
   is_fault: Bool = false,
@@ -53,12 +56,12 @@ spec fn shows(line: Line, entry: Entry, version: Int, ticket: Ticket) -> Bool {
   if version == 0 {
     return line.at == entry.at
       and line.reason is none
-      and line.text == describe(entry.original, ticket, line.tolerances)
+      and line.text == describe(entry.original, ticket, line.tolerances, line.rest_size)
   }
 
   correction = entry.corrections[version - 1]
   line.at == correction.at and line.reason == correction.reason and match correction.operation {
-    some(operation) => line.text == describe(operation, ticket, line.tolerances)
+    some(operation) => line.text == describe(operation, ticket, line.tolerances, line.rest_size)
     none => line.text == "Struck out"
   }
 }
@@ -117,23 +120,31 @@ fn versions(entry: Entry, position: Size, number: Int, job: Job) -> List<Line> {
       and shows(line, entry, version, job.ticket)
   }
 
+  original_rest = job.rest_size(entry.original, entry.at, entry.edition)
   original = Line {
     entry: position,
     number: "{number}",
     at: entry.at,
-    text: describe(entry.original, job.ticket, job.tolerances),
+    text: describe(entry.original, job.ticket, job.tolerances, original_rest),
     tolerances: job.tolerances,
     feeder: job.feeder(),
+    rest_size: original_rest,
   }
 
   var lines: List<Line> = [original]
   for index, correction in entry.corrections {
-    text = correction.operation.map(it => describe(it, job.ticket, job.tolerances))
+    rest_size = match correction.operation {
+      some(operation) => job.rest_size(operation, entry.at, entry.edition)
+      none => none
+    }
+
+    text = correction.operation.map(it => describe(it, job.ticket, job.tolerances, rest_size))
     lines.push(Line {
       ..original,
       number: "{number}.{index + 1}",
       at: correction.at,
       text: text else "Struck out",
+      rest_size,
       reason: correction.reason,
     })
   }

@@ -317,6 +317,14 @@ pub fn Job.after(self, operation: Operation, now: Moment, edition: Edition) -> J
   job
 }
 
+// The sheets that a stop would put in its new pile. It's none for one that would be refused, and
+// for any other operation.
+pub fn Job.rest_size(self, operation: Operation, now: Moment, edition: Edition) -> Int? {
+  :stop(_, rest, _, _, _) = operation else return none
+  stopped = @after(operation, now, edition) catch _ { return none }
+  stopped.piles[rest].good()
+}
+
 fn Job.check_pile(self, pile: Size) {
   if pile >= @piles.size { fail Refusal.no_such_pile }
 }

@@ -2,7 +2,7 @@
 import test_tabs { BrowserTab, css, open_tab }
 import ../rules/examples { bad_sample, good_sample, ready_to_print, two_sided_notice }
 import ../rules/operation { Operation }
-import ../steps { in_hand, open_job, pull, stop, tide_tables }
+import ../steps { in_hand, last_rows, open_job, pull, stop, tide_tables }
 
 with test_tabs
 
@@ -97,4 +97,81 @@ test "a tab that hasn't heard of a stop can't stop the pile again" {
   tab.store(:unsent, "pressroom", theirs, is_heard: false)
   stop(tab, "B", 300)
   expect tab.stored(:unsent, "pressroom") == theirs and counts(tab) == counts(other)
+}
+
+fn correct(
+  tab: BrowserTab,
+  number: Str,
+  fields: [(Str, Str)],
+  button: Str = "Record the correction",
+) {
+  tab.click(css("[role=tab]", text: "Job record"))
+  tab.click("Correct entry {number}")
+  for (field, value) in fields { tab.type(field, value) }
+  tab.type("Reason", "Misread")
+  tab.click(button)
+}
+
+fn to_docket(tab: BrowserTab) { tab.click("Docket and piles") }
+
+test "correcting a stop works out both piles again, unless a later pull would be impossible" {
+  tab = stopped_at_450()
+  fail_pull_on_rest(tab, "30")
+
+  // Entry 9 loaded pile B, and entry 10 is the pull at 30.
+  correct(tab, "8", [("Counter", "961")])
+  expect tab.has_text(css("dialog .alert"), "Then entry 10 couldn't have happened.")
+  tab.click("Strike it out")
+  expect tab.has_text(css("dialog .alert"), "Then entry 9 couldn't have happened.")
+  tab.type("Counter", "500")
+  tab.click("Record the correction")
+
+  tab.reload()
+  expect counts(tab) == ["400 good · 100 held · 10 spoiled", "460 good · 30 held · 0 spoiled"]
+  tab.click("Job record")
+  tab.set_printing(true)
+  expect tab.texts(css("del"))
+    == ["Pile A stopped at 450, 10 sheets jammed, 540 sheets to pile B: Plate cracked"]
+  expect tab.is_visible(
+    "Pile A stopped at 500, 10 sheets jammed, 490 sheets to pile B: Plate cracked"
+  )
+}
+
+test "a stop's jam and reason can be corrected" {
+  tab = stopped_at_450()
+  correct(tab, "8", [("Sheets jammed", "1"), ("Reason for the stop", "Rush job")])
+  to_docket(tab)
+  expect counts(tab) == ["450 good · 0 held · 1 spoiled", "549 good · 0 held · 0 spoiled"]
+  expect tab.texts(css(".log .logged span")).last()
+    == "Pile A stopped at 450, 1 sheet jammed, 549 sheets to pile B: Rush job"
+}
+
+test "a stop follows a corrected issue, and can be struck out until there's a later pile" {
+  tab = stopped_at_450()
+  correct(tab, "1", [("Sheets issued", "900")])
+  expect last_rows(tab, 1) == [
+    "Pile A stopped at 450, 10 sheets jammed, 440 sheets to pile B: Plate cracked | 890 | 0 | 10 | 316",
+  ]
+
+  correct(tab, "8", [], button: "Strike it out")
+  to_docket(tab)
+  expect counts(tab) == ["900 good · 0 held · 0 spoiled"] and tab.count(css(".gate")) == 0
+  expect tab.texts(css(".feeder p"))[0] == "Pile A · counter last read 400 of 900"
+
+  correct(tab, "8.1", [], button: "Restore the entry")
+  to_docket(tab)
+  tab.click("Issue paper")
+  tab.type("Sheets", "200")
+  tab.click("Issue it")
+  expect tab.texts(css(`[aria-label="Pile C"] .counts`)) == ["200 good · 0 held · 0 spoiled"]
+  correct(tab, "8.2", [], button: "Strike it out")
+  expect tab.has_text(css("dialog .alert"), "Then entry 9 couldn't have happened.")
+}
+
+test "a superseded stop that no longer fits its pile has no count" {
+  tab = stopped_at_450()
+  correct(tab, "8", [("Counter", "400")])
+  correct(tab, "1", [("Sheets issued", "420")])
+  expect tab.texts(css("del")).last()
+    == "Pile A stopped at 450, 10 sheets jammed, the rest to pile B: Plate cracked"
 }
