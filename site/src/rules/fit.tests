@@ -1,4 +1,4 @@
-import ./examples { leaflet }
+import ./examples { good_sample, leaflet, ready_to_print }
 import ./operation { Operation }
 import ./ticket { Pass, Ticket }
 
@@ -28,4 +28,14 @@ test "a job that's closed or on the press isn't suggested" {
   shop.apply(1, :cancel, Clock.now())
   shop.apply(2, :begin(0), Clock.now())
   expect ranking(shop) == [(3, 0)]
+}
+
+test "a stopped job is ready for the pass that its rest awaits" {
+  var shop = Shop([leaflet(), leaflet()])
+  stopping: List<Operation> = [
+    :pull(400, good_sample()), :stop(0, 1, 400, 0, "Rush job"), :wash_up(false, false),
+  ]
+  for operation in ready_to_print() + stopping { shop.apply(1, operation, Clock.now()) }
+  expect other_jobs(shop, 0, Clock.now())
+    == [Fit { job: 1, pass: 0, already_loaded: [:black], washes: 0, readiness: :ready }]
 }

@@ -1,7 +1,7 @@
 // Compares the sheets that survive with what the rest of the job is expected to need.
 import ./job { Job }
 import ./pile { Sheets }
-import ./readings { WastePercent }
+import ./readings { Sample, WastePercent, on_target }
 
 const most_paper = 1_000_000
 
@@ -73,6 +73,29 @@ pub fn spare_with(job: Job, white: Int) -> Int {
   var waiting = waiting_by_pass(job, counts_held: false)
   waiting[0] += white
   job.good() + white - job.needed_at_finishing() - expected_losses(job, waiting).sum()
+}
+
+// The good sheets in each part of a stopped pile, and the job's spare ones once it's off the press.
+pub data StopCost { printed: Int, rest: Int, spare: Int }
+
+// Tries out a stop of the pile in the feeder, a good closing pull if one is needed, and a wash-up.
+// It's none if the stop would be refused.
+pub fn cost_of_stop(take job: Job, counter: Sheets, jammed: Sheets, now: Moment) -> StopCost? {
+  (pile, rest) = (try job.feeder(), job.piles.size)
+  perfect = Sample { register: 0, inks: on_target((try job.pass_on_press()).inks()) }
+  {
+    job.apply(:stop(pile, rest, counter, jammed, "Trial"), now)
+    if job.unchecked() > 0 { job.apply(:pull(none, perfect), now) }
+    job.apply(:wash_up(false, false), now)
+  } catch _ {
+    return none
+  }
+
+  StopCost {
+    printed: job.piles[pile].good(),
+    rest: job.piles[rest].good(),
+    spare: Forecast(job).spare,
+  }
 }
 
 // How many sheets have each pass as their next. The last item is those that have had them all.

@@ -59,3 +59,15 @@ test "issuing the make-up covers the order, and a sheet less doesn't" (size: u8,
   job.apply(:issue(1, sheets), now + 4h)
   expect Forecast(job).spare == 0 and Forecast(stingy).spare == -1
 }
+
+// The rest's 570 and the new paper share one make-ready of pass 1, which spoils 60 + 6 of them.
+test "a make-up goes through with the rest of a stopped pile" {
+  now = Clock.now()
+  var job = with_piles([1200])
+  set_up(edit job, 0, 0, now)
+  job.apply(:pull(600, good_sample()), now)
+  expect cost_of_stop(job, 600, 0, now) == StopCost { printed: 600, rest: 570, spare: -17 }
+  job.apply(:stop(0, 1, 600, 0, "Rush job"), now)
+  job.apply(:wash_up(true, true), now)
+  expect Forecast(job).losses == [60 + 6, 60 + 11] and make_up(job) == 17
+}

@@ -6,6 +6,7 @@ import ../pressroom
 import ../rules/operation { Operation }
 import ../rules/pile { pile_name }
 import ./fields { Fields }
+import ./stop_preview { StopPreview }
 
 // This is for a button, which has no form to show a refusal in.
 pub fn record_at_once(id: Size, operation: Operation) {
@@ -54,6 +55,9 @@ pub view EntryForm(
       <p class="alert warning">
         "Pile {pile_name(pile)} will leave the feeder as unprinted, with no timer. If you've started it, run it out or stop it first."
       </p>
+    }
+    if template is :stop(pile, rest, _, _, _) {
+      <StopPreview job={pressroom.shop.jobs[id]} pile={pile} rest={rest} draft={@draft}/>
     }
     <Problem message={@problem}/>
     <footer><button class="primary">{button}</button>children()</footer>

@@ -2,7 +2,7 @@
 import test_tabs { BrowserTab, css, open_tab }
 import ../rules/examples { bad_sample, good_sample, ready_to_print, two_sided_notice }
 import ../rules/operation { Operation }
-import ../steps { in_hand, last_rows, open_job, pull, stop, tide_tables }
+import ../steps { begin_stop, in_hand, last_rows, open_job, pull, stop, tide_tables }
 
 with test_tabs
 
@@ -64,6 +64,37 @@ test "a stop at the last pull needs no closing one, and its sorted sheets can be
   expect tab.is_visible("Wash up early")
   fail_pull_on_rest(tab, "20")
   expect counts(tab) == ["0 good · 190 held · 10 spoiled", "780 good · 20 held · 0 spoiled"]
+}
+
+fn preview(tab: BrowserTab) -> List<Text> { tab.texts(css("dialog [role=status] p")) }
+
+// At 450, pass 1 would spoil 60 + 5 of the rest, and pass 2 would spoil 60 + 9 of the 925 left.
+test "the form shows what a stop would cost as it's typed, and records nothing" {
+  tab = open_after([:pull(400, good_sample())])
+  begin_stop(tab, "A", 450, jammed: 10)
+  expect preview(tab) == [
+    "Good sheets: 450 in pile A, and 540 in pile B.",
+    "After a wash-up, if any closing pull passes, the job would have 356 sheets to spare.",
+  ]
+  tab.type("Sheets jammed", "372")
+  expect preview(tab)[1].ends_with("would have 0 sheets to spare.")
+  tab.type("Sheets jammed", "373")
+  expect preview(tab)[1].ends_with("would be 1 sheet short.")
+  for jammed in ["550", ""] {
+    tab.type("Sheets jammed", jammed)
+    expect preview(tab) is [hint] and hint.starts_with("Enter a counter")
+  }
+
+  tab.click("Cancel")
+  expect counts(tab) == ["1,000 good · 0 held · 0 spoiled"]
+}
+
+// Pass 1 would spoil 60 + 8, and pass 2 would spoil 60 + 9.
+test "the cost of a stop that needs no closing pull leaves out the held sheets" {
+  tab = open_after([:pull(200, bad_sample()), :sort(0, 150, 10)])
+  begin_stop(tab, "A", 200)
+  expect preview(tab)[0] == "Good sheets: 150 in pile A, and 800 in pile B."
+  expect preview(tab)[1].ends_with("would have 313 sheets to spare.")
 }
 
 // Tries a stop that has to change nothing, and returns what the form says.
