@@ -26,8 +26,8 @@ pub spec fn split_off(job: Job, operation: Operation, index: Size) -> Int {
   }
 }
 
-// The rest of a stopped pile is all good, and has the passes, timer and rub check that it went in
-// with.
+// The rest of a stopped pile is all good and already turned, and has the passes, timer and rub
+// check that it went in with.
 pub spec fn is_rest_of(job: Job, operation: Operation, index: Size, rest: Pile) -> Bool {
   before = job.piles[index]
   rest.issued == split_off(job, operation, index)
@@ -37,6 +37,7 @@ pub spec fn is_rest_of(job: Job, operation: Operation, index: Size, rest: Pile) 
     and rest.timer_started_at == before.timer_started_at
     and rest.dry_at == before.dry_at
     and rest.rub == before.rub
+    and rest.is_turned
     and rest.came_from == index
 }
 
@@ -165,6 +166,16 @@ pub spec fn rub_after(job: Job, operation: Operation, index: Size) -> Rub {
 pub spec fn passes_after(job: Job, operation: Operation, index: Size) -> Int {
   comes_off = operation is :run_out(pile, _) | :stop(pile, _, _, _, _) and pile == index
   job.piles[index].passes_done + if comes_off { 1 } else { 0 }
+}
+
+pub spec fn is_turned_after(job: Job, operation: Operation, index: Size) -> Bool {
+  (before, passes) = (job.piles[index], job.ticket.passes)
+  next = before.passes_done
+  match operation {
+    :load(pile) if pile == index =>
+      before.is_turned or (0 < next < passes.size and passes[next - 1].side != passes[next].side)
+    else => before.is_turned and passes_after(job, operation, index) == next
+  }
 }
 
 pub spec fn stage_after(job: Job, operation: Operation) -> Stage {

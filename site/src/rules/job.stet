@@ -203,6 +203,14 @@ pub fn Job.apply(edit self, operation: Operation, now: Moment, edition: Edition 
     }
   }
 
+  // A pile stays turned until it has had the pass, and never changes where it came from.
+  claim every index, before in old @piles {
+    if succeeds {
+      @piles[index].is_turned == effects.is_turned_after(old self, operation, index)
+        and @piles[index].came_from == before.came_from
+    }
+  }
+
   // No pile is credited with a pass unless it was in the feeder, and the pass had been set up.
   claim every index, before in old @piles {
     if @piles[index].passes_done != before.passes_done {
@@ -399,7 +407,10 @@ fn Job.load(edit self, pile: Size, now: Moment) {
   swapped_out = @feeder()
   @piles[pile].load(now)
   if swapped_out is some(previous) { @piles[previous].unload() }
-  if edit @run is some(run) { run.feeder = pile }
+  if edit @run is some(run) {
+    run.feeder = pile
+    if @ticket.changes_side(run.pass) { @piles[pile].mark_turned() }
+  }
 }
 
 fn Job.make_ready(edit self, stage: Stage, used: Sheets, is_good: Bool, now: Moment) {

@@ -35,20 +35,28 @@ claim every side: Side {
 // What has to be done with a pile between the pass before and this one.
 pub data Handling { before: Lay, turn: Turn?, after: Lay }
 
-pub fn handling_for(ticket: Ticket, pass: Size) -> Handling {
+pub fn handling_for(ticket: Ticket, pass: Size, is_turned: Bool) -> Handling {
   claim result.after.face_up == ticket.passes[pass].side
 
-  // A pile is turned exactly when the side changes, in the way that the ticket says.
+  // A pile is turned exactly when the side changes, in the way that the ticket says, and never
+  // twice.
   spec changes_side = pass > 0 and ticket.passes[pass - 1].side != ticket.passes[pass].side
-  claim result.turn == if changes_side { some(ticket.turn) } else { none }
+  claim result.turn == if changes_side and not is_turned { some(ticket.turn) } else { none }
   claim result.after.guide_edge == printing_lay(ticket.passes[pass].side, ticket.turn).guide_edge
-  claim result.before.is_gripper_edge_leading
-  claim result.after.is_gripper_edge_leading == (result.turn != Turn.tumble)
+  claim if is_turned {
+    result.before == result.after
+  } else {
+    result.before.is_gripper_edge_leading
+  }
+
+  claim result.after.is_gripper_edge_leading == (not changes_side or ticket.turn != :tumble)
 
   before = printing_lay(ticket.passes[max(pass, 1) - 1].side, ticket.turn)
   if before.face_up == ticket.passes[pass].side {
     return Handling { before, turn: none, after: before }
   }
 
-  Handling { before, turn: ticket.turn, after: before.turned(ticket.turn) }
+  after = before.turned(ticket.turn)
+  if is_turned { return Handling { before: after, turn: none, after } }
+  Handling { before, turn: ticket.turn, after }
 }

@@ -28,6 +28,8 @@ pub type Pile {
   pub readonly dry_at: Moment? = none,
   pub readonly timer_started_at: Moment? = none,
   pub readonly rub: Rub = :untried,
+  // It already lies as it goes in for its next pass.
+  pub readonly is_turned: Bool = false,
   // The pile that this is the rest of, if a stop made it.
   pub readonly came_from: Size? = none,
 }
@@ -83,6 +85,8 @@ pub fn Pile.load(edit self, now: Moment) {
   }
 }
 
+pub fn Pile.mark_turned(edit self) { @is_turned = true }
+
 // Takes the pile back out of the feeder before any of it has been printed.
 pub fn Pile.unload(edit self) {
   self = Pile { ..self, cleared: @cleared + @unprinted, unprinted: 0 }
@@ -115,6 +119,7 @@ pub fn Pile.run_out(edit self, now: Moment, drying: Duration) {
   @timer_started_at = now
   @dry_at = now + drying
   @rub = :untried
+  @is_turned = false
 }
 
 // Ends the pile's run at the counter, and returns its unprinted sheets as a pile of their own.
@@ -139,6 +144,7 @@ pub fn Pile.stop(
     dry_at: @dry_at,
     timer_started_at: @timer_started_at,
     rub: @rub,
+    is_turned: true,
     came_from: index,
   }
 

@@ -38,3 +38,7 @@ pub fn Pass.inks(self) -> List<Ink> {
 }
 
 pub fn Pass.label(self) -> Text { "{ink_names(@inks())}, {@side.name}" }
+
+pub fn Ticket.changes_side(self, pass: Size) -> Bool {
+  pass > 0 and @passes[pass - 1].side != @passes[pass].side
+}

@@ -38,16 +38,15 @@ fn plate_instructions(units: Units, pass: Pass) -> List<Text> {
 // The piles that are waiting for this pass, each with a button or the reason that it has none.
 pub view PileChoice(id: Size, job: Job, pass: Size) {
   var chosen: Size? = none
-  live verb = if handling_for(job.ticket, pass).turn is none { "Load" } else { "Turn and load" }
 
   <div class="row pile-choice">
     for index, pile in job.piles if pile.awaits(pass) key index {
       if pile.obstacle(pressroom.now) is some(obstacle) {
         <p class="muted">"Pile {pile_name(index)} has to wait. {obstacle.message}"</p>
       } else {
-        <button class="primary" on.click={@chosen = index}>
-          "{@verb} pile {pile_name(index)}"
-        </button>
+        handling = handling_for(job.ticket, pass, pile.is_turned)
+        verb = if handling.turn is none { "Load" } else { "Turn and load" }
+        <button class="primary" on.click={@chosen = index}>"{verb} pile {pile_name(index)}"</button>
       }
     }
     if not job.passes_awaited().has(pass) and job.unchecked() == 0 {

@@ -2,6 +2,7 @@
   display: grid; grid-template-columns: 1fr 6rem 1fr; gap: 0.75rem; align-items: center;
   padding: 1rem; border-radius: var(--radius); background: var(--bench);
 }
+.diagram.single { grid-template-columns: minmax(0, 18rem); justify-content: center; }
 figure { margin: 0; }
 figcaption { margin-bottom: 0.5rem; color: var(--foreground); font-size: 0.9rem; text-align: center; }
 svg { display: block; width: 100%; }

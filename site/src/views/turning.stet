@@ -12,23 +12,31 @@ pub view TurningDialog(id: Size, job: Job, pile: Size, on.close) {
   // This stays as it was when the dialog opened, even if another tab prints the pile.
   var pass = job.piles[pile].passes_done
   live name = pile_name(pile)
-  live handling = handling_for(job.ticket, @pass)
+  live is_turned = job.piles[pile].is_turned or job.piles[pile].passes_done > @pass
+  live handling = handling_for(job.ticket, @pass, @is_turned)
   live title = "Pile {@name}, before pass {@pass + 1}"
 
   <dialog.Dialog class="roomy" aria-label={@title} on.close={on.close()}>
     <h2>{@title}</h2>
-    <div class="diagram">
+    <div class="diagram" class.single={@is_turned}>
+      if not @is_turned {
+        <Plan
+          caption={if @pass == 0 { "As it was issued" } else { "As it was last fed" }}
+          ticket={job.ticket}
+          pass={@pass}
+          lay={@handling.before}
+        />
+        <Movement handling={@handling}/>
+      }
       <Plan
-        caption={if @pass == 0 { "As it was issued" } else { "As it was last fed" }}
+        caption={if @is_turned { "As it lies and goes in" } else { "As it goes in now" }}
         ticket={job.ticket}
         pass={@pass}
-        lay={@handling.before}
+        lay={@handling.after}
       />
-      <Movement handling={@handling}/>
-      <Plan caption="As it goes in now" ticket={job.ticket} pass={@pass} lay={@handling.after}/>
     </div>
     <ol class="instructions">
-      for line in instructions(@handling) { <li>{line}</li> }
+      for line in instructions(@handling, @is_turned) { <li>{line}</li> }
     </ol>
     if job.can_load(pile, pressroom.now) {
       <EntryForm
@@ -48,9 +56,18 @@ pub view TurningDialog(id: Size, job: Job, pile: Size, on.close) {
   </dialog.Dialog>
 }
 
-fn instructions(handling: Handling) -> List<Text> {
+fn instructions(handling: Handling, is_turned: Bool) -> List<Text> {
   (face, guide) = (handling.after.face_up.name, handling.after.guide_edge.name)
   match handling.turn {
+    none if is_turned => [
+      "The pile is already turned the right way. Keep its {face} face up.",
+      if handling.after.is_gripper_edge_leading {
+        "Put the gripper edge toward the grippers."
+      } else {
+        "Keep the old gripper edge at the tail."
+      },
+      "Set the side guide on the {guide} side.",
+    ]
     none => [
       "Don't turn the pile. Keep its {face} face up.",
       "Put the gripper edge toward the grippers.",

@@ -1,7 +1,8 @@
 import test_tabs { BrowserTab, css, open_tab }
-import ../rules/examples { good_sample, leaflet }
+import ../rules/examples { good_sample, leaflet, ready_to_print, two_sided_notice }
 import ../rules/operation { Operation }
-import ../steps { open_job }
+import ../rules/ticket { Ticket, Turn }
+import ../steps { open_job, pull, stop }
 
 with test_tabs
 
@@ -62,4 +63,109 @@ test "at every step, a form warns exactly when it would put the feeder's pile ba
   expect tab.texts(css("dialog .alert")) == fed.map(
     pile => "{pile} will leave the feeder as unprinted, with no timer. If you've started it, run it out or stop it first."
   )
+}
+
+fn click_each(tab: BrowserTab, buttons: [Str]) {
+  for button in buttons { tab.click(button) }
+}
+
+fn make_ready(tab: BrowserTab) {
+  tab.type("Register, mm out", "0")
+  tab.type("Sheets used", "0")
+  tab.click("Record the register")
+  tab.type("Black density", "1.70")
+  tab.type("Sheets used", "0")
+  tab.click("Record the readings")
+}
+
+fn loaded_for_the_back(turn: Turn) -> BrowserTab {
+  front: List<Operation> = [:run_out(0, 0), :pull(none, good_sample()), :wash_up(false, false)]
+  tab = open_job(Ticket { ..two_sided_notice(), turn }, ready_to_print() + front)
+  click_each(tab, ["Next timer", "Clean rub on pile A", "Begin pass 2", "The plates are hung"])
+  click_each(tab, ["Turn and load pile A", "It's turned and loaded"])
+  tab
+}
+
+fn expect_already_turned_sideways(tab: BrowserTab) {
+  expect tab.texts(css("dialog figcaption, .instructions li")) == [
+    "As it lies and goes in, back up",
+    "The pile is already turned the right way. Keep its back face up.",
+    "Put the gripper edge toward the grippers.",
+    "Set the side guide on the gear side.",
+  ]
+  expect edges(tab, "first") == ("0", "100")
+}
+
+test "the rest of a stopped pile needs no new rub or turn, and can be stopped again" {
+  tab = loaded_for_the_back(:sideways)
+  make_ready(tab)
+  pull(tab, "600", [("Black", "1.70")])
+  stop(tab, "A", 600)
+  click_each(tab, ["Wash up early", "End the pass"])
+  expect tab.texts(css(`[aria-label="Pile B"] :is(.badge, .counts, .gate)`)) == [
+    "Ready for pass 2",
+    "400 good · 0 held · 0 spoiled",
+    "Timer ended 10:30 AM",
+    "Rub check passed",
+    "Held none",
+  ]
+  click_each(tab, ["Next timer", "Clean rub on pile A"])
+  expect tab.is_visible("Ready for finishing") and not tab.is_visible("Send to finishing")
+
+  click_each(tab, ["Begin pass 2", "The plates are hung", "Load pile B"])
+  expect_already_turned_sideways(tab)
+  tab.click("It's loaded")
+  make_ready(tab)
+  pull(tab, "100", [("Black", "1.70")])
+  stop(tab, "B", 100)
+  expect tab.texts(css(".pile :is(.badge, .counts, .origin)"))[2..] == [
+    "Drying after pass 2", "100 good · 0 held · 0 spoiled", "From pile A",
+    "Ready for pass 2", "300 good · 0 held · 0 spoiled", "From pile B",
+  ]
+  tab.click("Load pile C")
+  expect_already_turned_sideways(tab)
+}
+
+test "a pile that was turned, and put back by a wash-up, isn't turned again" {
+  turn = each(Turn.sideways, Turn.tumble)
+  tab = loaded_for_the_back(turn)
+  click_each(tab, ["Wash up early", "End the pass", "Begin pass 2", "The plates are hung"])
+  tab.click("Load pile A")
+  expect tab.is_visible("It's loaded")
+  if turn == :sideways {
+    expect_already_turned_sideways(tab)
+  } else {
+    expect edges(tab, "first") == ("70", "0")
+    expect tab.texts(css(".instructions li"))[1..]
+      == ["Keep the old gripper edge at the tail.", "Set the side guide on the operator side."]
+  }
+}
+
+test "only the piles that have been in the feeder are already turned" {
+  tab = open_tab("/")
+  stop(tab, "B", 160)
+  expect tab.texts(css(".pile-choice button")) == ["Turn and load pile C", "Load pile D"]
+
+  // Loading pile D puts pile C back.
+  click_each(tab, ["Turn and load pile C", "It's turned and loaded"])
+  click_each(tab, ["Gripper and guide edges of pile D", "It's loaded"])
+  tab.click("Gripper and guide edges of pile C")
+  expect_already_turned_sideways(tab)
+}
+
+test "once the rest has had its pass, it's turned for the next as usual" {
+  front: List<Operation> = [
+    :pull(400, good_sample()), :stop(0, 1, 450, 10, "Plate cracked"), :load(1), :run_out(1, 0),
+    :pull(none, good_sample()), :wash_up(false, false),
+  ]
+  tab = open_job(two_sided_notice(), ready_to_print() + front)
+  click_each(tab, ["Next timer", "Clean rub on pile B", "Begin pass 2", "The plates are hung"])
+  tab.click("Turn and load pile B")
+  expect tab.is_visible("It's turned and loaded")
+}
+
+test "white paper that was put back was never turned" {
+  tab = open_job(leaflet(), ready_to_print() + [Operation.wash_up(false, false)])
+  tab.click("Gripper and guide edges of pile A")
+  expect tab.is_visible("Don't turn the pile. Keep its front face up.")
 }
