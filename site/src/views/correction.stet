@@ -91,7 +91,9 @@ fn explain(conflict: Conflict, corrected: Size) -> Text {
   is_late_fault = journal.entries[corrected].original is :pull(_, _)
     and journal.entries[conflict.entry].standing() is some(:begin(_) | :load(_))
     and conflict.refusal is :no_pile_ready | :not_sorted
-  advice = if is_late_fault {
+  advice = if is_late_fault and not pressroom.shop.jobs[job].is_open() {
+    "The job is closed, so add a note instead."
+  } else if is_late_fault {
     "If the pile has gone through again, use Hold sheets on it instead."
   } else {
     "Correct that entry first, or add a note."

@@ -74,6 +74,24 @@ test "a pull on a job's only pile points to Hold sheets once the next pass has b
   expect tab.has_text(css("dialog .alert"), "use Hold sheets")
 }
 
+test "on a closed job, a pull that can't be failed points to a note" {
+  tab = open_at_printing([:run_out(0, 0), :pull(none, good_sample()), :wash_up(true, true)])
+  for button in [
+    "Next timer", "Clean rub on pile A", "Begin pass 2", "Wash up early", "End the pass",
+    "More for this job", "Call off the job", "Call it off", "Job record",
+  ] {
+    tab.click(button)
+  }
+
+  begin_correcting(tab, "8")
+  tab.type(css("dialog select"), "Scumming")
+  tab.click("Record the correction")
+  expect tab.texts(css("dialog .alert")) == [
+    "Then entry 12 couldn't have happened. No pile is ready for this pass. "
+      + "The job is closed, so add a note instead.",
+  ]
+}
+
 test "an entry can be struck out and restored, and every version stays" {
   tab = open_tab(winter_menu)
   tab.click("Clean rub on pile A")

@@ -52,13 +52,15 @@ view PileCard(id: Size, job: Job, index: Size, pile: Pile) {
         }
       </ul>
       <footer>
-        <button
-          class="small ghost"
-          aria-label="Hold sheets in pile {@name}"
-          on.click={@asking = :hold}
-        >
-          "Hold sheets"
-        </button>
+        if not @is_in_feeder {
+          <button
+            class="small ghost"
+            aria-label="Hold sheets in pile {@name}"
+            on.click={@asking = :hold}
+          >
+            "Hold sheets"
+          </button>
+        }
         <button
           class="small ghost"
           aria-label="Write off sheets from pile {@name}"

@@ -159,6 +159,13 @@ test "sheets that are held by hand stop the next pass until they're sorted, and 
   expect tab.is_visible("Pass 2 of 2, front")
 }
 
+test "Hold sheets isn't offered on the pile in the feeder" {
+  tab = open_tab("/")
+  expect ["A", "B", "C"].filter(pile => tab.is_visible("Hold sheets in pile {pile}")) == ["A", "C"]
+  run_out(tab, "B")
+  expect tab.is_visible("Hold sheets in pile B")
+}
+
 test "a hold on white paper is on the record, and can be corrected and struck out" {
   tab = open_job(notice(), [:issue(0, 1000)])
   hold(tab, 120)
