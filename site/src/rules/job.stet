@@ -35,6 +35,11 @@ pub type Job {
     if pile.unprinted > 0 { @run is some(run) and run.feeder == index }
   }
 
+  // No more of that pile's surviving sheets count as printed than the counter has seen.
+  claim if @run is some(run) and run.feeder is some(fed) and @piles.get(fed) is some(pile) {
+    pile.unchecked + pile.cleared + pile.held <= pile.counter
+  }
+
   // No sheet leaves a pass unjudged, and no pull reaches back past a wash-up: any sheets that one
   // could hold were printed by the pass that's running.
   claim every index, pile in @piles {
@@ -482,6 +487,29 @@ fn Job.stop(
   reason: Str,
   now: Moment,
 ) {
+  // No white sheet gets credit for the pass, and no wet one is left where it can go through again.
+  claim if succeeds {
+    (printed, unprinted) = (@piles[pile], @piles[rest])
+    printed.good() + printed.held <= counter
+      and unprinted.good() + counter + jammed == old (@piles[pile].counter + @piles[pile].unprinted)
+      and every later: Moment { not printed.is_ready(later) }
+  }
+
+  // No paper is made or lost, and nothing is spoiled but the jam.
+  claim if succeeds {
+    @issued == old @issued
+      and (@good(), @held(), @spoiled())
+        == (old @good() - jammed, old @held(), old @spoiled() + jammed)
+  }
+
+  // A pull can still hold all that it could before, and all that has been printed since the last.
+  claim if succeeds {
+    every index, before in old @piles {
+      @piles[index].recent()
+        == before.recent() + if index == pile { counter - before.counter } else { 0 }
+    }
+  }
+
   run = @run_at(:printing)
   if run.feeder != pile { fail Refusal.out_of_step }
   if rest != @piles.size { fail Refusal.pile_out_of_turn }
