@@ -21,6 +21,9 @@ const sorted_between_failures: Str = embed "old_records/2027-01-sorted.json"
 // edition.
 const second_edition: Str = embed "old_records/second-edition.json"
 
+// A pile is stopped, and so is its rest. Stops came later in the second edition.
+const stops: Str = embed "old_records/stops.json"
+
 const unreadable = "The saved record couldn't be read, so these are the sample jobs."
 
 fn open_saved(text: Str) -> BrowserTab {
@@ -68,6 +71,16 @@ test "a record of the second edition has the counts that it was saved with" {
     "4101 | 21 | Clock moved ahead 10 minutes | 1,240 | 140 | 220",
     "4101 | 24 | Pull at the end of the pile {failed} 1,140 sheets held | 100 | 1,280 | 220",
     "4101 | 32 | Pull at 50 {failed} 50 sheets held | 550 | 830 | 220",
+  ]
+}
+
+test "a record with stops has the counts that it was saved with" {
+  expect rows_of(open_saved(stops), 4101)[7..] == [
+    "4101 | 8 | Pile A stopped at 450, 10 sheets jammed, 540 sheets to pile B: Plate cracked | 990 | 0 | 10 | 414",
+    "4101 | 9 | Loaded pile B | 990 | 0 | 10 | 414",
+    "4101 | 10 | Pile B stopped at 30, 0 sheets jammed, 510 sheets to pile C: Shift ended | 990 | 0 | 10 | 414",
+    "4101 | 11 | Pull at the end of the pile failed: 0.05 mm, Black 1.50. 80 sheets held | 910 | 80 | 10 | 335",
+    "4101 | 12 | Pass ended, both units washed | 910 | 80 | 10 | 277",
   ]
 }
 
