@@ -9,6 +9,10 @@ It's a web page with no server, written in Stet. **Stet's pages are experimental
     stet prove          # proves the claims
     stet release        # writes the site to site/dist
 
+## An open question
+
+**Should held or spoiled sheets ever go back to stock?** A return was asked to take up to the number that its pile started with, less earlier returns. But a white pile can lose sheets to a write-off, a hold, or a make-ready before it's put back. Good, held and spoiled sheets have to add up to the paper issued, and only a sort releases held ones. So the form opens at the pile's good sheets and takes no more, which is the same number for any other pile. Held sheets can go back once a sort has saved them. Spoiled ones stay on the job, and the office doesn't credit them.
+
 ## Using it
 
 The first visit opens in the middle of a sample shift. Pass 3 of a festival program is running, a failed pull has held 192 sheets in two piles, and the job is short unless enough of them can be saved.
@@ -16,6 +20,7 @@ The first visit opens in the middle of a sample shift. Pass 3 of a festival prog
 - **Follow the docket.** Its current step has the form that's needed. Zero the press counter for each pile, and enter it with each pull.
 - **Stop a pile partway** with the button beside its run-out. The form shows what the job would have to spare after a wash-up, and the unprinted rest becomes a new pile.
 - **Tend the piles.** Each has a timer, a rub check and its held sheets. *Hold sheets* is for a fault that's found late. *Gripper and guide* shows how it's turned, and so does loading it.
+- **Send unused paper back** with *Return to stock* on a white pile. The form shows what the job would have to spare.
 - **Move the clock** from the top bar. *Next timer* skips to the next pull or the end of a pile's drying. While piles dry, the docket ranks the other jobs for the loaded inks.
 - **If the job is short,** *Make it up* issues a pile that starts from pass 1, and *Deliver short* records a smaller order that the customer has agreed to.
 - **Correct an entry** with its pencil, and print from *Job record*.
@@ -32,7 +37,6 @@ Everything is kept in the browser's storage, which has room for some hundreds of
 
 - **The device's clock is trusted.** A run-out entered while it's two hours slow is dry once it's put right, and only the rub check then stops the pile.
 - **"Needed" counts spoilage only on the sheets in hand.** So Seed packets, with no paper, shows 2,520 needed and takes 2,693.
-- **Unused paper can't go back to stock.** A spare white pile keeps a job from finishing until it's printed, or written off as spoiled.
 - **If another job has piles ready for two passes, the earlier is suggested,** even if the later suits the loaded inks.
 - **There's no going back to an earlier build,** so reload any tab that still has one. Such a build can't read a record with a kind of entry that it doesn't know, such as a stop. If one from before *Hold sheets* saves any other, every pull in it goes back to the old rule.
 - **A downloaded record can't be loaded back.**
@@ -76,11 +80,16 @@ Two kinds of test cover much of what the proofs leave:
 - **A sort saves the newer sheets first and spoils the older first,** when a pile's held sheets date from both sides of the last good pull.
 - **A write-off of printed sheets** takes first those that no pull could hold, then those sorted since the last good pull, and unjudged ones last.
 - **A write-off from the pile in the feeder says whether its sheets were printed on this pass.** Unprinted ones shorten the run. Printed ones come from the good sheets that a pull has counted, and leave the number still to print alone. A correction can change the kind.
-- ***Hold sheets* moves good sheets to held,** in a write-off's order, and leaves the timer and rub check alone. It needs an open job, a reason and from 1 sheet up to the pile's good ones, and is refused for a pile that has unjudged sheets. It isn't offered for the pile in the feeder, nor suggested on a closed job.
+- ***Hold sheets* moves good sheets to held,** in a write-off's order, and leaves the timer and rub check alone. It needs an open job, a reason and from 1 sheet up to the pile's good ones, and is refused for a pile that has unjudged sheets. It isn't offered for the pile in the feeder, nor suggested on a closed job. A refused correction that points to it for the pile in the feeder says to stop the pile or run it out first.
 - **A stop splits the pile that's printing.** The printed part keeps the letter, every sheet up to the counter, and all the held and spoiled ones, with the jam. It moves on a pass and dries, as after a run-out. The rest takes the next letter, keeps the timer and rub check that it was loaded with, and is then like any other pile.
 - **A stop judges nothing,** and leaves the pass on the press. It needs a reason, a counter that's above zero and not below this load's last pull, and at least one sheet left to print.
 - **A stop's counter, jam and reason can be corrected,** and it can be struck out and restored. No correction changes a pile's letter, so a stop can't be struck out while there's a later pile.
+- **A stop at zero after a pull is refused as below that pull,** since the pile can no longer be put back. One past the end of the pile points to the run-out.
+- **Each version of a stop's line counts its new pile from the earlier entries as they now stand.** A superseded version that would no longer be possible says "the rest" in place of a number.
+- **The rest is "already turned the right way" even on a pass that needs no turn.** A pile that's put back on such a pass keeps its usual diagram.
 - **A pile is turned once for a pass.** The rest of a stopped pile is already turned, and so is a pile that was turned, loaded and put back unprinted.
+- **A pile that hasn't had a pass can go back to stock,** in whole or in part, if its job is open and it isn't in the feeder. That includes the rest of a pile stopped on pass 1. The sheets come off the paper issued, even if that leaves the job short, and no other pile changes. A pile that has all gone back keeps its card and its letter.
+- **A return is one line on the record,** and can be corrected, struck out and restored. The top of the record gives the total returned, if there's any.
 - **Each move of the clock goes on the record** of every open job that has a pile drying as it's made. That line changes no count, can't be corrected or struck out, and never blocks another entry's correction.
 - **Saved entries keep the rules that they were made under,** even when corrected. So a pull that was saved before sorted sheets were held again still doesn't hold them. Any later change of rule or ink target must leave saved entries alone too.
 
@@ -90,9 +99,8 @@ Two kinds of test cover much of what the proofs leave:
 - **A pass ends with a pull,** so no sheet leaves it unjudged. A late pull is flagged, but doesn't stop the press.
 - **Until its first pull, a pile can leave the feeder as unprinted,** by a wash-up or by loading another. The form warns of that.
 - **A write-off can't change its kind by accident.** If a correction, or another tab, would put a new write-off's pile in the feeder without the kind having been asked, or take it out so that the kind named is untrue, that's refused. One that was saved before the form asked still takes unprinted sheets, and can be corrected to either kind.
-- **A stop at zero after a pull is refused as below that pull,** since the pile can no longer be put back. One past the end of the pile points to the run-out.
-- **Each version of a stop's line counts its new pile from the earlier entries as they now stand.** A superseded version that would no longer be possible says "the rest" in place of a number.
-- **The rest is "already turned the right way" even on a pass that needs no turn.** A pile that's put back on such a pass keeps its usual diagram.
+- **A card says "Returned to stock" if a return took the last of its sheets,** and still shows any that were spoiled. If the last were spoiled, it says "Used up".
+- **Restoring an entry offers the figures that it had when it was struck out,** and not the original's.
 - **White paper can be held by hand too.** A pile that's used up has no buttons.
 - **A rub check waits for the timer,** and a smear starts another.
 - **A correction takes effect at its entry's place,** and later counts are worked out again. If a later entry would become impossible, the correction is refused and that entry is named. A note, a hold or a write-off can still record what happened.
