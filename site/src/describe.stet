@@ -39,6 +39,7 @@ pub fn describe(
       "Wrote off {sheets(count)} of pile {pile_name(pile)}, {kind} on this pass: {cause}"
     }
     :hold(pile, count, reason) => "Held {sheets(count)} of pile {pile_name(pile)}: {reason}"
+    :return_to_stock(pile, count) => "Returned {sheets(count)} of pile {pile_name(pile)} to stock"
     :adjust(next) => "Tolerances changed. {describe_tolerances(next)}"
     :change_order(order, agreed_with) =>
       "Order changed to {sheets(order)}, agreed with {agreed_with}"

@@ -22,7 +22,7 @@ pub data Draft {
 // The form as it would have been filled in for this operation, or none if that has no fields.
 pub fn Draft.of(operation: Operation) -> Draft? {
   match operation {
-    :issue(_, sheets) => Draft { sheets }
+    :issue(_, sheets) | :return_to_stock(_, sheets) => Draft { sheets }
     :check_register(register, used) => Draft { register, spoiled: used }
     :read_inks(readings, used) => Draft { densities: densities_of(readings), spoiled: used }
     :pull(counter, sample) => Draft {
@@ -72,6 +72,7 @@ pub fn Draft.fill_in(self, template: Operation) -> Operation? {
     :feeder_write_off(pile, _, _, _) =>
       :feeder_write_off(pile, try @spoiled, try @were_printed, try @trimmed_words())
     :hold(pile, _, _) => :hold(pile, try @sheets, try @trimmed_words())
+    :return_to_stock(pile, _) => :return_to_stock(pile, try @sheets)
     :change_order(_, _) => :change_order(try @order, try @trimmed_words())
     :note(_) => :note(try @trimmed_words())
     :begin(_) | :hang_plates | :load(_) | :adjust(_) | :move_clock(_) | :finish | :cancel =>

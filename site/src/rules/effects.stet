@@ -26,6 +26,11 @@ pub spec fn split_off(job: Job, operation: Operation, index: Size) -> Int {
   }
 }
 
+// The sheets of this pile that the operation sends back to stock.
+pub spec fn returned(operation: Operation, index: Size) -> Int {
+  if operation is :return_to_stock(pile, sheets) and pile == index { sheets } else { 0 }
+}
+
 // The rest of a stopped pile is all good and already turned, and has the passes, timer and rub
 // check that it went in with.
 pub spec fn is_rest_of(job: Job, operation: Operation, index: Size, rest: Pile) -> Bool {

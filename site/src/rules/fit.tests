@@ -39,3 +39,10 @@ test "a stopped job is ready for the pass that its rest awaits" {
   expect other_jobs(shop, 0, Clock.now())
     == [Fit { job: 1, pass: 0, already_loaded: [:black], washes: 0, readiness: :ready }]
 }
+
+test "a job whose paper has all gone back to stock ranks as having none" {
+  var shop = shop_with([(:black, none), (:green, none)])
+  shop.apply(1, :return_to_stock(0, 100), Clock.now())
+  expect other_jobs(shop, 0, Clock.now()).map(fit => (fit.job, fit.readiness))
+    == [(2, :ready), (1, :no_paper)]
+}

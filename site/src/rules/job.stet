@@ -15,7 +15,9 @@ pub type Job {
   // This starts as the ticket's, and the customer may agree to another.
   pub readonly order: Quantity,
   pub readonly tolerances: Tolerances = usual_tolerances,
+  // Sheets that go back to stock come off those issued.
   pub readonly issued: Int = 0,
+  pub readonly returned: Int = 0,
   pub readonly piles: List<Pile> = [],
   pub readonly run: Run? = none,
   pub readonly status: Status = :open,
@@ -102,7 +104,11 @@ pub fn Job.needed_at_finishing(self) -> Int { @order + @ticket.finishing }
 
 pub fn Job.apply(edit self, operation: Operation, now: Moment, edition: Edition = current_edition) {
   spec added = if operation is :issue(_, sheets) { Int(sheets) } else { 0 }
-  claim if succeeds { @issued == old @issued + added }
+  spec sent_back = if operation is :return_to_stock(_, sheets) { Int(sheets) } else { 0 }
+  claim if succeeds {
+    @issued == old @issued + added - sent_back and @returned == old @returned + sent_back
+  }
+
   claim if fails { identical(self, old self) }
 
   // A pile that's ready is never turned away, and one that isn't is never taken.
@@ -146,7 +152,10 @@ pub fn Job.apply(edit self, operation: Operation, now: Moment, edition: Edition 
   claim if succeeds { @feeder() == effects.feeder_after(old self, operation) }
   claim every index, before in old @piles {
     if succeeds {
-      @piles[index].issued == before.issued - effects.split_off(old self, operation, index)
+      @piles[index].issued
+        == before.issued
+          - effects.split_off(old self, operation, index)
+          - effects.returned(operation, index)
     }
   }
 
@@ -309,6 +318,7 @@ pub fn Job.apply(edit self, operation: Operation, now: Moment, edition: Edition 
     :feeder_write_off(pile, sheets, were_printed, _) =>
       @write_off(pile, sheets, were_printed, edition)
     :hold(pile, sheets, reason) => @hold(pile, sheets, reason)
+    :return_to_stock(pile, sheets) => @return_to_stock(pile, sheets)
     :adjust(tolerances) => @tolerances = tolerances
     :change_order(order, _) => @order = order
     :note(_) | :move_clock(_) => {}
@@ -572,6 +582,14 @@ fn Job.hold(edit self, pile: Size, sheets: Sheets, reason: Str) {
   if @feeder() == pile { fail Refusal.hold_in_feeder }
   if reason.is_blank() { fail Refusal.hold_unexplained }
   @piles[pile].hold(sheets)
+}
+
+fn Job.return_to_stock(edit self, pile: Size, sheets: Sheets) {
+  @check_pile(pile)
+  if @feeder() == pile { fail Refusal.return_in_feeder }
+  @piles[pile].return_to_stock(sheets)
+  @issued -= sheets
+  @returned += sheets
 }
 
 pub fn Job.obstacle_to_finishing(self, now: Moment) -> Refusal? {

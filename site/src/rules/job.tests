@@ -237,3 +237,32 @@ test "a stop needs a reason, some sheets printed and some left" {
   job.apply(:stop(0, 1, 989, 10, "Rush"), now)
   expect pile_counts(job) == [(989, 0, 10), (1, 0, 0)]
 }
+
+test "a pile goes back to stock only before its first pass, and from outside the feeder" {
+  now = Clock.now()
+  var job = job_after([])
+  expect job.apply(:return_to_stock(0, 1), now) fails Refusal.return_in_feeder
+  job.apply(:stop(0, 1, 800, 0, "Order filled"), now)
+  job.apply(:pull(none, good_sample()), now)
+  expect job.apply(:return_to_stock(0, 1), now) fails Refusal.return_printed
+  expect job.apply(:return_to_stock(1, 0), now) fails Refusal.no_sheets
+  expect job.apply(:return_to_stock(1, 201), now) fails Refusal.too_few_good
+  job.apply(:return_to_stock(1, 200), now)
+  expect pile_counts(job) == [(800, 0, 0), (0, 0, 0)] and (job.issued, job.returned) == (800, 200)
+  expect job.apply(:load(1), now) fails Refusal.wrong_pass
+}
+
+test "a white pile's spoiled sheets never go back to stock, and its held ones wait for a sort" {
+  now = Clock.now()
+  var job = with_piles([1000])
+  set_up(edit job, 0, 0, now)
+  job.apply(:wash_up(false, false), now)
+  job.apply(:hold(0, 100, "Damp"), now)
+  expect job.apply(:return_to_stock(0, 871), now) fails Refusal.too_few_good
+  job.apply(:return_to_stock(0, 870), now)
+  expect counts(job) == (0, 100, 30) and not job.piles[0].is_returned
+  job.apply(:sort(0, 90, 10), now)
+  job.apply(:return_to_stock(0, 90), now)
+  expect counts(job) == (0, 0, 40) and job.piles[0].is_returned
+  expect (job.issued, job.returned) == (40, 960)
+}

@@ -23,6 +23,7 @@ pub type Operation =
   // The pile in the feeder has both kinds of sheet, so this says if they'd had the pass.
   | feeder_write_off(pile: Size, sheets: Sheets, were_printed: Bool, cause: Text)
   | hold(pile: Size, sheets: Sheets, reason: Text)
+  | return_to_stock(pile: Size, sheets: Sheets)
   | adjust(tolerances: Tolerances)
   | change_order(order: Quantity, agreed_with: Text)
   | note(text: Text)

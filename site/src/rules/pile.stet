@@ -8,7 +8,7 @@ pub type Rub = untried | smeared | passed
 
 // Every sheet is in one of five places, and those in the first three count as good.
 pub type Pile {
-  // This is the pile's share of the job's paper, which a stop divides.
+  // This is the pile's share of the job's paper, which a stop divides and a return lessens.
   pub readonly issued: Sheets,
   // These are waiting in the feeder.
   pub readonly unprinted: Sheets = 0,
@@ -32,6 +32,8 @@ pub type Pile {
   pub readonly is_turned: Bool = false,
   // The pile that this is the rest of, if a stop made it.
   pub readonly came_from: Size? = none,
+  // A return took the last of its sheets.
+  pub readonly is_returned: Bool = false,
 }
   claim @unprinted + @unchecked + @cleared + @held + @spoiled == @issued
   claim @recent_cleared <= @cleared and @recent_held <= @held
@@ -231,6 +233,16 @@ pub fn Pile.hold(edit self, sheets: Sheets) {
   @recent_cleared -= recent
   @held += sheets
   @recent_held += recent
+}
+
+// Only good sheets go back. Spoiled ones are no use to the stockroom, and held ones may not be.
+pub fn Pile.return_to_stock(edit self, sheets: Sheets) {
+  if not @is_white() { fail Refusal.return_printed }
+  if sheets == 0 { fail Refusal.no_sheets }
+  if sheets > @cleared { fail Refusal.too_few_good }
+  @cleared -= sheets
+  @issued -= sheets
+  @is_returned = not @has_sheets()
 }
 
 // Piles are lettered as a spreadsheet's columns are.

@@ -18,6 +18,8 @@ pub table Refusal    | message: Str {
   stop_unexplained   | "Give a reason for the stop."
   stop_at_zero       | "None of the pile has been printed. To put it back, load another pile, or use Wash up early once any earlier sheets have had their pull."
   nothing_left       | "That leaves nothing to print. If the pile has run out, record its run-out instead."
+  return_in_feeder   | "A pile can't go back to stock while it's in the feeder."
+  return_printed     | "A pile that has had a pass can't go back to stock."
   no_such_pile       | "That pile hasn't been issued."
   pile_out_of_turn   | "Piles have to be issued in the order of their letters."
   wrong_pass         | "The pile isn't waiting for this pass."

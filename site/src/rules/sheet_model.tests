@@ -42,6 +42,7 @@ pub type Model {
   serial: Int = 0,
   // The serial that had been reached at the last good pull or wash-up.
   settled: Int = 0,
+  stockroom: List<Sheet> = [],
 }
 
 fn Sheet.is_good(self) -> Bool { @state is :good | :fresh }
@@ -172,6 +173,10 @@ pub fn Model.allows(
       and skid.count(:fresh) == 0
       and 0 < sheets <= skid.count(:good)
       and reason != ""
+    :return_to_stock(pile, sheets) => @skids.get(pile) is some(skid)
+      and skid.passes == 0
+      and @feeder != pile
+      and 0 < sheets <= skid.count(:good)
     :adjust(_) | :change_order(_, _) | :note(_) | :move_clock(_) => true
     :finish => @step == :off_press
       and @count(:good) >= @order + 5
@@ -234,6 +239,10 @@ pub fn Model.follow(edit self, operation: Operation, now: Moment, edition: Editi
     :write_off(pile, sheets, _) | :feeder_write_off(pile, sheets, _, _) =>
       @take_out(pile, sheets, :spoiled)
     :hold(pile, sheets, _) => @take_out(pile, sheets, :held)
+    :return_to_stock(pile, sheets) => for _ in 0..sheets {
+      at = @skids[pile].sheets.find_where(it => it.is_good()) else panic("there's no such sheet")
+      @stockroom.push(@skids[pile].sheets.remove(at))
+    }
     :adjust(tolerances) => @limits = tolerances
     :change_order(order, _) => @order = order
     :note(_) | :move_clock(_) => {}
@@ -243,6 +252,11 @@ pub fn Model.follow(edit self, operation: Operation, now: Moment, edition: Editi
 
 pub fn expect_alike(job: Job, model: Model, now: Moment) {
   expect job.piles.size == model.skids.size and job.is_open() == (model.step != :closed)
+
+  // The office credits just the sheets that went back, and none of them has been through the press.
+  expect job.issued == model.skids.sum(skid => skid.sheets.size)
+  expect job.returned == model.stockroom.size
+  expect model.stockroom.all(sheet => sheet.impressions == 0)
 
   // The pull timer runs exactly while a pull on the pile in the feeder could be recorded.
   can_pull = model.allows(:pull(model.counter + model.in_feeder(), good_sample()), now)
@@ -306,12 +320,29 @@ pub fn attempts(model: Model, edit rng: random.Rng) -> List<Operation> {
     )
   }
 
-  // The rest of a stopped pile often goes straight back in.
-  if model.step == :printing and model.feeder is none { choices.push(:load(model.skids.size - 1)) }
+  // Sheets are often sorted while the next pull can still hold them again.
+  if model.feeder is some(fed) and model.recent(fed, :held) > 0 { choices.push(:sort(fed, 1, 0)) }
+
+  // The rest of a stopped pile often goes straight back in, or else back to stock.
+  if model.step == :printing and model.feeder is none {
+    choices.push(:load(model.skids.size - 1))
+    if model.skids[model.skids.size - 1].came_from is not none {
+      choices.push(:return_to_stock(model.skids.size - 1, count))
+    }
+  }
 
   if model.count(:fresh) > 0 or rng.below(if model.step == :printing { 3 } else { 30 }) == 0 {
     choices.push(:write_off(pile, count, "Torn"))
     choices.push(:feeder_write_off(pile, count, rng.below(2) == 0, "Torn"))
+  }
+
+  // A white pile seldom has held or spoiled sheets, so a return is tried more often when it does.
+  is_mixed = model.skids.get(pile) is some(skid)
+    and skid.passes == 0
+    and skid.count(:good) < skid.sheets.size
+  if rng.below(if is_mixed { 3 } else { 20 }) == 0 {
+    whole = model.skids.get(pile).map(skid => skid.count(:good)) else 0
+    choices.push(:return_to_stock(pile, if count < 4 { whole + count % 2 } else { count - 4 }))
   }
 
   if model.skids.size < 2 or (model.skids.size < most_piles and rng.below(30) == 0) {
@@ -346,6 +377,10 @@ type Rarity =
   | rest_stopped
   | stopped_on_second_pass
   | stopped_with_sorted_sheets
+  | rest_returned
+  | returned_beside_held
+  | returned_after_make_ready
+  | all_returned
   | finished
 
 fn Model.recent(self, pile: Size, state: State) -> Int {
@@ -370,6 +405,13 @@ fn rarity_of(model: Model, operation: Operation) -> Rarity? {
     :stop(pile, _, _, _, _) if model.recent(pile, :good) > 0 => :stopped_with_sorted_sheets
     :stop(pile, _, _, _, _) if model.skids[pile].came_from is not none => :rest_stopped
     :stop(_, _, _, _, _) if model.pass == 1 => :stopped_on_second_pass
+    :return_to_stock(pile, sheets) => {
+      skid = model.skids[pile]
+      if sheets == skid.sheets.size { return :all_returned }
+      if skid.sheets.any(sheet => sheet.impressions > 0) { return :returned_after_make_ready }
+      if skid.count(:held) > 0 { return :returned_beside_held }
+      if skid.came_from is none { none } else { :rest_returned }
+    }
     :finish => :finished
     else => none
   }
