@@ -59,6 +59,7 @@ pub view Fields(template: Operation, tolerances: Tolerances, edit draft: Draft) 
         <SheetsField label="Sheets to hold" count={edit @draft.sheets}/>
         <WordsField label="Reason for the hold" words={edit @draft.words}/>
       }
+      :return_to_stock(_, _) => <SheetsField label="Sheets to return" count={edit @draft.sheets}/>
       :change_order(_, _) => {
         <label>"New order" <input required inputmode="numeric" value={edit @draft.order}/></label>
         <WordsField label="Agreed with" words={edit @draft.words}/>

@@ -1,7 +1,7 @@
 // A card for each pile, with the three things that it waits for between passes.
 import icons { Icon }
 import locale
-import ../draft { write_off_template }
+import ../draft { Draft, write_off_template }
 import ../pressroom
 import ../rules/job { Job }
 import ../rules/pile { Pile, pile_name }
@@ -9,7 +9,7 @@ import ../wording { countdown, sheets }
 import ./entry_form { EntryDialog, record_at_once }
 import ./turning { TurningDialog }
 
-type Asking = sort | hold | write_off | turn
+type Asking = sort | hold | write_off | return_to_stock | turn
 
 pub view Piles(id: Size, job: Job) {
   <section class="piles" aria-label="Piles">
@@ -68,6 +68,15 @@ view PileCard(id: Size, job: Job, index: Size, pile: Pile) {
         >
           "Write off sheets"
         </button>
+        if not @is_in_feeder and pile.is_white() {
+          <button
+            class="small ghost"
+            aria-label="Return to stock from pile {@name}"
+            on.click={@asking = :return_to_stock}
+          >
+            "Return to stock"
+          </button>
+        }
         if not @is_in_feeder and pile.passes_done < job.ticket.passes.size {
           <button
             class="small ghost"
@@ -113,6 +122,18 @@ view PileCard(id: Size, job: Job, index: Size, pile: Pile) {
         "These come out of the good sheets in pile {@name}."
       }
     </EntryDialog>
+    some(:return_to_stock) => <EntryDialog
+      id={id}
+      template={:return_to_stock(index, 0)}
+      title="Return to stock"
+      button="Record the return"
+      start={Draft { sheets: pile.cleared }}
+      on.close={@asking = none}
+    >
+      "Pile {@name} has {sheets(pile.cleared)} to return. Those that go back come off the paper issued."
+      if pile.held > 0 { " Its held sheets have to be sorted first." }
+      if pile.spoiled > 0 { " Its spoiled sheets stay on the job." }
+    </EntryDialog>
     some(:turn) => <TurningDialog id={id} job={job} pile={index} on.close={@asking = none}/>
     none => {}
   }
@@ -120,6 +141,7 @@ view PileCard(id: Size, job: Job, index: Size, pile: Pile) {
 
 fn standing(job: Job, index: Size, now: Moment) -> Text {
   pile = job.piles[index]
+  if pile.is_returned { return "Returned to stock" }
   if not pile.has_sheets() { return "Used up" }
   if not job.is_open() { return "Closed" }
   if job.feeder() == index { return "In the feeder" }
@@ -197,8 +219,9 @@ view SortGate(pile: Pile, name: Str, on.sort) {
 
 // The pile on its skid, from the side. It sinks below the dashed outline as sheets are spoiled.
 view Stack(pile: Pile) {
-  good = 34.0 * F64(pile.good()) / F64(pile.issued)
-  held = 34.0 * F64(pile.held) / F64(pile.issued)
+  sheet_height = if pile.issued == 0 { 0.0 } else { 34.0 / F64(pile.issued) }
+  good = sheet_height * F64(pile.good())
+  held = sheet_height * F64(pile.held)
 
   <svg viewBox="0 0 44 42" aria-hidden="true">
     <rect class="as-issued" x="4" y="2" width="36" height="34"/>

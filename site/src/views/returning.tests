@@ -1,0 +1,193 @@
+// Returning paper to stock, on a job of 500 that has been issued 1,000 sheets as pile A.
+import test_tabs { BrowserTab, css, open_tab }
+import ../rules/examples { good_sample, ready_to_print, two_sided_notice }
+import ../rules/operation { Operation }
+import ../steps { in_hand, last_rows, open_job, pull, run_out, sort, stop }
+
+with test_tabs
+
+const field = "Sheets to return"
+
+fn open_after(later: [Operation]) -> BrowserTab {
+  open_job(two_sided_notice(), [Operation.issue(0, 1000)] + later)
+}
+
+// Sets pile A up for pass 1, with no sheets used.
+fn setting_up() -> List<Operation> { ready_to_print()[1..] }
+
+fn opener(pile: Str) -> Text { "Return to stock from pile {pile}" }
+
+fn send_back(tab: BrowserTab, pile: Str, sheets: Int) {
+  tab.click(opener(pile))
+  tab.type(field, "{sheets}")
+  tab.click("Record the return")
+}
+
+fn issue(tab: BrowserTab, sheets: Int) {
+  tab.click("Issue paper")
+  tab.type("Sheets", "{sheets}")
+  tab.click("Issue it")
+}
+
+// The texts at the top of a pile's card, and then its buttons.
+fn card(tab: BrowserTab, pile: Str) -> List<Text> {
+  tab.texts(css(`[aria-label="Pile ` + pile + `"] :is(.badge, .counts, button)`))
+}
+
+fn refusal(tab: BrowserTab) -> Text { tab.texts(css("dialog [role=alert]")).join("") }
+
+// Waits for pile A to dry, and sets it up for pass 2 with no sheets used.
+fn set_up_second_pass(tab: BrowserTab) {
+  for button in [
+    "Next timer", "Clean rub on pile A", "Begin pass 2", "The plates are hung",
+    "Turn and load pile A", "It's turned and loaded",
+  ] {
+    tab.click(button)
+  }
+
+  for (reading, value, button) in [
+    ("Register, mm out", "0.05", "Record the register"),
+    ("Black density", "1.70", "Record the readings"),
+  ] {
+    tab.type(reading, value)
+    tab.type("Sheets used", "0")
+    tab.click(button)
+  }
+}
+
+test "a whole pile goes back, and keeps its card and its letter" {
+  tab = open_after([])
+  issue(tab, 200)
+  expect tab.is_visible("557 sheets to spare")
+  tab.click(opener("B"))
+  expect tab.value(field) == "200"
+  tab.click("Record the return")
+  expect in_hand(tab) == "1,000 good + 0 held + 0 spoiled = 1,000 issued"
+  expect tab.is_visible("361 sheets to spare")
+  expect card(tab, "B") == ["Returned to stock", "0 good · 0 held · 0 spoiled"]
+  expect tab.attribute(css(`[aria-label="Pile B"] rect.good`), "height") == "0"
+
+  issue(tab, 50)
+  expect tab.texts(css(".pile h3")) == ["Pile A", "Pile B", "Pile C"]
+}
+
+test "part of a pile goes back, from one sheet up to what it has left" {
+  tab = open_after([])
+  for (sheets, message) in [
+    (0, "Enter at least one sheet."),
+    (1001, "The pile doesn't have that many good sheets."),
+  ] {
+    send_back(tab, "A", sheets)
+    expect refusal(tab) == message
+    tab.click("Cancel")
+  }
+
+  send_back(tab, "A", 300)
+  expect card(tab, "A")[..2] == ["Ready for pass 1", "700 good · 0 held · 0 spoiled"]
+  expect in_hand(tab) == "700 good + 0 held + 0 spoiled = 700 issued"
+  tab.click(opener("A"))
+  expect tab.value(field) == "700"
+  tab.type(field, "701")
+  tab.click("Record the return")
+  expect refusal(tab) == "The pile doesn't have that many good sheets."
+}
+
+test "a return may leave the job short, and the make-up then counts without it" {
+  tab = open_after([])
+  send_back(tab, "A", 400)
+  expect tab.texts(css(".verdict [role=status] > *"))
+    == ["31 sheets short", "Making it up takes 32 sheets of new paper, put through every pass."]
+}
+
+test "returning the rest of a stopped pile lets the job finish" {
+  tab = open_after(
+    setting_up()
+      + [:pull(800, good_sample()), :stop(0, 1, 800, 0, "Order filled"), :wash_up(true, true)]
+  )
+  set_up_second_pass(tab)
+  run_out(tab, "A")
+  pull(tab, "", [("Black", "1.70")])
+  for button in ["End the pass", "Next timer", "Clean rub on pile A"] { tab.click(button) }
+  expect not tab.is_visible("Send to finishing")
+
+  tab.click(opener("B"))
+  tab.click("Record the return")
+  expect in_hand(tab) == "800 good + 0 held + 0 spoiled = 800 issued"
+  tab.click("Send to finishing")
+  expect tab.is_visible("It went with 300 sheets to spare.")
+  expect card(tab, "B") == ["Returned to stock", "0 good · 0 held · 0 spoiled"]
+}
+
+test "a return isn't offered in the feeder, or after a pass" {
+  tab = open_after(setting_up())
+  expect not card(tab, "A").has("Return to stock")
+  run_out(tab, "A")
+  expect not card(tab, "A").has("Return to stock")
+
+  pull(tab, "", [("Black", "1.70")])
+  tab.click("End the pass")
+  set_up_second_pass(tab)
+  stop(tab, "A", 600)
+  expect card(tab, "B") == [
+    "Ready for pass 2",
+    "400 good · 0 held · 0 spoiled",
+    "Hold sheets",
+    "Write off sheets",
+    "Gripper and guide",
+  ]
+}
+
+test "a return isn't offered on a closed job" {
+  expect card(open_after([]), "A").has("Return to stock")
+  expect card(open_after([:cancel]), "A") == ["Closed", "1,000 good · 0 held · 0 spoiled"]
+}
+
+test "a job whose paper has all gone back asks for paper as a new one does" {
+  tab = open_after([])
+  send_back(tab, "A", 1000)
+  expect in_hand(tab) == "0 good + 0 held + 0 spoiled = 0 issued"
+  for text in ["No paper yet", "Issue the paper", "Waiting for paper", "no paper"] {
+    expect tab.is_visible(text)
+  }
+
+  expect last_rows(tab, 2) == [
+    "Issued 1,000 sheets as pile A | 1,000 | 0 | 0 | 361",
+    "Returned 1,000 sheets of pile A to stock | 0 | 0 | 0 | -500",
+  ]
+}
+
+test "the form opens at the good sheets of a pile that has held or spoiled ones" {
+  tab = open_after([:write_off(0, 50, "Torn"), :hold(0, 100, "Damp")])
+  tab.click(opener("A"))
+  expect tab.value(field) == "850"
+  expect tab.has_text(css("dialog"), "have to be sorted first. Its spoiled sheets stay on the job.")
+  tab.click("Record the return")
+  expect card(tab, "A")[..2] == ["Waiting to be sorted", "0 good · 100 held · 50 spoiled"]
+  sort(tab, "A", 100, 0)
+  send_back(tab, "A", 100)
+  expect card(tab, "A") == ["Returned to stock", "0 good · 0 held · 50 spoiled"]
+  expect in_hand(tab) == "0 good + 0 held + 50 spoiled = 50 issued"
+}
+
+test "a pile that's spoiled after part of it went back is used up" {
+  tab = open_after([:return_to_stock(0, 300), :write_off(0, 700, "Flooded")])
+  expect card(tab, "A") == ["Used up", "0 good · 0 held · 700 spoiled"]
+}
+
+test "two tabs can't both return the same sheets" {
+  (tab, other) = (open_after([]), open_tab("/"))
+  tab.click(opener("A"))
+  send_back(other, "A", 600)
+  tab.click("Record the return")
+  expect refusal(tab) == "The pile doesn't have that many good sheets."
+  expect in_hand(tab) == "400 good + 0 held + 0 spoiled = 400 issued"
+}
+
+test "a form that's open can't return a pile that another tab has loaded" {
+  (tab, other) = (open_after([:begin(0), :hang_plates]), open_tab("/"))
+  tab.click(opener("A"))
+  other.click("Load pile A")
+  other.click("It's loaded")
+  tab.click("Record the return")
+  expect refusal(tab) == "A pile can't go back to stock while it's in the feeder."
+}
