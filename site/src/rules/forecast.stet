@@ -98,6 +98,12 @@ pub fn cost_of_stop(take job: Job, counter: Sheets, jammed: Sheets, now: Moment)
   }
 }
 
+// The sheets that would be spare after a return to stock. It's none if that would be refused.
+pub fn spare_after_return(take job: Job, pile: Size, sheets: Sheets, now: Moment) -> Int? {
+  job.apply(:return_to_stock(pile, sheets), now) catch _ { return none }
+  Forecast(job).spare
+}
+
 // How many sheets have each pass as their next. The last item is those that have had them all.
 fn waiting_by_pass(job: Job, counts_held: Bool) -> List<Int> {
   var waiting = List.filled(job.ticket.passes.size + 1, 0)

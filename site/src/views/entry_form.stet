@@ -6,6 +6,7 @@ import ../pressroom
 import ../rules/operation { Operation }
 import ../rules/pile { pile_name }
 import ./fields { Fields }
+import ./return_preview { ReturnPreview }
 import ./stop_preview { StopPreview }
 
 // This is for a button, which has no form to show a refusal in.
@@ -58,6 +59,9 @@ pub view EntryForm(
     }
     if template is :stop(pile, rest, _, _, _) {
       <StopPreview job={pressroom.shop.jobs[id]} pile={pile} rest={rest} draft={@draft}/>
+    }
+    if template is :return_to_stock(pile, _) {
+      <ReturnPreview job={pressroom.shop.jobs[id]} pile={pile} count={@draft.sheets}/>
     }
     <Problem message={@problem}/>
     <footer><button class="primary">{button}</button>children()</footer>

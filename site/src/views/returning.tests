@@ -34,6 +34,8 @@ fn card(tab: BrowserTab, pile: Str) -> List<Text> {
   tab.texts(css(`[aria-label="Pile ` + pile + `"] :is(.badge, .counts, button)`))
 }
 
+fn preview(tab: BrowserTab) -> Text { tab.texts(css("dialog [role=status]")).join("") }
+
 fn refusal(tab: BrowserTab) -> Text { tab.texts(css("dialog [role=alert]")).join("") }
 
 // Waits for pile A to dry, and sets it up for pass 2 with no sheets used.
@@ -60,7 +62,7 @@ test "a whole pile goes back, and keeps its card and its letter" {
   issue(tab, 200)
   expect tab.is_visible("557 sheets to spare")
   tab.click(opener("B"))
-  expect tab.value(field) == "200"
+  expect tab.value(field) == "200" and preview(tab) == "The job would have 361 sheets to spare."
   tab.click("Record the return")
   expect in_hand(tab) == "1,000 good + 0 held + 0 spoiled = 1,000 issued"
   expect tab.is_visible("361 sheets to spare")
@@ -92,6 +94,30 @@ test "part of a pile goes back, from one sheet up to what it has left" {
   expect refusal(tab) == "The pile doesn't have that many good sheets."
 }
 
+// Of 632 sheets, pass 1 would spoil 60 + 6, and pass 2 would spoil 60 + 6 of the 566 left.
+test "the form shows what a return would leave as it's typed, and records nothing" {
+  tab = open_after([])
+  tab.click(opener("A"))
+  for (typed, outcome) in [
+    ("400", "be 31 sheets short"),
+    ("300", "have 67 sheets to spare"),
+    ("368", "have 0 sheets to spare"),
+    ("369", "be 1 sheet short"),
+    ("1000", "be 500 sheets short"),
+  ] {
+    tab.type(field, typed)
+    expect preview(tab) == "The job would {outcome}."
+  }
+
+  for typed in ["0", "1001", ""] {
+    tab.type(field, typed)
+    expect preview(tab).starts_with("Enter from 1 sheet")
+  }
+
+  tab.click("Cancel")
+  expect in_hand(tab) == "1,000 good + 0 held + 0 spoiled = 1,000 issued"
+}
+
 test "a return may leave the job short, and the make-up then counts without it" {
   tab = open_after([])
   send_back(tab, "A", 400)
@@ -111,6 +137,7 @@ test "returning the rest of a stopped pile lets the job finish" {
   expect not tab.is_visible("Send to finishing")
 
   tab.click(opener("B"))
+  expect preview(tab) == "The job would have 300 sheets to spare."
   tab.click("Record the return")
   expect in_hand(tab) == "800 good + 0 held + 0 spoiled = 800 issued"
   tab.click("Send to finishing")
