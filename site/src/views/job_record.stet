@@ -83,6 +83,10 @@ view Particulars(job: Job) {
     <dd>
       "{sheets(job.ticket.order)} ordered, and {job.ticket.finishing.with_commas()} allowed for finishing."
     </dd>
+    if job.returned > 0 {
+      <dt>"Paper"</dt>
+      <dd>"{sheets(job.returned)} returned to stock."</dd>
+    }
     <dt>"Passes"</dt>
     <dd>
       for index, pass in job.ticket.passes key index { "({index + 1}) {pass.label()}. " }

@@ -38,6 +38,10 @@ fn preview(tab: BrowserTab) -> Text { tab.texts(css("dialog [role=status]")).joi
 
 fn refusal(tab: BrowserTab) -> Text { tab.texts(css("dialog [role=alert]")).join("") }
 
+fn total_returned(tab: BrowserTab) -> List<Text> {
+  tab.texts(css(".record dd")).filter(text => text.contains("returned"))
+}
+
 // Waits for pile A to dry, and sets it up for pass 2 with no sheets used.
 fn set_up_second_pass(tab: BrowserTab) {
   for button in [
@@ -143,6 +147,9 @@ test "returning the rest of a stopped pile lets the job finish" {
   tab.click("Send to finishing")
   expect tab.is_visible("It went with 300 sheets to spare.")
   expect card(tab, "B") == ["Returned to stock", "0 good · 0 held · 0 spoiled"]
+  tab.click("Job record")
+  tab.set_printing(true)
+  expect tab.is_visible("200 sheets returned to stock.")
 }
 
 test "a return isn't offered in the feeder, or after a pass" {
@@ -217,4 +224,14 @@ test "a form that's open can't return a pile that another tab has loaded" {
   other.click("It's loaded")
   tab.click("Record the return")
   expect refusal(tab) == "A pile can't go back to stock while it's in the feeder."
+}
+
+test "the top of the record adds up the returns, if there are any" {
+  tab = open_after([:issue(1, 500)])
+  tab.click("Job record")
+  expect total_returned(tab) == []
+  tab.click("Docket and piles")
+  for (pile, sheets) in [("A", 600), ("B", 500), ("A", 1)] { send_back(tab, pile, sheets) }
+  tab.click("Job record")
+  expect total_returned(tab) == ["1,101 sheets returned to stock."]
 }
