@@ -68,6 +68,19 @@ pub fn stop(tab: BrowserTab, pile: Str, counter: Int, jammed: Int = 0) {
   tab.click("Record the stop")
 }
 
+pub fn correct(
+  tab: BrowserTab,
+  number: Str,
+  fields: [(Str, Str)],
+  button: Str = "Record the correction",
+) {
+  tab.click(css("[role=tab]", text: "Job record"))
+  tab.click("Correct entry {number}")
+  for (field, value) in fields { tab.type(field, value) }
+  tab.type("Reason", "Misread")
+  tab.click(button)
+}
+
 // Takes the sample shift's pass 3 as far as its wash-up.
 pub fn print_rest_of_pass(tab: BrowserTab) {
   run_out(tab, "B")

@@ -47,6 +47,11 @@ pub fn Entry.standing(self) -> Operation? {
   if @corrections.last() is some(latest) { latest.operation } else { @original }
 }
 
+// What the entry says now, or last said before it was struck out.
+pub fn Entry.last_said(self) -> Operation {
+  @corrections.filter_map(correction => correction.operation).last() else @original
+}
+
 pub fn Journal.new() -> Journal { Journal {} }
 
 pub fn Journal.shop(self) -> Shop {

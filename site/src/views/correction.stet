@@ -26,7 +26,7 @@ pub view CorrectButton(line: Line, on.click) {
 
 pub view CorrectionDialog(line: Line, on.close) {
   var entry = pressroom.journal.entries[line.entry]
-  var draft = Draft.of(@entry.standing() else @entry.original) else Draft {}
+  var draft = Draft.of(@entry.last_said()) else Draft {}
   var reason = ""
   var problem: Text? = none
   live is_struck = @entry.standing() is none

@@ -1,6 +1,6 @@
 import test_tabs { BrowserTab, css, open_tab }
 import ../rules/examples { good_sample }
-import ../steps { in_hand, last_rows, open_at_printing, pull, winter_menu }
+import ../steps { correct, in_hand, last_rows, open_at_printing, pull, winter_menu }
 
 with test_tabs
 
@@ -112,6 +112,15 @@ test "an entry can be struck out and restored, and every version stays" {
     "Struck out Correction: Wrong pile |  |  |  | ",
     "Rub check on pile A passed Correction: Misread | 828 | 0 | 152 | -70",
   ]
+}
+
+test "restoring an entry doesn't bring back a figure that had been corrected" {
+  tab = open_tab(winter_menu)
+  correct(tab, "9", [("Register, mm out", "0.01")])
+  corrected = last_rows(tab, 4)[0]
+  correct(tab, "9.1", [], button: "Strike it out")
+  correct(tab, "9.2", [], button: "Restore the entry")
+  expect corrected.contains("passed: 0.01 mm") and last_rows(tab, 4)[0] == corrected
 }
 
 fn set_tolerances(tab: BrowserTab, register: Str, density: Str) {

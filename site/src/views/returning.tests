@@ -2,7 +2,7 @@
 import test_tabs { BrowserTab, css, open_tab }
 import ../rules/examples { good_sample, ready_to_print, two_sided_notice }
 import ../rules/operation { Operation }
-import ../steps { in_hand, last_rows, open_job, pull, run_out, sort, stop }
+import ../steps { correct, in_hand, last_rows, open_job, pull, run_out, sort, stop }
 
 with test_tabs
 
@@ -234,4 +234,43 @@ test "the top of the record adds up the returns, if there are any" {
   for (pile, sheets) in [("A", 600), ("B", 500), ("A", 1)] { send_back(tab, pile, sheets) }
   tab.click("Job record")
   expect total_returned(tab) == ["1,101 sheets returned to stock."]
+}
+
+test "a return can be corrected, struck out, and restored as it was corrected" {
+  tab = open_after([:return_to_stock(0, 300)])
+  correct(tab, "2", [(field, "100")])
+  expect in_hand(tab).ends_with("= 900 issued") and tab.is_visible("263 sheets to spare")
+  tab.set_printing(true)
+  expect total_returned(tab) == ["100 sheets returned to stock."]
+  expect tab.texts(css("del")) == ["Returned 300 sheets of pile A to stock"]
+  tab.set_printing(false)
+
+  correct(tab, "2.1", [], button: "Strike it out")
+  expect in_hand(tab).ends_with("= 1,000 issued") and total_returned(tab) == []
+  correct(tab, "2.2", [], button: "Restore the entry")
+  expect in_hand(tab).ends_with("= 900 issued")
+  tab.reload()
+  expect in_hand(tab).ends_with("= 900 issued")
+}
+
+// Entry 2 is the return, and entry 8 is the pull.
+test "a correction can't return sheets that were printed, or that were never issued" {
+  tab = open_after([Operation.return_to_stock(0, 300)] + setting_up() + [:pull(650, good_sample())])
+  correct(tab, "2", [(field, "351")])
+  expect refusal(tab).starts_with("Then entry 8 couldn't have happened.")
+  tab.click("Cancel")
+  correct(tab, "1", [("Sheets issued", "200")])
+  expect refusal(tab).starts_with("Then entry 2 couldn't have happened.")
+  tab.click("Cancel")
+
+  correct(tab, "2", [(field, "350")])
+  tab.click("Docket and piles")
+  expect card(tab, "A")[..2] == ["In the feeder", "650 good · 0 held · 0 spoiled"]
+}
+
+test "a pile that had all gone back can be printed once its return is struck out" {
+  tab = open_after([:return_to_stock(0, 1000)])
+  correct(tab, "2", [], button: "Strike it out")
+  tab.click("Docket and piles")
+  expect card(tab, "A")[0] == "Ready for pass 1" and tab.is_visible("Begin pass 1")
 }

@@ -2,7 +2,7 @@
 import test_tabs { BrowserTab, css, open_tab }
 import ../rules/examples { bad_sample, good_sample, ready_to_print, two_sided_notice }
 import ../rules/operation { Operation }
-import ../steps { begin_stop, in_hand, last_rows, open_job, pull, stop, tide_tables }
+import ../steps { begin_stop, correct, in_hand, last_rows, open_job, pull, stop, tide_tables }
 
 with test_tabs
 
@@ -128,19 +128,6 @@ test "a tab that hasn't heard of a stop can't stop the pile again" {
   tab.store(:unsent, "pressroom", theirs, is_heard: false)
   stop(tab, "B", 300)
   expect tab.stored(:unsent, "pressroom") == theirs and counts(tab) == counts(other)
-}
-
-fn correct(
-  tab: BrowserTab,
-  number: Str,
-  fields: [(Str, Str)],
-  button: Str = "Record the correction",
-) {
-  tab.click(css("[role=tab]", text: "Job record"))
-  tab.click("Correct entry {number}")
-  for (field, value) in fields { tab.type(field, value) }
-  tab.type("Reason", "Misread")
-  tab.click(button)
 }
 
 fn to_docket(tab: BrowserTab) { tab.click("Docket and piles") }
