@@ -1,6 +1,6 @@
 import test_tabs { BrowserTab, css, open_tab }
 import ../rules/examples { good_sample }
-import ../steps { correct, in_hand, last_rows, open_at_printing, pull, winter_menu }
+import ../steps { correct, in_hand, last_rows, open_at_printing, pull, run_out, winter_menu }
 
 with test_tabs
 
@@ -72,6 +72,55 @@ test "a pull on a job's only pile points to Hold sheets once the next pass has b
   tab.type(css("dialog select"), "Scumming")
   tab.click("Record the correction")
   expect tab.has_text(css("dialog .alert"), "use Hold sheets")
+}
+
+fn advice_on_failing(tab: BrowserTab, number: Str) -> Text {
+  correct(tab, number, [("Visible defect", "Scumming")])
+  message = tab.texts(css("dialog .alert")).join("")
+  tab.click("Cancel")
+  tab.click("Docket and piles")
+  message
+}
+
+// Entry 14 is a pull on pile B in pass 1, and that pile is now in the feeder for pass 3.
+test "a pull that points to Hold sheets on the pile in the feeder says to take it off first" {
+  tab = open_tab("/")
+  expect advice_on_failing(tab, "14").ends_with(
+    "use Hold sheets on it instead. Pile B is in the feeder, so stop the pile or run it out first."
+  )
+  run_out(tab, "B")
+  expect advice_on_failing(tab, "14").ends_with("use Hold sheets on it instead.")
+}
+
+// Pile A's pull is entry 8. Pile B is still to be rubbed when pass 2 begins, for pile A alone.
+test "a pull that would undo a pass's beginning mentions the feeder only for the pile it needed" {
+  tab = open_at_printing([
+    :run_out(0, 0), :pull(none, good_sample()), :issue(1, 100), :load(1), :run_out(1, 0),
+    :pull(none, good_sample()), :wash_up(true, true),
+  ])
+  for button in [
+    "Next timer", "Clean rub on pile A", "Begin pass 2", "The plates are hung",
+    "Clean rub on pile B", "Load pile B", "It's loaded",
+  ] {
+    tab.click(button)
+  }
+
+  advice = "No pile is ready for this pass. "
+    + "If the pile has gone through again, use Hold sheets on it instead."
+  expect advice_on_failing(tab, "8").ends_with(advice)
+  for button in [
+    "Wash up early",
+    "End the pass",
+    "Begin pass 2",
+    "The plates are hung",
+    "Load pile A",
+    "It's loaded",
+  ] {
+    tab.click(button)
+  }
+
+  expect advice_on_failing(tab, "8")
+    .ends_with("{advice} Pile A is in the feeder, so stop the pile or run it out first.")
 }
 
 test "on a closed job, a pull that can't be failed points to a note" {
