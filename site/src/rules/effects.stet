@@ -247,3 +247,11 @@ pub spec fn may_stop(job: Job, operation: Operation) -> Bool {
     and split_off(job, operation, pile) > 0
     and not reason.is_blank()
 }
+
+pub spec fn may_return(job: Job, index: Size, sheets: Int) -> Bool {
+  pile = job.piles.get(index) else return false
+  job.status == :open
+    and pile.passes_done == 0
+    and job.feeder() != index
+    and 0 < sheets <= pile.good()
+}

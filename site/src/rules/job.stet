@@ -42,6 +42,11 @@ pub type Job {
     pile.unchecked + pile.cleared + pile.held <= pile.counter
   }
 
+  // A white pile that's out of the feeder has never had a sheet counted through the press.
+  claim every index, pile in @piles {
+    if pile.passes_done == 0 and pile.counter > 0 { @run is some(run) and run.feeder == index }
+  }
+
   // No sheet leaves a pass unjudged, and no pull reaches back past a wash-up: any sheets that one
   // could hold were printed by the pass that's running.
   claim every index, pile in @piles {
@@ -122,6 +127,25 @@ pub fn Job.apply(edit self, operation: Operation, now: Moment, edition: Edition 
 
   // A pile that's printing can be stopped wherever some of it has gone through and some is left.
   claim if operation is :stop(_, _, _, _, _) { succeeds == effects.may_stop(old self, operation) }
+
+  // Any of a white pile's good sheets can go back to stock, once it's out of the feeder.
+  claim if operation is :return_to_stock(pile, sheets) {
+    succeeds == effects.may_return(old self, pile, sheets)
+  }
+
+  // A return changes no other pile, and leaves the press as it was.
+  claim if operation is :return_to_stock(pile, _) {
+    @run == old @run
+      and every index, before in old @piles { index == pile or identical(@piles[index], before) }
+  }
+
+  // Whatever the operation, the office never credits a sheet that's printed, held or spoiled.
+  claim if @returned != old @returned {
+    operation is :return_to_stock(pile, sheets)
+      and (old @piles).get(pile) is some(before)
+      and (before.passes_done, before.counter) == (0, 0)
+      and (@good(), @held(), @spoiled()) == (old @good() - sheets, old @held(), old @spoiled())
+  }
 
   // A job is on the press from a pass's beginning to its wash-up.
   claim if succeeds {

@@ -237,6 +237,9 @@ pub fn Pile.hold(edit self, sheets: Sheets) {
 
 // Only good sheets go back. Spoiled ones are no use to the stockroom, and held ones may not be.
 pub fn Pile.return_to_stock(edit self, sheets: Sheets) {
+  // A white pile has printed sheets only while it's in the feeder.
+  proved require not @is_white() or @recent() == 0
+
   if not @is_white() { fail Refusal.return_printed }
   if sheets == 0 { fail Refusal.no_sheets }
   if sheets > @cleared { fail Refusal.too_few_good }
