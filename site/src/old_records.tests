@@ -24,6 +24,9 @@ const second_edition: Str = embed "old_records/second-edition.json"
 // A pile is stopped, and so is its rest. Stops came later in the second edition.
 const stops: Str = embed "old_records/stops.json"
 
+// Part of a pile goes back to stock, and then the rest that a stop left. Returns came after stops.
+const returns: Str = embed "old_records/returns.json"
+
 const unreadable = "The saved record couldn't be read, so these are the sample jobs."
 
 fn open_saved(text: Str) -> BrowserTab {
@@ -82,6 +85,18 @@ test "a record with stops has the counts that it was saved with" {
     "4101 | 11 | Pull at the end of the pile failed: 0.05 mm, Black 1.50. 80 sheets held | 910 | 80 | 10 | 335",
     "4101 | 12 | Pass ended, both units washed | 910 | 80 | 10 | 277",
   ]
+}
+
+test "a record with returns has the counts that it was saved with" {
+  tab = open_saved(returns)
+  rows = rows_of(tab, 4101)
+  expect rows[1..3] + rows[9..] == [
+    "4101 | 2 | Returned 300 sheets of pile A to stock",
+    "4101 | 2.1 | Returned 100 sheets of pile A to stock Correction: Miscounted | 1,000 | 0 | 0 | 361",
+    "4101 | 9 | Wrote off 10 sheets of pile B: Torn | 990 | 0 | 10 | 418",
+    "4101 | 10 | Returned 190 sheets of pile B to stock | 800 | 0 | 10 | 232",
+  ]
+  expect tab.is_visible("290 sheets returned to stock.")
 }
 
 test "the second edition has the first's ink targets" {
