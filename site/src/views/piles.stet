@@ -131,7 +131,7 @@ view PileCard(id: Size, job: Job, index: Size, pile: Pile) {
       on.close={@asking = none}
     >
       "Pile {@name} has {sheets(pile.cleared)} to return. Those that go back come off the paper issued."
-      if pile.held > 0 { " Its held sheets have to be sorted first." }
+      if pile.held > 0 { " Its held sheets can't go back until they're sorted." }
       if pile.spoiled > 0 { " Its spoiled sheets stay on the job." }
     </EntryDialog>
     some(:turn) => <TurningDialog id={id} job={job} pile={index} on.close={@asking = none}/>

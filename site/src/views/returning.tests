@@ -194,7 +194,7 @@ test "the form opens at the good sheets of a pile that has held or spoiled ones"
   tab = open_after([:write_off(0, 50, "Torn"), :hold(0, 100, "Damp")])
   tab.click(opener("A"))
   expect tab.value(field) == "850"
-  expect tab.has_text(css("dialog"), "have to be sorted first. Its spoiled sheets stay on the job.")
+  expect tab.has_text(css("dialog"), "until they're sorted. Its spoiled sheets stay on the job.")
   tab.click("Record the return")
   expect card(tab, "A")[..2] == ["Waiting to be sorted", "0 good · 100 held · 50 spoiled"]
   sort(tab, "A", 100, 0)
