@@ -38,7 +38,8 @@ Everything is kept in the browser's storage, which has room for some hundreds of
 - **The device's clock is trusted.** A run-out entered while it's two hours slow is dry once it's put right, and only the rub check then stops the pile.
 - **"Needed" counts spoilage only on the sheets in hand.** So Seed packets, with no paper, shows 2,520 needed and takes 2,693.
 - **If another job has piles ready for two passes, the earlier is suggested,** even if the later suits the loaded inks.
-- **There's no going back to an earlier build,** so reload any tab that still has one. Such a build can't read a record with a kind of entry that it doesn't know, such as a stop. If one from before *Hold sheets* saves any other, every pull in it goes back to the old rule.
+- **There's no going back to an earlier build,** so reload any tab that still has one. Such a build can't read a record with a kind of entry that it doesn't know, such as a stop or a return. If one from before *Hold sheets* saves any other, every pull in it goes back to the old rule.
+- **A pile that's still in make-ready can't be stopped or run out,** though a refused correction may say to. *Wash up early* puts it back, and *Hold sheets* is then offered.
 - **A downloaded record can't be loaded back.**
 - **A half-typed form is lost** on a reload, or on going to another job.
 
@@ -46,7 +47,7 @@ Everything is kept in the browser's storage, which has room for some hundreds of
 
 | Rule | Proved | Only tested |
 |-|-|-|
-| Good, held and spoiled sheets add up to the paper issued. | It holds for every pile and every job, and only an issue changes the paper issued. Each operation moves just the sheets that it should, and a refused one moves none. A write-off from the pile in the feeder takes just the kind of sheets that it names, and is accepted exactly when there are that many. A hold by hand, or a stop, is accepted exactly when its rule below allows it. A stop divides its pile's paper in two, and spoils only the jam. | That every fair entry is accepted, and the counts on the record's lines. |
+| Good, held and spoiled sheets add up to the paper issued. | It holds for every pile and every job, and only an issue or a return changes the paper issued, by just its sheets. Each operation moves just the sheets that it should, and a refused one moves none. A write-off from the pile in the feeder takes just the kind of sheets that it names, and is accepted exactly when there are that many. A hold by hand, or a stop, is accepted exactly when its rule below allows it. A stop divides its pile's paper in two, and spoils only the jam. | That every fair entry is accepted, and the counts on the record's lines. |
 | A pile can go through again exactly when its timer has ended, its rub check has passed and its held sheets are sorted. | On a free press, a pass can begin exactly when such a pile has it next. Once the plates are hung, the pile can be loaded unless another is partway through. No operation gets an unready pile's sheets into the feeder. Only a pile's own run-out, stop or smear moves its timer, which then runs for the job's time. Only its run-out or stop moves it on by a pass, and that cancels its rub check. A stop credits the pass to just the sheets up to its counter, and the rest keep their passes, timer and rub check. Only its own sort releases held sheets, and only its own clean rub, after the timer, passes it. | That a rub check which is due is accepted, and that the page gives each entry the shop clock's time. |
 | A failed pull holds everything printed since the last good one. | A pull has a density for each ink of its pass, and fails exactly when a reading is out of tolerance or there's a defect. Every printed sheet counts as unjudged until the next pull, unless it's written off. A failed pull holds every surviving sheet printed since the last good pull or wash-up, in every pile, sorted or not, and no others. One that was saved under the old rule leaves out the sorted ones. Sorts, write-offs and holds take sheets in the order given below. A good pull holds and releases nothing. A stop judges nothing, and puts no sheet beyond a pull's reach. No sheet leaves a pass, or goes through again, unjudged. | That the form records the counter and readings that were typed. |
 | Corrections leave the original entry visible on the printable record. | Nothing that changes a journal alters or drops an entry, an earlier correction, or the ticket or edition of the rules that they were written under. Recording adds just what it was given, and a refusal changes nothing. A job's record has a line for every version of every entry, in order, with its time, its reason and the tolerances that it was judged by. All but the latest are marked as superseded. | The wording and numbering of the lines, and that the page and its printout draw them. |
@@ -58,6 +59,7 @@ It's also proved that:
 - Recording a move of the clock adds one entry to each open job that has a pile drying, and to no other. Such an entry changes nothing, and no state of its job refuses it. That the buttons record their moves is only tested.
 - Two jobs are never on the press at once, and an entry changes no job but its own.
 - A job goes to finishing only if there are enough good sheets, and every pile that has any is fully printed, judged, dry, rubbed and sorted.
+- A return is accepted exactly when its job is open, its pile has had no pass and isn't in the feeder, and it takes from 1 sheet up to the pile's good ones. It takes no held or spoiled sheet, and changes no other pile. Only a return changes the total returned, by just its sheets. Where the button is offered, the number that its form opens at and what the card says are only tested.
 - Printing starts only after a register and ink readings that were accepted, and a closed job stays as it was.
 - A pass's inks are put in the units with the fewest washes, and stay until they're washed out or replaced. Counting a wash is only tested.
 - A pile is to be turned exactly when its side changes and it isn't already turned, and the side guide's place is then at the same edge of the paper. Only a tumble changes its gripper edge.
@@ -66,11 +68,11 @@ It's also proved that:
 
 The proofs take the operator's counts and readings as true, and say nothing of a call that panics. A sheet counts as printed only once a pull, a run-out or a stop reports it. A saved journal is checked each time that it's read, by replaying it.
 
-The forecast of spoilage, and what a stop would cost, are only tested, against figures worked out by hand. Given that forecast, it's proved that the make-up covers the order and that a sheet less wouldn't. Which step the docket shows, when a pull is due, the ranking of other jobs, that a correction keeps each pile's letter, saving, and all that the page draws are only tested.
+The forecast of spoilage, and what a stop or a return would leave to spare, are only tested, against figures worked out by hand. Given that forecast, it's proved that the make-up covers the order and that a sheet less wouldn't. Which step the docket shows, when a pull is due, the ranking of other jobs, that a correction keeps each pile's letter, the figures that a restored entry is offered, saving, and all that the page draws are only tested.
 
 Two kinds of test cover much of what the proofs leave:
 
-- **A model that follows every sheet** decides for itself what's refused, held and ready. It's compared with random work that has stops, write-offs, holds, make-up piles and changed tolerances (rules/sheet_model.tests), and with two jobs and their records as entries of both editions are corrected, struck out and restored (record.tests).
+- **A model that follows every sheet** decides for itself what's refused, held and ready. It's compared with random work that has stops, returns, write-offs, holds, make-up piles and changed tolerances (rules/sheet_model.tests), and with two jobs and their records as entries of both editions are corrected, struck out and restored (record.tests).
 - **Fixed saved records** of each edition are opened in the page, and their lines are read back (old_records.tests). Saved entries are judged again at each visit, so this fails if an ink's target or a usual tolerance is changed, or if a new rule or layout would rejudge or refuse one. Don't edit a record to match. Give such a change a new edition (rules/edition.stet), and add a record for it.
 
 ## What the owner has settled
