@@ -45,32 +45,80 @@ Everything is kept in the browser's storage, which has room for some hundreds of
 
 ## The rules
 
-| Rule | Proved | Only tested |
-|-|-|-|
-| Good, held and spoiled sheets add up to the paper issued. | It holds for every pile and every job, and only an issue or a return changes the paper issued, by just its sheets. Each operation moves just the sheets that it should, and a refused one moves none. A write-off from the pile in the feeder takes just the kind of sheets that it names, and is accepted exactly when there are that many. A hold by hand, or a stop, is accepted exactly when its rule below allows it. A stop divides its pile's paper in two, and spoils only the jam. | That every fair entry is accepted, and the counts on the record's lines. |
-| A pile can go through again exactly when its timer has ended, its rub check has passed and its held sheets are sorted. | On a free press, a pass can begin exactly when such a pile has it next. Once the plates are hung, the pile can be loaded unless another is partway through. No operation gets an unready pile's sheets into the feeder. Only a pile's own run-out, stop or smear moves its timer, which then runs for the job's time. Only its run-out or stop moves it on by a pass, and that cancels its rub check. A stop credits the pass to just the sheets up to its counter, and the rest keep their passes, timer and rub check. Only its own sort releases held sheets, and only its own clean rub, after the timer, passes it. | That a rub check which is due is accepted, and that the page gives each entry the shop clock's time. |
-| A failed pull holds everything printed since the last good one. | A pull has a density for each ink of its pass, and fails exactly when a reading is out of tolerance or there's a defect. Every printed sheet counts as unjudged until the next pull, unless it's written off. A failed pull holds every surviving sheet printed since the last good pull or wash-up, in every pile, sorted or not, and no others. One that was saved under the old rule leaves out the sorted ones. Sorts, write-offs and holds take sheets in the order given below. A good pull holds and releases nothing. A stop judges nothing, and puts no sheet beyond a pull's reach. No sheet leaves a pass, or goes through again, unjudged. | That the form records the counter and readings that were typed. |
-| Corrections leave the original entry visible on the printable record. | Nothing that changes a journal alters or drops an entry, an earlier correction, or the ticket or edition of the rules that they were written under. Recording adds just what it was given, and a refusal changes nothing. A job's record has a line for every version of every entry, in order, with its time, its reason and the tolerances that it was judged by. All but the latest are marked as superseded. | The wording and numbering of the lines, and that the page and its printout draw them. |
+The brief's four rules come first, each with the parts of it that are proved. Three things apply to every proof:
 
-It's also proved that:
+- **The operator's counts and readings are taken as true.** A sheet counts as printed only once a pull, a run-out or a stop reports it.
+- **The rules are about the entries as they stand, after any corrections.** So a correction can release held sheets, change the paper issued or returned, or change a closed job.
+- **The proofs stop short of the page.** It's only tested that the forms record what was typed, at the shop clock's time, that it's saved, and that the screen and the printout show it. Nor do the proofs cover an action that ends in an internal error (a panic).
 
-- The shop is what comes of applying each entry's latest version, at that entry's place and time, and by its edition of the rules.
-- Entries are recorded exactly when the whole journal still replays. So is a correction, if it has a reason, changes something and doesn't touch a change of tolerances or a move of the clock. That's checked on every call, by replaying the journal, and the proof is that the check decides.
-- Recording a move of the clock adds one entry to each open job that has a pile drying, and to no other. Such an entry changes nothing, and no state of its job refuses it. That the buttons record their moves is only tested.
+### Good, held and spoiled sheets add up to the paper issued
+
+It's proved that:
+
+- They add up for every pile and every job.
+- Only an issue or a return changes the paper issued, and only a return changes the total returned, each by just its sheets.
+- Each entry moves just the sheets that it should, and a refused one moves none.
+- A write-off from the pile in the feeder takes just the kind of sheets that it names, printed or unprinted.
+- A stop divides its pile's paper in two, and spoils only the jam.
+- A return is accepted exactly when its job is open, its pile has had no pass and isn't in the feeder, and it takes from 1 sheet up to the pile's good ones. It takes no held or spoiled sheet, and changes no other pile.
+- A stop, or *Hold sheets*, is accepted exactly when its rule under "What the owner has settled" allows it.
+
+### A pile can go through again exactly when its timer has ended, its rub check has passed and its held sheets are sorted
+
+Such a pile is *ready*, and so is white paper with no held sheets. It's proved that:
+
+- On a free press, an open job's pass can begin exactly when a ready pile has that pass next. Once the plates are hung, the pile can be loaded unless another is partway through.
+- No sheet gets into the feeder from a pile that isn't ready.
+- Only a pile's own run-out or stop moves it on by a pass, and it then needs a new rub check. A stop credits the pass to just the sheets up to its counter. The rest keep their passes, timer and rub check.
+- Only a pile's own run-out, stop or smear starts its timer, which runs for the time in the job's tolerances.
+- Only its own clean rub, after the timer has ended, passes its rub check. Only its own sort releases its held sheets.
+
+### A failed pull holds everything printed since the last good one
+
+It's proved that:
+
+- A pull has a density for each ink of its pass, and fails exactly when a reading is out of tolerance or there's a defect.
+- A failed pull holds every surviving sheet printed since the last good pull or wash-up, in every pile, and no others. A stop puts no sheet beyond its reach.
+- Under today's rule, that includes sheets that have been sorted. A pull that was saved under the old rule leaves those out.
+- A good pull holds and releases nothing.
+- Every printed sheet is judged by a pull, or written off, before the wash-up and before it goes through again.
+- Sorts, write-offs and holds take sheets in the order given under "What the owner has settled".
+
+That a new pull gets today's rule, and not the old one, is only tested.
+
+### Corrections leave the original entry visible on the printable record
+
+It's proved that:
+
+- No entry or correction alters or drops an earlier one, or changes the ticket or the rules that it was made under. A refused one changes nothing.
+- A job's record has a line for each entry and each correction, in order, with its time and any reason. All but an entry's latest line are marked as replaced.
+- Each line is given the tolerances that applied when its entry was made.
+- The counts and timers come from the latest version of each entry, taken at the original's place and time.
+- An entry or a correction is accepted exactly when every entry, in every job, would still obey the rules. That's checked each time, by going through them all again. A correction must also give a reason and change something, and can't touch a change of tolerances or a move of the clock.
+
+What a line says is only tested. That includes its figures, its number, and whether it says "passed" or "failed".
+
+### Other things that are proved
+
 - Two jobs are never on the press at once, and an entry changes no job but its own.
-- A job goes to finishing only if there are enough good sheets, and every pile that has any is fully printed, judged, dry, rubbed and sorted.
-- A return is accepted exactly when its job is open, its pile has had no pass and isn't in the feeder, and it takes from 1 sheet up to the pile's good ones. It takes no held or spoiled sheet, and changes no other pile. Only a return changes the total returned, by just its sheets. Where the button is offered, the number that its form opens at and what the card says are only tested.
-- Printing starts only after a register and ink readings that were accepted, and a closed job stays as it was.
-- A pass's inks are put in the units with the fewest washes, and stay until they're washed out or replaced. Counting a wash is only tested.
-- A pile is to be turned exactly when its side changes and it isn't already turned, and the side guide's place is then at the same edge of the paper. Only a tumble changes its gripper edge.
-- A pile counts as already turned from being loaded for a change of side, or left by a stop, until it has had that pass. That its buttons and diagram follow this is only tested.
-- *Start over* and *Discard* run only after a confirmation. The compiler checks that only the parts listed in app.stet save anything, and what they save is only tested.
+- Printing starts only after the register and the ink readings have passed.
+- A job goes to finishing only if it has enough good sheets, and every pile that has any left is fully printed, judged, dry, rubbed and sorted.
+- No new entry changes a closed job.
+- A pass's inks go in the units that need the fewest washes, and stay until they're washed out or replaced. Counting the washes is only tested.
+- A pile is to be turned exactly when its side changes and it isn't already turned. The side guide then meets the same edge of the paper, and only a tumble changes the gripper edge.
+- A pile counts as already turned once it's loaded for a change of side, or left over by a stop, until it has had that pass.
+- The line for a move of the clock changes nothing, and is never refused. That it goes on the record of each open job with a pile drying, and no other, is only tested.
+- *Start over* and *Discard* run only after a confirmation. The compiler also checks that only the parts listed in app.stet save anything.
 
-The proofs take the operator's counts and readings as true, and say nothing of a call that panics. A sheet counts as printed only once a pull, a run-out or a stop reports it. A saved journal is checked each time that it's read, by replaying it.
+### Other things that are only tested
 
-The forecast of spoilage, and what a stop or a return would leave to spare, are only tested, against figures worked out by hand. Given that forecast, it's proved that the make-up covers the order and that a sheet less wouldn't. Which step the docket shows, when a pull is due, the ranking of other jobs, that a correction keeps each pile's letter, the figures that a restored entry is offered, saving, and all that the page draws are only tested.
+- **The forecast,** against figures worked out by hand: the spoilage to come, what a stop or a return would leave to spare, and that the make-up covers the order. The search for the make-up is proved, but it uses its own sum of the spare sheets, which isn't proved to match the page's.
+- That other fair entries are accepted, such as a write-off, a pull, a rub check that's due, or sending a job to finishing.
+- Which step the docket shows, when a pull is due, and the ranking of other jobs.
+- That a correction keeps each pile's letter, and which figures a restored entry is offered.
+- That a saved record is checked against the rules each time that it's read.
 
-Two kinds of test cover much of what the proofs leave:
+Two kinds of test cover much of what the proofs leave. An *edition* is a version of the rules, and each entry keeps the one that it was made under.
 
 - **A model that follows every sheet** decides for itself what's refused, held and ready. It's compared with random work that has stops, returns, write-offs, holds, make-up piles and changed tolerances (rules/sheet_model.tests), and with two jobs and their records as entries of both editions are corrected, struck out and restored (record.tests).
 - **Fixed saved records** of each edition are opened in the page, and their lines are read back (old_records.tests). Saved entries are judged again at each visit, so this fails if an ink's target or a usual tolerance is changed, or if a new rule or layout would rejudge or refuse one. Don't edit a record to match. Give such a change a new edition (rules/edition.stet), and add a record for it.
