@@ -9,10 +9,6 @@ It's a web page with no server, written in Stet. **Stet's pages are experimental
     stet prove          # proves the claims
     stet release        # writes the site to site/dist
 
-## An open question
-
-**Should held or spoiled sheets ever go back to stock?** A return was asked to take up to the number that its pile started with, less earlier returns. But a white pile can lose sheets to a write-off, a hold, or a make-ready before it's put back. Good, held and spoiled sheets have to add up to the paper issued, and only a sort releases held ones. So the form opens at the pile's good sheets and takes no more, which is the same number for any other pile. Held sheets can go back once a sort has saved them. Spoiled ones stay on the job, and the office doesn't credit them.
-
 ## Using it
 
 The first visit opens in the middle of a sample shift. Pass 3 of a festival program is running, a failed pull has held 192 sheets in two piles, and the job is short unless enough of them can be saved.
@@ -139,6 +135,9 @@ Two kinds of test cover much of what the proofs leave. An *edition* is a version
 - **The rest is "already turned the right way" even on a pass that needs no turn.** A pile that's put back on such a pass keeps its usual diagram.
 - **A pile is turned once for a pass.** The rest of a stopped pile is already turned, and so is a pile that was turned, loaded and put back unprinted.
 - **A pile that hasn't had a pass can go back to stock,** in whole or in part, if its job is open and it isn't in the feeder. That includes the rest of a pile stopped on pass 1. The sheets come off the paper issued, even if that leaves the job short, and no other pile changes. A pile that has all gone back keeps its card and its letter.
+- **Only good sheets go back to stock.** Held ones can once a sort has saved them. Spoiled ones stay on the job, and the office doesn't credit them.
+- **A card says "Returned to stock" if a return took the last of its sheets,** and still shows any that were spoiled. If the last were spoiled, it says "Used up".
+- **Restoring an entry offers the figures that it had when it was struck out,** and not the original's.
 - **A return is one line on the record,** and can be corrected, struck out and restored. The top of the record gives the total returned, if there's any.
 - **Each move of the clock goes on the record** of every open job that has a pile drying as it's made. That line changes no count, can't be corrected or struck out, and never blocks another entry's correction.
 - **Saved entries keep the rules that they were made under,** even when corrected. So a pull that was saved before sorted sheets were held again still doesn't hold them. Any later change of rule or ink target must leave saved entries alone too.
@@ -149,8 +148,6 @@ Two kinds of test cover much of what the proofs leave. An *edition* is a version
 - **A pass ends with a pull,** so no sheet leaves it unjudged. A late pull is flagged, but doesn't stop the press.
 - **Until its first pull, a pile can leave the feeder as unprinted,** by a wash-up or by loading another. The form warns of that.
 - **A write-off can't change its kind by accident.** If a correction, or another tab, would put a new write-off's pile in the feeder without the kind having been asked, or take it out so that the kind named is untrue, that's refused. One that was saved before the form asked still takes unprinted sheets, and can be corrected to either kind.
-- **A card says "Returned to stock" if a return took the last of its sheets,** and still shows any that were spoiled. If the last were spoiled, it says "Used up".
-- **Restoring an entry offers the figures that it had when it was struck out,** and not the original's.
 - **White paper can be held by hand too.** A pile that's used up has no buttons.
 - **A rub check waits for the timer,** and a smear starts another.
 - **A correction takes effect at its entry's place,** and later counts are worked out again. If a later entry would become impossible, the correction is refused and that entry is named. A note, a hold or a write-off can still record what happened.
