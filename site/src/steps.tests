@@ -27,19 +27,37 @@ pub fn last_rows(tab: BrowserTab, count: Size) -> List<Text> {
   List.filled_by(count, row => cells[row * 5..row * 5 + 5].join(" | "))
 }
 
-// Opens a shop that has just this job.
-pub fn open_job(ticket: Ticket, operations: [Operation]) -> BrowserTab {
-  var journal = Journal()
-  id = journal.add_job(ticket)
-  journal.record(id, operations, Clock.now())
+pub fn open_shop(journal: Journal) -> BrowserTab {
   tab = open_tab("/")
   tab.store(:unsent, "pressroom", "\{\"journal\":{json.encode(journal)}}")
   tab
 }
 
+// Opens a shop that has just this job.
+pub fn open_job(ticket: Ticket, operations: [Operation]) -> BrowserTab {
+  var journal = Journal()
+  id = journal.add_job(ticket)
+  journal.record(id, operations, Clock.now())
+  open_shop(journal)
+}
+
 // Opens a job of 500 whose pile of 1,000 is set up to print pass 1, and has then had `later`.
 pub fn open_at_printing(later: [Operation]) -> BrowserTab {
   open_job(notice(), ready_to_print() + later)
+}
+
+pub fn click_each(tab: BrowserTab, buttons: [Str]) {
+  for button in buttons { tab.click(button) }
+}
+
+// Passes the register and the readings, and spoils nothing.
+pub fn make_ready(tab: BrowserTab, ink: Str = "Black", density: Str = "1.70") {
+  tab.type("Register, mm out", "0")
+  tab.type("Sheets used", "0")
+  tab.click("Record the register")
+  tab.type("{ink} density", density)
+  tab.type("Sheets used", "0")
+  tab.click("Record the readings")
 }
 
 // `counter` is empty for a pull at the end of a pile.

@@ -2,7 +2,7 @@ import test_tabs { BrowserTab, css, open_tab }
 import ../rules/examples { good_sample, leaflet, ready_to_print, two_sided_notice }
 import ../rules/operation { Operation }
 import ../rules/ticket { Ticket, Turn }
-import ../steps { open_job, pull, stop }
+import ../steps { click_each, make_ready, open_job, pull, stop }
 
 with test_tabs
 
@@ -63,19 +63,6 @@ test "at every step, a form warns exactly when it would put the feeder's pile ba
   expect tab.texts(css("dialog .alert")) == fed.map(
     pile => "{pile} will leave the feeder as unprinted, with no timer. If you've started it, run it out or stop it first."
   )
-}
-
-fn click_each(tab: BrowserTab, buttons: [Str]) {
-  for button in buttons { tab.click(button) }
-}
-
-fn make_ready(tab: BrowserTab) {
-  tab.type("Register, mm out", "0")
-  tab.type("Sheets used", "0")
-  tab.click("Record the register")
-  tab.type("Black density", "1.70")
-  tab.type("Sheets used", "0")
-  tab.click("Record the readings")
 }
 
 fn loaded_for_the_back(turn: Turn) -> BrowserTab {
