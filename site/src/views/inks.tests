@@ -1,9 +1,11 @@
 // Each ink stays in the unit that the docket named, whatever is corrected afterward.
+import random
 import test_tabs { BrowserTab, css }
 import ../rules/examples { notice }
+import ../rules/ink { Ink }
 import ../rules/journal { Journal }
 import ../rules/ticket { Pass, Ticket }
-import ../steps { click_each, make_ready, open_shop, pull, run_out }
+import ../steps { click_each, correct, make_ready, open_shop, pull, run_out }
 
 with test_tabs
 
@@ -69,4 +71,93 @@ test "correcting an earlier wash-up doesn't move the ink that's printing" {
   expect units(tab) == ["Unit 1 Clean", "Unit 2 Green"]
   finish_and_wash_unit_2(tab)
   expect units(tab) == ["Unit 1 Clean", "Unit 2 Clean"]
+}
+
+// What the operator did for one job. `inked` has the ink that the docket named for each unit.
+type Setup {
+  inked: List<Ink?>,
+  washed: List<Bool> = [false, false],
+  plates_corrections: Int = 0,
+  wash_up_corrections: Int = 0,
+}
+
+// The plates' corrections strike them out and restore them by turns.
+fn Setup.is_struck(self) -> Bool { @plates_corrections % 2 == 1 }
+
+fn on_the_press(setups: [Setup], unit: Size) -> Text {
+  for _, setup in reverse setups {
+    if setup.washed[unit] { break }
+    if not setup.is_struck() and setup.inked[unit] is some(ink) {
+      return "Unit {unit + 1} {ink.label}"
+    }
+  }
+
+  "Unit {unit + 1} Clean"
+}
+
+fn line_number(entry: Int, corrections: Int) -> Text {
+  if corrections == 0 { "{entry}" } else { "{entry}.{corrections}" }
+}
+
+// Entry 3 of each job is its plates, and entry 4 is its wash-up.
+fn Setup.correct_somehow(edit self, tab: BrowserTab, has_washed_up: Bool, edit rng: random.Rng) {
+  if has_washed_up and rng.below(4) > 0 {
+    unit = rng.below(2)
+    correct_wash_up(tab, line_number(4, @wash_up_corrections), ["Wash unit {unit + 1}"])
+    @washed[unit] = not @washed[unit]
+    @wash_up_corrections += 1
+  } else {
+    button = if @is_struck() { "Restore the entry" } else { "Strike it out" }
+    correct(tab, line_number(3, @plates_corrections), [], button: button)
+    @plates_corrections += 1
+  }
+}
+
+fn go_to(tab: BrowserTab, job: Size) {
+  tab.click(css("nav a:nth-of-type({job + 1})"))
+  tab.click("Docket and piles")
+}
+
+fn random_pass(edit rng: random.Rng) -> Pass {
+  var inks: List<Ink> = [:black, :cyan, :green]
+  rng.shuffle(edit inks)
+  Pass { side: :front, ink: inks[0], second_ink: if rng.below(3) == 0 { inks[1] } else { none } }
+}
+
+test "each unit has the last ink that the docket named for it, unless that was washed out" {
+  set_time_limit(120s)
+  var rng = random.new(u64(each(0..12))), setups = List<Setup>()
+  passes = List.filled_by(4, _ => random_pass(edit rng))
+  tab = open_jobs(passes.map(pass => List.filled(1, pass)))
+  for job, pass in passes {
+    go_to(tab, job)
+    tab.click("Begin pass 1")
+    inked = plates(tab).map(
+      line => pass.inks().first_where(
+        ink => line.contains("ink up with {ink.label}")
+          or line.contains("{ink.label} is already in")
+      )
+    )
+    expect pass.inks().all(ink => inked.count(it => it == ink) == 1)
+    setups.push(Setup { inked })
+    tab.click("The plates are hung")
+
+    for has_washed_up in [false, true] {
+      if has_washed_up {
+        go_to(tab, job)
+        tab.click("Wash up early")
+        for unit in 0..2 {
+          setups[job].washed[unit] = rng.below(3) == 0
+          if setups[job].washed[unit] { tab.click("Wash unit {unit + 1}") }
+        }
+
+        tab.click("End the pass")
+      }
+
+      corrected = rng.below(job + 1)
+      go_to(tab, corrected)
+      setups[corrected].correct_somehow(tab, has_washed_up or corrected < job, edit rng)
+      expect units(tab) == [on_the_press(setups, 0), on_the_press(setups, 1)]
+    }
+  }
 }
