@@ -34,7 +34,8 @@ Everything is kept in the browser's storage, which has room for some hundreds of
 - **The device's clock is trusted.** A run-out entered while it's two hours slow is dry once it's put right, and only the rub check then stops the pile.
 - **"Needed" counts spoilage only on the sheets in hand.** So Seed packets, with no paper, shows 2,520 needed and takes 2,693.
 - **If another job has piles ready for two passes, the earlier is suggested,** even if the later suits the loaded inks.
-- **There's no going back to an earlier build,** so reload any tab that still has one. Such a build can't read a record with a kind of entry that it doesn't know, such as a stop or a return. If one from before *Hold sheets* saves any other, every pull in it goes back to the old rule.
+- **There's no going back to an earlier build,** so reload any tab that still has one. Such a build can't read a record with a kind of entry that it doesn't know, such as a stop, a return or plates that name their units. If one from before *Hold sheets* saves any other, every pull in it goes back to the old rule.
+- **Plates that were saved by an earlier build don't say which units their inks went into.** The page works that out from the wash-ups before them, so correcting one of those can still move such an ink to the other unit, or bring it back after it was washed out. Check *Inks on the press* after such a correction.
 - **A pile that's still in make-ready can't be stopped or run out,** though a refused correction may say to. *Wash up early* puts it back, and *Hold sheets* is then offered.
 - **A downloaded record can't be loaded back.**
 - **A half-typed form is lost** on a reload, or on going to another job.
@@ -139,6 +140,7 @@ Two kinds of test cover much of what the proofs leave. An *edition* is a version
 - **A card says "Returned to stock" if a return took the last of its sheets,** and still shows any that were spoiled. If the last were spoiled, it says "Used up".
 - **Restoring an entry offers the figures that it had when it was struck out,** and not the original's.
 - **A return is one line on the record,** and can be corrected, struck out and restored. The top of the record gives the total returned, if there's any.
+- **Each ink stays in the unit that the docket named when its plates were hung,** whatever is corrected afterward. A corrected wash-up changes only what was washed out.
 - **Each move of the clock goes on the record** of every open job that has a pile drying as it's made. That line changes no count, can't be corrected or struck out, and never blocks another entry's correction.
 - **Saved entries keep the rules that they were made under,** even when corrected. So a pull that was saved before sorted sheets were held again still doesn't hold them. Any later change of rule or ink target must leave saved entries alone too.
 

@@ -22,12 +22,37 @@ pub fn ink_names(inks: [Ink]) -> Text { inks.map(ink => ink.label).join(" + ") }
 // A unit that has no ink is clean.
 pub data Units { first: Ink? = none, second: Ink? = none }
 
+pub Units is Json
+
 pub fn Units.both(self) -> List<Ink?> { [@first, @second] }
 
 pub fn Units.has(self, ink: Ink) -> Bool { @first == ink or @second == ink }
 
-// Inks the press for a pass. An ink that's loaded stays in its unit, and a new one takes a clean
-// unit if there is one.
+pub fn Units.has_just(self, ink: Ink, other: Ink?) -> Bool {
+  (@first == ink and @second == other) or (@first == other and @second == ink)
+}
+
+// Chooses a unit for each of a pass's inks, and has none for a unit that the pass doesn't use. An
+// ink that's loaded stays in its unit, and a new one takes a clean unit if there is one.
+pub fn Units.places_for(self, ink: Ink, other: Ink?) -> Units {
+  claim result.has_just(ink, other)
+
+  (straight, crossed) = (Units { first: ink, second: other }, Units { first: other, second: ink })
+  if other is none and @has(ink) {
+    return if @first == ink { straight } else { crossed }
+  }
+
+  if @washes_to(@inked(crossed)) < @washes_to(@inked(straight)) { crossed } else { straight }
+}
+
+pub fn Units.inked(self, places: Units) -> Units {
+  Units {
+    first: if places.first is none { @first } else { places.first },
+    second: if places.second is none { @second } else { places.second },
+  }
+}
+
+// The press as it would be once it was inked for a pass.
 pub fn Units.inked_for(self, ink: Ink, other: Ink?) -> Units {
   claim result.has(ink) and (if other is some(second) { result.has(second) })
 
@@ -38,10 +63,7 @@ pub fn Units.inked_for(self, ink: Ink, other: Ink?) -> Units {
     }
   }
 
-  straight = Units { first: ink, second: if other is none { @second } else { other } }
-  crossed = Units { first: if other is none { @first } else { other }, second: ink }
-  if other is none and @has(ink) { return self }
-  if @washes_to(crossed) < @washes_to(straight) { crossed } else { straight }
+  @inked(@places_for(ink, other))
 }
 
 pub fn Units.washes_to(self, next: Units) -> Int {

@@ -1,6 +1,7 @@
 // Where a job stands, and what each operation does to it.
 import ./edition { Edition, current_edition }
 import ./effects
+import ./ink { Units }
 import ./operation { Operation }
 import ./pile { Pile, Sheets }
 import ./readings { InkReading, Sample, Tolerances, usual_tolerances }
@@ -317,7 +318,8 @@ pub fn Job.apply(edit self, operation: Operation, now: Moment, edition: Edition 
   match operation {
     :issue(pile, sheets) => @issue(pile, sheets)
     :begin(pass) => @begin(pass, now)
-    :hang_plates => @run = Run { ..@run_at(:plates), stage: :register }
+    :hang_plates => @hang_plates(none)
+    :hang_plates_in(places) => @hang_plates(places)
     :load(pile) => @load(pile, now)
     :check_register(register, used) => {
       @make_ready(:register, used, @tolerances.accepts_register(register), now)
@@ -413,6 +415,16 @@ fn Job.begin(edit self, pass: Size, now: Moment) {
   if @run is not none { fail Refusal.press_busy }
   if not @has_pile_ready_for(pass, now) { fail Refusal.no_pile_ready }
   @run = Run { pass, checked_at: now }
+}
+
+fn Job.hang_plates(edit self, places: Units?) {
+  run = @run_at(:plates)
+  pass = @ticket.passes[run.pass]
+  if places is some(named) and not named.has_just(pass.ink, pass.second_ink) {
+    fail Refusal.wrong_plates
+  }
+
+  @run = Run { ..run, stage: :register }
 }
 
 // A pile that hasn't started through may still be swapped for another.

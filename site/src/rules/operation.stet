@@ -1,4 +1,5 @@
 import json { Json }
+import ./ink { Units }
 import ./pile { Sheets }
 import ./readings { InkReading, Millimeters, Sample, Tolerances }
 import ./ticket { Quantity }
@@ -7,7 +8,10 @@ import ./ticket { Quantity }
 pub type Operation =
   | issue(pile: Size, sheets: Sheets)
   | begin(pass: Size)
+  // Only old records have this. It doesn't say where the inks went, so each replay chooses again.
   | hang_plates
+  // `places` has each of the pass's inks in the unit that the docket named for it.
+  | hang_plates_in(places: Units)
   | load(pile: Size)
   | check_register(register: Millimeters, used: Sheets)
   | read_inks(readings: List<InkReading>, used: Sheets)

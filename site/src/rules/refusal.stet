@@ -27,6 +27,7 @@ pub table Refusal    | message: Str {
   feeder_empty       | "There's no pile in the feeder."
   feeder_busy        | "The pile in the feeder has to be run out or stopped first."
   out_of_step        | "The docket isn't at that step."
+  wrong_plates       | "The plates aren't for this pass's inks."
   wrong_inks         | "The readings aren't for this pass's inks."
   nothing_printed    | "Nothing has been printed since the last pull."
   needs_closing_pull | "The last sheets printed still need a pull."

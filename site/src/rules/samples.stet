@@ -1,5 +1,5 @@
 // The shift that a first visit walks in on. It's recorded by the same rules as any other.
-import ./ink { Ink }
+import ./ink { Ink, Units }
 import ./journal { Correction, Journal }
 import ./operation { Operation }
 import ./readings { InkReading, Sample, on_target }
@@ -87,7 +87,7 @@ fn record_shift(now: Moment) -> Journal {
 fn menu_work() -> List<Timed> {
   inks = menu.passes[0].inks()
   [
-    (:issue(0, 980), 4), (:begin(0), 9), (:hang_plates, 3), (:load(0), 5),
+    (:issue(0, 980), 4), (:begin(0), 9), (plates_of(menu.passes[0]), 3), (:load(0), 5),
     (:check_register(0.60, 45), 6), (:check_register(0.25, 40), 5), (:check_register(0.08, 25), 4),
     (:read_inks(on_target(inks), 30), 9), (:pull(500, usual_sample(inks)), 6), (:run_out(0, 12), 1),
     (:pull(none, usual_sample(inks)), 12), (:wash_up(false, true), 5),
@@ -114,7 +114,7 @@ fn program_work() -> List<Timed> {
 fn set_up(pass: Size) -> List<Timed> {
   [
     (:begin(pass), 10),
-    (:hang_plates, 3),
+    (plates_of(program.passes[pass]), 3),
     (:load(0), 4),
     (:check_register(0.30, 15), 4),
     (:check_register(0.05, 15), 5),
@@ -137,6 +137,11 @@ fn whole_pass(pass: Size) -> List<Timed> {
   work.push((:wash_up(true, true), 90))
   for pile in 0..3 { work.push((:rub(pile, true), 1)) }
   work
+}
+
+// In this shift, the docket always names unit 1 for a pass's first ink.
+fn plates_of(pass: Pass) -> Operation {
+  :hang_plates_in(Units { first: pass.ink, second: pass.second_ink })
 }
 
 fn usual_sample(inks: [Ink]) -> Sample {

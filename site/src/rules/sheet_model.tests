@@ -3,7 +3,7 @@
 import random
 import ./edition { Edition, current_edition }
 import ./examples { good_sample, leaflet }
-import ./ink { Density }
+import ./ink { Density, Units }
 import ./job { Job }
 import ./operation { Operation }
 import ./readings { InkReading, Millimeters, Sample, Tolerances }
@@ -139,6 +139,8 @@ pub fn Model.allows(
     :issue(pile, sheets) => pile == @skids.size and sheets > 0
     :begin(pass) => @step == :off_press and pass < 2 and @skids.any(it => it.can_have(pass, now))
     :hang_plates => @step == :plates
+    :hang_plates_in(places) =>
+      @step == :plates and places.both() is [some(:black), none] | [none, some(:black)]
     :load(pile) => @step is :register | :color | :printing
       and not is_partway
       and @feeder != pile
@@ -190,7 +192,7 @@ pub fn Model.follow(edit self, operation: Operation, now: Moment, edition: Editi
   match operation {
     :issue(_, sheets) => @skids.push(Skid { sheets: List.filled(sheets, Sheet {}) })
     :begin(pass) => (@step, @pass) = (:plates, pass)
-    :hang_plates => @step = :register
+    :hang_plates | :hang_plates_in(_) => @step = :register
     :load(pile) => (@feeder, @counter) = (pile, 0)
     :check_register(_, used) | :read_inks(_, used) => {
       @feed(used, :spoiled)
@@ -286,6 +288,15 @@ fn random_stop(model: Model, pile: Size, edit rng: random.Rng) -> Operation {
   :stop(pile, rest, max(0, lowest + rng.below(8)), rng.below(3), reason)
 }
 
+// The last two aren't for a pass in black.
+const plates: List<Operation> = [
+  :hang_plates,
+  :hang_plates_in(Units { first: :black }),
+  :hang_plates_in(Units { second: :black }),
+  :hang_plates_in(Units { first: :green }),
+  :hang_plates_in(Units { first: :black, second: :black }),
+]
+
 // Most of these are refused at any one time. The readings fall on both sides of the tolerances.
 pub fn attempts(model: Model, edit rng: random.Rng) -> List<Operation> {
   (pile, count) = (rng.below(model.skids.size + 1), rng.below(15))
@@ -295,7 +306,7 @@ pub fn attempts(model: Model, edit rng: random.Rng) -> List<Operation> {
   counter = model.feeder.map(_ => max(0, model.counter + count - 1))
   var choices: List<Operation> = [
     :begin(rng.below(3)),
-    :hang_plates,
+    plates[count % plates.size],
     :load(pile),
     :check_register(register, count % 2),
     :read_inks(inks, 1),

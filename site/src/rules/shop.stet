@@ -56,6 +56,10 @@ pub fn Shop.apply(
   // The press has the inks of the last plates that were hung, apart from any that were washed out.
   claim if succeeds {
     @units == match (operation, (old @jobs[job]).pass_on_press()) {
+      (:hang_plates_in(places), _) => Units {
+        first: if places.first is some(ink) { ink } else { old @units.first },
+        second: if places.second is some(ink) { ink } else { old @units.second },
+      }
       (:hang_plates, some(pass)) => (old @units).inked_for(pass.ink, pass.second_ink)
       (:wash_up(first, second), _) => Units {
         first: if first { none } else { old @units.first },
@@ -70,6 +74,7 @@ pub fn Shop.apply(
   @jobs[job].apply(operation, now, edition)
 
   if operation is :wash_up(first, second) { @units = @units.washed(first, second) }
+  if operation is :hang_plates_in(places) { @units = @units.inked(places) }
   if operation is :hang_plates and @jobs[job].pass_on_press() is some(pass) {
     @units = @units.inked_for(pass.ink, pass.second_ink)
   }

@@ -73,6 +73,23 @@ test "correcting an earlier wash-up doesn't move the ink that's printing" {
   expect units(tab) == ["Unit 1 Clean", "Unit 2 Clean"]
 }
 
+// Black goes in unit 1 after unit 2 is said to have been washed, and then it turns out not to be.
+test "if a correction leaves an ink in both units, the docket names one of them for its plate" {
+  (black, cyan) = (Pass { side: :front, ink: :black }, Pass { side: :front, ink: :cyan })
+  tab = open_jobs([[Pass { ..cyan, second_ink: :black }], [black]])
+  click_each(tab, ["Begin pass 1", "The plates are hung", "Wash up early", "Wash unit 1"])
+  click_each(tab, ["Wash unit 2", "End the pass"])
+  go_to(tab, 1)
+  click_each(tab, ["Begin pass 1", "The plates are hung", "Wash up early", "End the pass"])
+  go_to(tab, 0)
+  correct_wash_up(tab, "4", ["Wash unit 2"])
+  expect units(tab) == ["Unit 1 Black", "Unit 2 Black"]
+  go_to(tab, 1)
+  tab.click("Begin pass 1")
+  expect plates(tab)
+    == ["Unit 1: Black is already in. Hang its plate.", "Unit 2: not used. Keep it off impression."]
+}
+
 // What the operator did for one job. `inked` has the ink that the docket named for each unit.
 type Setup {
   inked: List<Ink?>,

@@ -10,19 +10,21 @@ import ./entry_form { EntryForm }
 import ./turning { TurningDialog }
 
 pub view PlatesStep(id: Size, pass: Pass) {
+  live places = pressroom.shop.units.places_for(pass.ink, pass.second_ink)
+
   <ul class="plates">
-    for line in plate_instructions(pressroom.shop.units, pass) { <li>{line}</li> }
+    for line in plate_instructions(pressroom.shop.units, @places) { <li>{line}</li> }
     <li>"Check the plates against the signed proof of the {pass.side.name}."</li>
   </ul>
-  <EntryForm id={id} template={:hang_plates} button="The plates are hung"/>
+  <EntryForm id={id} template={:hang_plates_in(@places)} button="The plates are hung"/>
 }
 
-fn plate_instructions(units: Units, pass: Pass) -> List<Text> {
+fn plate_instructions(units: Units, places: Units) -> List<Text> {
   var lines = List<Text>()
-  for unit, wanted in units.inked_for(pass.ink, pass.second_ink).both() {
+  for unit, wanted in places.both() {
     work = match (units.both()[unit], wanted) {
-      (_, none) => "not used."
-      (_, some(ink)) if not pass.inks().has(ink) => "not used. Keep it off impression."
+      (none, none) => "not used."
+      (some(_), none) => "not used. Keep it off impression."
       (none, some(ink)) => "ink up with {ink.label}, and hang its plate."
       (some(loaded), some(ink)) if loaded == ink => "{ink.label} is already in. Hang its plate."
       (some(loaded), some(ink)) =>
