@@ -1,6 +1,7 @@
 // The page takes the counter to start from zero at each load, and to leave out the make-ready.
 import test_tabs { BrowserTab, css }
-import ../rules/examples { two_sided_notice }
+import ../rules/examples { good_sample, two_sided_notice }
+import ../rules/operation { Operation }
 import ../steps { begin_stop, click_each, open_job, pull }
 
 with test_tabs
@@ -45,4 +46,55 @@ test "the docket says to zero the counter after the make-ready, and again for th
 
   click_each(tab, ["Load pile B", "It's loaded"])
   expect docket_says(tab, "Zero the counter before you print pile B")
+}
+
+// This has each way that a pile comes to be printed. Beside each step is the pile, if any, that's
+// then about to print from a counter of zero.
+fn loads() -> List<(Operation, Text?)> {
+  (good, inks) = (good_sample(), good_sample().inks)
+  [
+    (:load(0), none), (:check_register(0.05, 20), none), (:read_inks(inks, 40), "A"),
+    // Another pile takes the place of the one that had the make-ready.
+    (:load(1), "B"), (:pull(100, good), none), (:stop(1, 2, 200, 0, "Jam"), none),
+    // The rest goes back in, and its first pull judges only the pile before it.
+    (:load(2), "C"), (:pull(0, good), "C"), (:pull(50, good), none), (:run_out(2, 0), none),
+    (:pull(none, good), none), (:wash_up(false, false), none),
+    // The pile that was put back has a second make-ready.
+    (:begin(0), none), (:hang_plates, none), (:load(0), none), (:check_register(0.05, 0), none),
+    (:read_inks(inks, 0), "A"), (:pull(1, good), none),
+  ]
+}
+
+fn open_after(steps: Size) -> BrowserTab {
+  start: List<Operation> = [:issue(0, 1000), :issue(1, 500), :begin(0), :hang_plates]
+  open_job(two_sided_notice(), start + loads()[..steps].map(step => step.0))
+}
+
+test "each load is told to zero the counter, until a pull has counted some of it" {
+  step = each(0..loads().size)
+  tab = open_after(step + 1)
+  if loads()[step].1 is some(pile) {
+    expect docket_says(tab, "Zero the counter before you print pile {pile}")
+  } else {
+    expect not tab.has_text(css(".docket"), "Zero the counter before")
+  }
+}
+
+test "every form that asks for a counter says that it leaves out the make-ready" {
+  tab = open_after(loads().size)
+  var counters = 0
+  for button in [Text("Stop pile A"), "Pile A has run out"]
+      + List.filled_by(4 + loads().size, entry => "Correct entry {entry + 1}") {
+    if button == "Correct entry 1" { tab.click("Job record") }
+    tab.click(button)
+    if tab.count(css(`dialog [aria-label="Counter"]`)) > 0 {
+      expect counter_leaves_out_make_ready(tab, "dialog")
+      counters += 1
+    }
+
+    tab.click("Cancel")
+  }
+
+  // They're a new stop, a recorded one and four pulls.
+  expect counters == 6
 }
