@@ -13,7 +13,7 @@ It's a web page with no server, written in Stet. **Stet's pages are experimental
 
 The first visit opens in the middle of a sample shift. Pass 3 of a festival program is running, a failed pull has held 192 sheets in two piles, and the job is short unless enough of them can be saved.
 
-- **Follow the docket.** Its current step has the form that's needed. Zero the press counter for each pile, and enter it with each pull.
+- **Follow the docket.** Its current step has the form that's needed. It says to zero the press counter for each load, after any make-ready and before printing. So the counter that's entered with a pull or a stop leaves out the make-ready.
 - **Stop a pile partway** with the button beside its run-out. The form shows what the job would have to spare after a wash-up, and the unprinted rest becomes a new pile.
 - **Tend the piles.** Each has a timer, a rub check and its held sheets. *Hold sheets* is for a fault that's found late. *Gripper and guide* shows how it's turned, and so does loading it.
 - **Send unused paper back** with *Return to stock* on a white pile. The form shows what the job would have to spare.

@@ -19,9 +19,7 @@ pub view Fields(template: Operation, tolerances: Tolerances, edit draft: Draft) 
         <SheetsField label="Sheets used" count={edit @draft.spoiled}/>
       }
       :pull(counter, sample) => {
-        if counter is not none {
-          <SheetsField label="Counter" hint="From 0 on each pile" count={edit @draft.sheets}/>
-        }
+        if counter is not none { <CounterField counter={edit @draft.sheets}/> }
         <RegisterField tolerances={tolerances} register={edit @draft.register}/>
         <DensityFields
           inks={sample.inks}
@@ -32,7 +30,7 @@ pub view Fields(template: Operation, tolerances: Tolerances, edit draft: Draft) 
       }
       :run_out(_, _) => <SheetsField label="Sheets jammed" count={edit @draft.spoiled}/>
       :stop(_, _, _, _, _) => {
-        <SheetsField label="Counter" count={edit @draft.sheets}/>
+        <CounterField counter={edit @draft.sheets}/>
         <SheetsField label="Sheets jammed" count={edit @draft.spoiled}/>
         <WordsField label="Reason for the stop" words={edit @draft.words}/>
       }
@@ -68,6 +66,10 @@ pub view Fields(template: Operation, tolerances: Tolerances, edit draft: Draft) 
       else => {}
     }
   </div>
+}
+
+view CounterField(edit counter: Sheets?) {
+  <SheetsField label="Counter" hint="It leaves out the make-ready" count={edit @counter}/>
 }
 
 view DensityFields(inks: List<InkReading>, tolerances: Tolerances, edit densities: List<Density?>) {

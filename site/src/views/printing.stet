@@ -33,6 +33,11 @@ view Feeder(id: Size, job: Job, run: Run, index: Size, sample: Sample) {
   live name = pile_name(index)
   live total = @pile.counter + @pile.unprinted
 
+  if @pile.counter == 0 {
+    <p class="alert">
+      "Zero the counter before you print pile {@name}, and after the make-ready if it had one."
+    </p>
+  }
   <div class="feeder">
     <p>
       <b>"Pile {@name}"</b>

@@ -9,6 +9,8 @@ import ../rules/ticket { Pass }
 import ./entry_form { EntryForm }
 import ./turning { TurningDialog }
 
+const when_to_zero = "Zero the counter after the make-ready, before you print."
+
 pub view PlatesStep(id: Size, pass: Pass) {
   live places = pressroom.shop.units.places_for(pass.ink, pass.second_ink)
 
@@ -62,10 +64,12 @@ pub view PileChoice(id: Size, job: Job, pass: Size) {
 
 pub view RegisterStep(id: Size) {
   <p>"Run a few sheets, and measure the mark that's furthest out. The sheets used are spoiled."</p>
+  <p>{when_to_zero}</p>
   <EntryForm id={id} template={:check_register(0, 0)} button="Record the register"/>
 }
 
 pub view ColorStep(id: Size, pass: Pass) {
   <p>"Read each solid on the color bar. Printing starts once they're all within tolerance."</p>
+  <p>{when_to_zero}</p>
   <EntryForm id={id} template={:read_inks(on_target(pass.inks()), 0)} button="Record the readings"/>
 }
