@@ -2,7 +2,7 @@ import test_tabs { BrowserTab, css, open_tab }
 import ../rules/examples { good_sample, leaflet, ready_to_print, two_sided_notice }
 import ../rules/operation { Operation }
 import ../rules/ticket { Ticket, Turn }
-import ../steps { click_each, make_ready, open_job, pull, stop }
+import ../steps { click_each, make_ready, open_job, pull, run_out, stop }
 
 with test_tabs
 
@@ -155,4 +155,40 @@ test "white paper that was put back was never turned" {
   tab = open_job(leaflet(), ready_to_print() + [Operation.wash_up(false, false)])
   tab.click("Gripper and guide edges of pile A")
   expect tab.is_visible("Don't turn the pile. Keep its front face up.")
+}
+
+const wait_to_turn = "Don't turn the pile until you load it."
+
+// Piles of 1,000 and 500 have had their front printed, and are still wet.
+fn two_piles_printed(turn: Turn) -> BrowserTab {
+  front: List<Operation> = [
+    :run_out(0, 0), :issue(1, 500), :load(1), :run_out(1, 0), :pull(none, good_sample()),
+    :wash_up(false, false),
+  ]
+  open_job(Ticket { ..two_sided_notice(), turn }, ready_to_print() + front)
+}
+
+fn warnings_for(tab: BrowserTab, pile: Str) -> List<Text> {
+  tab.click("Gripper and guide edges of pile {pile}")
+  warnings = tab.texts(css("dialog .alert"))
+  tab.press("escape")
+  warnings
+}
+
+test "a pile isn't to be turned until it's loaded" {
+  tab = two_piles_printed(:sideways)
+  click_each(tab, ["Next timer", "Clean rub on pile A", "Clean rub on pile B"])
+  expect warnings_for(tab, "A") == [wait_to_turn] and warnings_for(tab, "B") == [wait_to_turn]
+
+  click_each(tab, ["Begin pass 2", "The plates are hung"])
+  click_each(tab, ["Turn and load pile A", "It's turned and loaded"])
+  make_ready(tab)
+  pull(tab, "300", [("Black", "1.70")])
+  expect warnings_for(tab, "B") == [wait_to_turn]
+
+  run_out(tab, "A")
+  expect warnings_for(tab, "B") == []
+  tab.click("Gripper and guide edges of pile B")
+  expect tab.is_visible("Turn the pile side to side, like a page, so that its back is face up.")
+  expect tab.is_visible("It's turned and loaded")
 }
