@@ -192,3 +192,37 @@ test "a pile isn't to be turned until it's loaded" {
   expect tab.is_visible("Turn the pile side to side, like a page, so that its back is face up.")
   expect tab.is_visible("It's turned and loaded")
 }
+
+// The page learns of a turn only from a load, so it mustn't ask for one at any other time.
+test "at every step, a diagram that shows a turn can record it, or else says to wait" {
+  set_time_limit(120s)
+  tab = two_piles_printed(each(Turn.sideways, Turn.tumble))
+  for step in [
+    "+10 min", "Next timer", "Clean rub on pile A", "Begin pass 2", "The plates are hung",
+    "Clean rub on pile B", "load", "set up", "pull", "stop", "pull", "Wash up early",
+  ] {
+    match step {
+      "load" => click_each(tab, ["Turn and load pile A", "It's turned and loaded"])
+      "set up" => make_ready(tab)
+      "pull" => pull(tab, if tab.is_visible("Counter") { "300" } else { "" }, [("Black", "1.70")])
+      "stop" => stop(tab, "A", 400)
+      "Wash up early" => click_each(tab, [step, "End the pass"])
+      else => tab.click(step)
+    }
+
+    for pile in ["A", "B", "C"] {
+      if not tab.is_visible("Gripper and guide edges of pile {pile}") { continue }
+      tab.click("Gripper and guide edges of pile {pile}")
+      shows_turn = tab.count(css("dialog [data-turn]")) > 0
+      can_load = tab.count(css("dialog form")) > 0
+      expect tab.is_visible(wait_to_turn) == (shows_turn and not can_load)
+      tab.press("escape")
+    }
+  }
+}
+
+test "a pile that's to be turned still says why it isn't ready" {
+  tab = two_piles_printed(:tumble)
+  expect warnings_for(tab, "A")
+    == [wait_to_turn, "Leave it where it is for now. The pile's drying timer hasn't ended."]
+}
