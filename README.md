@@ -15,7 +15,7 @@ The first visit opens in the middle of a sample shift. Pass 3 of a festival prog
 
 - **Follow the docket.** Its current step has the form that's needed. It says to zero the press counter for each load, after any make-ready and before printing. So the counter that's entered with a pull or a stop leaves out the make-ready.
 - **Stop a pile partway** with the button beside its run-out. The form shows what the job would have to spare after a wash-up, and the unprinted rest becomes a new pile.
-- **Tend the piles.** Each has a timer, a rub check and its held sheets. *Hold sheets* is for a fault that's found late. *Gripper and guide* shows how it's turned, and so does loading it.
+- **Tend the piles.** Each has a timer, a rub check and its held sheets. *Hold sheets* is for a fault that's found late. *Gripper and guide* shows how it's turned, and so does loading it. A pile is turned only as it's loaded, so a diagram that shows a turn and has no button to load says to wait.
 - **Send unused paper back** with *Return to stock* on a white pile. The form shows what the job would have to spare.
 - **Move the clock** from the top bar. *Next timer* skips to the next pull or the end of a pile's drying. While piles dry, the docket ranks the other jobs for the loaded inks.
 - **If the job is short,** *Make it up* issues a pile that starts from pass 1, and *Deliver short* records a smaller order that the customer has agreed to.

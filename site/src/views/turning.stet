@@ -14,10 +14,15 @@ pub view TurningDialog(id: Size, job: Job, pile: Size, on.close) {
   live name = pile_name(pile)
   live is_turned = job.piles[pile].is_turned or job.piles[pile].passes_done > @pass
   live handling = handling_for(job.ticket, @pass, @is_turned)
+  live can_load = job.can_load(pile, pressroom.now)
   live title = "Pile {@name}, before pass {@pass + 1}"
 
   <dialog.Dialog class="roomy" aria-label={@title} on.close={on.close()}>
     <h2>{@title}</h2>
+    // Only a load records a turn, so a pile that was turned sooner would be turned again.
+    if @handling.turn is not none and not @can_load {
+      <p class="alert warning">"Don't turn the pile until you load it."</p>
+    }
     <div class="diagram" class.single={@is_turned}>
       if not @is_turned {
         <Plan
@@ -38,7 +43,7 @@ pub view TurningDialog(id: Size, job: Job, pile: Size, on.close) {
     <ol class="instructions">
       for line in instructions(@handling, @is_turned) { <li>{line}</li> }
     </ol>
-    if job.can_load(pile, pressroom.now) {
+    if @can_load {
       <EntryForm
         id={id}
         template={:load(pile)}
