@@ -1,6 +1,10 @@
 import test_tabs { BrowserTab, css, open_tab }
-import ../rules/examples { good_sample }
-import ../steps { correct, in_hand, last_rows, open_at_printing, pull, run_out, winter_menu }
+import ../rules/examples { good_sample, ready_to_print, two_sided_notice }
+import ../rules/operation { Operation }
+import ../steps {
+  click_each, correct, in_hand, last_rows, make_ready, open_at_printing, open_job, pull, run_out,
+  stop, winter_menu,
+}
 
 with test_tabs
 
@@ -121,6 +125,39 @@ test "a pull that would undo a pass's beginning mentions the feeder only for the
 
   expect advice_on_failing(tab, "8")
     .ends_with("{advice} Pile A is in the feeder, so stop the pile or run it out first.")
+}
+
+// Entry 7 is the first of `front`.
+fn loaded_for_the_back(front: [Operation]) -> BrowserTab {
+  tab = open_job(two_sided_notice(), ready_to_print() + front + [Operation.wash_up(false, false)])
+  click_each(tab, ["Next timer", "Clean rub on pile A", "Begin pass 2", "The plates are hung"])
+  click_each(tab, ["Turn and load pile A", "It's turned and loaded"])
+  tab
+}
+
+test "the advice for a late fault names the rest of a pile that was stopped on a later pass" {
+  tab = loaded_for_the_back([:pull(1000, good_sample()), :run_out(0, 0)])
+  make_ready(tab)
+  pull(tab, "600", [("Black", "1.70")])
+  stop(tab, "A", 600)
+  click_each(tab, ["Load pile B", "It's loaded"])
+  expect advice_on_failing(tab, "7").ends_with(
+    "use Hold sheets on piles A and B instead. Pile B is printing, so stop it or run it out first. "
+      + "If you stop it, hold sheets in its rest too."
+  )
+}
+
+test "the advice for a late fault can be followed in make-ready, and leaves out a white rest" {
+  tab = loaded_for_the_back([:pull(800, good_sample()), :stop(0, 1, 800, 0, "Rush job")])
+  expect advice_on_failing(tab, "7").ends_with(
+    "use Hold sheets on pile A instead. Pile A is in make-ready, so use Wash up early first."
+  )
+  click_each(tab, ["Wash up early", "End the pass", "Hold sheets in pile A"])
+  tab.type("Sheets to hold", "800")
+  tab.type("Reason for the hold", "Slur")
+  tab.click("Hold them")
+  expect tab.texts(css(".counts"))
+    == ["0 good · 800 held · 0 spoiled", "200 good · 0 held · 0 spoiled"]
 }
 
 test "on a closed job, a pull that can't be failed points to a note" {
