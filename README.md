@@ -36,7 +36,6 @@ Everything is kept in the browser's storage, which has room for some hundreds of
 - **If another job has piles ready for two passes, the earlier is suggested,** even if the later suits the loaded inks.
 - **There's no going back to an earlier build,** so reload any tab that still has one. Such a build can't read a record with a kind of entry that it doesn't know, such as a stop, a return or plates that name their units. If one from before *Hold sheets* saves any other, every pull in it goes back to the old rule.
 - **Plates that were saved by an earlier build don't say which units their inks went into.** The page works that out from the wash-ups before them, so correcting one of those can still move such an ink to the other unit, or bring it back after it was washed out. Check *Inks on the press* after such a correction.
-- **A pile that's still in make-ready can't be stopped or run out,** though a refused correction may say to. *Wash up early* puts it back, and *Hold sheets* is then offered.
 - **A downloaded record can't be loaded back.**
 - **A half-typed form is lost** on a reload, or on going to another job.
 
@@ -127,7 +126,8 @@ Two kinds of test cover much of what the proofs leave. An *edition* is a version
 - **A sort saves the newer sheets first and spoils the older first,** when a pile's held sheets date from both sides of the last good pull.
 - **A write-off of printed sheets** takes first those that no pull could hold, then those sorted since the last good pull, and unjudged ones last.
 - **A write-off from the pile in the feeder says whether its sheets were printed on this pass.** Unprinted ones shorten the run. Printed ones come from the good sheets that a pull has counted, and leave the number still to print alone. A correction can change the kind.
-- ***Hold sheets* moves good sheets to held,** in a write-off's order, and leaves the timer and rub check alone. It needs an open job, a reason and from 1 sheet up to the pile's good ones, and is refused for a pile that has unjudged sheets. It isn't offered for the pile in the feeder, nor suggested on a closed job. A refused correction that points to it for the pile in the feeder says to stop the pile or run it out first.
+- ***Hold sheets* moves good sheets to held,** in a write-off's order, and leaves the timer and rub check alone. It needs an open job, a reason and from 1 sheet up to the pile's good ones, and is refused for a pile that has unjudged sheets. It isn't offered for the pile in the feeder, nor suggested on a closed job.
+- **A refused correction that points to *Hold sheets* names the piles to hold.** They're those in which the pull would have held sheets, and those split from one of them on a later pass, and no others. If one is printing, it says to stop it or run it out first, and to hold the rest that a stop would make. If one is in make-ready, it says to use *Wash up early*.
 - **A stop splits the pile that's printing.** The printed part keeps the letter, every sheet up to the counter, and all the held and spoiled ones, with the jam. It moves on a pass and dries, as after a run-out. The rest takes the next letter, keeps the timer and rub check that it was loaded with, and is then like any other pile.
 - **A stop judges nothing,** and leaves the pass on the press. It needs a reason, a counter that's above zero and not below this load's last pull, and at least one sheet left to print.
 - **A stop's counter, jam and reason can be corrected,** and it can be struck out and restored. No correction changes a pile's letter, so a stop can't be struck out while there's a later pile.
@@ -153,6 +153,7 @@ Two kinds of test cover much of what the proofs leave. An *edition* is a version
 - **White paper can be held by hand too.** A pile that's used up has no buttons.
 - **A rub check waits for the timer,** and a smear starts another.
 - **A correction takes effect at its entry's place,** and later counts are worked out again. If a later entry would become impossible, the correction is refused and that entry is named. A note, a hold or a write-off can still record what happened.
+- **A good pull that's struck out, or has its counter lowered, holds nothing itself.** If that's refused because a later pull would hold more, the advice names the piles in which it would.
 - **A change of tolerances applies from then on,** and can't be corrected. Change them again instead. Nor can another entry be corrected into one.
 - **An ink may run in either unit.** The order in which two inks go down is left to the operator. There are seven inks, each with a fixed target density.
 - **The clock's buttons only move it forward.** It stays ahead until *Start over*. A move's line has the time that the clock was moved from.

@@ -1,29 +1,27 @@
 // Why a correction was refused, and what to do instead.
+import ./rules/job { Job }
 import ./rules/journal { Conflict, Journal }
+import ./rules/late_fault { Change, doubtful_piles }
 import ./rules/pile { pile_name }
 import ./rules/shop { Shop }
 
-pub fn explain(journal: Journal, shop: Shop, conflict: Conflict, corrected: Size) -> Text {
-  if conflict.entry == corrected { return conflict.refusal.message }
+// `shop` is the journal's.
+pub fn explain(journal: Journal, shop: Shop, conflict: Conflict, change: Change) -> Text {
+  if conflict.entry == change.entry { return conflict.refusal.message }
   job = journal.entries[conflict.entry].job
-  place = if job == journal.entries[corrected].job {
+  place = if job == journal.entries[change.entry].job {
     ""
   } else {
     " of {journal.tickets[job].title}"
   }
 
-  is_late_fault = journal.entries[corrected].original is :pull(_, _)
+  is_late_fault = journal.entries[change.entry].original is :pull(_, _)
     and journal.entries[conflict.entry].standing() is some(:begin(_) | :load(_))
     and conflict.refusal is :no_pile_ready | :not_sorted
   advice = if is_late_fault and not shop.jobs[job].is_open() {
     "The job is closed, so add a note instead."
   } else if is_late_fault {
-    hold = "If the pile has gone through again, use Hold sheets on it instead."
-    if shop.jobs[job].feeder() is some(fed) and relied_on(journal, conflict.entry, fed) {
-      "{hold} Pile {pile_name(fed)} is in the feeder, so stop the pile or run it out first."
-    } else {
-      hold
-    }
+    how_to_hold(shop.jobs[job], doubtful_piles(journal, change, conflict.entry))
   } else {
     "Correct that entry first, or add a note."
   }
@@ -32,20 +30,21 @@ pub fn explain(journal: Journal, shop: Shop, conflict: Conflict, corrected: Size
     + "{conflict.refusal.message} {advice}"
 }
 
-// Whether the entry loaded this pile, or began a pass that it was ready for.
-fn relied_on(journal: Journal, position: Size, index: Size) -> Bool {
-  entry = journal.entries[position]
-  match entry.standing() {
-    some(:load(loaded)) => loaded == index
-    some(:begin(pass)) => {
-      shop = journal.shop_before(position) catch _ {
-        panic("only a journal that replays is ever kept")
-      }
-
-      shop.jobs[entry.job].piles.get(index) is some(pile)
-        and pile.awaits(pass)
-        and pile.is_ready(entry.at)
-    }
-    else => false
+fn how_to_hold(job: Job, piles: [Size]) -> Text {
+  hold = "For a fault that's found late, use Hold sheets on {pile_list(piles)} instead."
+  run = job.run else return hold
+  fed = piles.first_where(pile => run.feeder == pile) else return hold
+  if run.stage == :printing {
+    "{hold} Pile {pile_name(fed)} is printing, so stop it or run it out first. "
+      + "If you stop it, hold sheets in its rest too."
+  } else {
+    "{hold} Pile {pile_name(fed)} is in make-ready, so use Wash up early first."
   }
 }
+
+fn pile_list(piles: [Size]) -> Text {
+  (names, last) = (piles.map(pile_name), piles.size - 1)
+  if last == 0 { "pile {names[0]}" } else { "piles {names[..last].join(", ")} and {names[last]}" }
+}
+
+expect pile_list([1]) == "pile B" and pile_list([0, 2, 3]) == "piles A, C and D"

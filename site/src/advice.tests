@@ -17,7 +17,10 @@ fn advice_for(journal: Journal, doubt: Doubt) -> Text {
   var tried = copy journal
   correction = Correction { at: Clock.now(), reason: "Slur", operation: doubt.failed }
   tried.correct(doubt.entry, correction) catch conflict {
-    return explain(journal, journal.shop(), conflict, doubt.entry)
+    return explain(journal, journal.shop(), conflict, Change {
+      entry: doubt.entry,
+      operation: doubt.failed,
+    })
   }
 
   ""

@@ -64,9 +64,6 @@ pub fn Journal.shop(self) -> Shop {
   replay(@tickets, @entries)
 }
 
-// The shop as it stood just before this entry.
-pub fn Journal.shop_before(self, entry: Size) -> Shop { replay(@tickets, @entries[..entry]) }
-
 // The latest version of each entry takes effect, at the entry's own place and time. This is none
 // if any of them breaks a rule.
 spec fn replayed(tickets: [Ticket], entries: [Entry]) -> Shop? {

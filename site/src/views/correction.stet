@@ -4,6 +4,7 @@ import ../advice { explain }
 import ../draft { Draft, write_off_template }
 import ../pressroom
 import ../record { Line }
+import ../rules/late_fault { Change }
 import ../rules/operation { Operation }
 import ./entry_form { Problem }
 import ./fields { Fields, WordsField }
@@ -39,7 +40,8 @@ pub view CorrectionDialog(line: Line, on.close) {
 
   fn correct_to(operation: Operation?) {
     pressroom.correct(line.entry, @entry, operation, @reason.trim()) catch conflict {
-      @problem = explain(pressroom.journal, pressroom.shop, conflict, line.entry)
+      change = Change { entry: line.entry, operation }
+      @problem = explain(pressroom.journal, pressroom.shop, conflict, change)
       return
     }
 

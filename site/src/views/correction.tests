@@ -1,5 +1,5 @@
 import test_tabs { BrowserTab, css, open_tab }
-import ../rules/examples { good_sample, ready_to_print, two_sided_notice }
+import ../rules/examples { bad_sample, good_sample, ready_to_print, two_sided_notice }
 import ../rules/operation { Operation }
 import ../steps {
   click_each, correct, in_hand, last_rows, make_ready, open_at_printing, open_job, pull, run_out,
@@ -62,7 +62,7 @@ test "a pull that can't be failed, since its pile has gone through again, points
   tab.click("Record the correction")
   expect tab.texts(css("dialog .alert")) == [
     "Then entry 27 couldn't have happened. The pile has held sheets to sort. "
-      + "If the pile has gone through again, use Hold sheets on it instead.",
+      + "For a fault that's found late, use Hold sheets on pile A instead.",
   ]
 }
 
@@ -90,10 +90,11 @@ fn advice_on_failing(tab: BrowserTab, number: Str) -> Text {
 test "a pull that points to Hold sheets on the pile in the feeder says to take it off first" {
   tab = open_tab("/")
   expect advice_on_failing(tab, "14").ends_with(
-    "use Hold sheets on it instead. Pile B is in the feeder, so stop the pile or run it out first."
+    "use Hold sheets on pile B instead. Pile B is printing, so stop it or run it out first. "
+      + "If you stop it, hold sheets in its rest too."
   )
   run_out(tab, "B")
-  expect advice_on_failing(tab, "14").ends_with("use Hold sheets on it instead.")
+  expect advice_on_failing(tab, "14").ends_with("use Hold sheets on pile B instead.")
 }
 
 // Pile A's pull is entry 8. Pile B is still to be rubbed when pass 2 begins, for pile A alone.
@@ -110,7 +111,7 @@ test "a pull that would undo a pass's beginning mentions the feeder only for the
   }
 
   advice = "No pile is ready for this pass. "
-    + "If the pile has gone through again, use Hold sheets on it instead."
+    + "For a fault that's found late, use Hold sheets on pile A instead."
   expect advice_on_failing(tab, "8").ends_with(advice)
   for button in [
     "Wash up early",
@@ -124,7 +125,7 @@ test "a pull that would undo a pass's beginning mentions the feeder only for the
   }
 
   expect advice_on_failing(tab, "8")
-    .ends_with("{advice} Pile A is in the feeder, so stop the pile or run it out first.")
+    .ends_with("{advice} Pile A is in make-ready, so use Wash up early first.")
 }
 
 // Entry 7 is the first of `front`.
@@ -158,6 +159,23 @@ test "the advice for a late fault can be followed in make-ready, and leaves out 
   tab.click("Hold them")
   expect tab.texts(css(".counts"))
     == ["0 good · 800 held · 0 spoiled", "200 good · 0 held · 0 spoiled"]
+}
+
+// The failed pull on pile B would reach back into pile A. It holds no more of B than it did.
+test "striking out a good pull names the pile in which the next pull would then hold more" {
+  tab = loaded_for_the_back([
+    :pull(1000, good_sample()), :run_out(0, 0), :issue(1, 100), :load(1), :run_out(1, 0),
+    :pull(none, bad_sample()), :sort(1, 100, 0),
+  ])
+  correct(tab, "7", [], button: "Strike it out")
+  expect tab.has_text(css("dialog .alert"), "use Hold sheets on pile A instead.")
+}
+
+test "the advice for a late fault goes by another tab's work, even if this one hasn't heard of it" {
+  (tab, other) = (open_tab("/"), open_tab("/", browser: "other"))
+  stop(other, "B", 200)
+  tab.store(:unsent, "pressroom", other.stored(:unsent, "pressroom"), is_heard: false)
+  expect advice_on_failing(tab, "14").ends_with("use Hold sheets on piles B and D instead.")
 }
 
 test "on a closed job, a pull that can't be failed points to a note" {

@@ -1,0 +1,58 @@
+// A pull can't be corrected to hold sheets that have since gone through again. The operator holds
+// them by hand instead, so he needs to know which piles they may be in by now.
+import ./job { Job }
+import ./journal { Journal }
+import ./operation { Operation }
+
+// What a refused correction would have had its entry say.
+pub data Change { entry: Size, operation: Operation? }
+
+// The piles in which the corrected pull would have held sheets, and those split from them on later
+// passes, in order. `refused` is the first entry that the change made impossible.
+pub fn doubtful_piles(journal: Journal, pull: Change, refused: Size) -> List<Size> {
+  id = journal.entries[pull.entry].job
+  before = job_before(journal, id, pull.entry, [])
+  pulled_on = before.run?.pass else panic("a pull is taken on the press")
+  var piles = more_held(before, job_before(journal, id, pull.entry + 1, [pull]))
+
+  // A good pull that's struck out, or has its counter lowered, leaves more for a later one to hold.
+  if piles.is_empty() {
+    piles = more_held(job_before(journal, id, refused, []), job_before(journal, id, refused, [pull]))
+  }
+
+  var pass = pulled_on
+  for entry in journal.entries[pull.entry..] {
+    if entry.job != id { continue }
+    match entry.standing() {
+      some(:begin(next)) => pass = next
+      some(:stop(pile, rest, _, _, _)) if pass > pulled_on and piles.has(pile) => piles.push(rest)
+      else => {}
+    }
+  }
+
+  piles
+}
+
+fn more_held(before: Job, after: Job) -> List<Size> {
+  var piles = List<Size>()
+  for index, pile in before.piles {
+    if after.piles[index].held > pile.held { piles.push(index) }
+  }
+
+  piles
+}
+
+// The job as it would have stood just before the entry at `end`, with these changes.
+fn job_before(journal: Journal, id: Size, end: Size, changes: [Change]) -> Job {
+  var job = Job(journal.tickets[id])
+  for position, entry in journal.entries[..end] {
+    if entry.job != id { continue }
+    change = changes.first_where(it => it.entry == position)
+    operation = (if change is some(it) { it.operation } else { entry.standing() }) else continue
+    job.apply(operation, entry.at, entry.edition) catch _ {
+      panic("no entry before the refused one breaks a rule")
+    }
+  }
+
+  job
+}
