@@ -52,6 +52,9 @@ type Shift {
   // refused.
   holds_changed: Int = 0,
   contradicted: Int = 0,
+  // These count the misread counters that were put right, and that couldn't be.
+  counters_corrected: Int = 0,
+  counters_refused: Int = 0,
 }
 
 fn Shift.work(edit self, edit rng: random.Rng, now: Moment) {
@@ -107,6 +110,52 @@ fn Shift.correct(edit self, edit rng: random.Rng, now: Moment) {
   @book = book
 }
 
+// Each stop that was made at its load's last pull, with that pull and their counter.
+fn Shift.shared_counters(self) -> List<(Size, Size, Int)> {
+  var found = List<(Size, Size, Int)>(), last_pulls: List<(Size, Int)?> = [none, none]
+  for entry, written in @book {
+    match (written.latest(), last_pulls[written.job]) {
+      (some(:load(_)), _) => last_pulls[written.job] = none
+      (some(:pull(some(counter), _)), _) => last_pulls[written.job] = (entry, Int(counter))
+      (some(:stop(_, _, counter, _, _)), some((pull, pulled_at))) if counter == pulled_at =>
+        found.push((pull, entry, pulled_at))
+      else => {}
+    }
+  }
+
+  found
+}
+
+fn Written.recounted(self, counter: Int) -> Operation {
+  match @latest() {
+    some(:pull(_, sample)) => :pull(counter, sample)
+    some(:stop(pile, rest, _, jammed, reason)) => :stop(pile, rest, counter, jammed, reason)
+    else => panic("only a pull or a stop has a counter")
+  }
+}
+
+// A counter that was misread for both a pull and a stop can be put right, exactly when the record
+// would then be possible.
+fn Shift.correct_counters(edit self, edit rng: random.Rng, now: Moment) {
+  (pull, stop, misread) = @shared_counters().last() else return
+  counter = max(0, misread + (1 + rng.below(4)) * if rng.below(2) == 0 { 1 } else { -1 })
+  var book = copy @book
+  for entry in [pull, stop] { book[entry].versions.push(@book[entry].recounted(counter)) }
+  models = follow_all(book) catch _ {
+    @counters_refused += 1
+    return
+  }
+
+  order = if counter > misread { [stop, pull] } else { [pull, stop] }
+  for entry in order {
+    correction = Correction { at: now, reason: "Misread", operation: book[entry].latest() }
+    expect refused_at(edit @journal, entry, correction) is none
+  }
+
+  (@book, @models) = (book, models)
+  @counters_corrected += 1
+}
+
 fn refused_at(edit journal: Journal, entry: Size, correction: Correction) -> Size? {
   journal.correct(entry, correction) catch conflict { return conflict.entry }
   none
@@ -146,6 +195,7 @@ fn checked_shift(seed: u64) -> Shift {
   for step in 0..400 {
     now += 5m * rng.below(3)
     if rng.below(4) > 0 { shift.work(edit rng, now) } else { shift.correct(edit rng, now) }
+    if step % 10 == 0 { shift.correct_counters(edit rng, now) }
     if step < old_steps { shift.backdate() }
     for job, model in shift.models { expect_alike(shift.journal.shop().jobs[job], model, now) }
   }
@@ -162,4 +212,9 @@ test "a corrected journal and its record match the sheet model" (seed: u64) {
 test "some of the random corrections change what's held, and some are contradicted" {
   shifts = List.filled_by(10, seed => checked_shift(u64(seed)))
   expect shifts.any(it => it.holds_changed > 0) and shifts.any(it => it.contradicted > 0)
+}
+
+test "some misread counters are put right, and some can't be" {
+  shifts = List.filled_by(40, seed => checked_shift(u64(seed)))
+  expect shifts.any(it => it.counters_corrected > 0) and shifts.any(it => it.counters_refused > 0)
 }
