@@ -1,7 +1,7 @@
 // Why a correction was refused, and what to do instead.
 import ./rules/job { Job }
-import ./rules/journal { Conflict, Journal }
-import ./rules/late_fault { Change, doubtful_piles }
+import ./rules/journal { Change, Conflict, Journal }
+import ./rules/late_fault { doubtful_piles }
 import ./rules/pile { pile_name }
 import ./rules/shop { Shop }
 

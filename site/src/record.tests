@@ -137,22 +137,29 @@ fn Written.recounted(self, counter: Int) -> Operation {
 // A counter that was misread for both a pull and a stop can be put right, exactly when the record
 // would then be possible.
 fn Shift.correct_counters(edit self, edit rng: random.Rng, now: Moment) {
-  (pull, stop, misread) = @shared_counters().last() else return
+  shared = @shared_counters()
+  for entry in 0..@book.size {
+    pair = shared.first_where(it => it.0 == entry or it.1 == entry)
+    expect @journal.counter_partner(entry) == pair.map(it => it.0 + it.1 - entry)
+  }
+
+  (pull, stop, misread) = shared.last() else return
   counter = max(0, misread + (1 + rng.below(4)) * if rng.below(2) == 0 { 1 } else { -1 })
   var book = copy @book
   for entry in [pull, stop] { book[entry].versions.push(@book[entry].recounted(counter)) }
-  models = follow_all(book) catch _ {
+  line = if rng.below(2) == 0 { pull } else { stop }
+  correction = Correction { at: now, reason: "Misread", operation: book[line].latest() }
+  @models = follow_all(book) catch impossible {
+    before = copy @journal
+    expect @journal.correct_both(line, correction) fails Conflict { entry: impossible.entry, .. }
+    expect @journal == before
     @counters_refused += 1
     return
   }
 
-  order = if counter > misread { [stop, pull] } else { [pull, stop] }
-  for entry in order {
-    correction = Correction { at: now, reason: "Misread", operation: book[entry].latest() }
-    expect refused_at(edit @journal, entry, correction) is none
-  }
-
-  (@book, @models) = (book, models)
+  @journal.correct_both(line, correction)
+  expect @journal.entries.map(entry => entry.standing()) == book.map(written => written.latest())
+  @book = book
   @counters_corrected += 1
 }
 

@@ -19,6 +19,9 @@ pub data Entry {
   edition: Edition = :first,
 }
 
+// What a correction would have the entry at this position say.
+pub data Change { entry: Size, operation: Operation? }
+
 // The entry at this position couldn't have happened.
 pub data Conflict { entry: Size, refusal: Refusal }
 
@@ -206,6 +209,58 @@ pub fn Journal.correct(edit self, entry: Size, correction: Correction) {
   }
 
   entries = with_correction(@entries, entry, correction)
+  _ = replay(@tickets, entries)
+  @entries = entries
+}
+
+// The entry whose counter can be corrected along with this one's. For a stop that's its load's last
+// pull, if the two have the same counter, and for that pull it's the stop.
+pub fn Journal.counter_partner(self, entry: Size) -> Size? {
+  own = try @entries.get(entry)
+  match own.standing() {
+    some(:pull(some(counter), _)) => {
+      next = entry + 1 + try @entries[entry + 1..].find_where(it => it.sets_counter_of(own.job))
+      if @entries[next].standing() is some(:stop(_, _, read, _, _)) and read == counter {
+        next
+      } else {
+        none
+      }
+    }
+    some(:stop(_, _, counter, _, _)) => {
+      last = try @entries[..entry].find_last_where(it => it.sets_counter_of(own.job))
+      if @entries[last].standing() is some(:pull(some(read), _)) and read == counter {
+        last
+      } else {
+        none
+      }
+    }
+    else => none
+  }
+}
+
+fn Entry.sets_counter_of(self, job: Size) -> Bool {
+  @job == job and @standing() is some(:load(_) | :pull(_, _) | :stop(_, _, _, _, _))
+}
+
+// Gives this change's counter to its entry's partner.
+pub fn Journal.matching_change(self, change: Change) -> Change? {
+  partner = try @counter_partner(change.entry)
+  counter = try (try change.operation).counter()
+  Change { entry: partner, operation: (try @entries[partner].standing()).with_counter(counter) }
+}
+
+// Corrects an entry, and its partner's counter with it. Each may be impossible without the other,
+// so the journal is replayed only once it has both.
+pub fn Journal.correct_both(edit self, entry: Size, correction: Correction) {
+  other = @matching_change(Change { entry, operation: correction.operation })
+    else fail Conflict { entry, refusal: :not_correctable }
+  if correction.reason.is_blank() { fail Conflict { entry, refusal: :no_reason } }
+  if other.operation == @entries[other.entry].standing() {
+    fail Conflict { entry, refusal: :counter_unchanged }
+  }
+
+  matching = Correction { ..correction, operation: other.operation }
+  entries = with_correction(with_correction(@entries, entry, correction), other.entry, matching)
   _ = replay(@tickets, entries)
   @entries = entries
 }

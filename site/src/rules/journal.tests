@@ -59,6 +59,32 @@ test "correcting a run-out can't change which kind of sheets a write-off took" {
   }
 }
 
+test "only a stop and its own load's last pull, at one counter, are corrected together" {
+  stop = Operation.stop(0, 1, 400, 0, "Rush job")
+  (later, partner) = each<(List<Operation>, Size?)>(
+    ([:pull(400, bad_sample()), :sort(0, 5, 0), stop], pull),
+    ([:pull(399, good_sample()), :note("Tea"), stop], none),
+    // The pull was on another load.
+    (
+      [:pull(400, good_sample()), :stop(0, 1, 500, 0, "Jam"), :load(1), :stop(1, 2, 400, 0, "Jam")],
+      none,
+    ),
+  )
+  expect printing(later).counter_partner(5 + later.size) == partner
+}
+
+test "correcting both counters needs a reason, and another counter" {
+  var journal = printing([:pull(400, good_sample()), :stop(0, 1, 400, 0, "Rush job")])
+  unexplained = Correction { ..to(:pull(410, good_sample())), reason: " " }
+  for (correction, refusal) in [
+    (unexplained, Refusal.no_reason),
+    (to(:pull(400, bad_sample())), Refusal.counter_unchanged),
+    (to(none), Refusal.not_correctable),
+  ] {
+    expect journal.correct_both(pull, correction) fails Conflict { entry: pull, refusal }
+  }
+}
+
 test "a load can be struck out after unprinted sheets were written off" {
   var journal = printing([:issue(1, 500), :load(1), :feeder_write_off(1, 20, false, "Damp")])
   journal.correct(7, to(none))

@@ -1,11 +1,7 @@
 // A pull can't be corrected to hold sheets that have since gone through again. The operator holds
 // them by hand instead, so he needs to know which piles they may be in by now.
 import ./job { Job }
-import ./journal { Journal }
-import ./operation { Operation }
-
-// What a refused correction would have had its entry say.
-pub data Change { entry: Size, operation: Operation? }
+import ./journal { Change, Journal }
 
 // The piles in which the corrected pull would have held sheets, and those split from them on later
 // passes, in order. `refused` is the first entry that the change made impossible.

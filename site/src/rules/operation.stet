@@ -40,3 +40,20 @@ pub Operation is Json
 // Readings were judged by the tolerances of their time, so those can only be changed from now on.
 // A move of the clock is the page's own word on what happened.
 pub fn Operation.can_be_corrected(self) -> Bool { self is not :adjust(_) | :move_clock(_) }
+
+pub fn Operation.counter(self) -> Sheets? {
+  match self {
+    :pull(counter, _) => counter
+    :stop(_, _, counter, _, _) => counter
+    else => none
+  }
+}
+
+// This is none unless it's a pull or a stop.
+pub fn Operation.with_counter(self, counter: Sheets) -> Operation? {
+  match self {
+    :pull(_, sample) => :pull(counter, sample)
+    :stop(pile, rest, _, jammed, reason) => :stop(pile, rest, counter, jammed, reason)
+    else => none
+  }
+}

@@ -41,4 +41,5 @@ pub table Refusal    | message: Str {
   changed_elsewhere  | "This has been changed in another tab. Cancel, and open it again."
   no_reason          | "Give a reason for the correction."
   nothing_changed    | "That's what the entry already says."
+  counter_unchanged  | "To correct both counters, enter a different counter."
 }

@@ -4,7 +4,7 @@ import ../advice { explain }
 import ../draft { Draft, write_off_template }
 import ../pressroom
 import ../record { Line }
-import ../rules/late_fault { Change }
+import ../rules/journal { Change }
 import ../rules/operation { Operation }
 import ./entry_form { Problem }
 import ./fields { Fields, WordsField }
