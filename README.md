@@ -19,7 +19,7 @@ The first visit opens in the middle of a sample shift. Pass 3 of a festival prog
 - **Send unused paper back** with *Return to stock* on a white pile. The form shows what the job would have to spare.
 - **Move the clock** from the top bar. *Next timer* skips to the next pull or the end of a pile's drying. While piles dry, the docket ranks the other jobs for the loaded inks.
 - **If the job is short,** *Make it up* issues a pile that starts from pass 1, and *Deliver short* records a smaller order that the customer has agreed to.
-- **Correct an entry** with its pencil, and print from *Job record*.
+- **Correct an entry** with its pencil, and print from *Job record*. If a misread counter went on both a pull and a stop, tick *Correct both counters*.
 - *Tolerances* are set for each job. *New job* writes a ticket, and *Start over* empties the shop or brings back the samples.
 
 Everything is kept in the browser's storage, which has room for some hundreds of jobs. There's no backup, so print the records that matter.
@@ -131,6 +131,7 @@ Two kinds of test cover much of what the proofs leave. An *edition* is a version
 - **A stop splits the pile that's printing.** The printed part keeps the letter, every sheet up to the counter, and all the held and spoiled ones, with the jam. It moves on a pass and dries, as after a run-out. The rest takes the next letter, keeps the timer and rub check that it was loaded with, and is then like any other pile.
 - **A stop judges nothing,** and leaves the pass on the press. It needs a reason, a counter that's above zero and not below this load's last pull, and at least one sheet left to print.
 - **A stop's counter, jam and reason can be corrected,** and it can be struck out and restored. No correction changes a pile's letter, so a stop can't be struck out while there's a later pile.
+- **If a stop and its load's last pull have the same counter, both counters can be corrected at once,** from either line. Each entry gets its own correction, with the same reason. Both are accepted or neither, and later entries must still be possible. Either can still be corrected alone, and a refusal that correcting both would avoid says so.
 - **A stop at zero after a pull is refused as below that pull,** since the pile can no longer be put back. One past the end of the pile points to the run-out.
 - **Each version of a stop's line counts its new pile from the earlier entries as they now stand.** A superseded version that would no longer be possible says "the rest" in place of a number.
 - **The rest is "already turned the right way" even on a pass that needs no turn.** A pile that's put back on such a pass keeps its usual diagram.
@@ -154,6 +155,7 @@ Two kinds of test cover much of what the proofs leave. An *edition* is a version
 - **A rub check waits for the timer,** and a smear starts another.
 - **A correction takes effect at its entry's place,** and later counts are worked out again. If a later entry would become impossible, the correction is refused and that entry is named. A note, a hold or a write-off can still record what happened.
 - **A good pull that's struck out, or has its counter lowered, holds nothing itself.** If that's refused because a later pull would hold more, the advice names the piles in which it would.
+- ***Correct both counters* changes only the counter of the other entry,** and needs a different counter. Any other figure in the form, or striking out, is for the form's own entry.
 - **A change of tolerances applies from then on,** and can't be corrected. Change them again instead. Nor can another entry be corrected into one.
 - **An ink may run in either unit.** The order in which two inks go down is left to the operator. There are seven inks, each with a fixed target density.
 - **The clock's buttons only move it forward.** It stays ahead until *Start over*. A move's line has the time that the clock was moved from.

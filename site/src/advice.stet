@@ -1,33 +1,60 @@
 // Why a correction was refused, and what to do instead.
 import ./rules/job { Job }
-import ./rules/journal { Change, Conflict, Journal }
+import ./rules/journal { Change, Conflict, Correction, Journal }
 import ./rules/late_fault { doubtful_piles }
 import ./rules/pile { pile_name }
 import ./rules/shop { Shop }
 
+pub const both_label = "Correct both counters"
+
+// `is_both` is whether the entry's partner was to get the same counter.
+pub data Attempt { entry: Size, correction: Correction, is_both: Bool = false }
+
 // `shop` is the journal's.
-pub fn explain(journal: Journal, shop: Shop, conflict: Conflict, change: Change) -> Text {
-  if conflict.entry == change.entry { return conflict.refusal.message }
-  job = journal.entries[conflict.entry].job
-  place = if job == journal.entries[change.entry].job {
-    ""
+pub fn explain(journal: Journal, shop: Shop, attempt: Attempt, conflict: Conflict) -> Text {
+  if conflict.refusal == :changed_elsewhere { return conflict.refusal.message }
+  problem = if conflict.entry == attempt.entry {
+    Text(conflict.refusal.message)
   } else {
-    " of {journal.tickets[job].title}"
+    job = journal.entries[conflict.entry].job
+    is_own = job == journal.entries[attempt.entry].job
+    place = if is_own { "" } else { " of {journal.tickets[job].title}" }
+    "Then entry {journal.number_of(conflict.entry)}{place} couldn't have happened. "
+      + conflict.refusal.message
   }
 
-  is_late_fault = journal.entries[change.entry].original is :pull(_, _)
-    and journal.entries[conflict.entry].standing() is some(:begin(_) | :load(_))
-    and conflict.refusal is :no_pile_ready | :not_sorted
-  advice = if is_late_fault and not shop.jobs[job].is_open() {
-    "The job is closed, so add a note instead."
-  } else if is_late_fault {
-    how_to_hold(shop.jobs[job], doubtful_piles(journal, change, conflict.entry))
-  } else {
-    "Correct that entry first, or add a note."
+  if not attempt.is_both and accepts_both(journal, attempt) {
+    return "{problem} The two counters can be corrected together: tick {both_label}."
   }
 
-  "Then entry {journal.number_of(conflict.entry)}{place} couldn't have happened. "
-    + "{conflict.refusal.message} {advice}"
+  var changes: List<Change> = [Change { entry: attempt.entry, operation: attempt.correction.operation }]
+  if attempt.is_both and journal.matching_change(changes[0]) is some(other) { changes.push(other) }
+  if changes.any(change => change.entry == conflict.entry) { return problem }
+  "{problem} {way_around(journal, shop, changes, conflict)}"
+}
+
+fn accepts_both(journal: Journal, attempt: Attempt) -> Bool {
+  if journal.counter_partner(attempt.entry) is none { return false }
+  var tried = copy journal
+  tried.correct_both(attempt.entry, attempt.correction) catch _ { return false }
+  true
+}
+
+// What to do about a later entry that the changes would make impossible.
+fn way_around(journal: Journal, shop: Shop, changes: [Change], conflict: Conflict) -> Text {
+  later = journal.entries[conflict.entry]
+  pull = changes.first_where(change => journal.entries[change.entry].original is :pull(_, _))
+  piles = if pull is some(change)
+      and later.standing() is some(:begin(_) | :load(_))
+      and conflict.refusal is :no_pile_ready | :not_sorted {
+    doubtful_piles(journal, change.entry, changes, conflict.entry)
+  } else {
+    []
+  }
+
+  if piles.is_empty() { return "Correct that entry first, or add a note." }
+  if not shop.jobs[later.job].is_open() { return "The job is closed, so add a note instead." }
+  how_to_hold(shop.jobs[later.job], piles)
 }
 
 fn how_to_hold(job: Job, piles: [Size]) -> Text {

@@ -4,7 +4,6 @@ import random
 import ./rules/edition { current_edition }
 import ./rules/examples { bad_sample, good_sample }
 import ./rules/job { Job }
-import ./rules/journal { Correction }
 import ./rules/operation { Operation }
 import ./rules/sheet_model { Model, attempts, small_leaflet }
 
@@ -17,10 +16,7 @@ fn advice_for(journal: Journal, doubt: Doubt) -> Text {
   var tried = copy journal
   correction = Correction { at: Clock.now(), reason: "Slur", operation: doubt.failed }
   tried.correct(doubt.entry, correction) catch conflict {
-    return explain(journal, journal.shop(), conflict, Change {
-      entry: doubt.entry,
-      operation: doubt.failed,
-    })
+    return explain(journal, journal.shop(), Attempt { entry: doubt.entry, correction }, conflict)
   }
 
   ""

@@ -102,14 +102,20 @@ pub fn adjust(job: Size, seen: Tolerances, tolerances: Tolerances) {
   })
 }
 
-pub fn correct(entry: Size, seen: Entry, operation: Operation?, reason: Str) {
+// With `is_both`, the entry's partner gets the same counter.
+pub fn correct(entry: Size, seen: Entry, operation: Operation?, reason: Str, is_both: Bool) {
   correction = Correction { at: read_clock(), reason, operation }
   @store.change(saved => {
-    if saved.journal.entries.get(entry) != seen {
+    if saved.journal.entries.get(entry) != seen
+        or (is_both and saved.journal.counter_partner(entry) is none) {
       fail Conflict { entry, refusal: :changed_elsewhere }
     }
 
-    saved.journal.correct(entry, correction)
+    if is_both {
+      saved.journal.correct_both(entry, correction)
+    } else {
+      saved.journal.correct(entry, correction)
+    }
   })
 }
 

@@ -4,20 +4,20 @@ import ./job { Job }
 import ./journal { Change, Journal }
 
 // The piles in which the corrected pull would have held sheets, and those split from them on later
-// passes, in order. `refused` is the first entry that the change made impossible.
-pub fn doubtful_piles(journal: Journal, pull: Change, refused: Size) -> List<Size> {
-  id = journal.entries[pull.entry].job
-  before = job_before(journal, id, pull.entry, [])
+// passes, in order. `refused` is the first entry that the changes made impossible.
+pub fn doubtful_piles(journal: Journal, pull: Size, changes: [Change], refused: Size) -> List<Size> {
+  id = journal.entries[pull].job
+  before = job_before(journal, id, pull, [])
   pulled_on = before.run?.pass else panic("a pull is taken on the press")
-  var piles = more_held(before, job_before(journal, id, pull.entry + 1, [pull]))
+  var piles = more_held(before, job_before(journal, id, pull + 1, changes))
 
   // A good pull that's struck out, or has its counter lowered, leaves more for a later one to hold.
   if piles.is_empty() {
-    piles = more_held(job_before(journal, id, refused, []), job_before(journal, id, refused, [pull]))
+    piles = more_held(job_before(journal, id, refused, []), job_before(journal, id, refused, changes))
   }
 
   var pass = pulled_on
-  for entry in journal.entries[pull.entry..] {
+  for entry in journal.entries[pull..] {
     if entry.job != id { continue }
     match entry.standing() {
       some(:begin(next)) => pass = next

@@ -1,10 +1,10 @@
 import icons { Icon }
 import widgets/dialog
-import ../advice { explain }
+import ../advice { Attempt, both_label, explain }
 import ../draft { Draft, write_off_template }
 import ../pressroom
 import ../record { Line }
-import ../rules/journal { Change }
+import ../rules/journal { Correction }
 import ../rules/operation { Operation }
 import ./entry_form { Problem }
 import ./fields { Fields, WordsField }
@@ -29,7 +29,9 @@ pub view CorrectionDialog(line: Line, on.close) {
   var entry = pressroom.journal.entries[line.entry]
   var draft = Draft.of(@entry.last_said()) else Draft {}
   var reason = ""
+  var is_both = false
   var problem: Text? = none
+  live partner = pressroom.journal.counter_partner(line.entry)
   live is_struck = @entry.standing() is none
   live has_figures = Draft.of(@entry.original) is not none
   live template = match @entry.original {
@@ -39,9 +41,12 @@ pub view CorrectionDialog(line: Line, on.close) {
   }
 
   fn correct_to(operation: Operation?) {
-    pressroom.correct(line.entry, @entry, operation, @reason.trim()) catch conflict {
-      change = Change { entry: line.entry, operation }
-      @problem = explain(pressroom.journal, pressroom.shop, conflict, change)
+    // Striking out is always for the one entry.
+    (why, with_partner) = (@reason.trim(), @is_both and operation is not none)
+    pressroom.correct(line.entry, @entry, operation, why, with_partner) catch conflict {
+      correction = Correction { at: pressroom.now, reason: why, operation }
+      attempt = Attempt { entry: line.entry, correction, is_both: with_partner }
+      @problem = explain(pressroom.journal, pressroom.shop, attempt, conflict)
       return
     }
 
@@ -63,6 +68,15 @@ pub view CorrectionDialog(line: Line, on.close) {
     <p class="muted">"“{line.text}” will stay on the record, with a line through it."</p>
     <form on.submit={submit()} on.input={@problem = none}>
       <Fields template={@template} tolerances={line.tolerances} draft={edit @draft}/>
+      if @partner is some(other) {
+        <div>
+          <label><input type="checkbox" checked={edit @is_both}/>{both_label}</label>
+          <small class="muted">
+            if @template is :pull(_, _) { "The stop" } else { "The last pull" }
+            ", entry {pressroom.journal.number_of(other)}, has the same counter."
+          </small>
+        </div>
+      }
       <div class="fields"><WordsField label="Reason" words={edit @reason}/></div>
       <Problem message={@problem}/>
       <footer>
