@@ -27,7 +27,9 @@ pub fn explain(journal: Journal, shop: Shop, attempt: Attempt, conflict: Conflic
     return "{problem} The two counters can be corrected together: tick {both_label}."
   }
 
-  var changes: List<Change> = [Change { entry: attempt.entry, operation: attempt.correction.operation }]
+  var changes: List<Change> = [
+    Change { entry: attempt.entry, operation: attempt.correction.operation },
+  ]
   if attempt.is_both and journal.matching_change(changes[0]) is some(other) { changes.push(other) }
   if changes.any(change => change.entry == conflict.entry) { return problem }
   "{problem} {way_around(journal, shop, changes, conflict)}"
@@ -43,11 +45,11 @@ fn accepts_both(journal: Journal, attempt: Attempt) -> Bool {
 // What to do about a later entry that the changes would make impossible.
 fn way_around(journal: Journal, shop: Shop, changes: [Change], conflict: Conflict) -> Text {
   later = journal.entries[conflict.entry]
-  pull = changes.first_where(change => journal.entries[change.entry].original is :pull(_, _))
-  piles = if pull is some(change)
+  pull = changes.find_where(change => journal.entries[change.entry].original is :pull(_, _))
+  piles = if pull is some(at)
       and later.standing() is some(:begin(_) | :load(_))
       and conflict.refusal is :no_pile_ready | :not_sorted {
-    doubtful_piles(journal, change.entry, changes, conflict.entry)
+    doubtful_piles(journal, changes[at].entry, changes, conflict.entry)
   } else {
     []
   }

@@ -157,6 +157,13 @@ pub fn Job.apply(edit self, operation: Operation, now: Moment, edition: Edition 
   // Printing starts only after a register and ink readings that are within tolerance.
   claim if succeeds and @run is some(run) { run.stage == effects.stage_after(old self, operation) }
 
+  // Plates name a unit for each of their pass's inks, and for no other ink.
+  claim if succeeds and operation is :hang_plates_in(places) {
+    (old self).pass_on_press() is some(pass)
+      and ((places.first == pass.ink and places.second == pass.second_ink)
+        or (places.second == pass.ink and places.first == pass.second_ink))
+  }
+
   // No sheet is judged without a density for each ink that it was printed in.
   claim if succeeds and effects.readings_in(operation) is some(readings) {
     (old self).pass_on_press() is some(pass) and readings.map(reading => reading.ink) == pass.inks()

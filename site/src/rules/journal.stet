@@ -2,6 +2,7 @@
 // replaying it, so a correction reaches every count and timer that followed from its entry.
 import json { Json }
 import ./edition { Edition, current_edition }
+import ./ink { Ink }
 import ./operation { Operation }
 import ./refusal { Refusal }
 import ./shop { Shop }
@@ -77,6 +78,33 @@ spec fn replayed(tickets: [Ticket], entries: [Entry]) -> Shop? {
     shop.after(last.job, operation, last.at, last.edition)
   } else {
     shop
+  }
+}
+
+// Whether the unit has what the last plates to use it put there, or is clean if it's been washed
+// since. Old plates don't say which units they used, so nothing is known after those.
+spec fn is_as_left(entries: [Entry], is_first: Bool, ink: Ink?) -> Bool {
+  last = entries.last() else return ink is none
+  match last.standing() {
+    some(:hang_plates) => true
+    some(:hang_plates_in(places)) if is_first and places.first is not none => ink == places.first
+    some(:hang_plates_in(places)) if not is_first and places.second is not none =>
+      ink == places.second
+    some(:wash_up(first, second)) if (is_first and first) or (not is_first and second) =>
+      ink is none
+    else => is_as_left(entries[..entries.size - 1], is_first, ink)
+  }
+}
+
+// However the entries before them are corrected, no ink leaves the unit that its plates name for
+// the other, and none comes back once it's washed out.
+pub proof fn inks_stay_in_their_units(tickets: [Ticket], entries: [Entry]) {
+  claim if replayed(tickets, entries) is some(shop) {
+    is_as_left(entries, true, shop.units.first) and is_as_left(entries, false, shop.units.second)
+  }
+
+  if entries.size > 0 {
+    inks_stay_in_their_units(tickets, entries[..entries.size - 1])
   }
 }
 
@@ -213,9 +241,27 @@ pub fn Journal.correct(edit self, entry: Size, correction: Correction) {
   @entries = entries
 }
 
+// A stop and its load's last pull have the same counter.
+spec fn share_counter(entries: [Entry], pull: Int, stop: Int) -> Bool {
+  0 <= pull < stop < entries.size
+    and entries[pull].job == entries[stop].job
+    and entries[pull].standing() is some(:pull(some(pulled_at), _))
+    and entries[stop].standing() is some(:stop(_, _, stopped_at, _, _))
+    and pulled_at == stopped_at
+    and every between in pull + 1..stop {
+      entries[between].job != entries[stop].job
+        or entries[between].standing() is not some(:load(_) | :pull(_, _) | :stop(_, _, _, _, _))
+    }
+}
+
 // The entry whose counter can be corrected along with this one's. For a stop that's its load's last
 // pull, if the two have the same counter, and for that pull it's the stop.
 pub fn Journal.counter_partner(self, entry: Size) -> Size? {
+  claim every other: Size {
+    (result == other)
+      == (share_counter(@entries, entry, other) or share_counter(@entries, other, entry))
+  }
+
   own = try @entries.get(entry)
   match own.standing() {
     some(:pull(some(counter), _)) => {
@@ -252,6 +298,44 @@ pub fn Journal.matching_change(self, change: Change) -> Change? {
 // Corrects an entry, and its partner's counter with it. Each may be impossible without the other,
 // so the journal is replayed only once it has both.
 pub fn Journal.correct_both(edit self, entry: Size, correction: Correction) {
+  claim if fails { identical(self, old self) }
+
+  // It's accepted exactly when it gives a reason and another counter, and breaks no rule.
+  claim if (old self).counter_partner(entry) is some(partner)
+      and (old @entries)[partner].standing() is some(was)
+      and correction.operation is some(operation)
+      and operation.counter() is some(counter) {
+    matching = Correction { ..correction, operation: was.with_counter(counter) }
+    corrected = with_correction(with_correction(old @entries, entry, correction), partner, matching)
+    succeeds
+      == (not correction.reason.is_blank()
+        and was.counter() != counter
+        and replayed(old @tickets, corrected) is not none)
+  } else {
+    fails
+  }
+
+  claim if succeeds {
+    @tickets == old @tickets and replayed(@tickets, @entries) is not none
+  }
+
+  // Each of the two gains one correction, with the same time and reason, and no other entry does.
+  claim if succeeds {
+    @entries.size == old @entries.size and every position, before in old @entries {
+      after = @entries[position]
+      if position == entry {
+        after.corrections == before.corrections + [correction]
+      } else if (old self).counter_partner(entry) == position {
+        after.corrections.size == before.corrections.size + 1
+          and after.corrections.last() is some(added)
+          and (added.at, added.reason) == (correction.at, correction.reason)
+          and is_recounted(before.standing(), added.operation, correction.operation)
+      } else {
+        after == before
+      }
+    }
+  }
+
   other = @matching_change(Change { entry, operation: correction.operation })
     else fail Conflict { entry, refusal: :not_correctable }
   if correction.reason.is_blank() { fail Conflict { entry, refusal: :no_reason } }
@@ -263,6 +347,17 @@ pub fn Journal.correct_both(edit self, entry: Size, correction: Correction) {
   entries = with_correction(with_correction(@entries, entry, correction), other.entry, matching)
   _ = replay(@tickets, entries)
   @entries = entries
+}
+
+// Whether `after` is `before` with the counter of `typed`, and is otherwise the same.
+spec fn is_recounted(before: Operation?, after: Operation?, typed: Operation?) -> Bool {
+  some(:pull(some(counter), _) | :stop(_, _, counter, _, _)) = typed else return false
+  match before {
+    some(:pull(_, sample)) => after == Operation.pull(counter, sample)
+    some(:stop(pile, rest, _, jammed, reason)) =>
+      after == Operation.stop(pile, rest, counter, jammed, reason)
+    else => false
+  }
 }
 
 fn with_correction(take entries: List<Entry>, entry: Size, correction: Correction) -> List<Entry> {

@@ -5,7 +5,12 @@ import ./journal { Change, Journal }
 
 // The piles in which the corrected pull would have held sheets, and those split from them on later
 // passes, in order. `refused` is the first entry that the changes made impossible.
-pub fn doubtful_piles(journal: Journal, pull: Size, changes: [Change], refused: Size) -> List<Size> {
+pub fn doubtful_piles(
+  journal: Journal,
+  pull: Size,
+  changes: [Change],
+  refused: Size,
+) -> List<Size> {
   id = journal.entries[pull].job
   before = job_before(journal, id, pull, [])
   pulled_on = before.run?.pass else panic("a pull is taken on the press")
@@ -13,7 +18,8 @@ pub fn doubtful_piles(journal: Journal, pull: Size, changes: [Change], refused: 
 
   // A good pull that's struck out, or has its counter lowered, leaves more for a later one to hold.
   if piles.is_empty() {
-    piles = more_held(job_before(journal, id, refused, []), job_before(journal, id, refused, changes))
+    piles =
+      more_held(job_before(journal, id, refused, []), job_before(journal, id, refused, changes))
   }
 
   var pass = pulled_on
@@ -43,8 +49,9 @@ fn job_before(journal: Journal, id: Size, end: Size, changes: [Change]) -> Job {
   var job = Job(journal.tickets[id])
   for position, entry in journal.entries[..end] {
     if entry.job != id { continue }
-    change = changes.first_where(it => it.entry == position)
-    operation = (if change is some(it) { it.operation } else { entry.standing() }) else continue
+    changed = changes.find_where(change => change.entry == position)
+    version = if changed is some(at) { changes[at].operation } else { entry.standing() }
+    operation = version else continue
     job.apply(operation, entry.at, entry.edition) catch _ {
       panic("no entry before the refused one breaks a rule")
     }
