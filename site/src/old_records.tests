@@ -27,6 +27,9 @@ const stops: Str = embed "old_records/stops.json"
 // Part of a pile goes back to stock, and then the rest that a stop left. Returns came after stops.
 const returns: Str = embed "old_records/returns.json"
 
+// Green's plates name unit 2, and the wash-up before them was then corrected to empty unit 1.
+const plates: Str = embed "old_records/plates.json"
+
 const unreadable = "The saved record couldn't be read, so these are the sample jobs."
 
 fn open_saved(text: Str) -> BrowserTab {
@@ -97,6 +100,19 @@ test "a record with returns has the counts that it was saved with" {
     "4101 | 10 | Returned 190 sheets of pile B to stock | 800 | 0 | 10 | 232",
   ]
   expect tab.is_visible("290 sheets returned to stock.")
+}
+
+test "a record whose plates name their units has its inks in those" {
+  tab = open_saved(plates)
+  expect tab.texts(css(".units li")) == ["Unit 1 Clean", "Unit 2 Green"]
+  expect rows_of(tab, 4101).last()
+    == "4101 | 12 | Plates hung and units inked | 1,000 | 0 | 0 | 430"
+}
+
+test "plates from before they named their units still take the first clean one" {
+  tab = open_saved(plates.replace(`{"hang_plates_in":{"second":"green"}}`, `"hang_plates"`))
+  expect tab.texts(css("h1")) == ["Notice"]
+  expect tab.texts(css(".units li")) == ["Unit 1 Green", "Unit 2 Clean"]
 }
 
 test "the second edition has the first's ink targets" {
