@@ -91,6 +91,7 @@ It's proved that:
 - Each line is given the tolerances that applied when its entry was made.
 - The counts and timers come from the latest version of each entry, taken at the original's place and time.
 - An entry or a correction is accepted exactly when every entry, in every job, would still obey the rules. That's checked each time, by going through them all again. A correction must also give a reason and change something, and can't touch a change of tolerances or a move of the clock.
+- Two counters can be corrected at once exactly when they're a stop's and its load's last pull's, they're the same, another counter and a reason are given, and every entry would still obey the rules. Each of the two then gains one correction, with the same time and reason, and the other entry's changes only its counter. No third entry changes.
 
 What a line says is only tested. That includes its figures, its number, and whether it says "passed" or "failed".
 
@@ -100,7 +101,8 @@ What a line says is only tested. That includes its figures, its number, and whet
 - Printing starts only after the register and the ink readings have passed.
 - A job goes to finishing only if it has enough good sheets, and every pile that has any left is fully printed, judged, dry, rubbed and sorted.
 - No new entry changes a closed job.
-- A pass's inks go in the units that need the fewest washes, and stay until they're washed out or replaced. Counting the washes is only tested.
+- The units that are chosen for a pass's inks need the fewest washes. Counting the washes is only tested.
+- Each unit has the ink that the last plates to use it named, or is clean if it's been washed since, whatever is corrected before them. Plates name just their pass's inks. This leaves out plates that an earlier build saved (see "Limits"). That plates are saved with the units that the docket named, and restored with the same ones, is only tested.
 - A pile is to be turned exactly when its side changes and it isn't already turned. The side guide then meets the same edge of the paper, and only a tumble changes the gripper edge.
 - A pile counts as already turned once it's loaded for a change of side, or left over by a stop, until it has had that pass.
 - The line for a move of the clock changes nothing, and is never refused. That it goes on the record of each open job with a pile drying, and no other, is only tested.
@@ -111,12 +113,13 @@ What a line says is only tested. That includes its figures, its number, and whet
 - **The forecast,** against figures worked out by hand: the spoilage to come, what a stop or a return would leave to spare, and that the make-up covers the order. The search for the make-up is proved, but it uses its own sum of the spare sheets, which isn't proved to match the page's.
 - That other fair entries are accepted, such as a write-off, a pull, a rub check that's due, or sending a job to finishing.
 - Which step the docket shows, when a pull is due, and the ranking of other jobs.
+- What the page advises: when to zero the counter, when to turn a pile, which piles to hold for a late fault, and that both counters could be corrected. The advice for a late fault is followed through on random work (advice.tests).
 - That a correction keeps each pile's letter, and which figures a restored entry is offered.
 - That a saved record is checked against the rules each time that it's read.
 
 Two kinds of test cover much of what the proofs leave. An *edition* is a version of the rules, and each entry keeps the one that it was made under.
 
-- **A model that follows every sheet** decides for itself what's refused, held and ready. It's compared with random work that has stops, returns, write-offs, holds, make-up piles and changed tolerances (rules/sheet_model.tests), and with two jobs and their records as entries of both editions are corrected, struck out and restored (record.tests).
+- **A model that follows every sheet** decides for itself what's refused, held and ready. It's compared with random work that has stops, returns, write-offs, holds, make-up piles and changed tolerances (rules/sheet_model.tests), and with two jobs and their records as entries of both editions are corrected, struck out and restored, and misread counters are put right (record.tests).
 - **Fixed saved records** of each edition are opened in the page, and their lines are read back (old_records.tests). Saved entries are judged again at each visit, so this fails if an ink's target or a usual tolerance is changed, or if a new rule or layout would rejudge or refuse one. Don't edit a record to match. Give such a change a new edition (rules/edition.stet), and add a record for it.
 
 ## What the owner has settled
@@ -163,6 +166,6 @@ Two kinds of test cover much of what the proofs leave. An *edition* is a version
 
 ## The code
 
-site/src/rules/ has the rules, with no vars or views. Read pile, job, shop and journal, in that order. effects.stet says what each operation is proved to do. site/src/pressroom.stet has the page's state, safekeeping.stet says where it's kept, and site/src/views/ has the views, with their styles and page tests beside them. test/killed_browser.py kills a real Chromium, and runs with `stet test --scripts`.
+site/src/rules/ has the rules, with no vars or views. Read pile, job, shop and journal, in that order. effects.stet says what each operation is proved to do. site/src/pressroom.stet has the page's state, safekeeping.stet says where it's kept, advice.stet explains a refused correction, and site/src/views/ has the views, with their styles and page tests beside them. test/killed_browser.py kills a real Chromium, and runs with `stet test --scripts`.
 
 The page uses Stet's look, data table, dialogs, tabs, menus, toasts, tooltips and icons. The record leaves out the data table's sorting, filters and pages, since they could part a correction from its original.
