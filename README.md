@@ -36,7 +36,16 @@ Everything is kept in the browser's storage, which has room for some hundreds of
 - **If another job has piles ready for two passes, the earlier is suggested,** even if the later suits the loaded inks.
 - **There's no going back to an earlier build,** so reload any tab that still has one. Such a build can't read a record with a kind of entry that it doesn't know, such as a stop, a return or plates that name their units. If one from before *Hold sheets* saves any other, every pull in it goes back to the old rule.
 - **Plates that were saved by an earlier build don't say which units their inks went into.** The page works that out from the wash-ups before them, so correcting one of those can still move such an ink to the other unit, or bring it back after it was washed out. Check *Inks on the press* after such a correction.
-- **A downloaded record can't be loaded back.**
+- A record that has been set aside can't be loaded back. An unreadable one that fills over half of the storage stops all saving.
+- A tab that failed to save stays out of date and unsaved once another tab saves.
+- A pile that was printed with no pull, and put back past the warning, can be returned as white.
+- Changing the minutes between pulls moves the running pull timer.
+- A move of the clock isn't recorded on a job that's called off, even if it's later reopened.
+- A closed job's entries, including returns, can still be corrected.
+- The docket chooses each ink's unit, and the operator can't.
+- A ticket can't be edited once its job has an entry.
+- A number out of range gets only "This isn't valid.", and one issue takes at most 500,000 sheets.
+- The advice for a late fault may name a pile that's used up.
 - **A half-typed form is lost** on a reload, or on going to another job.
 
 ## The rules
