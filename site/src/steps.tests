@@ -1,7 +1,7 @@
 // Steps that the page tests share.
 import json
 import test_tabs { BrowserTab, css, open_tab }
-import ./rules/examples { notice, ready_to_print }
+import ./rules/examples { front_twice_notice, ready_to_print }
 import ./rules/journal { Journal }
 import ./rules/operation { Operation }
 import ./rules/ticket { Ticket }
@@ -43,7 +43,7 @@ pub fn open_job(ticket: Ticket, operations: [Operation]) -> BrowserTab {
 
 // Opens a job of 500 whose pile of 1,000 is set up to print pass 1, and has then had `later`.
 pub fn open_at_printing(later: [Operation]) -> BrowserTab {
-  open_job(notice(), ready_to_print() + later)
+  open_job(front_twice_notice(), ready_to_print() + later)
 }
 
 pub fn click_each(tab: BrowserTab, buttons: [Str]) {

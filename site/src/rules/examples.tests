@@ -1,27 +1,29 @@
-// A small job, and the steps that the rules' tests share.
+// Small jobs in black, and the steps that the rules' tests share.
 import ./job { Job }
 import ./operation { Operation }
 import ./pile { Sheets }
 import ./readings { Sample, on_target }
 import ./ticket { Pass, Ticket }
 
-pub fn leaflet() -> Ticket {
+pub fn two_sided_leaflet() -> Ticket {
   passes: List<Pass> = [Pass { side: :front, ink: :black }, Pass { side: :back, ink: :black }]
   Ticket { title: "Leaflet", order: 1000, finishing: 50, passes }
 }
 
-pub fn notice() -> Ticket {
+pub fn front_twice_notice() -> Ticket {
   pass = Pass { side: :front, ink: :black }
   Ticket { title: "Notice", order: 500, finishing: 0, passes: [pass, pass] }
 }
 
-pub fn two_sided_notice() -> Ticket { Ticket { ..notice(), passes: leaflet().passes } }
+pub fn two_sided_notice() -> Ticket {
+  Ticket { ..front_twice_notice(), passes: two_sided_leaflet().passes }
+}
 
 pub fn good_sample() -> Sample { Sample { register: 0.05, inks: on_target([:black]) } }
 pub fn bad_sample() -> Sample { Sample { ..good_sample(), defect: :hickeys } }
 
 pub fn with_piles(sizes: [Sheets]) -> Job {
-  var job = Job(leaflet())
+  var job = Job(two_sided_leaflet())
   for pile, sheets in sizes { job.apply(:issue(pile, sheets), Clock.now()) }
   job
 }

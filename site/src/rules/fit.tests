@@ -1,11 +1,13 @@
-import ./examples { good_sample, leaflet, ready_to_print }
+import ./examples { good_sample, two_sided_leaflet, ready_to_print }
 import ./operation { Operation }
 import ./ticket { Pass, Ticket }
 
 // Each job has one pass and a pile of white paper, and the first has left black in one unit.
 fn shop_with(inks: [(Ink, Ink?)]) -> Shop {
   passes = inks.map(((ink, second_ink)) => Pass { side: :front, ink, second_ink })
-  var shop = Shop([leaflet()] + passes.map(pass => Ticket { ..leaflet(), passes: [pass] }))
+  var shop = Shop(
+    [two_sided_leaflet()] + passes.map(pass => Ticket { ..two_sided_leaflet(), passes: [pass] })
+  )
   for job in 0..=inks.size { shop.apply(job, :issue(0, 100), Clock.now()) }
   for operation in [Operation.begin(0), :hang_plates, :wash_up(false, false)] {
     shop.apply(0, operation, Clock.now())
@@ -31,7 +33,7 @@ test "a job that's closed or on the press isn't suggested" {
 }
 
 test "a stopped job is ready for the pass that its rest awaits" {
-  var shop = Shop([leaflet(), leaflet()])
+  var shop = Shop([two_sided_leaflet(), two_sided_leaflet()])
   stopping: List<Operation> = [
     :pull(400, good_sample()), :stop(0, 1, 400, 0, "Rush job"), :wash_up(false, false),
   ]

@@ -1,10 +1,10 @@
 import ./examples {
-  bad_sample, good_sample, notice, print_pass, ready_to_print, set_up, with_piles,
+  bad_sample, good_sample, front_twice_notice, print_pass, ready_to_print, set_up, with_piles,
 }
 import ./readings { on_target }
 
 fn job_after(operations: [Operation]) -> Job {
-  var job = Job(notice())
+  var job = Job(front_twice_notice())
   for operation in ready_to_print() + operations { job.apply(operation, Clock.now()) }
   job
 }

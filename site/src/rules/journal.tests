@@ -1,4 +1,4 @@
-import ./examples { bad_sample, good_sample, leaflet, ready_to_print }
+import ./examples { bad_sample, good_sample, two_sided_leaflet, ready_to_print }
 import ./ink { Units }
 import ./readings { Tolerances, on_target }
 
@@ -8,7 +8,7 @@ const wash_up = 9
 // The first of two leaflets has had its first pass.
 fn after_one_pass() -> Journal {
   var journal = Journal()
-  for _ in 0..2 { _ = journal.add_job(leaflet()) }
+  for _ in 0..2 { _ = journal.add_job(two_sided_leaflet()) }
   operations: List<Operation> = [
     :issue(0, 1300), :begin(0), :hang_plates, :load(0), :check_register(0.05, 10),
     :read_inks(on_target([:black]), 20), :pull(400, good_sample()), :run_out(0, 0),
@@ -20,7 +20,7 @@ fn after_one_pass() -> Journal {
 
 fn printing(later: [Operation]) -> Journal {
   var journal = Journal()
-  job = journal.add_job(leaflet())
+  job = journal.add_job(two_sided_leaflet())
   journal.record(job, ready_to_print() + later, Clock.now())
   journal
 }
@@ -130,9 +130,9 @@ test "two jobs are never on the press at once, even by a correction" {
 
 test "a ticket can be rewritten only until its job has an entry" {
   var journal = after_one_pass()
-  journal.rewrite_ticket(1, Ticket { ..leaflet(), order: 5 })
+  journal.rewrite_ticket(1, Ticket { ..two_sided_leaflet(), order: 5 })
   expect journal.shop().jobs[1].order == 5
-  expect journal.rewrite_ticket(0, leaflet()) fails Refusal.ticket_in_use
+  expect journal.rewrite_ticket(0, two_sided_leaflet()) fails Refusal.ticket_in_use
 }
 
 test "nobody waits for the timer of a pile that's used up, or of a job that's closed" {
@@ -155,7 +155,7 @@ test "a move of the clock goes on the record of just the open jobs that have a p
     (ready_to_print(), now),
   ]
   for (operations, at) in jobs {
-    job = journal.add_job(leaflet())
+    job = journal.add_job(two_sided_leaflet())
     journal.record(job, operations, at)
   }
 

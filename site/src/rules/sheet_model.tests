@@ -2,7 +2,7 @@
 // itself what's allowed and which readings pass, so it mustn't call the code that it checks.
 import random
 import ./edition { Edition, current_edition }
-import ./examples { good_sample, leaflet }
+import ./examples { good_sample, two_sided_leaflet }
 import ./ink { Density, Units }
 import ./job { Job }
 import ./operation { Operation }
@@ -13,7 +13,7 @@ const most_piles = 5
 const most_rests = 2  // A stop may go this far past that.
 
 // It has two passes in black, and an order that a few small piles can fill.
-pub fn small_leaflet() -> Ticket { Ticket { ..leaflet(), order: 30, finishing: 5 } }
+pub fn small_leaflet() -> Ticket { Ticket { ..two_sided_leaflet(), order: 30, finishing: 5 } }
 
 // A sheet is fresh from its impression until the next pull.
 pub type State = good | fresh | held | spoiled

@@ -1,7 +1,7 @@
 // Each ink stays in the unit that the docket named, whatever is corrected afterward.
 import random
 import test_tabs { BrowserTab, css }
-import ../rules/examples { notice }
+import ../rules/examples { front_twice_notice }
 import ../rules/ink { Ink }
 import ../rules/journal { Journal }
 import ../rules/ticket { Pass, Ticket }
@@ -13,7 +13,7 @@ with test_tabs
 fn open_jobs(jobs: [List<Pass>]) -> BrowserTab {
   var journal = Journal()
   for passes in jobs {
-    id = journal.add_job(Ticket { ..notice(), passes })
+    id = journal.add_job(Ticket { ..front_twice_notice(), passes })
     journal.record(id, [:issue(0, 1000)], Clock.now())
   }
 

@@ -1,5 +1,5 @@
 import test_tabs { BrowserTab, css, open_tab, wait }
-import ../rules/examples { good_sample, notice }
+import ../rules/examples { good_sample, front_twice_notice }
 import ../steps { in_hand, last_rows, open_at_printing, open_job, pull, run_out, sort, winter_menu }
 
 with test_tabs
@@ -167,7 +167,7 @@ test "Hold sheets isn't offered on the pile in the feeder" {
 }
 
 test "a hold on white paper is on the record, and can be corrected and struck out" {
-  tab = open_job(notice(), [:issue(0, 1000)])
+  tab = open_job(front_twice_notice(), [:issue(0, 1000)])
   hold(tab, 120)
   expect first_pile(tab) == ["Waiting to be sorted", "Held 120 to sort"]
   expect last_rows(tab, 1) == ["Held 120 sheets of pile A: Scumming | 880 | 120 | 0 | 243"]

@@ -1,5 +1,5 @@
 import test_tabs { BrowserTab, css, open_tab, wait }
-import ../rules/examples { good_sample, leaflet, notice, ready_to_print }
+import ../rules/examples { good_sample, two_sided_leaflet, front_twice_notice, ready_to_print }
 import ../rules/operation { Operation }
 import ../rules/ticket { Ticket }
 import ../steps {
@@ -18,7 +18,7 @@ fn make_ready(tab: BrowserTab) {
 }
 
 test "a job goes from white paper, through a tumble, to finishing" {
-  tab = open_job(Ticket { ..leaflet(), turn: :tumble }, [
+  tab = open_job(Ticket { ..two_sided_leaflet(), turn: :tumble }, [
     :issue(0, 1300), :begin(0), :hang_plates, :load(0),
   ])
   make_ready(tab)
@@ -94,7 +94,7 @@ test "a wash-up leaves in the ink that isn't ticked" {
 }
 
 test "make-ready may use up a pile, and the pass may be given up" {
-  tab = open_job(leaflet(), [
+  tab = open_job(two_sided_leaflet(), [
     :issue(0, 20), :issue(1, 900), :begin(0), :hang_plates, :load(0), :check_register(1, 20),
   ])
   tab.click("Load pile B")
@@ -119,7 +119,7 @@ test "each of the docket's readings outlasts anything else that's opened on its 
     :read_inks(good_sample().inks, 20), :run_out(0, 0),
   ]
   done = each(4..=7)
-  tab = open_job(leaflet(), work[..done])
+  tab = open_job(two_sided_leaflet(), work[..done])
   field = if done == 4 { "Register, mm out" } else { "Black density" }
   tab.type(field, "1.25")
   for (away, back) in [
@@ -162,7 +162,7 @@ test "each form that stays open is left untouched by an entry, and keeps the foc
     (6, ["Counter", "Register, mm out", "Black density"], "Record the pull"),
   ]
   (done, fields, button) = forms[each(0..3)]
-  tab = open_job(notice(), ready_to_print()[..done])
+  tab = open_job(front_twice_notice(), ready_to_print()[..done])
   for field in fields { tab.type(field, "1") }
   sender = each(button, fields[fields.size - 1])
   tab.press_in(sender, "enter")

@@ -1,5 +1,5 @@
 import test_tabs { BrowserTab, css, open_tab }
-import ../rules/examples { good_sample, leaflet, ready_to_print, two_sided_notice }
+import ../rules/examples { good_sample, two_sided_leaflet, ready_to_print, two_sided_notice }
 import ../rules/operation { Operation }
 import ../rules/ticket { Ticket, Turn }
 import ../steps { click_each, make_ready, open_job, pull, run_out, stop }
@@ -37,7 +37,7 @@ test "a second pass on the back needs no turn, and a wet pile is left alone" {
 }
 
 test "loading a pile over one that's being printed warns that it will count as unprinted" {
-  tab = open_job(leaflet(), [
+  tab = open_job(two_sided_leaflet(), [
     :issue(0, 700),
     :issue(1, 600),
     :begin(0),
@@ -57,7 +57,7 @@ test "at every step, a form warns exactly when it would put the feeder's pile ba
     :check_register(0.05, 10), :read_inks(good_sample().inks, 20), :run_out(0, 0),
     :pull(none, good_sample()), :load(1),
   ]
-  tab = open_job(leaflet(), work[..each(5, 6, 7, 8, 10, 11)])
+  tab = open_job(two_sided_leaflet(), work[..each(5, 6, 7, 8, 10, 11)])
   fed = tab.texts(css(".pile:has(.badge.primary) h3"))
   tab.click(each("Gripper and guide edges of pile C", "Wash up early"))
   expect tab.texts(css("dialog .alert")) == fed.map(
@@ -152,7 +152,7 @@ test "once the rest has had its pass, it's turned for the next as usual" {
 }
 
 test "white paper that was put back was never turned" {
-  tab = open_job(leaflet(), ready_to_print() + [Operation.wash_up(false, false)])
+  tab = open_job(two_sided_leaflet(), ready_to_print() + [Operation.wash_up(false, false)])
   tab.click("Gripper and guide edges of pile A")
   expect tab.is_visible("Don't turn the pile. Keep its front face up.")
 }
