@@ -3,7 +3,7 @@
 // lose real records. Don't edit the saved text to match: have the change apply only to later
 // entries.
 import test_tabs { BrowserTab, css, open_blank_tab, open_tab, wait }
-import ./steps { in_hand, pull, sort }
+import ./steps { click_each, in_hand, pull, sort }
 
 with test_tabs
 
@@ -258,7 +258,7 @@ test "every record that the page isn't using can be downloaded, whatever has bee
     ["+10 min"],
     ["Start over", "With an empty shop", "Erase everything"],
   ]
-  for button in presses[each(0..3)] { tab.click(button) }
+  click_each(tab, presses[each(0..3)])
 
   // A second record goes bad, and a tab of an old build saves a third.
   if each(false, true) {

@@ -1,9 +1,11 @@
 // A pull and a stop were both recorded at 800, and the counter had been misread.
 import test_tabs { BrowserTab, css, open_tab }
-import ../rules/examples { bad_sample, good_sample, ready_to_print, two_sided_notice }
+import ../rules/examples { bad_sample, good_sample, two_sided_notice }
 import ../rules/operation { Operation }
 import ../rules/readings { Sample }
-import ../steps { click_each, correct, open_job }
+import ../steps {
+  click_each, correct, counts, dismiss_refusal, load_for_the_back, open_at_printing, to_docket,
+}
 
 with test_tabs
 
@@ -13,7 +15,7 @@ const both = "Correct both counters"
 // Entry 7 is the pull, and entry 8 is the stop.
 fn stopped_at_800(later: [Operation], sample: Sample = good_sample()) -> BrowserTab {
   stopping: List<Operation> = [:pull(800, sample), :stop(0, 1, 800, 0, "Rush job")]
-  open_job(two_sided_notice(), ready_to_print() + stopping + later)
+  open_at_printing(two_sided_notice(), stopping + later)
 }
 
 fn begin_both(tab: BrowserTab, number: Str, counter: Int) {
@@ -27,33 +29,24 @@ fn correct_both(tab: BrowserTab, number: Str, counter: Int) {
   tab.click("Record the correction")
 }
 
-fn refusal(tab: BrowserTab) -> Text {
-  message = tab.texts(css("dialog [role=alert]")).join("")
-  tab.click("Cancel")
-  message
-}
-
-fn counts(tab: BrowserTab) -> List<Text> {
-  tab.click("Docket and piles")
-  tab.texts(css(".counts"))
-}
-
 test "a misread counter is corrected on the pull and the stop at once, from either line" {
   set_time_limit(120s)
   tab = stopped_at_800([wash_up])
-  click_each(tab, ["Next timer", "Clean rub on pile A", "Begin pass 2", "The plates are hung"])
-  click_each(tab, ["Turn and load pile A", "It's turned and loaded"])
+  load_for_the_back(tab)
   for number in ["7", "8"] {
     for counter in ["850", "750"] {
       correct(tab, number, [("Counter", counter)])
-      expect refusal(tab).ends_with("The two counters can be corrected together: tick {both}.")
+      expect dismiss_refusal(tab)
+        .ends_with("The two counters can be corrected together: tick {both}.")
     }
   }
 
   correct_both(tab, "7", 850)
+  to_docket(tab)
   expect counts(tab) == ["850 good · 0 held · 0 spoiled", "150 good · 0 held · 0 spoiled"]
   correct_both(tab, "8.1", 750)
   tab.reload()
+  to_docket(tab)
   expect counts(tab) == ["750 good · 0 held · 0 spoiled", "250 good · 0 held · 0 spoiled"]
 
   tab.click("Job record")
@@ -76,12 +69,13 @@ test "both counters are refused if a later return would be impossible, and neith
   tab = stopped_at_800([wash_up, :return_to_stock(1, 200)])
   (saved, number) = (tab.stored(:unsent, "pressroom"), each("7", "8"))
   correct(tab, number, [("Counter", "850")])
-  expect refusal(tab).ends_with("Correct that entry first, or add a note.")
+  expect dismiss_refusal(tab).ends_with("Correct that entry first, or add a note.")
   correct_both(tab, number, 850)
-  expect refusal(tab).starts_with("Then entry 10 couldn't have happened.")
+  expect dismiss_refusal(tab).starts_with("Then entry 10 couldn't have happened.")
   expect tab.stored(:unsent, "pressroom") == saved and tab.count(css("tbody tr")) == 10
 
   correct_both(tab, number, 750)
+  to_docket(tab)
   expect counts(tab) == ["750 good · 0 held · 0 spoiled", "50 good · 0 held · 0 spoiled"]
   expect tab.texts(css(".in-hand")) == ["800 good + 0 held + 0 spoiled = 800 issued"]
 }
@@ -94,6 +88,7 @@ test "either counter can still be corrected alone, and the two then have no box 
   tab.click("Correct entry {number}.1")
   expect not tab.is_visible(both)
   tab.click("Cancel")
+  to_docket(tab)
   expect counts(tab)[0] == "{printed} good · 0 held · 0 spoiled"
 }
 
@@ -107,30 +102,31 @@ test "a correction's other figures go on its own line alone" {
   expect tab.is_visible("The stop, entry 8, has the same counter.")
   tab.type("Visible defect", "Slur")
   tab.click("Record the correction")
+  to_docket(tab)
   expect counts(tab) == ["0 good · 900 held · 10 spoiled", "90 good · 0 held · 0 spoiled"]
 }
 
 test "a counter that's impossible for the other entry names it, and doesn't send me to it" {
   tab = stopped_at_800([wash_up])
   correct_both(tab, "7", 1000)
-  expect refusal(tab)
+  expect dismiss_refusal(tab)
     == "Then entry 8 couldn't have happened. That leaves nothing to print. "
       + "If the pile has run out, record its run-out instead."
   correct_both(tab, "7", 800)
-  expect refusal(tab) == "To correct both counters, enter a different counter."
+  expect dismiss_refusal(tab) == "To correct both counters, enter a different counter."
 }
 
 test "a failed pull's counter can't be raised once its pile has gone on, from either line" {
   tab = stopped_at_800([:sort(0, 800, 0), wash_up], sample: bad_sample())
   click_each(tab, ["Next timer", "Clean rub on pile A", "Begin pass 2"])
   correct_both(tab, each("7", "8"), 850)
-  expect refusal(tab).ends_with("use Hold sheets on pile A instead.")
+  expect dismiss_refusal(tab).ends_with("use Hold sheets on pile A instead.")
 }
 
 test "a counter that would leave the rest with no sheets for its pass isn't called a late fault" {
   tab = stopped_at_800([wash_up, :return_to_stock(1, 150), :begin(0)])
   correct_both(tab, "7", 850)
-  expect refusal(tab)
+  expect dismiss_refusal(tab)
     == "Then entry 11 couldn't have happened. No pile is ready for this pass. "
       + "Correct that entry first, or add a note."
 }
@@ -149,11 +145,13 @@ fn both_after_other_tab(field: Str, value: Str) -> BrowserTab {
 
 test "correcting both counters doesn't undo another tab's correction of the other entry" {
   tab = both_after_other_tab("Sheets jammed", "10")
+  to_docket(tab)
   expect counts(tab) == ["750 good · 0 held · 10 spoiled", "240 good · 0 held · 0 spoiled"]
 }
 
 test "both counters are refused once another tab has changed the other one" {
   tab = both_after_other_tab("Counter", "850")
-  expect refusal(tab) == "This has been changed in another tab. Cancel, and open it again."
+  expect dismiss_refusal(tab) == "This has been changed in another tab. Cancel, and open it again."
+  to_docket(tab)
   expect counts(tab) == ["850 good · 0 held · 0 spoiled", "150 good · 0 held · 0 spoiled"]
 }

@@ -1,5 +1,6 @@
 import test_tabs { BrowserTab, css, open_tab, wait }
-import ../steps { last_rows, open_at_printing, run_out, tide_tables, winter_menu }
+import ../rules/examples { front_twice_notice }
+import ../steps { click_each, last_rows, open_at_printing, run_out, tide_tables, winter_menu }
 
 with test_tabs
 
@@ -10,7 +11,7 @@ fn moves_on_record(tab: BrowserTab, address: Str) -> List<Text> {
 }
 
 test "an hour taken off a timer is on the record and the printout, with no pencil" {
-  tab = open_at_printing([])
+  tab = open_at_printing(front_twice_notice(), [])
   run_out(tab, "A")
   tab.click("+1 hour")
   expect tab.is_visible("Timer 30:00 left")
@@ -29,7 +30,7 @@ test "each button's move goes to the jobs that were drying, whichever job is sho
   tab = open_tab(winter_menu)
   tab.click("Smeared rub on pile A")
   wait(5s)
-  for button in ["+10 min", "Next timer", "+1 hour", "+10 min"] { tab.click(button) }
+  click_each(tab, ["+10 min", "Next timer", "+1 hour", "+10 min"])
   both: List<Text> = ["Clock moved ahead 10 minutes", "Clock moved ahead 19 minutes 55 seconds"]
   expect moves_on_record(tab, winter_menu) == both
   expect moves_on_record(tab, "/?job=4101") == both + ["Clock moved ahead 1 hour"]
@@ -38,7 +39,7 @@ test "each button's move goes to the jobs that were drying, whichever job is sho
 
 test "a move goes by the timers and the clock that are saved, even if its tab hasn't heard of them" {
   (tab, other) = (open_tab("/"), open_tab(winter_menu, browser: "other"))
-  for button in ["+1 hour", "+1 hour", "Smeared rub on pile A"] { other.click(button) }
+  click_each(other, ["+1 hour", "+1 hour", "Smeared rub on pile A"])
   tab.store(:unsent, "pressroom", other.stored(:unsent, "pressroom"), is_heard: false)
   tab.click("+10 min")
   expect moves_on_record(tab, winter_menu) == ["Clock moved ahead 10 minutes"]

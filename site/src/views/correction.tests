@@ -1,9 +1,8 @@
 import test_tabs { BrowserTab, css, open_tab }
-import ../rules/examples { bad_sample, good_sample, ready_to_print, two_sided_notice }
-import ../rules/operation { Operation }
+import ../rules/examples { bad_sample, front_twice_notice, good_sample }
 import ../steps {
-  click_each, correct, in_hand, last_rows, make_ready, open_at_printing, open_job, pull, run_out,
-  stop, winter_menu,
+  call_off, click_each, correct, counts, dismiss_refusal, in_hand, last_rows, loaded_for_the_back,
+  make_ready, open_at_printing, pull, run_out, stop, to_docket, winter_menu,
 }
 
 with test_tabs
@@ -67,10 +66,10 @@ test "a pull that can't be failed, since its pile has gone through again, points
 }
 
 test "a pull on a job's only pile points to Hold sheets once the next pass has begun" {
-  tab = open_at_printing([:run_out(0, 0), :pull(none, good_sample()), :wash_up(true, true)])
-  for button in ["Next timer", "Clean rub on pile A", "Begin pass 2", "Job record"] {
-    tab.click(button)
-  }
+  tab = open_at_printing(front_twice_notice(), [
+    :run_out(0, 0), :pull(none, good_sample()), :wash_up(true, true),
+  ])
+  click_each(tab, ["Next timer", "Clean rub on pile A", "Begin pass 2", "Job record"])
 
   begin_correcting(tab, "8")
   tab.type(css("dialog select"), "Scumming")
@@ -80,9 +79,8 @@ test "a pull on a job's only pile points to Hold sheets once the next pass has b
 
 fn advice_on_failing(tab: BrowserTab, number: Str) -> Text {
   correct(tab, number, [("Visible defect", "Scumming")])
-  message = tab.texts(css("dialog .alert")).join("")
-  tab.click("Cancel")
-  tab.click("Docket and piles")
+  message = dismiss_refusal(tab)
+  to_docket(tab)
   message
 }
 
@@ -99,41 +97,22 @@ test "a pull that points to Hold sheets on the pile in the feeder says to take i
 
 // Pile A's pull is entry 8. Pile B is still to be rubbed when pass 2 begins, for pile A alone.
 test "a pull that would undo a pass's beginning mentions the feeder only for the pile it needed" {
-  tab = open_at_printing([
+  tab = open_at_printing(front_twice_notice(), [
     :run_out(0, 0), :pull(none, good_sample()), :issue(1, 100), :load(1), :run_out(1, 0),
     :pull(none, good_sample()), :wash_up(true, true),
   ])
-  for button in [
+  click_each(tab, [
     "Next timer", "Clean rub on pile A", "Begin pass 2", "The plates are hung",
     "Clean rub on pile B", "Load pile B", "It's loaded",
-  ] {
-    tab.click(button)
-  }
+  ])
 
   advice = "No pile is ready for this pass. "
     + "For a fault that's found late, use Hold sheets on pile A instead."
   expect advice_on_failing(tab, "8").ends_with(advice)
-  for button in [
-    "Wash up early",
-    "End the pass",
-    "Begin pass 2",
-    "The plates are hung",
-    "Load pile A",
-    "It's loaded",
-  ] {
-    tab.click(button)
-  }
-
+  click_each(tab, ["Wash up early", "End the pass", "Begin pass 2", "The plates are hung"])
+  click_each(tab, ["Load pile A", "It's loaded"])
   expect advice_on_failing(tab, "8")
     .ends_with("{advice} Pile A is in make-ready, so use Wash up early first.")
-}
-
-// Entry 7 is the first of `front`.
-fn loaded_for_the_back(front: [Operation]) -> BrowserTab {
-  tab = open_job(two_sided_notice(), ready_to_print() + front + [Operation.wash_up(false, false)])
-  click_each(tab, ["Next timer", "Clean rub on pile A", "Begin pass 2", "The plates are hung"])
-  click_each(tab, ["Turn and load pile A", "It's turned and loaded"])
-  tab
 }
 
 test "the advice for a late fault names the rest of a pile that was stopped on a later pass" {
@@ -157,8 +136,7 @@ test "the advice for a late fault can be followed in make-ready, and leaves out 
   tab.type("Sheets to hold", "800")
   tab.type("Reason for the hold", "Slur")
   tab.click("Hold them")
-  expect tab.texts(css(".counts"))
-    == ["0 good · 800 held · 0 spoiled", "200 good · 0 held · 0 spoiled"]
+  expect counts(tab) == ["0 good · 800 held · 0 spoiled", "200 good · 0 held · 0 spoiled"]
 }
 
 // The failed pull on pile B would reach back into pile A. It holds no more of B than it did.
@@ -179,14 +157,13 @@ test "the advice for a late fault goes by another tab's work, even if this one h
 }
 
 test "on a closed job, a pull that can't be failed points to a note" {
-  tab = open_at_printing([:run_out(0, 0), :pull(none, good_sample()), :wash_up(true, true)])
-  for button in [
-    "Next timer", "Clean rub on pile A", "Begin pass 2", "Wash up early", "End the pass",
-    "More for this job", "Call off the job", "Call it off", "Job record",
-  ] {
-    tab.click(button)
-  }
-
+  tab = open_at_printing(front_twice_notice(), [
+    :run_out(0, 0), :pull(none, good_sample()), :wash_up(true, true),
+  ])
+  click_each(tab, ["Next timer", "Clean rub on pile A", "Begin pass 2"])
+  click_each(tab, ["Wash up early", "End the pass"])
+  call_off(tab)
+  tab.click("Job record")
   begin_correcting(tab, "8")
   tab.type(css("dialog select"), "Scumming")
   tab.click("Record the correction")
@@ -205,7 +182,7 @@ test "an entry can be struck out and restored, and every version stays" {
   expect tab.is_visible("Give a reason for the correction.")
   tab.type("Reason", "Wrong pile")
   tab.click("Strike it out")
-  tab.click("Docket and piles")
+  to_docket(tab)
   expect tab.is_visible("Rub check due")
 
   tab.click("Job record")
@@ -259,9 +236,7 @@ test "a correction shows, and is judged by, the tolerances of its entry's time" 
 
 test "an entry with no figures can be struck out, which reopens a job that was called off" {
   tab = open_tab(winter_menu)
-  tab.click("More for this job")
-  tab.click("Call off the job")
-  tab.click("Call it off")
+  call_off(tab)
   expect tab.is_visible("Canceled")
   tab.click("Job record")
   begin_correcting(tab, "13")

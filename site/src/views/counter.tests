@@ -2,7 +2,7 @@
 import test_tabs { BrowserTab, css }
 import ../rules/examples { good_sample, two_sided_notice }
 import ../rules/operation { Operation }
-import ../steps { begin_stop, click_each, open_job, pull }
+import ../steps { begin_stop, click_each, counts, open_job, pull }
 
 with test_tabs
 
@@ -32,7 +32,7 @@ test "the docket says to zero the counter after the make-ready, and again for th
   expect counter_leaves_out_make_ready(tab, "dialog")
   tab.type("Reason for the stop", "Rush job")
   tab.click("Record the stop")
-  expect tab.texts(css(".counts")) == [
+  expect counts(tab) == [
     "740 good · 0 held · 60 spoiled",
     "500 good · 0 held · 0 spoiled",
     "200 good · 0 held · 0 spoiled",
@@ -65,14 +65,14 @@ fn loads() -> List<(Operation, Text?)> {
   ]
 }
 
-fn open_after(steps: Size) -> BrowserTab {
+fn open_partway_through_loads(steps: Size) -> BrowserTab {
   start: List<Operation> = [:issue(0, 1000), :issue(1, 500), :begin(0), :hang_plates]
   open_job(two_sided_notice(), start + loads()[..steps].map(step => step.0))
 }
 
 test "each load is told to zero the counter, until a pull has counted some of it" {
   step = each(0..loads().size)
-  tab = open_after(step + 1)
+  tab = open_partway_through_loads(step + 1)
   if loads()[step].1 is some(pile) {
     expect docket_says(tab, "Zero the counter before you print pile {pile}")
   } else {
@@ -81,7 +81,7 @@ test "each load is told to zero the counter, until a pull has counted some of it
 }
 
 test "every form that asks for a counter says that it leaves out the make-ready" {
-  tab = open_after(loads().size)
+  tab = open_partway_through_loads(loads().size)
   var counters = 0
   for button in [Text("Stop pile A"), "Pile A has run out"]
       + List.filled_by(4 + loads().size, entry => "Correct entry {entry + 1}") {

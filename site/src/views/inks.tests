@@ -5,7 +5,7 @@ import ../rules/examples { front_twice_notice }
 import ../rules/ink { Ink }
 import ../rules/journal { Journal }
 import ../rules/ticket { Pass, Ticket }
-import ../steps { click_each, correct, make_ready, open_shop, pull, run_out }
+import ../steps { click_each, correct, make_ready, open_shop, pull, run_out, to_docket }
 
 with test_tabs
 
@@ -132,7 +132,7 @@ fn Setup.correct_somehow(edit self, tab: BrowserTab, has_washed_up: Bool, edit r
 
 fn go_to(tab: BrowserTab, job: Size) {
   tab.click(css("nav a:nth-of-type({job + 1})"))
-  tab.click("Docket and piles")
+  to_docket(tab)
 }
 
 fn random_pass(edit rng: random.Rng) -> Pass {

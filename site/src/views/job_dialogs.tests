@@ -1,5 +1,5 @@
 import test_tabs { css, open_tab }
-import ../steps { in_hand, last_rows, pull, run_out, seed_packets, winter_menu }
+import ../steps { call_off, counts, in_hand, last_rows, pull, run_out, seed_packets, winter_menu }
 
 with test_tabs
 
@@ -35,7 +35,7 @@ test "paper is shared among its piles without losing a sheet" {
   expect tab.is_visible("That's more piles than sheets.")
   tab.type("Sheets", "2702")
   tab.click("Issue it")
-  expect tab.texts(css(".counts")).map(counts => Text(counts.cut(' ').0)) == ["901", "901", "900"]
+  expect counts(tab).map(counts => Text(counts.cut(' ').0)) == ["901", "901", "900"]
 }
 
 test "new tolerances apply from now on" {
@@ -69,9 +69,7 @@ test "a job can be called off, unless it's on the press" {
   tab = open_tab("/")
   for address in ["/", winter_menu] {
     tab.visit(address)
-    tab.click("More for this job")
-    tab.click("Call off the job")
-    tab.click("Call it off")
+    call_off(tab)
     expect tab.is_visible("Canceled") == (address == winter_menu)
   }
 }

@@ -1,6 +1,8 @@
 import test_tabs { BrowserTab, css, open_tab, wait }
-import ../rules/examples { good_sample, front_twice_notice }
-import ../steps { in_hand, last_rows, open_at_printing, open_job, pull, run_out, sort, winter_menu }
+import ../rules/examples { front_twice_notice, good_sample }
+import ../steps {
+  counts, in_hand, last_rows, open_at_printing, open_job, pull, run_out, sort, winter_menu,
+}
 
 with test_tabs
 
@@ -17,7 +19,7 @@ fn hold(tab: BrowserTab, sheets: Int) {
 
 test "a pile is ready only once its timer, its rub check and its sort are all done" {
   tab = open_tab("/")
-  expect tab.texts(css(".counts")) == [
+  expect counts(tab) == [
     "960 good · 52 held · 188 spoiled",
     "1,044 good · 140 held · 16 spoiled",
     "1,132 good · 0 held · 18 spoiled",
@@ -108,7 +110,7 @@ test "a write-off from the pile in the feeder shortens its run" {
 }
 
 test "printed sheets are written off from the feeder's pile, and a correction can change their kind" {
-  tab = open_at_printing([:pull(400, good_sample())])
+  tab = open_at_printing(front_twice_notice(), [:pull(400, good_sample())])
   tab.click("Write off sheets from pile A")
   tab.type("Sheets spoiled", "401")
   tab.type("Cause", "Dropped")
@@ -136,7 +138,9 @@ test "printed sheets are written off from the feeder's pile, and a correction ca
 }
 
 test "sheets that are held by hand stop the next pass until they're sorted, and no longer" {
-  tab = open_at_printing([:run_out(0, 0), :pull(none, good_sample()), :wash_up(true, true)])
+  tab = open_at_printing(front_twice_notice(), [
+    :run_out(0, 0), :pull(none, good_sample()), :wash_up(true, true),
+  ])
   tab.click("Next timer")
   tab.click("Clean rub on pile A")
   for (sheets, message) in [

@@ -1,27 +1,19 @@
 import test_tabs { BrowserTab, css, open_tab, wait }
-import ../rules/examples { good_sample, two_sided_leaflet, front_twice_notice, ready_to_print }
+import ../rules/examples { front_twice_notice, good_sample, ready_to_print, two_sided_leaflet }
 import ../rules/operation { Operation }
 import ../rules/ticket { Ticket }
 import ../steps {
-  in_hand, last_rows, open_at_printing, open_job, print_rest_of_pass, pull, run_out, sort,
+  in_hand, last_rows, make_ready, open_at_printing, open_job, print_rest_of_pass, pull, run_out,
+  sort, to_docket,
 }
 
 with test_tabs
-
-fn make_ready(tab: BrowserTab) {
-  tab.type("Register, mm out", "0")
-  tab.type("Sheets used", "10")
-  tab.click("Record the register")
-  tab.type("Black density", "1.7")
-  tab.type("Sheets used", "20")
-  tab.click("Record the readings")
-}
 
 test "a job goes from white paper, through a tumble, to finishing" {
   tab = open_job(Ticket { ..two_sided_leaflet(), turn: :tumble }, [
     :issue(0, 1300), :begin(0), :hang_plates, :load(0),
   ])
-  make_ready(tab)
+  make_ready(tab, density: "1.7", used: (10, 20))
   pull(tab, "1200", [("Black", "1.77")])
   run_out(tab, "A")
   pull(tab, "", [("Black", "1.78")])
@@ -38,7 +30,7 @@ test "a job goes from white paper, through a tumble, to finishing" {
   expect tab.attribute(css("figure:last-of-type .gripper-edge"), "y1") == "70"
   expect tab.is_visible("Leave the side guide on the operator side.")
   tab.click("It's turned and loaded")
-  make_ready(tab)
+  make_ready(tab, density: "1.7", used: (10, 20))
   run_out(tab, "A")
   pull(tab, "", [("Black", "1.70")])
   tab.click("End the pass")
@@ -109,7 +101,7 @@ test "a half-typed pull is still there after a look at the record" {
   tab.type("Counter", "700")
   tab.type("Visible defect", "Slur")
   tab.click("Job record")
-  tab.click("Docket and piles")
+  to_docket(tab)
   expect tab.value("Counter") == "700" and tab.value("Visible defect") == "slur"
 }
 
@@ -139,7 +131,7 @@ test "the docket doesn't ask for another pull once a pile's last sheet has been 
 }
 
 test "a second failed pull holds the sheets that were sorted after the first" {
-  tab = open_at_printing([])
+  tab = open_at_printing(front_twice_notice(), [])
   tab.type("Visible defect", "Hickeys")
   pull(tab, "200", [("Black", "1.70")])
   sort(tab, "A", 190, 10)
@@ -149,7 +141,7 @@ test "a second failed pull holds the sheets that were sorted after the first" {
 }
 
 test "the emptied fields aren't marked as wrong after a pull is recorded" {
-  tab = open_at_printing([])
+  tab = open_at_printing(front_twice_notice(), [])
   pull(tab, "200", [("Black", "1.70")])
   expect tab.value("Counter") == "" and tab.count(css(":user-invalid")) == 0
 }

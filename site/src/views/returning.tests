@@ -1,16 +1,15 @@
 // Returning paper to stock, on a job of 500 that has been issued 1,000 sheets as pile A.
 import test_tabs { BrowserTab, css, open_tab }
-import ../rules/examples { good_sample, ready_to_print, two_sided_notice }
+import ../rules/examples { good_sample, ready_to_print }
 import ../rules/operation { Operation }
-import ../steps { correct, in_hand, last_rows, open_job, pull, run_out, sort, stop }
+import ../steps {
+  click_each, correct, in_hand, issue, last_rows, load_for_the_back, make_ready, open_with_paper,
+  preview, pull, refusal, run_out, sort, stop, to_docket,
+}
 
 with test_tabs
 
 const field = "Sheets to return"
-
-fn open_after(later: [Operation]) -> BrowserTab {
-  open_job(two_sided_notice(), [Operation.issue(0, 1000)] + later)
-}
 
 // Sets pile A up for pass 1, with no sheets used.
 fn setting_up() -> List<Operation> { ready_to_print()[1..] }
@@ -23,50 +22,21 @@ fn send_back(tab: BrowserTab, pile: Str, sheets: Int) {
   tab.click("Record the return")
 }
 
-fn issue(tab: BrowserTab, sheets: Int) {
-  tab.click("Issue paper")
-  tab.type("Sheets", "{sheets}")
-  tab.click("Issue it")
-}
-
 // The texts at the top of a pile's card, and then its buttons.
 fn card(tab: BrowserTab, pile: Str) -> List<Text> {
   tab.texts(css(`[aria-label="Pile ` + pile + `"] :is(.badge, .counts, button)`))
 }
 
-fn preview(tab: BrowserTab) -> Text { tab.texts(css("dialog [role=status]")).join("") }
-
-fn refusal(tab: BrowserTab) -> Text { tab.texts(css("dialog [role=alert]")).join("") }
-
 fn total_returned(tab: BrowserTab) -> List<Text> {
   tab.texts(css(".record dd")).filter(text => text.contains("returned"))
 }
 
-// Waits for pile A to dry, and sets it up for pass 2 with no sheets used.
-fn set_up_second_pass(tab: BrowserTab) {
-  for button in [
-    "Next timer", "Clean rub on pile A", "Begin pass 2", "The plates are hung",
-    "Turn and load pile A", "It's turned and loaded",
-  ] {
-    tab.click(button)
-  }
-
-  for (reading, value, button) in [
-    ("Register, mm out", "0.05", "Record the register"),
-    ("Black density", "1.70", "Record the readings"),
-  ] {
-    tab.type(reading, value)
-    tab.type("Sheets used", "0")
-    tab.click(button)
-  }
-}
-
 test "a whole pile goes back, and keeps its card and its letter" {
-  tab = open_after([])
+  tab = open_with_paper([])
   issue(tab, 200)
   expect tab.is_visible("557 sheets to spare")
   tab.click(opener("B"))
-  expect tab.value(field) == "200" and preview(tab) == "The job would have 361 sheets to spare."
+  expect tab.value(field) == "200" and preview(tab) == ["The job would have 361 sheets to spare."]
   tab.click("Record the return")
   expect in_hand(tab) == "1,000 good + 0 held + 0 spoiled = 1,000 issued"
   expect tab.is_visible("361 sheets to spare")
@@ -78,7 +48,7 @@ test "a whole pile goes back, and keeps its card and its letter" {
 }
 
 test "part of a pile goes back, from one sheet up to what it has left" {
-  tab = open_after([])
+  tab = open_with_paper([])
   for (sheets, message) in [
     (0, "Enter at least one sheet."),
     (1001, "The pile doesn't have that many good sheets."),
@@ -100,7 +70,7 @@ test "part of a pile goes back, from one sheet up to what it has left" {
 
 // Of 632 sheets, pass 1 would spoil 60 + 6, and pass 2 would spoil 60 + 6 of the 566 left.
 test "the form shows what a return would leave as it's typed, and records nothing" {
-  tab = open_after([])
+  tab = open_with_paper([])
   tab.click(opener("A"))
   for (typed, outcome) in [
     ("400", "be 31 sheets short"),
@@ -110,12 +80,12 @@ test "the form shows what a return would leave as it's typed, and records nothin
     ("1000", "be 500 sheets short"),
   ] {
     tab.type(field, typed)
-    expect preview(tab) == "The job would {outcome}."
+    expect preview(tab) == ["The job would {outcome}."]
   }
 
   for typed in ["0", "1001", ""] {
     tab.type(field, typed)
-    expect preview(tab).starts_with("Enter from 1 sheet")
+    expect preview(tab) is [hint] and hint.starts_with("Enter from 1 sheet")
   }
 
   tab.click("Cancel")
@@ -123,25 +93,26 @@ test "the form shows what a return would leave as it's typed, and records nothin
 }
 
 test "a return may leave the job short, and the make-up then counts without it" {
-  tab = open_after([])
+  tab = open_with_paper([])
   send_back(tab, "A", 400)
   expect tab.texts(css(".verdict [role=status] > *"))
     == ["31 sheets short", "Making it up takes 32 sheets of new paper, put through every pass."]
 }
 
 test "returning the rest of a stopped pile lets the job finish" {
-  tab = open_after(
+  tab = open_with_paper(
     setting_up()
       + [:pull(800, good_sample()), :stop(0, 1, 800, 0, "Order filled"), :wash_up(true, true)]
   )
-  set_up_second_pass(tab)
+  load_for_the_back(tab)
+  make_ready(tab)
   run_out(tab, "A")
   pull(tab, "", [("Black", "1.70")])
-  for button in ["End the pass", "Next timer", "Clean rub on pile A"] { tab.click(button) }
+  click_each(tab, ["End the pass", "Next timer", "Clean rub on pile A"])
   expect not tab.is_visible("Send to finishing")
 
   tab.click(opener("B"))
-  expect preview(tab) == "The job would have 300 sheets to spare."
+  expect preview(tab) == ["The job would have 300 sheets to spare."]
   tab.click("Record the return")
   expect in_hand(tab) == "800 good + 0 held + 0 spoiled = 800 issued"
   tab.click("Send to finishing")
@@ -153,14 +124,15 @@ test "returning the rest of a stopped pile lets the job finish" {
 }
 
 test "a return isn't offered in the feeder, or after a pass" {
-  tab = open_after(setting_up())
+  tab = open_with_paper(setting_up())
   expect not card(tab, "A").has("Return to stock")
   run_out(tab, "A")
   expect not card(tab, "A").has("Return to stock")
 
   pull(tab, "", [("Black", "1.70")])
   tab.click("End the pass")
-  set_up_second_pass(tab)
+  load_for_the_back(tab)
+  make_ready(tab)
   stop(tab, "A", 600)
   expect card(tab, "B") == [
     "Ready for pass 2",
@@ -172,12 +144,12 @@ test "a return isn't offered in the feeder, or after a pass" {
 }
 
 test "a return isn't offered on a closed job" {
-  expect card(open_after([]), "A").has("Return to stock")
-  expect card(open_after([:cancel]), "A") == ["Closed", "1,000 good · 0 held · 0 spoiled"]
+  expect card(open_with_paper([]), "A").has("Return to stock")
+  expect card(open_with_paper([:cancel]), "A") == ["Closed", "1,000 good · 0 held · 0 spoiled"]
 }
 
 test "a job whose paper has all gone back asks for paper as a new one does" {
-  tab = open_after([])
+  tab = open_with_paper([])
   send_back(tab, "A", 1000)
   expect in_hand(tab) == "0 good + 0 held + 0 spoiled = 0 issued"
   for text in ["No paper yet", "Issue the paper", "Waiting for paper", "no paper"] {
@@ -191,7 +163,7 @@ test "a job whose paper has all gone back asks for paper as a new one does" {
 }
 
 test "the form opens at the good sheets of a pile that has held or spoiled ones" {
-  tab = open_after([:write_off(0, 50, "Torn"), :hold(0, 100, "Damp")])
+  tab = open_with_paper([:write_off(0, 50, "Torn"), :hold(0, 100, "Damp")])
   tab.click(opener("A"))
   expect tab.value(field) == "850"
   expect tab.has_text(css("dialog"), "until they're sorted. Its spoiled sheets stay on the job.")
@@ -204,12 +176,12 @@ test "the form opens at the good sheets of a pile that has held or spoiled ones"
 }
 
 test "a pile that's spoiled after part of it went back is used up" {
-  tab = open_after([:return_to_stock(0, 300), :write_off(0, 700, "Flooded")])
+  tab = open_with_paper([:return_to_stock(0, 300), :write_off(0, 700, "Flooded")])
   expect card(tab, "A") == ["Used up", "0 good · 0 held · 700 spoiled"]
 }
 
 test "two tabs can't both return the same sheets" {
-  (tab, other) = (open_after([]), open_tab("/"))
+  (tab, other) = (open_with_paper([]), open_tab("/"))
   tab.click(opener("A"))
   send_back(other, "A", 600)
   tab.click("Record the return")
@@ -218,7 +190,7 @@ test "two tabs can't both return the same sheets" {
 }
 
 test "a form that's open can't return a pile that another tab has loaded" {
-  (tab, other) = (open_after([:begin(0), :hang_plates]), open_tab("/"))
+  (tab, other) = (open_with_paper([:begin(0), :hang_plates]), open_tab("/"))
   tab.click(opener("A"))
   other.click("Load pile A")
   other.click("It's loaded")
@@ -227,17 +199,17 @@ test "a form that's open can't return a pile that another tab has loaded" {
 }
 
 test "the top of the record adds up the returns, if there are any" {
-  tab = open_after([:issue(1, 500)])
+  tab = open_with_paper([:issue(1, 500)])
   tab.click("Job record")
   expect total_returned(tab) == []
-  tab.click("Docket and piles")
+  to_docket(tab)
   for (pile, sheets) in [("A", 600), ("B", 500), ("A", 1)] { send_back(tab, pile, sheets) }
   tab.click("Job record")
   expect total_returned(tab) == ["1,101 sheets returned to stock."]
 }
 
 test "a return can be corrected, struck out, and restored as it was corrected" {
-  tab = open_after([:return_to_stock(0, 300)])
+  tab = open_with_paper([:return_to_stock(0, 300)])
   correct(tab, "2", [(field, "100")])
   expect in_hand(tab).ends_with("= 900 issued") and tab.is_visible("263 sheets to spare")
   tab.set_printing(true)
@@ -255,7 +227,9 @@ test "a return can be corrected, struck out, and restored as it was corrected" {
 
 // Entry 2 is the return, and entry 8 is the pull.
 test "a correction can't return sheets that were printed, or that were never issued" {
-  tab = open_after([Operation.return_to_stock(0, 300)] + setting_up() + [:pull(650, good_sample())])
+  tab = open_with_paper(
+    [Operation.return_to_stock(0, 300)] + setting_up() + [:pull(650, good_sample())]
+  )
   correct(tab, "2", [(field, "351")])
   expect refusal(tab).starts_with("Then entry 8 couldn't have happened.")
   tab.click("Cancel")
@@ -264,13 +238,13 @@ test "a correction can't return sheets that were printed, or that were never iss
   tab.click("Cancel")
 
   correct(tab, "2", [(field, "350")])
-  tab.click("Docket and piles")
+  to_docket(tab)
   expect card(tab, "A")[..2] == ["In the feeder", "650 good · 0 held · 0 spoiled"]
 }
 
 test "a pile that had all gone back can be printed once its return is struck out" {
-  tab = open_after([:return_to_stock(0, 1000)])
+  tab = open_with_paper([:return_to_stock(0, 1000)])
   correct(tab, "2", [], button: "Strike it out")
-  tab.click("Docket and piles")
+  to_docket(tab)
   expect card(tab, "A")[0] == "Ready for pass 1" and tab.is_visible("Begin pass 1")
 }

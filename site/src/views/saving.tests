@@ -1,5 +1,5 @@
 import test_tabs { css, open_tab }
-import ../steps { pull, winter_menu }
+import ../steps { click_each, pull, winter_menu }
 
 with test_tabs
 
@@ -21,7 +21,7 @@ test "the page warns of any change that isn't saved, until a later save has kept
     (["New job"], "Title", "Poster", "Save the ticket"),
   ]
   (openers, field, typed, save) = changes[each(0..4)]
-  for button in openers { tab.click(button) }
+  click_each(tab, openers)
   tab.type(field, typed)
   tab.click(save)
   expect tab.has_text(css("main > .alert"), "aren't saved")

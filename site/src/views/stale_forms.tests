@@ -1,6 +1,6 @@
 // Two tabs have the same form open, and each changes a different field.
 import test_tabs { css, open_tab }
-import ../steps { run_out, seed_packets, winter_menu }
+import ../steps { click_each, run_out, seed_packets, winter_menu }
 
 with test_tabs
 
@@ -43,7 +43,7 @@ test "no form saves over a change that it didn't show, whether or not its tab ha
   form = forms[each(0..forms.size)]
   (tab, other) = (open_tab(form.address), open_tab(form.address, browser: "other"))
   for index, window in [other, tab] {
-    for button in form.openers { window.click(button) }
+    click_each(window, form.openers)
     window.type(form.fields[index], "5")
     if form.button == "Record the correction" { window.type("Reason", "Misread") }
   }

@@ -1,17 +1,16 @@
 // Stopping a pile partway, on a job of 500 whose pile of 1,000 is printing its first side.
 import test_tabs { BrowserTab, css, open_tab }
-import ../rules/examples { bad_sample, good_sample, ready_to_print, two_sided_notice }
+import ../rules/examples { bad_sample, good_sample, two_sided_notice }
 import ../rules/operation { Operation }
-import ../steps { begin_stop, correct, in_hand, last_rows, open_job, pull, stop, tide_tables }
+import ../steps {
+  begin_stop, correct, counts, dismiss_refusal, in_hand, issue, last_rows, open_at_printing,
+  preview, pull, stop, tide_tables, to_docket,
+}
 
 with test_tabs
 
-fn open_after(later: [Operation]) -> BrowserTab {
-  open_job(two_sided_notice(), ready_to_print() + later)
-}
-
 fn stopped_at_450() -> BrowserTab {
-  tab = open_after([:pull(400, good_sample())])
+  tab = open_at_printing(two_sided_notice(), [:pull(400, good_sample())])
   stop(tab, "A", 450, jammed: 10)
   tab
 }
@@ -21,8 +20,6 @@ fn fail_pull_on_rest(tab: BrowserTab, counter: Str) {
   tab.click("It's loaded")
   pull(tab, counter, [("Black", "1.50")])
 }
-
-fn counts(tab: BrowserTab) -> List<Text> { tab.texts(css(".counts")) }
 
 test "a stop dries the printed part, readies the rest, and leaves a closing pull to take" {
   tab = stopped_at_450()
@@ -58,7 +55,7 @@ test "a failed pull on the rest reaches back into the printed part" {
 }
 
 test "a stop at the last pull needs no closing one, and its sorted sheets can be held again" {
-  tab = open_after([:pull(200, bad_sample()), :sort(0, 150, 10)])
+  tab = open_at_printing(two_sided_notice(), [:pull(200, bad_sample()), :sort(0, 150, 10)])
   stop(tab, "A", 200)
   expect counts(tab) == ["150 good · 40 held · 10 spoiled", "800 good · 0 held · 0 spoiled"]
   expect tab.is_visible("Wash up early")
@@ -66,11 +63,9 @@ test "a stop at the last pull needs no closing one, and its sorted sheets can be
   expect counts(tab) == ["0 good · 190 held · 10 spoiled", "780 good · 20 held · 0 spoiled"]
 }
 
-fn preview(tab: BrowserTab) -> List<Text> { tab.texts(css("dialog [role=status] p")) }
-
 // At 450, pass 1 would spoil 60 + 5 of the rest, and pass 2 would spoil 60 + 9 of the 925 left.
 test "the form shows what a stop would cost as it's typed, and records nothing" {
-  tab = open_after([:pull(400, good_sample())])
+  tab = open_at_printing(two_sided_notice(), [:pull(400, good_sample())])
   begin_stop(tab, "A", 450, jammed: 10)
   expect preview(tab) == [
     "Good sheets: 450 in pile A, and 540 in pile B.",
@@ -91,30 +86,31 @@ test "the form shows what a stop would cost as it's typed, and records nothing" 
 
 // Pass 1 would spoil 60 + 8, and pass 2 would spoil 60 + 9.
 test "the cost of a stop that needs no closing pull leaves out the held sheets" {
-  tab = open_after([:pull(200, bad_sample()), :sort(0, 150, 10)])
+  tab = open_at_printing(two_sided_notice(), [:pull(200, bad_sample()), :sort(0, 150, 10)])
   begin_stop(tab, "A", 200)
   expect preview(tab)[0] == "Good sheets: 150 in pile A, and 800 in pile B."
   expect preview(tab)[1].ends_with("would have 313 sheets to spare.")
 }
 
-// Tries a stop that has to change nothing, and returns what the form says.
-fn refusal_of(tab: BrowserTab, counter: Int, jammed: Int) -> Text {
-  saved = tab.stored(:unsent, "pressroom")
-  stop(tab, "A", counter, jammed: jammed)
-  message = tab.texts(css("dialog [role=alert]")).join("")
-  tab.click("Cancel")
-  expect tab.stored(:unsent, "pressroom") == saved
-  message
-}
-
 test "a stop that can't be right is refused, with what to do instead" {
-  tab = open_after([])
-  expect refusal_of(tab, 0, 0).contains("To put it back, load another pile, or use Wash up early")
+  tab = open_at_printing(two_sided_notice(), [])
+  before_pull = tab.stored(:unsent, "pressroom")
+  stop(tab, "A", 0)
+  expect dismiss_refusal(tab).contains("To put it back, load another pile, or use Wash up early")
+  expect tab.stored(:unsent, "pressroom") == before_pull
+
   pull(tab, "400", [("Black", "1.70")])
-  expect refusal_of(tab, 399, 0) == "The counter is lower than it was at the last pull."
-  for (counter, jammed) in [(1000, 0), (1001, 0), (990, 10)] {
-    expect refusal_of(tab, counter, jammed)
-      == "That leaves nothing to print. If the pile has run out, record its run-out instead."
+  after_pull = tab.stored(:unsent, "pressroom")
+  nothing_left =
+    "That leaves nothing to print. If the pile has run out, record its run-out instead."
+  for (counter, jammed, message) in [
+    (399, 0, "The counter is lower than it was at the last pull."),
+    (1000, 0, nothing_left),
+    (1001, 0, nothing_left),
+    (990, 10, nothing_left),
+  ] {
+    stop(tab, "A", counter, jammed: jammed)
+    expect dismiss_refusal(tab) == message and tab.stored(:unsent, "pressroom") == after_pull
   }
 
   stop(tab, "A", 989, jammed: 10)
@@ -129,8 +125,6 @@ test "a tab that hasn't heard of a stop can't stop the pile again" {
   stop(tab, "B", 300)
   expect tab.stored(:unsent, "pressroom") == theirs and counts(tab) == counts(other)
 }
-
-fn to_docket(tab: BrowserTab) { tab.click("Docket and piles") }
 
 test "correcting a stop works out both piles again, unless a later pull would be impossible" {
   tab = stopped_at_450()
@@ -178,9 +172,7 @@ test "a stop follows a corrected issue, and can be struck out until there's a la
 
   correct(tab, "8.1", [], button: "Restore the entry")
   to_docket(tab)
-  tab.click("Issue paper")
-  tab.type("Sheets", "200")
-  tab.click("Issue it")
+  issue(tab, 200)
   expect tab.texts(css(`[aria-label="Pile C"] .counts`)) == ["200 good · 0 held · 0 spoiled"]
   correct(tab, "8.2", [], button: "Strike it out")
   expect tab.has_text(css("dialog .alert"), "Then entry 9 couldn't have happened.")

@@ -1,8 +1,10 @@
 import test_tabs { BrowserTab, css, open_tab }
-import ../rules/examples { good_sample, two_sided_leaflet, ready_to_print, two_sided_notice }
+import ../rules/examples { good_sample, two_sided_leaflet, two_sided_notice }
 import ../rules/operation { Operation }
 import ../rules/ticket { Ticket, Turn }
-import ../steps { click_each, make_ready, open_job, pull, run_out, stop }
+import ../steps {
+  click_each, loaded_for_the_back, make_ready, open_at_printing, open_job, pull, run_out, stop,
+}
 
 with test_tabs
 
@@ -65,13 +67,7 @@ test "at every step, a form warns exactly when it would put the feeder's pile ba
   )
 }
 
-fn loaded_for_the_back(turn: Turn) -> BrowserTab {
-  front: List<Operation> = [:run_out(0, 0), :pull(none, good_sample()), :wash_up(false, false)]
-  tab = open_job(Ticket { ..two_sided_notice(), turn }, ready_to_print() + front)
-  click_each(tab, ["Next timer", "Clean rub on pile A", "Begin pass 2", "The plates are hung"])
-  click_each(tab, ["Turn and load pile A", "It's turned and loaded"])
-  tab
-}
+fn whole_front() -> List<Operation> { [:run_out(0, 0), :pull(none, good_sample())] }
 
 fn expect_already_turned_sideways(tab: BrowserTab) {
   expect tab.texts(css("dialog figcaption, .instructions li")) == [
@@ -84,7 +80,7 @@ fn expect_already_turned_sideways(tab: BrowserTab) {
 }
 
 test "the rest of a stopped pile needs no new rub or turn, and can be stopped again" {
-  tab = loaded_for_the_back(:sideways)
+  tab = loaded_for_the_back(whole_front())
   make_ready(tab)
   pull(tab, "600", [("Black", "1.70")])
   stop(tab, "A", 600)
@@ -115,7 +111,7 @@ test "the rest of a stopped pile needs no new rub or turn, and can be stopped ag
 
 test "a pile that was turned, and put back by a wash-up, isn't turned again" {
   turn = each(Turn.sideways, Turn.tumble)
-  tab = loaded_for_the_back(turn)
+  tab = loaded_for_the_back(whole_front(), turn: turn)
   click_each(tab, ["Wash up early", "End the pass", "Begin pass 2", "The plates are hung"])
   tab.click("Load pile A")
   expect tab.is_visible("It's loaded")
@@ -145,14 +141,14 @@ test "once the rest has had its pass, it's turned for the next as usual" {
     :pull(400, good_sample()), :stop(0, 1, 450, 10, "Plate cracked"), :load(1), :run_out(1, 0),
     :pull(none, good_sample()), :wash_up(false, false),
   ]
-  tab = open_job(two_sided_notice(), ready_to_print() + front)
+  tab = open_at_printing(two_sided_notice(), front)
   click_each(tab, ["Next timer", "Clean rub on pile B", "Begin pass 2", "The plates are hung"])
   tab.click("Turn and load pile B")
   expect tab.is_visible("It's turned and loaded")
 }
 
 test "white paper that was put back was never turned" {
-  tab = open_job(two_sided_leaflet(), ready_to_print() + [Operation.wash_up(false, false)])
+  tab = open_at_printing(two_sided_leaflet(), [:wash_up(false, false)])
   tab.click("Gripper and guide edges of pile A")
   expect tab.is_visible("Don't turn the pile. Keep its front face up.")
 }
@@ -165,7 +161,7 @@ fn two_piles_printed(turn: Turn) -> BrowserTab {
     :run_out(0, 0), :issue(1, 500), :load(1), :run_out(1, 0), :pull(none, good_sample()),
     :wash_up(false, false),
   ]
-  open_job(Ticket { ..two_sided_notice(), turn }, ready_to_print() + front)
+  open_at_printing(Ticket { ..two_sided_notice(), turn }, front)
 }
 
 fn warnings_for(tab: BrowserTab, pile: Str) -> List<Text> {
