@@ -1,10 +1,12 @@
 // A pull and a stop were both recorded at 800, and the counter had been misread.
 import test_tabs { BrowserTab, css, open_tab }
-import ../rules/examples { bad_sample, good_sample, two_sided_notice }
+import ../rules/examples { bad_sample, good_sample, ready_to_print, two_sided_notice }
+import ../rules/journal { Journal }
 import ../rules/operation { Operation }
 import ../rules/readings { Sample }
 import ../steps {
-  click_each, correct, counts, dismiss_refusal, load_for_the_back, open_at_printing, to_docket,
+  click_each, correct, counts, dismiss_refusal, load_for_the_back, open_at_printing, open_shop,
+  to_docket,
 }
 
 with test_tabs
@@ -129,6 +131,33 @@ test "a counter that would leave the rest with no sheets for its pass isn't call
   expect dismiss_refusal(tab)
     == "Then entry 11 couldn't have happened. No pile is ready for this pass. "
       + "Correct that entry first, or add a note."
+}
+
+test "another job's entry between the pull and the stop doesn't part them, and isn't touched" {
+  var journal = Journal()
+  for _ in 0..2 { _ = journal.add_job(two_sided_notice()) }
+  journal.record(0, ready_to_print() + [Operation.pull(800, good_sample())], Clock.now())
+  journal.record(1, [:issue(0, 700)], Clock.now())
+  journal.record(0, [:stop(0, 1, 800, 0, "Rush job"), wash_up], Clock.now())
+  tab = open_shop(journal)
+  begin_both(tab, "7", 850)
+  expect tab.is_visible("The stop, entry 8, has the same counter.")
+  tab.click("Record the correction")
+  to_docket(tab)
+  expect counts(tab) == ["850 good · 0 held · 0 spoiled", "150 good · 0 held · 0 spoiled"]
+
+  tab.visit("/?job=4102")
+  expect counts(tab) == ["700 good · 0 held · 0 spoiled"]
+  tab.click("Job record")
+  expect tab.count(css("tbody tr")) == 1
+}
+
+test "both counters can be corrected on a job that was called off, which stays closed" {
+  tab = stopped_at_800([wash_up, :cancel])
+  correct_both(tab, "8", 750)
+  to_docket(tab)
+  expect counts(tab) == ["750 good · 0 held · 0 spoiled", "250 good · 0 held · 0 spoiled"]
+  expect tab.is_visible("Canceled")
 }
 
 // Another tab corrects the stop while this one has the pull's form open.

@@ -1,6 +1,9 @@
 import test_tabs { BrowserTab, css, open_tab, wait }
-import ../rules/examples { front_twice_notice }
-import ../steps { click_each, last_rows, open_at_printing, run_out, tide_tables, winter_menu }
+import ../rules/examples { front_twice_notice, good_sample, two_sided_notice }
+import ../steps {
+  call_off, click_each, correct, last_rows, open_at_printing, run_out, tide_tables, to_docket,
+  winter_menu,
+}
 
 with test_tabs
 
@@ -45,4 +48,16 @@ test "a move goes by the timers and the clock that are saved, even if its tab ha
   expect moves_on_record(tab, winter_menu) == ["Clock moved ahead 10 minutes"]
   expect moves_on_record(tab, "/?job=4101")
     == ["Clock moved ahead 1 hour", "Clock moved ahead 1 hour"]
+}
+
+test "a move isn't recorded on a job that's called off, even once it's reopened" {
+  tab = open_at_printing(two_sided_notice(), [
+    :run_out(0, 0), :pull(none, good_sample()), :wash_up(false, false),
+  ])
+  call_off(tab)
+  click_each(tab, ["+1 hour", "+1 hour"])
+  correct(tab, "10", [], button: "Strike it out")
+  expect moves_on_record(tab, "/") == []
+  to_docket(tab)
+  expect tab.texts(css(".gate"))[..2] == ["Timer ended 10:30 AM", "Rub check due"]
 }

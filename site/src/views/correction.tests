@@ -1,8 +1,13 @@
 import test_tabs { BrowserTab, css, open_tab }
-import ../rules/examples { bad_sample, front_twice_notice, good_sample }
+import ../rules/examples {
+  bad_sample, front_twice_notice, good_sample, ready_to_print, two_sided_notice,
+}
+import ../rules/journal { Journal }
+import ../rules/operation { Operation }
 import ../steps {
-  call_off, click_each, correct, counts, dismiss_refusal, in_hand, last_rows, loaded_for_the_back,
-  make_ready, open_at_printing, pull, run_out, stop, to_docket, winter_menu,
+  call_off, click_each, correct, counts, dismiss_refusal, in_hand, last_rows, load_for_the_back,
+  loaded_for_the_back, make_ready, open_at_printing, open_shop, pull, run_out, stop, to_docket,
+  winter_menu,
 }
 
 with test_tabs
@@ -125,6 +130,28 @@ test "the advice for a late fault names the rest of a pile that was stopped on a
     "use Hold sheets on piles A and B instead. Pile B is printing, so stop it or run it out first. "
       + "If you stop it, hold sheets in its rest too."
   )
+}
+
+test "the advice for a late fault names the rest of a rest, in the shop's second job" {
+  var journal = Journal()
+  for _ in 0..2 { _ = journal.add_job(two_sided_notice()) }
+  journal.record(0, [:issue(0, 700)], Clock.now())
+  front: List<Operation> = [:pull(1000, good_sample()), :run_out(0, 0), :wash_up(false, false)]
+  journal.record(1, ready_to_print() + front, Clock.now())
+  tab = open_shop(journal)
+  tab.visit("/?job=4102")
+  load_for_the_back(tab)
+  make_ready(tab)
+  pull(tab, "600", [("Black", "1.70")])
+  stop(tab, "A", 600)
+  click_each(tab, ["Load pile B", "It's loaded"])
+  pull(tab, "100", [("Black", "1.70")])
+  stop(tab, "B", 100)
+
+  correct(tab, "7", [("Visible defect", "Slur")])
+  expect dismiss_refusal(tab).ends_with("use Hold sheets on piles A, B and C instead.")
+  to_docket(tab)
+  expect counts(tab) == [600, 100, 300].map(good => "{good} good · 0 held · 0 spoiled")
 }
 
 test "the advice for a late fault can be followed in make-ready, and leaves out a white rest" {

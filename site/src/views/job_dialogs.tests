@@ -1,5 +1,9 @@
 import test_tabs { css, open_tab }
-import ../steps { call_off, counts, in_hand, last_rows, pull, run_out, seed_packets, winter_menu }
+import ../rules/examples { two_sided_notice }
+import ../steps {
+  call_off, click_each, counts, in_hand, last_rows, open_at_printing, open_job, pull, run_out,
+  seed_packets, winter_menu,
+}
 
 with test_tabs
 
@@ -72,4 +76,40 @@ test "a job can be called off, unless it's on the press" {
     call_off(tab)
     expect tab.is_visible("Canceled") == (address == winter_menu)
   }
+}
+
+// Of 632 sheets, pass 1 would spoil 60 + 6, and pass 2 would spoil 60 + 6 of the 566 left.
+test "an issue's form goes from short to spare at the sheet that covers the order" {
+  tab = open_job(two_sided_notice(), [])
+  tab.click("Issue paper")
+  for (typed, outcome) in [
+    ("631", "That still leaves the job 1 sheet short."),
+    ("632", "That leaves 0 sheets to spare."),
+    ("633", "That leaves 1 sheet to spare."),
+  ] {
+    tab.type("Sheets", typed)
+    expect tab.texts(css("dialog .alert")) == [outcome]
+    expect tab.count(css("dialog .alert.warning")) == if typed == "631" { 1 } else { 0 }
+  }
+}
+
+test "the piles after Z are AA and AB" {
+  tab = open_job(two_sided_notice(), [])
+  tab.click("Issue paper")
+  tab.type("Sheets", "2801")
+  tab.type("Number of piles", "28")
+  tab.click("Issue it")
+  expect tab.texts(css(".pile h3"))[25..] == ["Pile Z", "Pile AA", "Pile AB"]
+  expect counts(tab)[0] == "101 good · 0 held · 0 spoiled"
+  expect counts(tab)[27] == "100 good · 0 held · 0 spoiled"
+}
+
+test "changing the minutes between pulls moves the timer that's running" {
+  tab = open_at_printing(two_sided_notice(), [])
+  click_each(tab, ["+10 min", "+10 min"])
+  expect tab.is_visible("A pull is 10 min overdue")
+  tab.click("Tolerances")
+  tab.type("Minutes between pulls", "60")
+  tab.click("Save")
+  expect tab.is_visible("Next pull in 40:00")
 }

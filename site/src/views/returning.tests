@@ -3,8 +3,8 @@ import test_tabs { BrowserTab, css, open_tab }
 import ../rules/examples { good_sample, ready_to_print }
 import ../rules/operation { Operation }
 import ../steps {
-  click_each, correct, in_hand, issue, last_rows, load_for_the_back, make_ready, open_with_paper,
-  preview, pull, refusal, run_out, sort, stop, to_docket,
+  call_off, click_each, correct, in_hand, issue, last_rows, load_for_the_back, make_ready,
+  open_with_paper, preview, pull, refusal, run_out, sort, stop, to_docket,
 }
 
 with test_tabs
@@ -247,4 +247,13 @@ test "a pile that had all gone back can be printed once its return is struck out
   correct(tab, "2", [], button: "Strike it out")
   to_docket(tab)
   expect card(tab, "A")[0] == "Ready for pass 1" and tab.is_visible("Begin pass 1")
+}
+
+test "a return can still be corrected once its job has been called off" {
+  tab = open_with_paper([])
+  send_back(tab, "A", 300)
+  call_off(tab)
+  correct(tab, "2", [(field, "900")])
+  expect total_returned(tab) == ["900 sheets returned to stock."]
+  expect in_hand(tab) == "100 good + 0 held + 0 spoiled = 100 issued"
 }

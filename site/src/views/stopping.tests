@@ -1,7 +1,6 @@
 // Stopping a pile partway, on a job of 500 whose pile of 1,000 is printing its first side.
 import test_tabs { BrowserTab, css, open_tab }
 import ../rules/examples { bad_sample, good_sample, two_sided_notice }
-import ../rules/operation { Operation }
 import ../steps {
   begin_stop, correct, counts, dismiss_refusal, in_hand, issue, last_rows, open_at_printing,
   preview, pull, stop, tide_tables, to_docket,
