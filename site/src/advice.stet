@@ -1,4 +1,5 @@
 // Why a correction was refused, and what to do instead.
+import ./rules/counter_pair { counter_partner }
 import ./rules/job { Job }
 import ./rules/journal { Change, Conflict, Correction, Journal }
 import ./rules/late_fault { doubtful_piles }
@@ -36,7 +37,7 @@ pub fn explain(journal: Journal, shop: Shop, attempt: Attempt, conflict: Conflic
 }
 
 fn accepts_both(journal: Journal, attempt: Attempt) -> Bool {
-  if journal.counter_partner(attempt.entry) is none { return false }
+  if counter_partner(journal.entries, attempt.entry) is none { return false }
   var tried = copy journal
   tried.correct_both(attempt.entry, attempt.correction) catch _ { return false }
   true

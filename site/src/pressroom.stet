@@ -1,6 +1,7 @@
 // The page's state: the journal, which is saved in the browser, and the shop clock.
 import json { Json }
 import storage
+import ./rules/counter_pair { counter_partner }
 import ./rules/journal { Conflict, Correction, Entry, Journal }
 import ./rules/operation { Operation }
 import ./rules/readings { Tolerances }
@@ -107,7 +108,7 @@ pub fn correct(entry: Size, seen: Entry, operation: Operation?, reason: Str, is_
   correction = Correction { at: read_clock(), reason, operation }
   @store.change(saved => {
     if saved.journal.entries.get(entry) != seen
-        or (is_both and saved.journal.counter_partner(entry) is none) {
+        or (is_both and counter_partner(saved.journal.entries, entry) is none) {
       fail Conflict { entry, refusal: :changed_elsewhere }
     }
 

@@ -99,10 +99,7 @@ pub fn record_of(journal: Journal, id: Size) -> List<Line> {
     last.is_superseded = false
     operation = entry.standing() else continue
     held_before = job.held()
-    job.apply(operation, entry.at, entry.edition) catch _ {
-      panic("only a journal that replays is ever kept")
-    }
-
+    entry.replay_on(edit job, operation)
     last.newly_held = max(0, job.held() - held_before)
     last.is_fault = is_fault(operation, job.tolerances)
     (last.good, last.held, last.spoiled) = (job.good(), job.held(), job.spoiled())

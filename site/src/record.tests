@@ -2,6 +2,7 @@
 // the record have to agree with the sheet model, which starts again after each correction.
 import json
 import random
+import ./rules/counter_pair { counter_partner }
 import ./rules/edition { Edition, current_edition }
 import ./rules/journal { Conflict, Correction }
 import ./rules/operation { Operation }
@@ -140,7 +141,7 @@ fn Shift.correct_counters(edit self, edit rng: random.Rng, now: Moment) {
   shared = @shared_counters()
   for entry in 0..@book.size {
     pair = shared.first_where(it => it.0 == entry or it.1 == entry)
-    expect @journal.counter_partner(entry) == pair.map(it => it.0 + it.1 - entry)
+    expect counter_partner(@journal.entries, entry) == pair.map(it => it.0 + it.1 - entry)
   }
 
   (pull, stop, misread) = shared.last() else return

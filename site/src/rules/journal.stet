@@ -1,8 +1,9 @@
 // The journal is all that's saved. It only ever grows, and the shop's state is worked out by
 // replaying it, so a correction reaches every count and timer that followed from its entry.
 import json { Json }
+import ./counter_pair { counter_partner, is_recounted }
 import ./edition { Edition, current_edition }
-import ./ink { Ink }
+import ./job { Job }
 import ./operation { Operation }
 import ./refusal { Refusal }
 import ./shop { Shop }
@@ -70,7 +71,7 @@ pub fn Journal.shop(self) -> Shop {
 
 // The latest version of each entry takes effect, at the entry's own place and time. This is none
 // if any of them breaks a rule.
-spec fn replayed(tickets: [Ticket], entries: [Entry]) -> Shop? {
+pub spec fn replayed(tickets: [Ticket], entries: [Entry]) -> Shop? {
   last = entries.last() else return Shop(tickets)
   shop = try replayed(tickets, entries[..entries.size - 1])
   latest = if last.corrections.last() is some(it) { it.operation } else { some(last.original) }
@@ -78,33 +79,6 @@ spec fn replayed(tickets: [Ticket], entries: [Entry]) -> Shop? {
     shop.after(last.job, operation, last.at, last.edition)
   } else {
     shop
-  }
-}
-
-// Whether the unit has what the last plates to use it put there, or is clean if it's been washed
-// since. Old plates don't say which units they used, so nothing is known after those.
-spec fn is_as_left(entries: [Entry], is_first: Bool, ink: Ink?) -> Bool {
-  last = entries.last() else return ink is none
-  match last.standing() {
-    some(:hang_plates) => true
-    some(:hang_plates_in(places)) if is_first and places.first is not none => ink == places.first
-    some(:hang_plates_in(places)) if not is_first and places.second is not none =>
-      ink == places.second
-    some(:wash_up(first, second)) if (is_first and first) or (not is_first and second) =>
-      ink is none
-    else => is_as_left(entries[..entries.size - 1], is_first, ink)
-  }
-}
-
-// However the entries before them are corrected, no ink leaves the unit that its plates name for
-// the other, and none comes back once it's washed out.
-pub proof fn inks_stay_in_their_units(tickets: [Ticket], entries: [Entry]) {
-  claim if replayed(tickets, entries) is some(shop) {
-    is_as_left(entries, true, shop.units.first) and is_as_left(entries, false, shop.units.second)
-  }
-
-  if entries.size > 0 {
-    inks_stay_in_their_units(tickets, entries[..entries.size - 1])
   }
 }
 
@@ -126,6 +100,12 @@ fn replay(tickets: [Ticket], entries: [Entry]) -> Shop {
   }
 
   shop
+}
+
+// Takes one job through a version of its entry, for a caller that follows the job step by step. It
+// has to know that the version obeys the rules there, as those that stand in a journal do.
+pub fn Entry.replay_on(self, edit job: Job, version: Operation) {
+  job.apply(version, @at, @edition) catch _ { panic("an entry that was accepted breaks a rule") }
 }
 
 // Returns the new job's index.
@@ -241,56 +221,9 @@ pub fn Journal.correct(edit self, entry: Size, correction: Correction) {
   @entries = entries
 }
 
-// A stop and its load's last pull have the same counter.
-spec fn share_counter(entries: [Entry], pull: Int, stop: Int) -> Bool {
-  0 <= pull < stop < entries.size
-    and entries[pull].job == entries[stop].job
-    and entries[pull].standing() is some(:pull(some(pulled_at), _))
-    and entries[stop].standing() is some(:stop(_, _, stopped_at, _, _))
-    and pulled_at == stopped_at
-    and every between in pull + 1..stop {
-      entries[between].job != entries[stop].job
-        or entries[between].standing() is not some(:load(_) | :pull(_, _) | :stop(_, _, _, _, _))
-    }
-}
-
-// The entry whose counter can be corrected along with this one's. For a stop that's its load's last
-// pull, if the two have the same counter, and for that pull it's the stop.
-pub fn Journal.counter_partner(self, entry: Size) -> Size? {
-  claim every other: Size {
-    (result == other)
-      == (share_counter(@entries, entry, other) or share_counter(@entries, other, entry))
-  }
-
-  own = try @entries.get(entry)
-  match own.standing() {
-    some(:pull(some(counter), _)) => {
-      next = entry + 1 + try @entries[entry + 1..].find_where(it => it.sets_counter_of(own.job))
-      if @entries[next].standing() is some(:stop(_, _, read, _, _)) and read == counter {
-        next
-      } else {
-        none
-      }
-    }
-    some(:stop(_, _, counter, _, _)) => {
-      last = try @entries[..entry].find_last_where(it => it.sets_counter_of(own.job))
-      if @entries[last].standing() is some(:pull(some(read), _)) and read == counter {
-        last
-      } else {
-        none
-      }
-    }
-    else => none
-  }
-}
-
-fn Entry.sets_counter_of(self, job: Size) -> Bool {
-  @job == job and @standing() is some(:load(_) | :pull(_, _) | :stop(_, _, _, _, _))
-}
-
 // Gives this change's counter to its entry's partner.
 pub fn Journal.matching_change(self, change: Change) -> Change? {
-  partner = try @counter_partner(change.entry)
+  partner = try counter_partner(@entries, change.entry)
   counter = try (try change.operation).counter()
   Change { entry: partner, operation: (try @entries[partner].standing()).with_counter(counter) }
 }
@@ -301,7 +234,7 @@ pub fn Journal.correct_both(edit self, entry: Size, correction: Correction) {
   claim if fails { identical(self, old self) }
 
   // It's accepted exactly when it gives a reason and another counter, and breaks no rule.
-  claim if (old self).counter_partner(entry) is some(partner)
+  claim if counter_partner(old @entries, entry) is some(partner)
       and (old @entries)[partner].standing() is some(was)
       and correction.operation is some(operation)
       and operation.counter() is some(counter) {
@@ -325,7 +258,7 @@ pub fn Journal.correct_both(edit self, entry: Size, correction: Correction) {
       after = @entries[position]
       if position == entry {
         after.corrections == before.corrections + [correction]
-      } else if (old self).counter_partner(entry) == position {
+      } else if counter_partner(old @entries, entry) == position {
         after.corrections.size == before.corrections.size + 1
           and after.corrections.last() is some(added)
           and (added.at, added.reason) == (correction.at, correction.reason)
@@ -347,17 +280,6 @@ pub fn Journal.correct_both(edit self, entry: Size, correction: Correction) {
   entries = with_correction(with_correction(@entries, entry, correction), other.entry, matching)
   _ = replay(@tickets, entries)
   @entries = entries
-}
-
-// Whether `after` is `before` with the counter of `typed`, and is otherwise the same.
-spec fn is_recounted(before: Operation?, after: Operation?, typed: Operation?) -> Bool {
-  some(:pull(some(counter), _) | :stop(_, _, counter, _, _)) = typed else return false
-  match before {
-    some(:pull(_, sample)) => after == Operation.pull(counter, sample)
-    some(:stop(pile, rest, _, jammed, reason)) =>
-      after == Operation.stop(pile, rest, counter, jammed, reason)
-    else => false
-  }
 }
 
 fn with_correction(take entries: List<Entry>, entry: Size, correction: Correction) -> List<Entry> {

@@ -70,7 +70,7 @@ test "only a stop and its own load's last pull, at one counter, are corrected to
       none,
     ),
   )
-  expect printing(later).counter_partner(5 + later.size) == partner
+  expect counter_partner(printing(later).entries, 5 + later.size) == partner
 }
 
 test "correcting both counters needs a reason, and another counter" {

@@ -51,10 +51,7 @@ fn job_before(journal: Journal, id: Size, end: Size, changes: [Change]) -> Job {
     if entry.job != id { continue }
     changed = changes.find_where(change => change.entry == position)
     version = if changed is some(at) { changes[at].operation } else { entry.standing() }
-    operation = version else continue
-    job.apply(operation, entry.at, entry.edition) catch _ {
-      panic("no entry before the refused one breaks a rule")
-    }
+    if version is some(operation) { entry.replay_on(edit job, operation) }
   }
 
   job

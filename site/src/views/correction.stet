@@ -4,6 +4,7 @@ import ../advice { Attempt, both_label, explain }
 import ../draft { Draft, write_off_template }
 import ../pressroom
 import ../record { Line }
+import ../rules/counter_pair { counter_partner }
 import ../rules/journal { Correction }
 import ../rules/operation { Operation }
 import ./entry_form { Problem }
@@ -31,7 +32,7 @@ pub view CorrectionDialog(line: Line, on.close) {
   var reason = ""
   var is_both = false
   var problem: Text? = none
-  live partner = pressroom.journal.counter_partner(line.entry)
+  live partner = counter_partner(pressroom.journal.entries, line.entry)
   live is_struck = @entry.standing() is none
   live has_figures = Draft.of(@entry.original) is not none
   live template = match @entry.original {
