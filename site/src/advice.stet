@@ -1,56 +1,49 @@
 // Why a correction was refused, and what to do instead.
 import ./rules/counter_pair { counter_partner }
 import ./rules/job { Job }
-import ./rules/journal { Change, Conflict, Correction, Journal }
+import ./rules/journal { Amendment, Conflict, Journal }
 import ./rules/late_fault { doubtful_piles }
 import ./rules/pile { pile_name }
 import ./rules/shop { Shop }
 
 pub const both_label = "Correct both counters"
 
-// `is_both` is whether the entry's partner was to get the same counter.
-pub data Attempt { entry: Size, correction: Correction, is_both: Bool = false }
-
 // `shop` is the journal's.
-pub fn explain(journal: Journal, shop: Shop, attempt: Attempt, conflict: Conflict) -> Text {
+pub fn explain(journal: Journal, shop: Shop, amendment: Amendment, conflict: Conflict) -> Text {
   if conflict.refusal == :changed_elsewhere { return conflict.refusal.message }
-  problem = if conflict.entry == attempt.entry {
+  problem = if conflict.entry == amendment.entry {
     Text(conflict.refusal.message)
   } else {
     job = journal.entries[conflict.entry].job
-    is_own = job == journal.entries[attempt.entry].job
+    is_own = job == journal.entries[amendment.entry].job
     place = if is_own { "" } else { " of {journal.tickets[job].title}" }
     "Then entry {journal.number_of(conflict.entry)}{place} couldn't have happened. "
       + conflict.refusal.message
   }
 
-  if not attempt.is_both and accepts_both(journal, attempt) {
+  if amendment.scope == :one_entry and accepts_both(journal, amendment) {
     return "{problem} The two counters can be corrected together: tick {both_label}."
   }
 
-  var changes: List<Change> = [
-    Change { entry: attempt.entry, operation: attempt.correction.operation },
-  ]
-  if attempt.is_both and journal.matching_change(changes[0]) is some(other) { changes.push(other) }
-  if changes.any(change => change.entry == conflict.entry) { return problem }
-  "{problem} {way_around(journal, shop, changes, conflict)}"
+  if conflict.entry == amendment.entry or conflict.tried.has(conflict.entry) { return problem }
+  "{problem} {way_around(journal, shop, conflict)}"
 }
 
-fn accepts_both(journal: Journal, attempt: Attempt) -> Bool {
-  if counter_partner(journal.entries, attempt.entry) is none { return false }
-  var tried = copy journal
-  tried.correct_both(attempt.entry, attempt.correction) catch _ { return false }
+fn accepts_both(journal: Journal, amendment: Amendment) -> Bool {
+  if counter_partner(journal.entries, amendment.entry) is none { return false }
+  var trial = copy journal
+  trial.correct(Amendment { ..amendment, scope: :both_counters }) catch _ { return false }
   true
 }
 
-// What to do about a later entry that the changes would make impossible.
-fn way_around(journal: Journal, shop: Shop, changes: [Change], conflict: Conflict) -> Text {
+// What to do about a later entry that an amendment would make impossible.
+fn way_around(journal: Journal, shop: Shop, conflict: Conflict) -> Text {
   later = journal.entries[conflict.entry]
-  pull = changes.find_where(change => journal.entries[change.entry].original is :pull(_, _))
-  piles = if pull is some(at)
+  pull = conflict.tried.keys().first_where(entry => journal.entries[entry].original is :pull(_, _))
+  piles = if pull is some(corrected)
       and later.standing() is some(:begin(_) | :load(_))
       and conflict.refusal is :no_pile_ready | :not_sorted {
-    doubtful_piles(journal, changes[at].entry, changes, conflict.entry)
+    doubtful_piles(journal, corrected, conflict)
   } else {
     []
   }

@@ -4,6 +4,7 @@ import random
 import ./rules/edition { current_edition }
 import ./rules/examples { bad_sample, good_sample }
 import ./rules/job { Job }
+import ./rules/journal { Correction }
 import ./rules/operation { Operation }
 import ./rules/sheet_model { Model, attempts, small_leaflet }
 
@@ -15,8 +16,9 @@ type Sight = several_piles | later_rest | white_rest | printing | make_ready
 fn advice_for(journal: Journal, doubt: Doubt) -> Text {
   var tried = copy journal
   correction = Correction { at: Clock.now(), reason: "Slur", operation: doubt.failed }
-  tried.correct(doubt.entry, correction) catch conflict {
-    return explain(journal, journal.shop(), Attempt { entry: doubt.entry, correction }, conflict)
+  amendment = Amendment { entry: doubt.entry, correction }
+  tried.correct(amendment) catch conflict {
+    return explain(journal, journal.shop(), amendment, conflict)
   }
 
   ""

@@ -2,7 +2,7 @@
 import json { Json }
 import storage
 import ./rules/counter_pair { counter_partner }
-import ./rules/journal { Conflict, Correction, Entry, Journal }
+import ./rules/journal { Amendment, Conflict, Entry, Journal }
 import ./rules/operation { Operation }
 import ./rules/readings { Tolerances }
 import ./rules/refusal { Refusal }
@@ -83,7 +83,7 @@ task tick {
 }
 
 // `now` may be a tick behind, or more in a tab that's been asleep.
-fn read_clock() -> Moment {
+pub fn read_clock() -> Moment {
   @device_time = Clock.now()
   @now
 }
@@ -103,20 +103,15 @@ pub fn adjust(job: Size, seen: Tolerances, tolerances: Tolerances) {
   })
 }
 
-// With `is_both`, the entry's partner gets the same counter.
-pub fn correct(entry: Size, seen: Entry, operation: Operation?, reason: Str, is_both: Bool) {
-  correction = Correction { at: read_clock(), reason, operation }
+pub fn correct(amendment: Amendment, seen: Entry) {
   @store.change(saved => {
-    if saved.journal.entries.get(entry) != seen
-        or (is_both and counter_partner(saved.journal.entries, entry) is none) {
-      fail Conflict { entry, refusal: :changed_elsewhere }
+    has_lost_partner = amendment.scope == :both_counters
+      and counter_partner(saved.journal.entries, amendment.entry) is none
+    if saved.journal.entries.get(amendment.entry) != seen or has_lost_partner {
+      fail Conflict { entry: amendment.entry, refusal: :changed_elsewhere }
     }
 
-    if is_both {
-      saved.journal.correct_both(entry, correction)
-    } else {
-      saved.journal.correct(entry, correction)
-    }
+    saved.journal.correct(amendment)
   })
 }
 

@@ -4,7 +4,7 @@ import json
 import random
 import ./rules/counter_pair { counter_partner }
 import ./rules/edition { Edition, current_edition }
-import ./rules/journal { Conflict, Correction }
+import ./rules/journal { Amendment, Conflict, Correction }
 import ./rules/operation { Operation }
 import ./rules/sheet_model { Model, attempts, expect_alike, small_leaflet }
 
@@ -106,7 +106,7 @@ fn Shift.correct(edit self, edit rng: random.Rng, now: Moment) {
   }
 
   held_before = @journal.shop().jobs[was.job].held()
-  @journal.correct(entry, correction)
+  @journal.correct(Amendment { entry, correction })
   if @models[was.job].count(:held) != held_before { @holds_changed += 1 }
   @book = book
 }
@@ -150,22 +150,23 @@ fn Shift.correct_counters(edit self, edit rng: random.Rng, now: Moment) {
   for entry in [pull, stop] { book[entry].versions.push(@book[entry].recounted(counter)) }
   line = if rng.below(2) == 0 { pull } else { stop }
   correction = Correction { at: now, reason: "Misread", operation: book[line].latest() }
+  amendment = Amendment { entry: line, correction, scope: :both_counters }
   @models = follow_all(book) catch impossible {
     before = copy @journal
-    expect @journal.correct_both(line, correction) fails Conflict { entry: impossible.entry, .. }
+    expect @journal.correct(amendment) fails Conflict { entry: impossible.entry, .. }
     expect @journal == before
     @counters_refused += 1
     return
   }
 
-  @journal.correct_both(line, correction)
+  @journal.correct(amendment)
   expect @journal.entries.map(entry => entry.standing()) == book.map(written => written.latest())
   @book = book
   @counters_corrected += 1
 }
 
 fn refused_at(edit journal: Journal, entry: Size, correction: Correction) -> Size? {
-  journal.correct(entry, correction) catch conflict { return conflict.entry }
+  journal.correct(Amendment { entry, correction }) catch conflict { return conflict.entry }
   none
 }
 

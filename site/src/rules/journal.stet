@@ -1,7 +1,7 @@
 // The journal is all that's saved. It only ever grows, and the shop's state is worked out by
 // replaying it, so a correction reaches every count and timer that followed from its entry.
 import json { Json }
-import ./counter_pair { counter_partner, is_recounted }
+import ./counter_pair { counter_partner, for_both_counters, is_recounted }
 import ./edition { Edition, current_edition }
 import ./job { Job }
 import ./operation { Operation }
@@ -21,11 +21,15 @@ pub data Entry {
   edition: Edition = :first,
 }
 
-// What a correction would have the entry at this position say.
-pub data Change { entry: Size, operation: Operation? }
+// With `both_counters`, the entry's partner is given the same counter (counter_pair.stet).
+pub type Scope = one_entry | both_counters
 
-// The entry at this position couldn't have happened.
-pub data Conflict { entry: Size, refusal: Refusal }
+// A correction that the operator has asked for, on its way to the entry at this position.
+pub data Amendment { entry: Size, correction: Correction, scope: Scope = :one_entry }
+
+// The entry at this position couldn't have happened. If an amendment would have made it so, `tried`
+// has the correction that each entry was to get, by position.
+pub data Conflict { entry: Size, refusal: Refusal, tried: Map<Size, Correction> = Map() }
 
 pub type Journal { pub readonly tickets: List<Ticket> = [], pub readonly entries: List<Entry> = [] }
   claim every method { keeps_history(old self, self) }
@@ -167,22 +171,43 @@ fn clock_move(job: Size, seconds: Size, at: Moment) -> Entry {
   Entry { job, at, original: :move_clock(seconds), edition: current_edition }
 }
 
-// A correction is refused if the entry, or any later one, would then break a rule.
-pub fn Journal.correct(edit self, entry: Size, correction: Correction) {
+// An amendment is refused if its entry, or any later one, would then break a rule.
+pub fn Journal.correct(edit self, amendment: Amendment) {
+  spec entry = amendment.entry
+  spec correction = amendment.correction
+  spec partner = if amendment.scope == :both_counters {
+    counter_partner(old @entries, entry)
+  } else {
+    none
+  }
+
   claim if fails { identical(self, old self) }
 
   // No correction adds, changes or removes the tolerances that a reading was judged by, or a move
   // of the clock. Any other is accepted if it gives a reason, changes something and breaks no rule.
-  claim if (old @entries).get(entry) is some(before) {
-    corrected = with_correction(old @entries, entry, correction)
+  claim if amendment.scope == :one_entry {
     succeeds
-      == (before.original is not :adjust(_) | :move_clock(_)
+      == ((old @entries).get(entry) is some(before)
+        and before.original is not :adjust(_) | :move_clock(_)
         and correction.operation is not some(:adjust(_) | :move_clock(_))
         and not correction.reason.is_blank()
         and correction.operation != before.standing()
+        and replayed(old @tickets, with_correction(old @entries, entry, correction)) is not none)
+  }
+
+  // Both counters are accepted exactly when there's a reason and a new figure, and no rule breaks.
+  claim if partner is some(other)
+      and (old @entries)[other].standing() is some(was)
+      and correction.operation is some(operation)
+      and operation.counter() is some(counter) {
+    matching = Correction { ..correction, operation: was.with_counter(counter) }
+    corrected = with_correction(with_correction(old @entries, entry, correction), other, matching)
+    succeeds
+      == (not correction.reason.is_blank()
+        and was.counter() != counter
         and replayed(old @tickets, corrected) is not none)
   } else {
-    fails
+    amendment.scope == :one_entry or fails
   }
 
   // What's kept always replays, so a correction can't make any entry break a rule.
@@ -190,101 +215,70 @@ pub fn Journal.correct(edit self, entry: Size, correction: Correction) {
     @tickets == old @tickets and replayed(@tickets, @entries) is not none
   }
 
-  // The correction is added to its entry, and nothing that was written is changed or lost.
+  // The entry gains the correction, and any partner gains one with the same time and reason.
+  // Nothing that was written is changed or lost.
   claim if succeeds {
     @entries.size == old @entries.size and every position, before in old @entries {
       after = @entries[position]
       (after.job, after.at, after.original) == (before.job, before.at, before.original)
         and if position == entry {
           after.corrections == before.corrections + [correction]
+        } else if partner == position {
+          after.corrections.size == before.corrections.size + 1
+            and after.corrections.last() is some(added)
+            and (added.at, added.reason) == (correction.at, correction.reason)
+            and is_recounted(before.standing(), added.operation, correction.operation)
         } else {
-          after.corrections == before.corrections
+          after == before
         }
     }
   }
 
-  if entry >= @entries.size or not @entries[entry].original.can_be_corrected() {
-    fail Conflict { entry, refusal: :not_correctable }
+  corrections = match amendment.scope {
+    :one_entry => for_one_entry(@entries, amendment)
+    :both_counters => for_both_counters(@entries, amendment)
+  } catch refusal {
+    fail Conflict { entry: amendment.entry, refusal }
   }
 
-  if correction.operation is some(operation) and not operation.can_be_corrected() {
-    fail Conflict { entry, refusal: :not_correctable }
-  }
-
-  if correction.reason.is_blank() { fail Conflict { entry, refusal: :no_reason } }
-  if correction.operation == @entries[entry].standing() {
-    fail Conflict { entry, refusal: :nothing_changed }
-  }
-
-  entries = with_correction(@entries, entry, correction)
-  _ = replay(@tickets, entries)
-  @entries = entries
-}
-
-// Gives this change's counter to its entry's partner.
-pub fn Journal.matching_change(self, change: Change) -> Change? {
-  partner = try counter_partner(@entries, change.entry)
-  counter = try (try change.operation).counter()
-  Change { entry: partner, operation: (try @entries[partner].standing()).with_counter(counter) }
-}
-
-// Corrects an entry, and its partner's counter with it. Each may be impossible without the other,
-// so the journal is replayed only once it has both.
-pub fn Journal.correct_both(edit self, entry: Size, correction: Correction) {
-  claim if fails { identical(self, old self) }
-
-  // It's accepted exactly when it gives a reason and another counter, and breaks no rule.
-  claim if counter_partner(old @entries, entry) is some(partner)
-      and (old @entries)[partner].standing() is some(was)
-      and correction.operation is some(operation)
-      and operation.counter() is some(counter) {
-    matching = Correction { ..correction, operation: was.with_counter(counter) }
-    corrected = with_correction(with_correction(old @entries, entry, correction), partner, matching)
-    succeeds
-      == (not correction.reason.is_blank()
-        and was.counter() != counter
-        and replayed(old @tickets, corrected) is not none)
-  } else {
-    fails
-  }
-
-  claim if succeeds {
-    @tickets == old @tickets and replayed(@tickets, @entries) is not none
-  }
-
-  // Each of the two gains one correction, with the same time and reason, and no other entry does.
-  claim if succeeds {
-    @entries.size == old @entries.size and every position, before in old @entries {
-      after = @entries[position]
-      if position == entry {
-        after.corrections == before.corrections + [correction]
-      } else if counter_partner(old @entries, entry) == position {
-        after.corrections.size == before.corrections.size + 1
-          and after.corrections.last() is some(added)
-          and (added.at, added.reason) == (correction.at, correction.reason)
-          and is_recounted(before.standing(), added.operation, correction.operation)
+  // Each of two counters may be impossible without the other, so the replay waits for both.
+  var entries = copy @entries
+  for position, added in corrections {
+    // Each entry that the loop has reached has gained its correction, and no other has changed.
+    invariant entries.size == @entries.size and every index, before in @entries {
+      if corrections.get(index) is some(gained) and not _rest.has(index) {
+        entries[index] == Entry { ..before, corrections: before.corrections + [gained] }
       } else {
-        after == before
+        entries[index] == before
       }
     }
+
+    entries = with_correction(entries, position, added)
   }
 
-  other = @matching_change(Change { entry, operation: correction.operation })
-    else fail Conflict { entry, refusal: :not_correctable }
-  if correction.reason.is_blank() { fail Conflict { entry, refusal: :no_reason } }
-  if other.operation == @entries[other.entry].standing() {
-    fail Conflict { entry, refusal: :counter_unchanged }
-  }
-
-  matching = Correction { ..correction, operation: other.operation }
-  entries = with_correction(with_correction(@entries, entry, correction), other.entry, matching)
-  _ = replay(@tickets, entries)
+  _ = replay(@tickets, entries) catch conflict { fail Conflict { ..conflict, tried: corrections } }
   @entries = entries
 }
 
 fn with_correction(take entries: List<Entry>, entry: Size, correction: Correction) -> List<Entry> {
   entries[entry].corrections.push(correction)
   entries
+}
+
+// The correction that an amendment makes, by its entry's position.
+fn for_one_entry(entries: [Entry], amendment: Amendment) -> Map<Size, Correction> {
+  correction = amendment.correction
+  entry = entries.get(amendment.entry) else fail Refusal.not_correctable
+  if not entry.original.can_be_corrected() { fail Refusal.not_correctable }
+  if correction.operation is some(operation) and not operation.can_be_corrected() {
+    fail Refusal.not_correctable
+  }
+
+  if correction.reason.is_blank() { fail Refusal.no_reason }
+  if correction.operation == entry.standing() { fail Refusal.nothing_changed }
+  var corrections = Map<Size, Correction>()
+  corrections[amendment.entry] = correction
+  corrections
 }
 
 // Each job's entries are numbered from 1.

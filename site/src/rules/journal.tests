@@ -25,17 +25,17 @@ fn printing(later: [Operation]) -> Journal {
   journal
 }
 
-fn to(operation: Operation?) -> Correction {
-  Correction { at: Clock.now(), reason: "Misread", operation }
+fn amend(entry: Size, operation: Operation?, reason: Str = "Misread") -> Amendment {
+  Amendment { entry, correction: Correction { at: Clock.now(), reason, operation } }
 }
 
 test "a correction changes the counts, and keeps the original" {
   var journal = after_one_pass()
-  journal.correct(pull, to(:pull(400, bad_sample())))
+  journal.correct(amend(pull, :pull(400, bad_sample())))
   expect journal.shop().jobs[0].held() == 400
-  journal.correct(pull, to(:pull(350, bad_sample())))
+  journal.correct(amend(pull, :pull(350, bad_sample())))
   expect journal.shop().jobs[0].held() == 350
-  journal.correct(pull, to(none))
+  journal.correct(amend(pull, none))
   expect journal.shop().jobs[0].held() == 0
   expect journal.entries[pull].original == :pull(400, good_sample())
   expect journal.entries[pull].corrections.size == 3
@@ -44,18 +44,19 @@ test "a correction changes the counts, and keeps the original" {
 test "a correction can't leave a pile having gone through with held sheets" {
   var journal = after_one_pass()
   journal.record(0, [:rub(0, true), :begin(1), :hang_plates, :load(0)], Clock.now() + 2h)
-  expect journal.correct(pull, to(:pull(400, bad_sample()))) fails Conflict { entry: 11, .. }
-  expect journal.correct(10, to(:rub(0, false))) fails Conflict { entry: 11, .. }
+  expect journal.correct(amend(pull, :pull(400, bad_sample()))) fails Conflict { entry: 11, .. }
+  expect journal.correct(amend(10, :rub(0, false))) fails Conflict { entry: 11, .. }
 }
 
 test "correcting a run-out can't change which kind of sheets a write-off took" {
   var journal = printing([:run_out(0, 0), :write_off(0, 100, "Dropped")])
-  expect journal.correct(6, to(none)) fails Conflict { entry: 7, refusal: :kind_not_given }
-  for entry in [7, 6] { journal.correct(entry, to(none)) }
-  journal.correct(7, to(:feeder_write_off(0, 100, false, "Dropped")))
-  expect journal.correct(6, to(:run_out(0, 0))) fails Conflict {
+  expect journal.correct(amend(6, none)) fails Conflict { entry: 7, refusal: :kind_not_given, .. }
+  for entry in [7, 6] { journal.correct(amend(entry, none)) }
+  journal.correct(amend(7, :feeder_write_off(0, 100, false, "Dropped")))
+  expect journal.correct(amend(6, :run_out(0, 0))) fails Conflict {
     entry: 7,
     refusal: :none_of_that_kind,
+    ..,
   }
 }
 
@@ -75,38 +76,35 @@ test "only a stop and its own load's last pull, at one counter, are corrected to
 
 test "correcting both counters needs a reason, and another counter" {
   var journal = printing([:pull(400, good_sample()), :stop(0, 1, 400, 0, "Rush job")])
-  unexplained = Correction { ..to(:pull(410, good_sample())), reason: " " }
-  for (correction, refusal) in [
-    (unexplained, Refusal.no_reason),
-    (to(:pull(400, bad_sample())), Refusal.counter_unchanged),
-    (to(none), Refusal.not_correctable),
+  for (amendment, refusal) in [
+    (amend(pull, :pull(410, good_sample()), reason: " "), Refusal.no_reason),
+    (amend(pull, :pull(400, bad_sample())), Refusal.counter_unchanged),
+    (amend(pull, none), Refusal.not_correctable),
   ] {
-    expect journal.correct_both(pull, correction) fails Conflict { entry: pull, refusal }
+    both = Amendment { ..amendment, scope: :both_counters }
+    expect journal.correct(both) fails Conflict { entry: pull, refusal, .. }
   }
 }
 
 test "a load can be struck out after unprinted sheets were written off" {
   var journal = printing([:issue(1, 500), :load(1), :feeder_write_off(1, 20, false, "Damp")])
-  journal.correct(7, to(none))
+  journal.correct(amend(7, none))
   expect journal.shop().jobs[0].piles.map(pile => pile.good()) == [1000, 480]
 }
 
 test "a correction needs a reason and a change, and can't rejudge old readings" {
   var journal = after_one_pass()
-  expect journal.correct(pull, Correction { ..to(none), reason: " " }) fails Conflict {
-    refusal: :no_reason,
-    ..,
-  }
+  expect journal.correct(amend(pull, none, reason: " ")) fails Conflict { refusal: :no_reason, .. }
 
-  expect journal.correct(0, to(:issue(0, 1300))) fails Conflict { refusal: :nothing_changed, .. }
+  expect journal.correct(amend(0, :issue(0, 1300))) fails Conflict { refusal: :nothing_changed, .. }
   journal.record(0, [:adjust(Tolerances { register: 0.01 })], Clock.now())
-  expect journal.correct(10, to(none)) fails Conflict { refusal: :not_correctable, .. }
+  expect journal.correct(amend(10, none)) fails Conflict { refusal: :not_correctable, .. }
   expect journal.shop().jobs[0].held() == 0
 }
 
 test "an entry can't be corrected into a change of tolerances, which would rejudge later pulls" {
   var journal = after_one_pass()
-  expect journal.correct(pull, to(:adjust(Tolerances { register: 0.01 }))) fails Conflict {
+  expect journal.correct(amend(pull, :adjust(Tolerances { register: 0.01 }))) fails Conflict {
     refusal: :not_correctable,
     ..,
   }
@@ -119,7 +117,12 @@ test "two jobs are never on the press at once, even by a correction" {
   expect journal.shop().units == Units { first: :black }
   journal.record(1, [:issue(0, 500), :begin(0)], Clock.now())
   expect journal.number_of(11) == 2
-  expect journal.correct(wash_up, to(none)) fails Conflict { entry: 11, refusal: :press_busy }
+  expect journal.correct(amend(wash_up, none)) fails Conflict {
+    entry: 11,
+    refusal: :press_busy,
+    ..,
+  }
+
   expect journal.record(0, [:rub(0, true), :begin(1)], Clock.now() + 2h) fails Conflict {
     refusal: :press_busy,
     ..,
@@ -168,14 +171,14 @@ test "a move of the clock goes on the record of just the open jobs that have a p
 test "a move of the clock can't be corrected, and doesn't keep its job from being closed before it" {
   var journal = after_one_pass()
   journal.record(0, [:cancel], Clock.now())
-  journal.correct(10, to(none))
+  journal.correct(amend(10, none))
   journal.record_clock_move(600, Clock.now())
   for (entry, operation) in [
     (11, none), (11, some(Operation.move_clock(1))), (10, some(Operation.move_clock(1))),
   ] {
-    expect journal.correct(entry, to(operation)) fails Conflict { refusal: :not_correctable, .. }
+    expect journal.correct(amend(entry, operation)) fails Conflict { refusal: :not_correctable, .. }
   }
 
-  journal.correct(10, to(:cancel))
+  journal.correct(amend(10, :cancel))
   expect not journal.shop().jobs[0].is_open()
 }

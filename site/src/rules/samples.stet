@@ -1,6 +1,6 @@
 // The shift that a first visit walks in on. It's recorded by the same rules as any other.
 import ./ink { Ink, Units }
-import ./journal { Correction, Journal }
+import ./journal { Amendment, Correction, Journal }
 import ./operation { Operation }
 import ./readings { InkReading, Sample, on_target }
 import ./ticket { Pass, Ticket }
@@ -79,7 +79,8 @@ fn record_shift(now: Moment) -> Journal {
   miscount = journal.entries.find_last_where(entry => entry.original is :run_out(_, _))
     else panic("a pile has run out")
   reason = "Found three more under the feedboard"
-  journal.correct(miscount, Correction { at: now - 2m, reason, operation: :run_out(0, 9) })
+  correction = Correction { at: now - 2m, reason, operation: :run_out(0, 9) }
+  journal.correct(Amendment { entry: miscount, correction })
   journal
 }
 

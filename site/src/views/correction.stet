@@ -1,11 +1,11 @@
 import icons { Icon }
 import widgets/dialog
-import ../advice { Attempt, both_label, explain }
+import ../advice { both_label, explain }
 import ../draft { Draft, write_off_template }
 import ../pressroom
 import ../record { Line }
 import ../rules/counter_pair { counter_partner }
-import ../rules/journal { Correction }
+import ../rules/journal { Amendment, Correction }
 import ../rules/operation { Operation }
 import ./entry_form { Problem }
 import ./fields { Fields, WordsField }
@@ -30,7 +30,7 @@ pub view CorrectionDialog(line: Line, on.close) {
   var entry = pressroom.journal.entries[line.entry]
   var draft = Draft.of(@entry.last_said()) else Draft {}
   var reason = ""
-  var is_both = false
+  var is_both_ticked = false
   var problem: Text? = none
   live partner = counter_partner(pressroom.journal.entries, line.entry)
   live is_struck = @entry.standing() is none
@@ -42,12 +42,15 @@ pub view CorrectionDialog(line: Line, on.close) {
   }
 
   fn correct_to(operation: Operation?) {
-    // Striking out is always for the one entry.
-    (why, with_partner) = (@reason.trim(), @is_both and operation is not none)
-    pressroom.correct(line.entry, @entry, operation, why, with_partner) catch conflict {
-      correction = Correction { at: pressroom.now, reason: why, operation }
-      attempt = Attempt { entry: line.entry, correction, is_both: with_partner }
-      @problem = explain(pressroom.journal, pressroom.shop, attempt, conflict)
+    amendment = Amendment {
+      entry: line.entry,
+      correction: Correction { at: pressroom.read_clock(), reason: @reason.trim(), operation },
+      // Striking out is always for the one entry.
+      scope: if @is_both_ticked and operation is not none { :both_counters } else { :one_entry },
+    }
+
+    pressroom.correct(amendment, @entry) catch conflict {
+      @problem = explain(pressroom.journal, pressroom.shop, amendment, conflict)
       return
     }
 
@@ -71,7 +74,7 @@ pub view CorrectionDialog(line: Line, on.close) {
       <Fields template={@template} tolerances={line.tolerances} draft={edit @draft}/>
       if @partner is some(other) {
         <div>
-          <label><input type="checkbox" checked={edit @is_both}/>{both_label}</label>
+          <label><input type="checkbox" checked={edit @is_both_ticked}/>{both_label}</label>
           <small class="muted">
             if @template is :pull(_, _) { "The stop" } else { "The last pull" }
             ", entry {pressroom.journal.number_of(other)}, has the same counter."
