@@ -18,7 +18,7 @@ pub fn describe(
     // An entry that's been superseded isn't replayed, so nothing has checked its pass.
     :begin(pass) if pass >= ticket.passes.size => "Began a pass that isn't on the ticket"
     :begin(pass) => "Began pass {pass + 1}: {ticket.passes[pass].label()}"
-    :hang_plates | :hang_plates_in(_) => "Plates hung and units inked"
+    :old_hang_plates | :hang_plates_in(_) => "Plates hung and units inked"
     :load(pile) => "Loaded pile {pile_name(pile)}"
     :check_register(register, used) => "Register {verdict}: {register} mm, {sheets(used)} used"
     :read_inks(readings, used) =>

@@ -28,7 +28,7 @@ pub fn current_step(job: Job) -> Step? {
 }
 
 table step_of(operation: Operation) -> Step? {
-  :hang_plates                  => :plates
+  :old_hang_plates              => :plates
   :hang_plates_in(_)            => :plates
   :load(_)                      => :paper
   :check_register(_, _)         => :register

@@ -41,7 +41,7 @@ pub fn Draft.of(operation: Operation) -> Draft? {
     :hold(_, sheets, words) => Draft { sheets, words }
     :change_order(order, words) => Draft { order, words }
     :note(words) => Draft { words }
-    :begin(_) | :hang_plates | :hang_plates_in(_) | :load(_) => none
+    :begin(_) | :old_hang_plates | :hang_plates_in(_) | :load(_) => none
     :adjust(_) | :move_clock(_) | :finish | :cancel => none
   }
 }
@@ -76,7 +76,7 @@ pub fn Draft.fill_in(self, template: Operation) -> Operation? {
     :return_to_stock(pile, _) => :return_to_stock(pile, try @sheets)
     :change_order(_, _) => :change_order(try @order, try @trimmed_words())
     :note(_) => :note(try @trimmed_words())
-    :begin(_) | :hang_plates | :hang_plates_in(_) | :load(_) => template
+    :begin(_) | :old_hang_plates | :hang_plates_in(_) | :load(_) => template
     :adjust(_) | :move_clock(_) | :finish | :cancel => template
   }
 }

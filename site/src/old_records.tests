@@ -3,7 +3,7 @@
 // lose real records. Don't edit the saved text to match: have the change apply only to later
 // entries.
 import test_tabs { BrowserTab, css, open_blank_tab, open_tab, wait }
-import ./steps { click_each, in_hand, pull, sort }
+import ./steps { click_each, correct, in_hand, pull, sort }
 
 with test_tabs
 
@@ -113,6 +113,17 @@ test "plates from before they named their units still take the first clean one" 
   tab = open_saved(plates.replace(`{"hang_plates_in":{"second":"green"}}`, `"hang_plates"`))
   expect tab.texts(css("h1")) == ["Notice"]
   expect tab.texts(css(".units li")) == ["Unit 1 Green", "Unit 2 Clean"]
+}
+
+test "old plates show on the docket, and are saved as they were when struck out and restored" {
+  tab = open_saved(plates.replace(`{"hang_plates_in":{"second":"green"}}`, `"hang_plates"`))
+  expect tab.texts(css(".logged span")) == ["Plates hung and units inked"]
+  correct(tab, "12", [], button: "Strike it out")
+  correct(tab, "12.1", [], button: "Restore the entry")
+  expect tab.stored(:unsent, "pressroom") is some(text)
+    and text.contains(`"original":"hang_plates"`)
+    and text.contains(`"operation":"hang_plates"`)
+    and text.contains(`{"hang_plates_in":{"first":"black"}}`)
 }
 
 test "the second edition has the first's ink targets" {

@@ -186,7 +186,7 @@ pub spec fn is_turned_after(job: Job, operation: Operation, index: Size) -> Bool
 pub spec fn stage_after(job: Job, operation: Operation) -> Stage {
   run = job.run else return :plates
   match (run.stage, operation) {
-    (:plates, :hang_plates | :hang_plates_in(_)) => :register
+    (:plates, :old_hang_plates | :hang_plates_in(_)) => :register
     (:register, :check_register(register, _)) if register <= job.tolerances.register => :color
     (:color, :read_inks(readings, _)) if job.tolerances.accepts_inks(readings) => :printing
     else => run.stage

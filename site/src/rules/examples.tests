@@ -1,4 +1,5 @@
 // Small jobs in black, and the steps that the rules' tests share.
+import ./ink { Places }
 import ./job { Job }
 import ./operation { Operation }
 import ./pile { Sheets }
@@ -19,6 +20,9 @@ pub fn two_sided_notice() -> Ticket {
   Ticket { ..front_twice_notice(), passes: two_sided_leaflet().passes }
 }
 
+// These are the plates that the docket asks for, on a press that's clean or has black in unit 1.
+pub const black_plates = Operation.hang_plates_in(Places { first: :black })
+
 pub fn good_sample() -> Sample { Sample { register: 0.05, inks: on_target([:black]) } }
 pub fn bad_sample() -> Sample { Sample { ..good_sample(), defect: :hickeys } }
 
@@ -31,7 +35,7 @@ pub fn with_piles(sizes: [Sheets]) -> Job {
 // Spoils 30 sheets of the pile.
 pub fn set_up(edit job: Job, pass: Size, pile: Size, now: Moment) {
   job.apply(:begin(pass), now)
-  job.apply(:hang_plates, now)
+  job.apply(black_plates, now)
   job.apply(:load(pile), now)
   job.apply(:check_register(0.05, 10), now)
   job.apply(:read_inks(on_target([:black]), 20), now)
@@ -42,7 +46,7 @@ pub fn ready_to_print() -> List<Operation> {
   [
     :issue(0, 1000),
     :begin(0),
-    :hang_plates,
+    black_plates,
     :load(0),
     :check_register(0.05, 0),
     :read_inks(on_target([:black]), 0),

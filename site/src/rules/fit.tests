@@ -1,4 +1,4 @@
-import ./examples { good_sample, two_sided_leaflet, ready_to_print }
+import ./examples { black_plates, good_sample, ready_to_print, two_sided_leaflet }
 import ./operation { Operation }
 import ./ticket { Pass, Ticket }
 
@@ -9,7 +9,7 @@ fn shop_with(inks: [(Ink, Ink?)]) -> Shop {
     [two_sided_leaflet()] + passes.map(pass => Ticket { ..two_sided_leaflet(), passes: [pass] })
   )
   for job in 0..=inks.size { shop.apply(job, :issue(0, 100), Clock.now()) }
-  for operation in [Operation.begin(0), :hang_plates, :wash_up(false, false)] {
+  for operation in [Operation.begin(0), black_plates, :wash_up(false, false)] {
     shop.apply(0, operation, Clock.now())
   }
 

@@ -1,5 +1,5 @@
 // The leaflet needs 1,050 sheets after two passes. Each is allowed 60 sheets and then 1%.
-import ./examples { bad_sample, good_sample, print_pass, set_up, with_piles }
+import ./examples { bad_sample, black_plates, good_sample, print_pass, set_up, with_piles }
 
 test "each pass takes its make-ready, and then its share of what's left" {
   forecast = Forecast(with_piles([700, 600]))
@@ -11,7 +11,7 @@ test "make-ready that's been used isn't needed again" {
   now = Clock.now()
   var job = with_piles([1300])
   job.apply(:begin(0), now)
-  job.apply(:hang_plates, now)
+  job.apply(black_plates, now)
   job.apply(:load(0), now)
   job.apply(:check_register(0.50, 40), now)
   expect Forecast(job).losses == [20 + 13, 72] and Forecast(job).spare == 105

@@ -19,25 +19,30 @@ pub Ink is Json
 
 pub fn ink_names(inks: [Ink]) -> Text { inks.map(ink => ink.label).join(" + ") }
 
-// A unit that has no ink is clean.
+// The inks that are on the press. A unit that has none is clean.
 pub data Units { first: Ink? = none, second: Ink? = none }
 
-pub Units is Json
+// The unit that each of a pass's inks goes in. A unit that has none isn't used by the pass, and
+// keeps any ink that it had.
+pub data Places { first: Ink? = none, second: Ink? = none }
+
+pub Places is Json
 
 pub fn Units.both(self) -> List<Ink?> { [@first, @second] }
+pub fn Places.both(self) -> List<Ink?> { [@first, @second] }
 
 pub fn Units.has(self, ink: Ink) -> Bool { @first == ink or @second == ink }
 
-pub fn Units.has_just(self, ink: Ink, other: Ink?) -> Bool {
+pub fn Places.has_just(self, ink: Ink, other: Ink?) -> Bool {
   (@first == ink and @second == other) or (@first == other and @second == ink)
 }
 
-// Chooses a unit for each of a pass's inks, and has none for a unit that the pass doesn't use. An
-// ink that's loaded stays in its unit, and a new one takes a clean unit if there is one.
-pub fn Units.places_for(self, ink: Ink, other: Ink?) -> Units {
+// Chooses a unit for each of a pass's inks. An ink that's loaded stays in its unit, and a new one
+// takes a clean unit if there is one.
+pub fn Units.places_for(self, ink: Ink, other: Ink?) -> Places {
   claim result.has_just(ink, other)
 
-  (straight, crossed) = (Units { first: ink, second: other }, Units { first: other, second: ink })
+  (straight, crossed) = (Places { first: ink, second: other }, Places { first: other, second: ink })
   if other is none and @has(ink) {
     return if @first == ink { straight } else { crossed }
   }
@@ -45,7 +50,7 @@ pub fn Units.places_for(self, ink: Ink, other: Ink?) -> Units {
   if @washes_to(@inked(crossed)) < @washes_to(@inked(straight)) { crossed } else { straight }
 }
 
-pub fn Units.inked(self, places: Units) -> Units {
+pub fn Units.inked(self, places: Places) -> Units {
   Units {
     first: if places.first is none { @first } else { places.first },
     second: if places.second is none { @second } else { places.second },

@@ -8,7 +8,7 @@ import ./ticket { Ticket }
 spec fn is_as_left(entries: [Entry], is_first: Bool, ink: Ink?) -> Bool {
   last = entries.last() else return ink is none
   match last.standing() {
-    some(:hang_plates) => true
+    some(:old_hang_plates) => true
     some(:hang_plates_in(places)) if is_first and places.first is not none => ink == places.first
     some(:hang_plates_in(places)) if not is_first and places.second is not none =>
       ink == places.second

@@ -1,7 +1,7 @@
 // Where a job stands, and what each operation does to it.
 import ./edition { Edition, current_edition }
 import ./effects
-import ./ink { Units }
+import ./ink { Places }
 import ./operation { Operation }
 import ./pile { Pile, Sheets }
 import ./readings { InkReading, Sample, Tolerances, usual_tolerances }
@@ -325,7 +325,7 @@ pub fn Job.apply(edit self, operation: Operation, now: Moment, edition: Edition 
   match operation {
     :issue(pile, sheets) => @issue(pile, sheets)
     :begin(pass) => @begin(pass, now)
-    :hang_plates => @hang_plates(none)
+    :old_hang_plates => @hang_plates(none)
     :hang_plates_in(places) => @hang_plates(places)
     :load(pile) => @load(pile, now)
     :check_register(register, used) => {
@@ -424,7 +424,8 @@ fn Job.begin(edit self, pass: Size, now: Moment) {
   @run = Run { pass, checked_at: now }
 }
 
-fn Job.hang_plates(edit self, places: Units?) {
+// `places` is none for old plates.
+fn Job.hang_plates(edit self, places: Places?) {
   run = @run_at(:plates)
   pass = @ticket.passes[run.pass]
   if places is some(named) and not named.has_just(pass.ink, pass.second_ink) {

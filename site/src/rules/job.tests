@@ -1,5 +1,6 @@
 import ./examples {
-  bad_sample, good_sample, front_twice_notice, print_pass, ready_to_print, set_up, with_piles,
+  bad_sample, black_plates, front_twice_notice, good_sample, print_pass, ready_to_print, set_up,
+  with_piles,
 }
 import ./readings { on_target }
 
@@ -56,7 +57,7 @@ test "a failed pull holds another pile's sorted sheets, but not from before a wa
 
   new_setup = job_after(
     sorted + [
-      :wash_up(true, true), :begin(0), :hang_plates, :load(1), :check_register(0.05, 0),
+      :wash_up(true, true), :begin(0), black_plates, :load(1), :check_register(0.05, 0),
       :read_inks(on_target([:black]), 0), :pull(50, bad_sample()),
     ]
   )
@@ -140,7 +141,7 @@ test "the docket moves on only when a reading is within tolerance" {
   var job = with_piles([700])
   job.apply(:begin(0), now)
   expect job.apply(:load(0), now) fails Refusal.out_of_step
-  job.apply(:hang_plates, now)
+  job.apply(black_plates, now)
   expect job.apply(:check_register(0.05, 10), now) fails Refusal.feeder_empty
   job.apply(:load(0), now)
   job.apply(:check_register(0.11, 10), now)

@@ -1,4 +1,4 @@
-import ./examples { bad_sample, good_sample, two_sided_leaflet, ready_to_print }
+import ./examples { bad_sample, black_plates, good_sample, ready_to_print, two_sided_leaflet }
 import ./ink { Units }
 import ./readings { Tolerances, on_target }
 
@@ -10,7 +10,7 @@ fn after_one_pass() -> Journal {
   var journal = Journal()
   for _ in 0..2 { _ = journal.add_job(two_sided_leaflet()) }
   operations: List<Operation> = [
-    :issue(0, 1300), :begin(0), :hang_plates, :load(0), :check_register(0.05, 10),
+    :issue(0, 1300), :begin(0), black_plates, :load(0), :check_register(0.05, 10),
     :read_inks(on_target([:black]), 20), :pull(400, good_sample()), :run_out(0, 0),
     :pull(none, good_sample()), :wash_up(false, false),
   ]
@@ -43,7 +43,7 @@ test "a correction changes the counts, and keeps the original" {
 
 test "a correction can't leave a pile having gone through with held sheets" {
   var journal = after_one_pass()
-  journal.record(0, [:rub(0, true), :begin(1), :hang_plates, :load(0)], Clock.now() + 2h)
+  journal.record(0, [:rub(0, true), :begin(1), black_plates, :load(0)], Clock.now() + 2h)
   expect journal.correct(amend(pull, :pull(400, bad_sample()))) fails Conflict { entry: 11, .. }
   expect journal.correct(amend(10, :rub(0, false))) fails Conflict { entry: 11, .. }
 }

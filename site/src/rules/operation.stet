@@ -1,5 +1,5 @@
 import json { Json }
-import ./ink { Units }
+import ./ink { Places }
 import ./pile { Sheets }
 import ./readings { InkReading, Millimeters, Sample, Tolerances }
 import ./ticket { Quantity }
@@ -9,9 +9,9 @@ pub type Operation =
   | issue(pile: Size, sheets: Sheets)
   | begin(pass: Size)
   // Only old records have this. It doesn't say where the inks went, so each replay chooses again.
-  | hang_plates
+  | old_hang_plates
   // `places` has each of the pass's inks in the unit that the docket named for it.
-  | hang_plates_in(places: Units)
+  | hang_plates_in(places: Places)
   | load(pile: Size)
   | check_register(register: Millimeters, used: Sheets)
   | read_inks(readings: List<InkReading>, used: Sheets)
@@ -35,7 +35,7 @@ pub type Operation =
   | finish
   | cancel
 
-pub Operation is Json
+pub Operation is Json { old_hang_plates as "hang_plates" }
 
 // Readings were judged by the tolerances of their time, so those can only be changed from now on.
 // A move of the clock is the page's own word on what happened.

@@ -1,5 +1,5 @@
 // The shift that a first visit walks in on. It's recorded by the same rules as any other.
-import ./ink { Ink, Units }
+import ./ink { Ink, Places }
 import ./journal { Amendment, Correction, Journal }
 import ./operation { Operation }
 import ./readings { InkReading, Sample, on_target }
@@ -142,7 +142,7 @@ fn whole_pass(pass: Size) -> List<Timed> {
 
 // In this shift, the docket always names unit 1 for a pass's first ink.
 fn plates_of(pass: Pass) -> Operation {
-  :hang_plates_in(Units { first: pass.ink, second: pass.second_ink })
+  :hang_plates_in(Places { first: pass.ink, second: pass.second_ink })
 }
 
 fn usual_sample(inks: [Ink]) -> Sample {

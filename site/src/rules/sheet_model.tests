@@ -3,7 +3,7 @@
 import random
 import ./edition { Edition, current_edition }
 import ./examples { good_sample, two_sided_leaflet }
-import ./ink { Density, Units }
+import ./ink { Density, Places }
 import ./job { Job }
 import ./operation { Operation }
 import ./readings { InkReading, Millimeters, Sample, Tolerances }
@@ -138,7 +138,7 @@ pub fn Model.allows(
   match operation {
     :issue(pile, sheets) => pile == @skids.size and sheets > 0
     :begin(pass) => @step == :off_press and pass < 2 and @skids.any(it => it.can_have(pass, now))
-    :hang_plates => @step == :plates
+    :old_hang_plates => @step == :plates
     :hang_plates_in(places) =>
       @step == :plates and places.both() is [some(:black), none] | [none, some(:black)]
     :load(pile) => @step is :register | :color | :printing
@@ -192,7 +192,7 @@ pub fn Model.follow(edit self, operation: Operation, now: Moment, edition: Editi
   match operation {
     :issue(_, sheets) => @skids.push(Skid { sheets: List.filled(sheets, Sheet {}) })
     :begin(pass) => (@step, @pass) = (:plates, pass)
-    :hang_plates | :hang_plates_in(_) => @step = :register
+    :old_hang_plates | :hang_plates_in(_) => @step = :register
     :load(pile) => (@feeder, @counter) = (pile, 0)
     :check_register(_, used) | :read_inks(_, used) => {
       @feed(used, :spoiled)
@@ -290,11 +290,11 @@ fn random_stop(model: Model, pile: Size, edit rng: random.Rng) -> Operation {
 
 // The last two aren't for a pass in black.
 const plates: List<Operation> = [
-  :hang_plates,
-  :hang_plates_in(Units { first: :black }),
-  :hang_plates_in(Units { second: :black }),
-  :hang_plates_in(Units { first: :green }),
-  :hang_plates_in(Units { first: :black, second: :black }),
+  :old_hang_plates,
+  :hang_plates_in(Places { first: :black }),
+  :hang_plates_in(Places { second: :black }),
+  :hang_plates_in(Places { first: :green }),
+  :hang_plates_in(Places { first: :black, second: :black }),
 ]
 
 // Most of these are refused at any one time. The readings fall on both sides of the tolerances.

@@ -60,7 +60,7 @@ pub fn Shop.apply(
         first: if places.first is some(ink) { ink } else { old @units.first },
         second: if places.second is some(ink) { ink } else { old @units.second },
       }
-      (:hang_plates, some(pass)) => (old @units).inked_for(pass.ink, pass.second_ink)
+      (:old_hang_plates, some(pass)) => (old @units).inked_for(pass.ink, pass.second_ink)
       (:wash_up(first, second), _) => Units {
         first: if first { none } else { old @units.first },
         second: if second { none } else { old @units.second },
@@ -75,7 +75,7 @@ pub fn Shop.apply(
 
   if operation is :wash_up(first, second) { @units = @units.washed(first, second) }
   if operation is :hang_plates_in(places) { @units = @units.inked(places) }
-  if operation is :hang_plates and @jobs[job].pass_on_press() is some(pass) {
+  if operation is :old_hang_plates and @jobs[job].pass_on_press() is some(pass) {
     @units = @units.inked_for(pass.ink, pass.second_ink)
   }
 }

@@ -1,6 +1,6 @@
 // The page takes the counter to start from zero at each load, and to leave out the make-ready.
 import test_tabs { BrowserTab, css }
-import ../rules/examples { good_sample, two_sided_notice }
+import ../rules/examples { black_plates, good_sample, two_sided_notice }
 import ../rules/operation { Operation }
 import ../steps { begin_stop, click_each, counts, open_job, pull }
 
@@ -17,7 +17,12 @@ fn counter_leaves_out_make_ready(tab: BrowserTab, place: Str) -> Bool {
 
 test "the docket says to zero the counter after the make-ready, and again for the next load" {
   tab = open_job(two_sided_notice(), [
-    :issue(0, 1000), :issue(1, 500), :begin(0), :hang_plates, :load(0), :check_register(0.05, 20),
+    :issue(0, 1000),
+    :issue(1, 500),
+    :begin(0),
+    black_plates,
+    :load(0),
+    :check_register(0.05, 20),
   ])
   expect docket_says(tab, "Zero the counter after the make-ready, before you print.")
   tab.type("Black density", "1.70")
@@ -60,13 +65,13 @@ fn loads() -> List<(Operation, Text?)> {
     (:load(2), "C"), (:pull(0, good), "C"), (:pull(50, good), none), (:run_out(2, 0), none),
     (:pull(none, good), none), (:wash_up(false, false), none),
     // The pile that was put back has a second make-ready.
-    (:begin(0), none), (:hang_plates, none), (:load(0), none), (:check_register(0.05, 0), none),
+    (:begin(0), none), (black_plates, none), (:load(0), none), (:check_register(0.05, 0), none),
     (:read_inks(inks, 0), "A"), (:pull(1, good), none),
   ]
 }
 
 fn open_partway_through_loads(steps: Size) -> BrowserTab {
-  start: List<Operation> = [:issue(0, 1000), :issue(1, 500), :begin(0), :hang_plates]
+  start: List<Operation> = [:issue(0, 1000), :issue(1, 500), :begin(0), black_plates]
   open_job(two_sided_notice(), start + loads()[..steps].map(step => step.0))
 }
 

@@ -1,5 +1,5 @@
 import test_tabs { css, open_tab }
-import ../rules/examples { bad_sample, two_sided_leaflet }
+import ../rules/examples { bad_sample, black_plates, two_sided_leaflet }
 import ../rules/ticket { Ticket }
 import ../steps { last_rows, open_job, seed_packets, winter_menu }
 
@@ -68,7 +68,7 @@ test "no cell is cut off, with the longest words and the largest counts, on scre
   word = "W".repeat(200)
   tab = open_job(Ticket { ..two_sided_leaflet(), order: 500_000, finishing: 1_000_000 }, [
     :note(word), :issue(0, 1_000_000), :issue(1, 1_000_000), :write_off(1, 1_000_000, word),
-    :change_order(499_999, word), :begin(0), :hang_plates, :load(0), :check_register(0, 0),
+    :change_order(499_999, word), :begin(0), black_plates, :load(0), :check_register(0, 0),
     :read_inks(bad_sample().inks, 0), :pull(1_000_000, bad_sample()),
   ])
   tab.click("Job record")

@@ -1,5 +1,7 @@
 import test_tabs { BrowserTab, css, open_tab, wait }
-import ../rules/examples { front_twice_notice, good_sample, ready_to_print, two_sided_leaflet }
+import ../rules/examples {
+  black_plates, front_twice_notice, good_sample, ready_to_print, two_sided_leaflet,
+}
 import ../rules/operation { Operation }
 import ../rules/ticket { Ticket }
 import ../steps {
@@ -11,7 +13,10 @@ with test_tabs
 
 test "a job goes from white paper, through a tumble, to finishing" {
   tab = open_job(Ticket { ..two_sided_leaflet(), turn: :tumble }, [
-    :issue(0, 1300), :begin(0), :hang_plates, :load(0),
+    :issue(0, 1300),
+    :begin(0),
+    black_plates,
+    :load(0),
   ])
   make_ready(tab, density: "1.7", used: (10, 20))
   pull(tab, "1200", [("Black", "1.77")])
@@ -87,7 +92,12 @@ test "a wash-up leaves in the ink that isn't ticked" {
 
 test "make-ready may use up a pile, and the pass may be given up" {
   tab = open_job(two_sided_leaflet(), [
-    :issue(0, 20), :issue(1, 900), :begin(0), :hang_plates, :load(0), :check_register(1, 20),
+    :issue(0, 20),
+    :issue(1, 900),
+    :begin(0),
+    black_plates,
+    :load(0),
+    :check_register(1, 20),
   ])
   tab.click("Load pile B")
   tab.click("It's loaded")
@@ -107,7 +117,7 @@ test "a half-typed pull is still there after a look at the record" {
 
 test "each of the docket's readings outlasts anything else that's opened on its job" {
   work: List<Operation> = [
-    :issue(0, 1300), :begin(0), :hang_plates, :load(0), :check_register(0.05, 10),
+    :issue(0, 1300), :begin(0), black_plates, :load(0), :check_register(0.05, 10),
     :read_inks(good_sample().inks, 20), :run_out(0, 0),
   ]
   done = each(4..=7)

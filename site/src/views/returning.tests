@@ -1,6 +1,6 @@
 // Returning paper to stock, on a job of 500 that has been issued 1,000 sheets as pile A.
 import test_tabs { BrowserTab, css, open_tab }
-import ../rules/examples { good_sample, ready_to_print }
+import ../rules/examples { black_plates, good_sample, ready_to_print }
 import ../rules/operation { Operation }
 import ../steps {
   call_off, click_each, correct, in_hand, issue, last_rows, load_for_the_back, make_ready,
@@ -190,7 +190,7 @@ test "two tabs can't both return the same sheets" {
 }
 
 test "a form that's open can't return a pile that another tab has loaded" {
-  (tab, other) = (open_with_paper([:begin(0), :hang_plates]), open_tab("/"))
+  (tab, other) = (open_with_paper([:begin(0), black_plates]), open_tab("/"))
   tab.click(opener("A"))
   other.click("Load pile A")
   other.click("It's loaded")

@@ -1,6 +1,6 @@
 // The docket's steps before printing starts.
 import ../pressroom
-import ../rules/ink { Units }
+import ../rules/ink { Places, Units }
 import ../rules/job { Job }
 import ../rules/lay { handling_for }
 import ../rules/pile { pile_name }
@@ -21,7 +21,7 @@ pub view PlatesStep(id: Size, pass: Pass) {
   <EntryForm id={id} template={:hang_plates_in(@places)} button="The plates are hung"/>
 }
 
-fn plate_instructions(units: Units, places: Units) -> List<Text> {
+fn plate_instructions(units: Units, places: Places) -> List<Text> {
   var lines = List<Text>()
   for unit, wanted in places.both() {
     work = match (units.both()[unit], wanted) {

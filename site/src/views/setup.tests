@@ -1,5 +1,5 @@
 import test_tabs { BrowserTab, css, open_tab }
-import ../rules/examples { good_sample, two_sided_leaflet }
+import ../rules/examples { black_plates, good_sample, two_sided_leaflet }
 import ../steps { in_hand, open_job, tide_tables }
 
 with test_tabs
@@ -44,7 +44,7 @@ test "setting up goes step by step, and a bad reading costs its sheets and has t
 }
 
 test "a half-filled form records nothing" {
-  tab = open_job(two_sided_leaflet(), [:issue(0, 1300), :begin(0), :hang_plates, :load(0)])
+  tab = open_job(two_sided_leaflet(), [:issue(0, 1300), :begin(0), black_plates, :load(0)])
   tab.type("Sheets used", "20")
   tab.click("Record the register")
   expect in_hand(tab) == "1,300 good + 0 held + 0 spoiled = 1,300 issued"
@@ -58,7 +58,7 @@ test "a job can't begin while another is on the press" {
 
 test "a make-up pile may be left behind, and the docket shows only the pass that's begun" {
   tab = open_job(two_sided_leaflet(), [
-    :issue(0, 1300), :begin(0), :hang_plates, :load(0), :check_register(0.05, 10),
+    :issue(0, 1300), :begin(0), black_plates, :load(0), :check_register(0.05, 10),
     :read_inks(good_sample().inks, 20), :run_out(0, 0), :pull(none, good_sample()),
     :wash_up(false, false), :issue(1, 200),
   ])

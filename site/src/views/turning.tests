@@ -1,5 +1,5 @@
 import test_tabs { BrowserTab, css, open_tab }
-import ../rules/examples { good_sample, two_sided_leaflet, two_sided_notice }
+import ../rules/examples { black_plates, good_sample, two_sided_leaflet, two_sided_notice }
 import ../rules/operation { Operation }
 import ../rules/ticket { Ticket, Turn }
 import ../steps {
@@ -43,7 +43,7 @@ test "loading a pile over one that's being printed warns that it will count as u
     :issue(0, 700),
     :issue(1, 600),
     :begin(0),
-    :hang_plates,
+    black_plates,
     :load(0),
     :check_register(0.05, 10),
     :read_inks(good_sample().inks, 20),
@@ -55,7 +55,7 @@ test "loading a pile over one that's being printed warns that it will count as u
 
 test "at every step, a form warns exactly when it would put the feeder's pile back" {
   work: List<Operation> = [
-    :issue(0, 700), :issue(1, 600), :issue(2, 500), :begin(0), :hang_plates, :load(0),
+    :issue(0, 700), :issue(1, 600), :issue(2, 500), :begin(0), black_plates, :load(0),
     :check_register(0.05, 10), :read_inks(good_sample().inks, 20), :run_out(0, 0),
     :pull(none, good_sample()), :load(1),
   ]
