@@ -347,9 +347,8 @@ pub fn Job.apply(edit self, operation: Operation, now: Moment, edition: Edition 
       @check_pile(pile)
       @piles[pile].sort(saved, spoiled)
     }
-    :write_off(pile, sheets, _) => @write_off(pile, sheets, none, edition)
-    :feeder_write_off(pile, sheets, were_printed, _) =>
-      @write_off(pile, sheets, were_printed, edition)
+    :write_off(pile, sheets, _) => @write_off(pile, sheets, edition)
+    :feeder_write_off(pile, sheets, were_printed, _) => @write_off_kind(pile, sheets, were_printed)
     :hold(pile, sheets, reason) => @hold(pile, sheets, reason)
     :return_to_stock(pile, sheets) => @return_to_stock(pile, sheets)
     :adjust(tolerances) => @tolerances = tolerances
@@ -588,37 +587,60 @@ fn Job.wash_up(edit self) {
   @run = none
 }
 
-// `were_printed` is about the pass that's on the press, and is none if the operator wasn't asked.
-fn Job.write_off(edit self, pile: Size, sheets: Sheets, were_printed: Bool?, edition: Edition) {
-  // The pile in the feeder can lose only sheets of the kind that's named, and any of those. The
-  // first edition didn't ask, and took unprinted ones.
-  claim if old @feeder() == pile and pile < old @piles.size {
-    (before, after) = (old @piles[pile], @piles[pile])
-    if were_printed == true {
-      succeeds == (0 < sheets <= before.cleared) and after.unprinted == before.unprinted
-    } else if were_printed == false or edition == :first {
-      succeeds == (0 < sheets <= before.unprinted)
-        and (after.unchecked, after.cleared) == (before.unchecked, before.cleared)
-        and if succeeds { after.unprinted == before.unprinted - sheets }
+// A write-off that doesn't say whether its sheets were printed.
+fn Job.write_off(edit self, pile: Size, sheets: Sheets, edition: Edition) {
+  // The pile in the feeder has both kinds, so only the first edition allows this there. It didn't
+  // ask, and took unprinted ones.
+  claim if old @feeder() == pile {
+    if edition == :first {
+      takes_unprinted(old @piles[pile], @piles[pile], sheets, succeeds)
     } else {
       fails
     }
   }
 
-  @check_pile(pile)
-  if sheets == 0 { fail Refusal.no_sheets }
+  @check_write_off(pile, sheets)
+  if @feeder() != pile { return @piles[pile].write_off(sheets) }
+  if edition != :first { fail Refusal.kind_not_given }
+  @piles[pile].waste(sheets)
+}
+
+// A write-off that says whether its sheets have had the pass that's on the press.
+fn Job.write_off_kind(edit self, pile: Size, sheets: Sheets, were_printed: Bool) {
+  // The pile in the feeder can lose only sheets of the kind that's named, and any of those.
+  claim if old @feeder() == pile {
+    if were_printed {
+      succeeds == (0 < sheets <= old @piles[pile].cleared)
+        and @piles[pile].unprinted == old @piles[pile].unprinted
+    } else {
+      takes_unprinted(old @piles[pile], @piles[pile], sheets, succeeds)
+    }
+  }
+
+  @check_write_off(pile, sheets)
   if @feeder() != pile {
     // A correction, or another tab, may have moved the pile since the operator was asked.
     has_had_pass = @run is some(run) and @piles[pile].passes_done > run.pass
-    if were_printed is some(answer) and answer != has_had_pass { fail Refusal.none_of_that_kind }
+    if were_printed != has_had_pass { fail Refusal.none_of_that_kind }
     @piles[pile].write_off(sheets)
-  } else if were_printed == true {
+  } else if were_printed {
     if sheets > @piles[pile].cleared { fail Refusal.too_few_counted }
     @piles[pile].write_off(sheets)
   } else {
-    if were_printed is none and edition != :first { fail Refusal.kind_not_given }
     @piles[pile].waste(sheets)
   }
+}
+
+// A write-off of unprinted sheets is accepted for any that the feeder has, and takes no others.
+spec fn takes_unprinted(before: Pile, after: Pile, sheets: Int, is_accepted: Bool) -> Bool {
+  is_accepted == (0 < sheets <= before.unprinted)
+    and (after.unchecked, after.cleared) == (before.unchecked, before.cleared)
+    and if is_accepted { after.unprinted == before.unprinted - sheets }
+}
+
+fn Job.check_write_off(self, pile: Size, sheets: Sheets) {
+  @check_pile(pile)
+  if sheets == 0 { fail Refusal.no_sheets }
 }
 
 fn Job.hold(edit self, pile: Size, sheets: Sheets, reason: Str) {
