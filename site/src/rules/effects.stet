@@ -1,5 +1,6 @@
-// What an operation has to do to a job's piles, and when a pile may go through. Job.apply is proved
-// to do just this, and none of it runs. `job` is always the job as it stood before the operation.
+// What an operation has to do to a job's piles, and when a pile may go through. guarantees.stet
+// proves that Job.apply does this. None of it runs, and `job` is always the job before the
+// operation.
 import ./edition { Edition }
 import ./job { Job }
 import ./operation { Operation }

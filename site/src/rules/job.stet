@@ -1,6 +1,5 @@
 // Where a job stands, and what each operation does to it.
 import ./edition { Edition, current_edition }
-import ./effects
 import ./ink { Places }
 import ./operation { Operation }
 import ./pile { Pile, Sheets }
@@ -23,6 +22,7 @@ pub type Job {
   pub readonly run: Run? = none,
   pub readonly status: Status = :open,
 }
+  // Good, held and spoiled sheets add up to the paper issued.
   claim @piles.sum(good_in) + @piles.sum(held_in) + @piles.sum(spoiled_in) == @issued
 
   // The press runs one of the ticket's passes, on a pile that has had just those before it.
@@ -31,6 +31,7 @@ pub type Job {
       and if run.feeder is some(fed) { fed < @piles.size and @piles[fed].passes_done == run.pass }
   }
 
+  // No pile has more passes than the ticket.
   claim every pile in @piles { pile.passes_done <= @ticket.passes.size }
 
   // Only the pile in the feeder has sheets waiting to be printed.
@@ -108,217 +109,15 @@ pub fn Job.pull_due_at(self) -> Moment? {
 // The good sheets that have to come off the last pass.
 pub fn Job.needed_at_finishing(self) -> Int { @order + @ticket.finishing }
 
+// guarantees.stet has the rest of what this is proved to do, under each of the brief's rules.
 pub fn Job.apply(edit self, operation: Operation, now: Moment, edition: Edition = current_edition) {
-  spec added = if operation is :issue(_, sheets) { Int(sheets) } else { 0 }
-  spec sent_back = if operation is :return_to_stock(_, sheets) { Int(sheets) } else { 0 }
-  claim if succeeds {
-    @issued == old @issued + added - sent_back and @returned == old @returned + sent_back
-  }
-
   claim if fails { identical(self, old self) }
 
-  // A pile that's ready is never turned away, and one that isn't is never taken.
-  claim if operation is :begin(pass) { succeeds == effects.may_begin(old self, pass, now) }
-  claim if operation is :load(pile) { succeeds == effects.may_load(old self, pile, now) }
-
-  // Any of a pile's good sheets can be held by hand, once it's out of the feeder and all judged.
-  claim if operation is :hold(pile, sheets, reason) {
-    succeeds == effects.may_hold(old self, pile, sheets, reason)
-  }
-
-  // A pile that's printing can be stopped wherever some of it has gone through and some is left.
-  claim if operation is :stop(_, _, _, _, _) { succeeds == effects.may_stop(old self, operation) }
-
-  // Any of a white pile's good sheets can go back to stock, once it's out of the feeder.
-  claim if operation is :return_to_stock(pile, sheets) {
-    succeeds == effects.may_return(old self, pile, sheets)
-  }
-
-  // A return changes no other pile, and leaves the press as it was.
-  claim if operation is :return_to_stock(pile, _) {
-    @run == old @run
-      and every index, before in old @piles { index == pile or identical(@piles[index], before) }
-  }
-
-  // Whatever the operation, the office never credits a sheet that's printed, held or spoiled.
-  claim if @returned != old @returned {
-    operation is :return_to_stock(pile, sheets)
-      and (old @piles).get(pile) is some(before)
-      and (before.passes_done, before.counter) == (0, 0)
-      and (@good(), @held(), @spoiled()) == (old @good() - sheets, old @held(), old @spoiled())
-  }
-
-  // A job is on the press from a pass's beginning to its wash-up.
+  // A job is on the press from a pass's beginning to its wash-up. The shop's proof that only one
+  // job is on it relies on this.
   claim if succeeds {
     (@run is none)
       == (operation is :wash_up(_, _) or (old @run is none and operation is not :begin(_)))
-  }
-
-  // Printing starts only after a register and ink readings that are within tolerance.
-  claim if succeeds and @run is some(run) { run.stage == effects.stage_after(old self, operation) }
-
-  // Plates name a unit for each of their pass's inks, and for no other ink.
-  claim if succeeds and operation is :hang_plates_in(places) {
-    (old self).pass_on_press() is some(pass)
-      and ((places.first == pass.ink and places.second == pass.second_ink)
-        or (places.second == pass.ink and places.first == pass.second_ink))
-  }
-
-  // No sheet is judged without a density for each ink that it was printed in.
-  claim if succeeds and effects.readings_in(operation) is some(readings) {
-    (old self).pass_on_press() is some(pass) and readings.map(reading => reading.ink) == pass.inks()
-  }
-
-  // A move of the clock changes nothing and is never refused, so it can't block a correction.
-  claim if operation is :move_clock(_) { succeeds and identical(self, old self) }
-
-  // A job that's closed stays as it was.
-  claim if old @status != :open { identical(self, old self) }
-
-  // No operation gets a job to finishing without its check.
-  claim if @status == :finished and old @status != :finished {
-    operation is :finish and @obstacle_to_finishing(now) is none
-  }
-
-  // Each operation moves just the sheets that it should, in every pile.
-  claim if succeeds { @feeder() == effects.feeder_after(old self, operation) }
-  claim every index, before in old @piles {
-    if succeeds {
-      @piles[index].issued
-        == before.issued
-          - effects.split_off(old self, operation, index)
-          - effects.returned(operation, index)
-    }
-  }
-
-  claim every index in 0..old @piles.size {
-    if succeeds {
-      @piles[index].unprinted == effects.unprinted_after(old self, operation, index)
-    }
-  }
-
-  claim every index in 0..old @piles.size {
-    if succeeds {
-      @piles[index].counter == effects.counter_after(old self, operation, index)
-    }
-  }
-
-  claim every index in 0..old @piles.size {
-    if succeeds {
-      @piles[index].spoiled == effects.spoiled_after(old self, operation, index)
-    }
-  }
-
-  // Every sheet that's printed is counted until the next pull, which holds them all if it fails.
-  claim if succeeds {
-    every index in 0..old @piles.size {
-      @piles[index].unchecked == effects.unchecked_after(old self, operation, index)
-        and @piles[index].held == effects.held_after(old self, operation, index, edition)
-    }
-  }
-
-  claim every index in 0..old @piles.size {
-    if succeeds {
-      @piles[index].recent() == effects.recent_after(old self, operation, index)
-    }
-  }
-
-  claim every index in 0..old @piles.size {
-    if succeeds {
-      @piles[index].recent_cleared
-        == effects.recent_cleared_after(old self, operation, index, edition)
-    }
-  }
-
-  // After a failed pull, no sheet printed since the last good one counts as good.
-  claim if succeeds and operation is :pull(_, _) and edition != :first {
-    every pile in @piles { pile.recent_held == pile.recent() }
-  }
-
-  // Only a run-out or a stop moves a pile on by a pass, and only those or a smear move its timer.
-  claim if succeeds {
-    every index, before in old @piles {
-      pile = @piles[index]
-      pile.passes_done == effects.passes_after(old self, operation, index)
-        and pile.rub == effects.rub_after(old self, operation, index)
-        and if effects.timer_started(old self, operation, index) is some(minutes) {
-          pile.timer_started_at == now and pile.dry_at == now + 1m * minutes
-        } else {
-          pile.timer_started_at == before.timer_started_at and pile.dry_at == before.dry_at
-        }
-    }
-  }
-
-  // A pile stays turned until it has had the pass, and never changes where it came from.
-  claim every index, before in old @piles {
-    if succeeds {
-      @piles[index].is_turned == effects.is_turned_after(old self, operation, index)
-        and @piles[index].came_from == before.came_from
-    }
-  }
-
-  // No pile is credited with a pass unless it was in the feeder, and the pass had been set up.
-  claim every index, before in old @piles {
-    if @piles[index].passes_done != before.passes_done {
-      old @run is some(run) and run.feeder == index and run.stage == :printing
-    }
-  }
-
-  // What the job is judged by changes only when an entry says so.
-  claim if succeeds {
-    @ticket == old @ticket
-      and @tolerances == (if operation is :adjust(next) { next } else { old @tolerances })
-      and @order == (if operation is :change_order(next, _) { next } else { old @order })
-  }
-
-  // An issue adds a pile of white paper, a stop adds the rest of its own, and nothing else adds
-  // one.
-  claim if succeeds and operation is :issue(_, sheets) {
-    @piles.size == old @piles.size + 1
-      and @piles.last() is some(pile)
-      and pile.cleared == sheets
-      and pile.passes_done == 0
-  } else if succeeds and operation is :stop(pile, rest, _, _, _) {
-    @piles.size == old @piles.size + 1
-      and effects.is_rest_of(old self, operation, pile, @piles[rest])
-  } else {
-    @piles.size == old @piles.size
-  }
-
-  // No operation of any kind gets sheets into the feeder from a pile that isn't ready, or that a
-  // pull could still hold.
-  claim every index, before in old @piles {
-    if @piles[index].unprinted > before.unprinted { before.is_ready(now) and before.recent() == 0 }
-  }
-
-  // A printed sheet is never vouched for except by a good pull, or by being sorted.
-  claim every index, before in old @piles {
-    if @piles[index].cleared + @piles[index].unprinted > before.cleared + before.unprinted {
-      (operation is :pull(_, sample) and (old @tolerances).accepts(sample))
-        or (operation is :sort(pile, _, _) and pile == index)
-    }
-  }
-
-  // A pile that's partway through leaves the feeder only by being run out or stopped.
-  spec ends_run = operation is :run_out(_, _) | :stop(_, _, _, _, _)
-  claim if old @is_feeder_busy() and @feeder() != old @feeder() { ends_run }
-
-  // Nor does any other leave it without a timer, unless the operator's warning names that pile.
-  claim every index, before in old @piles {
-    if before.unprinted > 0 and @feeder() != index and not ends_run {
-      (old self).pile_put_back_by(operation) == index
-    }
-  }
-
-  // Only its own sort releases a pile's held sheets, and only its own clean rub passes it.
-  claim every index, before in old @piles {
-    if @piles[index].held < before.held { operation is :sort(pile, _, _) and pile == index }
-  }
-
-  claim every index, before in old @piles {
-    if @piles[index].rub == :passed and before.rub != :passed {
-      operation is :rub(pile, true) and pile == index and not before.is_drying(now)
-    }
   }
 
   if not @is_open() and operation is not :note(_) | :move_clock(_) { fail Refusal.job_closed }
@@ -518,7 +317,7 @@ fn Job.pull(edit self, counter: Sheets?, sample: Sample, now: Moment, edition: E
 
   if @unchecked() == 0 { fail Refusal.nothing_printed }
   is_good = @tolerances.accepts(sample)
-  for edit pile in @piles { pile = pile.after_pull(is_good, edition) }
+  @piles = @piles.map(pile => pile.after_pull(is_good, edition))
   @run = Run { ..run, checked_at: now, has_fault: not is_good }
 }
 
@@ -583,7 +382,7 @@ pub fn Job.obstacle_to_wash_up(self) -> Refusal? {
 fn Job.wash_up(edit self) {
   if @obstacle_to_wash_up() is some(refusal) { fail refusal }
   if @feeder() is some(pile) { @piles[pile].unload() }
-  for edit pile in @piles { pile = pile.settled() }
+  @piles = @piles.map(pile => pile.settled())
   @run = none
 }
 
