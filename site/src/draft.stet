@@ -7,8 +7,14 @@ import ./rules/operation { Operation }
 import ./rules/pile { Sheets }
 
 pub data Draft {
-  sheets: Sheets? = none,
+  issued: Sheets? = none,
+  used: Sheets? = none,
+  counter: Sheets? = none,
+  jammed: Sheets? = none,
+  saved: Sheets? = none,
   spoiled: Sheets? = none,
+  held: Sheets? = none,
+  returned: Sheets? = none,
   register: Millimeters? = none,
   densities: List<Density?> = [none, none],
   defect: Defect? = none,
@@ -16,29 +22,31 @@ pub data Draft {
   is_clean: Bool = false,
   were_printed: Bool? = none,
   order: Quantity? = none,
+  // No form has more than one field for words, such as a reason, a cause or a note.
   words: Text = "",
 }
 
 // The form as it would have been filled in for this operation, or none if that has no fields.
 pub fn Draft.of(operation: Operation) -> Draft? {
   match operation {
-    :issue(_, sheets) | :return_to_stock(_, sheets) => Draft { sheets }
-    :check_register(register, used) => Draft { register, spoiled: used }
-    :read_inks(readings, used) => Draft { densities: densities_of(readings), spoiled: used }
+    :issue(_, issued) => Draft { issued }
+    :check_register(register, used) => Draft { register, used }
+    :read_inks(readings, used) => Draft { densities: densities_of(readings), used }
     :pull(counter, sample) => Draft {
-      sheets: counter,
+      counter,
       register: sample.register,
       densities: densities_of(sample.inks),
       defect: sample.defect,
     }
-    :run_out(_, jammed) => Draft { spoiled: jammed }
-    :stop(_, _, counter, jammed, words) => Draft { sheets: counter, spoiled: jammed, words }
+    :run_out(_, jammed) => Draft { jammed }
+    :stop(_, _, counter, jammed, words) => Draft { counter, jammed, words }
     :wash_up(first, second) => Draft { washes: [first, second] }
     :rub(_, is_clean) => Draft { is_clean }
-    :sort(_, saved, spoiled) => Draft { sheets: saved, spoiled }
+    :sort(_, saved, spoiled) => Draft { saved, spoiled }
     :write_off(_, spoiled, words) => Draft { spoiled, words }
     :feeder_write_off(_, spoiled, were_printed, words) => Draft { spoiled, were_printed, words }
-    :hold(_, sheets, words) => Draft { sheets, words }
+    :hold(_, held, words) => Draft { held, words }
+    :return_to_stock(_, returned) => Draft { returned }
     :change_order(order, words) => Draft { order, words }
     :note(words) => Draft { words }
     :begin(_) | :old_hang_plates | :hang_plates_in(_) | :load(_) => none
@@ -59,21 +67,21 @@ fn densities_of(readings: [InkReading]) -> List<Density?> {
 // is, and for which pile or inks. Returns none while something is missing.
 pub fn Draft.fill_in(self, template: Operation) -> Operation? {
   match template {
-    :issue(pile, _) => :issue(pile, try @sheets)
-    :check_register(_, _) => :check_register(try @register, try @spoiled)
-    :read_inks(inks, _) => :read_inks(try @readings_of(inks), try @spoiled)
-    :pull(some(_), sample) => :pull(try @sheets, try @sample_of(sample.inks))
+    :issue(pile, _) => :issue(pile, try @issued)
+    :check_register(_, _) => :check_register(try @register, try @used)
+    :read_inks(inks, _) => :read_inks(try @readings_of(inks), try @used)
+    :pull(some(_), sample) => :pull(try @counter, try @sample_of(sample.inks))
     :pull(none, sample) => :pull(none, try @sample_of(sample.inks))
-    :run_out(pile, _) => :run_out(pile, try @spoiled)
-    :stop(pile, rest, _, _, _) => :stop(pile, rest, try @sheets, try @spoiled, try @trimmed_words())
+    :run_out(pile, _) => :run_out(pile, try @jammed)
+    :stop(pile, rest, _, _, _) => :stop(pile, rest, try @counter, try @jammed, try @trimmed_words())
     :wash_up(_, _) => :wash_up(@washes[0], @washes[1])
     :rub(pile, _) => :rub(pile, @is_clean)
-    :sort(pile, _, _) => :sort(pile, try @sheets, try @spoiled)
+    :sort(pile, _, _) => :sort(pile, try @saved, try @spoiled)
     :write_off(pile, _, _) => :write_off(pile, try @spoiled, try @trimmed_words())
     :feeder_write_off(pile, _, _, _) =>
       :feeder_write_off(pile, try @spoiled, try @were_printed, try @trimmed_words())
-    :hold(pile, _, _) => :hold(pile, try @sheets, try @trimmed_words())
-    :return_to_stock(pile, _) => :return_to_stock(pile, try @sheets)
+    :hold(pile, _, _) => :hold(pile, try @held, try @trimmed_words())
+    :return_to_stock(pile, _) => :return_to_stock(pile, try @returned)
     :change_order(_, _) => :change_order(try @order, try @trimmed_words())
     :note(_) => :note(try @trimmed_words())
     :begin(_) | :old_hang_plates | :hang_plates_in(_) | :load(_) => template

@@ -61,7 +61,7 @@ pub view EntryForm(
       <StopPreview job={pressroom.shop.jobs[id]} pile={pile} rest={rest} draft={@draft}/>
     }
     if template is :return_to_stock(pile, _) {
-      <ReturnPreview job={pressroom.shop.jobs[id]} pile={pile} count={@draft.sheets}/>
+      <ReturnPreview job={pressroom.shop.jobs[id]} pile={pile} count={@draft.returned}/>
     }
     <Problem message={@problem}/>
     <footer><button class="primary">{button}</button>children()</footer>

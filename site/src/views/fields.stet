@@ -9,17 +9,17 @@ import ./reading_fields { DensityField, RegisterField }
 pub view Fields(template: Operation, tolerances: Tolerances, edit draft: Draft) {
   <div class="fields">
     match template {
-      :issue(_, _) => <SheetsField label="Sheets issued" count={edit @draft.sheets}/>
+      :issue(_, _) => <SheetsField label="Sheets issued" count={edit @draft.issued}/>
       :check_register(_, _) => {
         <RegisterField tolerances={tolerances} register={edit @draft.register}/>
-        <SheetsField label="Sheets used" count={edit @draft.spoiled}/>
+        <SheetsField label="Sheets used" count={edit @draft.used}/>
       }
       :read_inks(inks, _) => {
         <DensityFields inks={inks} tolerances={tolerances} densities={edit @draft.densities}/>
-        <SheetsField label="Sheets used" count={edit @draft.spoiled}/>
+        <SheetsField label="Sheets used" count={edit @draft.used}/>
       }
       :pull(counter, sample) => {
-        if counter is not none { <CounterField counter={edit @draft.sheets}/> }
+        if counter is not none { <CounterField counter={edit @draft.counter}/> }
         <RegisterField tolerances={tolerances} register={edit @draft.register}/>
         <DensityFields
           inks={sample.inks}
@@ -28,10 +28,10 @@ pub view Fields(template: Operation, tolerances: Tolerances, edit draft: Draft) 
         />
         <DefectField defect={edit @draft.defect}/>
       }
-      :run_out(_, _) => <SheetsField label="Sheets jammed" count={edit @draft.spoiled}/>
+      :run_out(_, _) => <SheetsField label="Sheets jammed" count={edit @draft.jammed}/>
       :stop(_, _, _, _, _) => {
-        <CounterField counter={edit @draft.sheets}/>
-        <SheetsField label="Sheets jammed" count={edit @draft.spoiled}/>
+        <CounterField counter={edit @draft.counter}/>
+        <SheetsField label="Sheets jammed" count={edit @draft.jammed}/>
         <WordsField label="Reason for the stop" words={edit @draft.words}/>
       }
       :wash_up(_, _) => for unit in 0..2 {
@@ -43,7 +43,7 @@ pub view Fields(template: Operation, tolerances: Tolerances, edit draft: Draft) 
         <input type="checkbox" checked={edit @draft.is_clean}/>"The rub was clean"
       </label>
       :sort(_, _, _) => {
-        <SheetsField label="Sheets saved" count={edit @draft.sheets}/>
+        <SheetsField label="Sheets saved" count={edit @draft.saved}/>
         <SheetsField label="Sheets spoiled" count={edit @draft.spoiled}/>
       }
       :write_off(_, _, _) | :feeder_write_off(_, _, _, _) => {
@@ -54,10 +54,10 @@ pub view Fields(template: Operation, tolerances: Tolerances, edit draft: Draft) 
         <WordsField label="Cause" words={edit @draft.words}/>
       }
       :hold(_, _, _) => {
-        <SheetsField label="Sheets to hold" count={edit @draft.sheets}/>
+        <SheetsField label="Sheets to hold" count={edit @draft.held}/>
         <WordsField label="Reason for the hold" words={edit @draft.words}/>
       }
-      :return_to_stock(_, _) => <SheetsField label="Sheets to return" count={edit @draft.sheets}/>
+      :return_to_stock(_, _) => <SheetsField label="Sheets to return" count={edit @draft.returned}/>
       :change_order(_, _) => {
         <label>"New order" <input required inputmode="numeric" value={edit @draft.order}/></label>
         <WordsField label="Agreed with" words={edit @draft.words}/>

@@ -127,7 +127,7 @@ view PileCard(id: Size, job: Job, index: Size, pile: Pile) {
       template={:return_to_stock(index, 0)}
       title="Return to stock"
       button="Record the return"
-      start={Draft { sheets: pile.cleared }}
+      start={Draft { returned: pile.cleared }}
       on.close={@asking = none}
     >
       "Pile {@name} has {sheets(pile.cleared)} to return. Those that go back come off the paper issued."

@@ -58,7 +58,7 @@ view Feeder(id: Size, job: Job, run: Run, index: Size, sample: Sample) {
       template={:run_out(index, 0)}
       title="Pile {@name} is printed"
       button="Start its timer"
-      start={Draft { spoiled: 0 }}
+      start={Draft { jammed: 0 }}
       on.close={@has_run_out = false}
     >
       "The last {sheets(@pile.unprinted)} will count as printed, apart from any that jammed. "
@@ -71,7 +71,7 @@ view Feeder(id: Size, job: Job, run: Run, index: Size, sample: Sample) {
       template={:stop(index, job.piles.size, 0, 0, "")}
       title="Stop pile {@name} partway"
       button="Record the stop"
-      start={Draft { spoiled: 0 }}
+      start={Draft { jammed: 0 }}
       on.close={@is_stopping = false}
     >
       "The sheets up to the counter stay as pile {@name}, and dry for {job.tolerances.drying} min. "

@@ -7,7 +7,7 @@ import ../rules/pile { pile_name }
 import ../wording { sheets }
 
 pub view StopPreview(job: Job, pile: Size, rest: Size, draft: Draft) {
-  live cost = match (draft.sheets, draft.spoiled) {
+  live cost = match (draft.counter, draft.jammed) {
     (some(counter), some(jammed)) => cost_of_stop(job, counter, jammed, pressroom.now)
     else => none
   }
