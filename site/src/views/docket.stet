@@ -23,7 +23,9 @@ pub view Docket(id: Size, job: Job, lines: List<Line>, on.correct: Line) {
       <header>
         <h2>"Pass {run.pass + 1} of {job.ticket.passes.size}, {pass.side.name}"</h2>
         for unit, ink in pass.inks() key unit { <InkChip ink={ink}/> }
-        if @current != :wash_up and job.obstacle_to_wash_up() is none { <BreakOff id={id}/> }
+        if @current != :wash_up and job.obstacle_to_wash_up() is none {
+          <BreakOff id={id} job={job}/>
+        }
       </header>
     } else {
       <div class="off-press stack">

@@ -4,10 +4,7 @@ import widgets/toasts
 import ../draft { Draft }
 import ../pressroom
 import ../rules/operation { Operation }
-import ../rules/pile { pile_name }
 import ./fields { Fields }
-import ./return_preview { ReturnPreview }
-import ./stop_preview { StopPreview }
 
 // This is for a button, which has no form to show a refusal in.
 pub fn record_at_once(id: Size, operation: Operation) {
@@ -16,6 +13,7 @@ pub fn record_at_once(id: Size, operation: Operation) {
   }
 }
 
+// `preview` goes under the fields, and says what the entry would do as it's been typed so far.
 // `children` go beside the button that sends the form.
 pub view EntryForm(
   id: Size,
@@ -23,6 +21,7 @@ pub view EntryForm(
   button: Str,
   start: Draft = Draft {},
   on.recorded,
+  preview: view(Draft),
   children: view(),
 ) {
   var draft = start
@@ -52,17 +51,7 @@ pub view EntryForm(
       tolerances={pressroom.shop.jobs[id].tolerances}
       draft={edit @draft}
     />
-    if pressroom.shop.jobs[id].pile_put_back_by(template) is some(pile) {
-      <p class="alert warning">
-        "Pile {pile_name(pile)} will leave the feeder as unprinted, with no timer. If you've started it, run it out or stop it first."
-      </p>
-    }
-    if template is :stop(pile, rest, _, _, _) {
-      <StopPreview job={pressroom.shop.jobs[id]} pile={pile} rest={rest} draft={@draft}/>
-    }
-    if template is :return_to_stock(pile, _) {
-      <ReturnPreview job={pressroom.shop.jobs[id]} pile={pile} count={@draft.returned}/>
-    }
+    preview(@draft)
     <Problem message={@problem}/>
     <footer><button class="primary">{button}</button>children()</footer>
   </form>
@@ -75,12 +64,20 @@ pub view EntryDialog(
   button: Str,
   start: Draft = Draft {},
   on.close,
+  preview: view(Draft),
   children: view(),
 ) {
   <dialog.AlertDialog aria-label={title} on.close={on.close()}>
     <h2>{title}</h2>
     <p class="muted">children()</p>
-    <EntryForm id={id} template={template} button={button} start={start} on.recorded={on.close()}>
+    <EntryForm
+      id={id}
+      template={template}
+      button={button}
+      start={start}
+      preview={preview}
+      on.recorded={on.close()}
+    >
       <button type="button" on.click={on.close()}>"Cancel"</button>
     </EntryForm>
   </dialog.AlertDialog>

@@ -1,11 +1,11 @@
 import widgets/dialog
 import ../pressroom
-import ../rules/forecast { make_up, spare_with }
+import ../rules/forecast { make_up }
 import ../rules/job { Job }
 import ../rules/operation { Operation }
 import ../rules/ticket { Quantity }
-import ../wording { sheets }
 import ./entry_form { Problem }
+import ./previews { IssuePreview }
 
 const usual_pile = 1200
 const usual_lot = 50
@@ -46,14 +46,7 @@ pub view IssueDialog(id: Size, job: Job, on.close) {
         <label>"Sheets" <input required inputmode="numeric" value={edit @count}/></label>
         <label>"Number of piles" <input required inputmode="numeric" value={edit @piles}/></label>
       </div>
-      if @count is some(total) {
-        spare = spare_with(job, total)
-        if spare >= 0 {
-          <p class="alert success">"That leaves {sheets(spare)} to spare."</p>
-        } else {
-          <p class="alert warning">"That still leaves the job {sheets(-spare)} short."</p>
-        }
-      }
+      if @count is some(total) { <IssuePreview job={job} issued={total}/> }
       <Problem message={@problem}/>
       <footer>
         <button class="primary">"Issue it"</button>

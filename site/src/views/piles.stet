@@ -7,6 +7,7 @@ import ../rules/job { Job }
 import ../rules/pile { Pile, pile_name }
 import ../wording { countdown, sheets }
 import ./entry_form { EntryDialog, record_at_once }
+import ./previews { ReturnPreview }
 import ./turning { TurningDialog }
 
 type Asking = sort | hold | write_off | return_to_stock | turn
@@ -133,6 +134,9 @@ view PileCard(id: Size, job: Job, index: Size, pile: Pile) {
       "Pile {@name} has {sheets(pile.cleared)} to return. Those that go back come off the paper issued."
       if pile.held > 0 { " Its held sheets can't go back until they're sorted." }
       if pile.spoiled > 0 { " Its spoiled sheets stay on the job." }
+      view preview(draft) {
+        <ReturnPreview job={job} pile={index} returned={draft.returned}/>
+      }
     </EntryDialog>
     some(:turn) => <TurningDialog id={id} job={job} pile={index} on.close={@asking = none}/>
     none => {}

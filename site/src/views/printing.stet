@@ -3,12 +3,16 @@ import icons { Icon }
 import ../draft { Draft }
 import ../pressroom
 import ../rules/job { Job }
+import ../rules/operation { Operation }
 import ../rules/pile { pile_name }
 import ../rules/readings { Sample, on_target }
 import ../rules/run { Run }
 import ../wording { countdown, sheets }
 import ./entry_form { EntryDialog, EntryForm }
+import ./previews { PutBackWarning, StopPreview }
 import ./setup { PileChoice }
+
+const wash_up = Operation.wash_up(false, false)
 
 pub view PrintingStep(id: Size, job: Job, run: Run) {
   live sample = Sample { register: 0, inks: on_target(job.ticket.passes[run.pass].inks()) }
@@ -76,6 +80,9 @@ view Feeder(id: Size, job: Job, run: Run, index: Size, sample: Sample) {
     >
       "The sheets up to the counter stay as pile {@name}, and dry for {job.tolerances.drying} min. "
       "The rest become pile {pile_name(job.piles.size)}, apart from any that jammed."
+      view preview(draft) {
+        <StopPreview job={job} pile={index} counter={draft.counter} jammed={draft.jammed}/>
+      }
     </EntryDialog>
   }
 }
@@ -99,23 +106,24 @@ pub view WashUpStep(id: Size) {
   <p>
     "Tick the units that you're washing. An ink that's left in saves a wash if the next pass uses it."
   </p>
-  <EntryForm id={id} template={:wash_up(false, false)} button="End the pass"/>
+  <EntryForm id={id} template={wash_up} button="End the pass"/>
 }
 
 // This lets the operator free the press while some piles still wait for the pass.
-pub view BreakOff(id: Size) {
+pub view BreakOff(id: Size, job: Job) {
   var is_asking = false
 
   <button class="small" on.click={@is_asking = true}>"Wash up early"</button>
   if @is_asking {
     <EntryDialog
       id={id}
-      template={:wash_up(false, false)}
+      template={wash_up}
       title="End this pass early?"
       button="End the pass"
       on.close={@is_asking = false}
     >
       "Piles that haven't been printed will need another make-ready."
+      view preview(_) { <PutBackWarning job={job} operation={wash_up}/> }
     </EntryDialog>
   }
 }

@@ -7,6 +7,7 @@ import ../rules/pile { pile_name }
 import ../rules/ticket { Ticket }
 import ./artwork { Artwork }
 import ./entry_form { EntryForm }
+import ./previews { PutBackWarning }
 
 pub view TurningDialog(id: Size, job: Job, pile: Size, on.close) {
   // This stays as it was when the dialog opened, even if another tab prints the pile.
@@ -50,6 +51,7 @@ pub view TurningDialog(id: Size, job: Job, pile: Size, on.close) {
         button={if @handling.turn is none { "It's loaded" } else { "It's turned and loaded" }}
         on.recorded={on.close()}
       >
+        view preview(_) { <PutBackWarning job={job} operation={:load(pile)}/> }
         <button type="button" on.click={on.close()}>"Not yet"</button>
       </EntryForm>
     } else {
