@@ -1,16 +1,12 @@
 // A card for each pile, with the three things that it waits for between passes.
 import icons { Icon }
 import locale
-import ../draft { Draft, write_off_template }
 import ../pressroom
 import ../rules/job { Job }
 import ../rules/pile { Pile, pile_name }
-import ../wording { countdown, sheets }
-import ./entry_form { EntryDialog, record_at_once }
-import ./previews { ReturnPreview }
-import ./turning { TurningDialog }
-
-type Asking = sort | hold | write_off | return_to_stock | turn
+import ../wording { countdown }
+import ./entry_form { record_at_once }
+import ./pile_dialogs { PileDialog, PileTopic }
 
 pub view Piles(id: Size, job: Job) {
   <section class="piles" aria-label="Piles">
@@ -24,7 +20,7 @@ pub view Piles(id: Size, job: Job) {
 }
 
 view PileCard(id: Size, job: Job, index: Size, pile: Pile) {
-  var asking: Asking? = none
+  var topic: PileTopic? = none
   live name = pile_name(index)
   live is_live = job.is_open() and pile.has_sheets()
   live is_in_feeder = job.feeder() == index
@@ -49,98 +45,57 @@ view PileCard(id: Size, job: Job, index: Size, pile: Pile) {
           <RubGate pile={pile} name={@name} on.rub={record_at_once(id, :rub(index, value))}/>
         }
         if pile.held > 0 or not (@is_in_feeder or pile.is_white()) {
-          <SortGate pile={pile} name={@name} on.sort={@asking = :sort}/>
+          <SortGate pile={pile} name={@name} on.sort={@topic = :sort}/>
         }
       </ul>
-      <footer>
-        if not @is_in_feeder {
-          <button
-            class="small ghost"
-            aria-label="Hold sheets in pile {@name}"
-            on.click={@asking = :hold}
-          >
-            "Hold sheets"
-          </button>
-        }
-        <button
-          class="small ghost"
-          aria-label="Write off sheets from pile {@name}"
-          on.click={@asking = :write_off}
-        >
-          "Write off sheets"
-        </button>
-        if not @is_in_feeder and pile.is_white() {
-          <button
-            class="small ghost"
-            aria-label="Return to stock from pile {@name}"
-            on.click={@asking = :return_to_stock}
-          >
-            "Return to stock"
-          </button>
-        }
-        if not @is_in_feeder and pile.passes_done < job.ticket.passes.size {
-          <button
-            class="small ghost"
-            aria-label="Gripper and guide edges of pile {@name}"
-            on.click={@asking = :turn}
-          >
-            <Icon name={icons.flip_horizontal_2}/>"Gripper and guide"
-          </button>
-        }
-      </footer>
+      <PileButtons job={job} index={index} pile={pile} on.choose={@topic = value}/>
     }
   </article>
-  match @asking {
-    some(:sort) => <EntryDialog
-      id={id}
-      template={:sort(index, 0, 0)}
-      title="Sort pile {@name}"
-      button="Record the sort"
-      on.close={@asking = none}
-    >
-      "It has {sheets(pile.held)} on hold. Any that you don't count here stay held."
-    </EntryDialog>
-    some(:hold) => <EntryDialog
-      id={id}
-      template={:hold(index, 0, "")}
-      title="Hold sheets"
-      button="Hold them"
-      on.close={@asking = none}
-    >
-      "These come out of the good sheets in pile {@name}, which then waits until they're sorted."
-    </EntryDialog>
-    some(:write_off) => <EntryDialog
-      id={id}
-      template={write_off_template(index, job.feeder())}
-      title="Write off sheets"
-      button="Write them off"
-      on.close={@asking = none}
-    >
-      if @is_in_feeder {
-        "Unprinted ones come out of the {sheets(pile.unprinted)} of pile {@name} left in the feeder. "
-        "Printed ones come out of the {pile.cleared.with_commas()} that a pull has counted and that are still good."
-      } else {
-        "These come out of the good sheets in pile {@name}."
-      }
-    </EntryDialog>
-    some(:return_to_stock) => <EntryDialog
-      id={id}
-      template={:return_to_stock(index, 0)}
-      title="Return to stock"
-      button="Record the return"
-      start={Draft { returned: pile.cleared }}
-      on.close={@asking = none}
-    >
-      "Pile {@name} has {sheets(pile.cleared)} to return. Those that go back come off the paper issued."
-      if pile.held > 0 { " Its held sheets can't go back until they're sorted." }
-      if pile.spoiled > 0 { " Its spoiled sheets stay on the job." }
-      view preview(draft) {
-        <ReturnPreview job={job} pile={index} returned={draft.returned}/>
-      }
-    </EntryDialog>
-    some(:turn) => <TurningDialog id={id} job={job} pile={index} on.close={@asking = none}/>
-    none => {}
+  if @topic is some(topic) {
+    <PileDialog id={id} job={job} index={index} pile={pile} topic={topic} on.close={@topic = none}/>
   }
+}
+
+view PileButtons(job: Job, index: Size, pile: Pile, on.choose: PileTopic) {
+  live name = pile_name(index)
+  live is_in_feeder = job.feeder() == index
+
+  <footer>
+    if not @is_in_feeder {
+      <button
+        class="small ghost"
+        aria-label="Hold sheets in pile {@name}"
+        on.click={on.choose(:hold)}
+      >
+        "Hold sheets"
+      </button>
+    }
+    <button
+      class="small ghost"
+      aria-label="Write off sheets from pile {@name}"
+      on.click={on.choose(:write_off)}
+    >
+      "Write off sheets"
+    </button>
+    if not @is_in_feeder and pile.is_white() {
+      <button
+        class="small ghost"
+        aria-label="Return to stock from pile {@name}"
+        on.click={on.choose(:return_to_stock)}
+      >
+        "Return to stock"
+      </button>
+    }
+    if not @is_in_feeder and pile.passes_done < job.ticket.passes.size {
+      <button
+        class="small ghost"
+        aria-label="Gripper and guide edges of pile {@name}"
+        on.click={on.choose(:turn)}
+      >
+        <Icon name={icons.flip_horizontal_2}/>"Gripper and guide"
+      </button>
+    }
+  </footer>
 }
 
 fn standing(job: Job, index: Size, now: Moment) -> Text {
