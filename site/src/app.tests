@@ -1,4 +1,5 @@
 import test_tabs { css, open_tab }
+import ./steps { click_each, in_hand, make_ready, pull, run_out, sort }
 
 with test_tabs
 
@@ -15,6 +16,41 @@ test "the first visit shows the job on the press, and its sheets add up" {
   expect tab.is_visible("67 sheets short")
   expect tab.is_visible("Sorting may cover it. Saving every held sheet would leave 123 to spare.")
   expect tab.texts(css(".units li")) == ["Unit 1 Black", "Unit 2 Cyan"]
+}
+
+test "the example in README.md runs as shown" {
+  tab = open_tab("/")
+  click_each(tab, ["Start over", "With an empty shop", "Erase everything", "New job"])
+  tab.type("Title", "Notice")
+  tab.type("Sheets ordered", "500")
+  tab.type("Extra for finishing", "0")
+  click_each(tab, ["Add a pass", "Save the ticket"])
+  expect tab.is_visible("With spoilage on each pass, it takes 632 sheets.")
+  tab.click("Issue the paper")
+  tab.type("Sheets", "1,000")
+  tab.click("Issue it")
+  expect tab.is_visible("361 sheets to spare")
+
+  click_each(tab, ["Begin pass 1", "The plates are hung", "Load pile A", "It's loaded"])
+  make_ready(tab, used: (20, 40))
+  pull(tab, "400", [("Black", "1.70")])
+  pull(tab, "500", [("Black", "1.50")])
+  expect in_hand(tab) == "840 good + 100 held + 60 spoiled = 1,000 issued"
+  pull(tab, "520", [("Black", "1.70")])
+  run_out(tab, "A")
+  pull(tab, "", [("Black", "1.70")])
+  click_each(tab, ["End the pass", "Next timer", "Clean rub on pile A"])
+  sort(tab, "A", 90, 10)
+  expect tab.is_visible("Ready for pass 2")
+
+  click_each(tab, ["Begin pass 2", "The plates are hung"])
+  click_each(tab, ["Turn and load pile A", "It's turned and loaded"])
+  make_ready(tab, used: (20, 40))
+  run_out(tab, "A")
+  pull(tab, "", [("Black", "1.70")])
+  click_each(tab, ["End the pass", "Next timer", "Clean rub on pile A", "Send to finishing"])
+  expect in_hand(tab) == "870 good + 0 held + 130 spoiled = 1,000 issued"
+  expect tab.is_visible("It went with 370 sheets to spare.")
 }
 
 test "the bars are drawn to one scale" {
